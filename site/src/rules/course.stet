@@ -1,0 +1,112 @@
+// The classes that a scholar still has to take, in order. A course has no dates: path.stet lays it
+// over the calendar.
+import json { Json }
+import ./grades { Grade }
+
+// This is all thirteen grades, with room to repeat seven of them.
+pub const max_classes = 20
+
+pub type SchoolId = Int
+
+// One year of study. The school is none until one has been chosen.
+pub data Class is Json { grade: Grade, school: SchoolId? = none }
+
+pub type Course { pub readonly classes: List<Class> }
+  claim 1 <= @classes.size <= max_classes
+  // No grade is ever skipped, and she never goes back to an earlier one.
+  claim every at in 1..@classes.size { @classes[at].grade.can_follow(@classes[at - 1].grade) }
+
+pub Course is Json
+
+pub type TooLong {}
+
+// Each grade from `first` to `last`, once. If `last` comes before `first`, it's just `first`.
+pub fn Course.new(first: Grade, last: Grade, school: SchoolId?) -> Course {
+  claim result.classes.size == max(Int(last) - Int(first), 0) + 1
+  claim every at, class in result.classes {
+    Int(class.grade) == Int(first) + at and class.school == school
+  }
+
+  count = max(Int(last) - Int(first), 0) + 1
+  Course {
+    classes: List.filled_by(count, at => Class { grade: Grade.all[Int(first) + at], school }),
+  }
+}
+
+pub fn Course.first(self) -> Class { @classes[0] }
+
+pub fn Course.last(self) -> Class { @classes[@classes.size - 1] }
+
+pub fn Course.is_repeat(self, at: Size) -> Bool {
+  0 < at < @classes.size and @classes[at].grade == @classes[at - 1].grade
+}
+
+pub fn Course.is_transfer(self, at: Size) -> Bool {
+  0 < at < @classes.size and @classes[at].school != @classes[at - 1].school
+}
+
+// Has her take the class before `at` again. All the later ones still follow.
+pub fn Course.repeat(edit self, at: Size) {
+  require 1 <= at <= @classes.size
+  claim fails == (old @classes.size == max_classes)
+  claim if fails { identical(self, old self) }
+  claim if succeeds { @classes == (old @classes)[..at] + (old @classes)[at - 1..] }
+
+  if @classes.size == max_classes { fail TooLong {} }
+  again = copy @classes[at - 1]
+  @classes.insert(at, again)
+}
+
+pub fn Course.drop_repeat(edit self, at: Size) {
+  require @is_repeat(at)
+  claim @classes == (old @classes).without(at)
+
+  _ = @classes.remove(at)
+}
+
+// Moves her to `school` from the class `at` until her next transfer.
+pub fn Course.transfer(edit self, at: Size, school: SchoolId?) {
+  require at < @classes.size
+  claim @classes.size == old @classes.size and @classes[at].school == school
+  claim every index, class in old @classes { @classes[index].grade == class.grade }
+  claim every index in 0..at { @classes[index] == (old @classes)[index] }
+
+  leaving = copy @classes[at].school
+  for index in at..@classes.size {
+    if @classes[index].school != leaving { break }
+    @classes[index].school = school
+  }
+}
+
+// Corrects the grade that she starts in. The repeats and transfers that are still ahead are kept.
+pub fn Course.start_in(edit self, grade: Grade) {
+  claim if succeeds { @first().grade == grade } else { identical(self, old self) }
+  claim if succeeds and not (old @last()).grade.is_before(grade) { @last() == old @last() }
+
+  first = copy @first()
+  if grade.is_before(first.grade) {
+    added = Course(grade, Grade.all[Int(first.grade) - 1], first.school).classes
+    if added.size + @classes.size > max_classes { fail TooLong {} }
+    @classes = added + @classes
+  } else if @classes.find_where(class => class.grade == grade) is some(at) {
+    @classes.remove_range(0, at)
+  } else {
+    self = Course(grade, :form6, @last().school)
+  }
+}
+
+// Sets the grade that she's promised through.
+pub fn Course.end_in(edit self, grade: Grade) {
+  require not grade.is_before(@first().grade)
+  claim if succeeds { @last().grade == grade } else { identical(self, old self) }
+  claim @first() == old @first()
+
+  last = copy @last()
+  if last.grade.is_before(grade) {
+    added = Course(Grade.all[Int(last.grade) + 1], grade, last.school).classes
+    if added.size + @classes.size > max_classes { fail TooLong {} }
+    @classes.append(added)
+  } else {
+    while grade.is_before(@last().grade) { @classes.truncate(@classes.size - 1) }
+  }
+}
