@@ -18,7 +18,7 @@ pub type Course { pub readonly classes: List<Class> }
 
 pub Course is Json
 
-pub type TooLong {}
+pub data TooLong {}
 
 // Each grade from `first` to `last`, once. If `last` comes before `first`, it's just `first`.
 pub fn Course.new(first: Grade, last: Grade, school: SchoolId?) -> Course {

@@ -1,0 +1,91 @@
+// A scholar's course, laid over the years ahead. Years count from 0, which is this school year.
+//
+// Pauses belong to the calendar, while repeats and transfers belong to the course. So a pause only
+// changes when she takes each class, and has no way to change which classes she takes.
+import json { Json }
+import ./course { Class, Course, TooLong }
+
+pub const max_pauses = 10
+pub const latest_start = 3
+
+pub type Start = Size where it <= latest_start
+
+// What she's doing in one year. `waiting` is for the years before a new scholar starts.
+pub type Slot = waiting | studying(Class) | paused | finished
+
+pub fn Slot.class(self) -> Class? {
+  if self is :studying(class) { class } else { none }
+}
+
+pub data Path is Json { course: Course, starts: Start = 0, pauses: List<Size> = [] }
+  where pauses.size <= max_pauses
+
+fn Path.is_away(self, year: Int) -> Bool { year < @starts or @pauses.any(paused => paused == year) }
+
+// How many years she has spent in school before this one, which is also her place in the course.
+pub fn Path.years_in_school(self, year: Size) -> Size {
+  claim result == range_list(0, year).count(earlier => not @is_away(earlier))
+
+  if year == 0 { return 0 }
+  @years_in_school(year - 1) + if @is_away(year - 1) { 0 } else { 1 }
+}
+
+pub fn Path.slot_in(self, year: Size) -> Slot {
+  class = @course.classes.get(@years_in_school(year)) else return :finished
+  if year < @starts { :waiting } else if @is_away(year) { :paused } else { :studying(class) }
+}
+
+// Her row of the grid, from this year to her graduation.
+pub fn Path.row(self) -> List<Slot> {
+  // She takes every class of her course once, in order, wherever the pauses fall.
+  claim result.filter_map(slot => slot.class()) == @course.classes
+  claim every year, slot in result { slot == @slot_in(year) and slot is not :finished }
+  claim every year: Size { year < result.size or @slot_in(year) is :finished }
+
+  var row = List<Slot>()
+  while @slot_in(row.size) is not :finished {
+    invariant @years_in_school(row.size) <= @course.classes.size
+    invariant row.filter_map(slot => slot.class()) == @course.classes[..@years_in_school(row.size)]
+
+    row.push(@slot_in(row.size))
+  }
+
+  row
+}
+
+pub fn Path.length(self) -> Size { @row().size }
+
+// She's out of school in `year`, and the rest of her course waits for her.
+pub fn Path.pause(edit self, year: Size) {
+  require @slot_in(year) is :studying(_)
+  claim fails == (old @pauses.size == max_pauses)
+  claim if fails { identical(self, old self) } else { @slot_in(year) is :paused }
+  claim @course == old @course
+  claim every earlier in 0..year { @slot_in(earlier) == (old self).slot_in(earlier) }
+
+  // Nothing is skipped or repeated.
+  claim @row().filter_map(slot => slot.class()) == (old @row()).filter_map(slot => slot.class())
+
+  // In every later year, she's exactly one class behind where she would have been.
+  claim every later: Size {
+    if succeeds and later > year {
+      @years_in_school(later) == (old self).years_in_school(later) - 1
+    }
+  }
+
+  if @pauses.size == max_pauses { fail TooLong {} }
+  @pauses.push(year)
+}
+
+pub fn Path.drop_pause(edit self, year: Size) {
+  claim @course == old @course and @slot_in(year) is not :paused
+
+  @pauses.retain(paused => paused != year)
+}
+
+// A row that gets shorter can leave a pause beyond its end, where nobody could see or clear it. It
+// would come back by surprise if the row grew again.
+pub fn Path.forget_late_pauses(edit self) {
+  length = @length()
+  @pauses.retain(paused => paused < length)
+}
