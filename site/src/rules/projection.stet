@@ -1,0 +1,97 @@
+// The figures that the page shows: a row for each scholar, and the totals under each year.
+import ./path { Slot }
+import ./plan { Plan, Scholar, cost_of }
+import ./prices { Cost, Prices }
+
+pub data Cell { slot: Slot, cost: Cost }
+
+pub data Row { scholar: Scholar, cells: List<Cell> }
+
+// `cost` is for all the scholars together, and `left` is what the fund holds at the year's end.
+pub data YearTotals { cost: Cost, pledged: Int, left: Int }
+
+pub data Projection { rows: List<Row>, years: List<YearTotals> }
+
+pub fn Row.total(self) -> Int { @cells.sum(cell => cell.cost.total) }
+
+fn project_row(scholar: Scholar, prices: Prices, years: Size) -> Row {
+  claim result.scholar == scholar and result.cells.size == years
+  claim every year, cell in result.cells {
+    cell.slot == scholar.path.slot_in(year) and cell.cost.total == prices.due(cell.slot, year)
+  }
+
+  cells = List.filled_by(years, year => {
+    slot = scholar.path.slot_in(year)
+    Cell { slot, cost: prices.cost(slot, year) }
+  })
+
+  Row { scholar, cells }
+}
+
+fn add_up(rows: [Row], year: Size) -> Cost {
+  require every row in rows { year < row.cells.size }
+  claim result.total == rows.sum(row => row.cells[year].cost.total)
+
+  var sum = Cost()
+  for row in rows { sum = sum.plus(row.cells[year].cost) }
+  sum
+}
+
+pub fn project(plan: Plan, years: Size) -> Projection {
+  claim result.rows.size == plan.scholars.size and result.years.size == years
+  claim every at, row in result.rows {
+    row.scholar == plan.scholars[at] and row.cells.size == years
+  }
+
+  claim every row in result.rows {
+    every year, cell in row.cells {
+      cell.slot == row.scholar.path.slot_in(year)
+        and cell.cost.total == cost_of(plan.prices, row.scholar.path, year)
+    }
+  }
+
+  // Each year's total is the sum of the cells above it, to the shilling.
+  claim every year, totals in result.years {
+    totals.cost.total == result.rows.sum(row => row.cells[year].cost.total)
+  }
+
+  claim every year, totals in result.years {
+    totals.cost.total == plan.spent_in(year)
+      and totals.pledged == plan.given_in(year)
+      and totals.left == plan.left_after(year + 1)
+  }
+
+  rows = plan.scholars.map(scholar => project_row(scholar, plan.prices, years))
+  var totals = List<YearTotals>(), left: Int = plan.in_bank
+  for year in 0..years {
+    invariant totals.size == year and left == plan.left_after(year)
+    invariant every at, done in totals {
+      done.cost.total == plan.spent_in(at)
+        and done.pledged == plan.given_in(at)
+        and done.left == plan.left_after(at + 1)
+    }
+
+    prove rows.sum(row => row.cells[year].cost.total) == plan.spent_in(year)
+
+    (cost, pledged) = (add_up(rows, year), plan.pledged_in(year))
+    left += pledged - cost.total
+    totals.push(YearTotals { cost, pledged, left })
+  }
+
+  Projection { rows, years: totals }
+}
+
+// The year that ends with the least money, or the first of them if several tie.
+pub fn tightest(years: [YearTotals]) -> Size {
+  require not years.is_empty()
+  claim result < years.size
+  claim every year in years { years[result].left <= year.left }
+  claim every earlier in 0..result { years[earlier].left > years[result].left }
+
+  var found: Size = 0
+  for at, year in years {
+    if year.left < years[found].left { found = at }
+  }
+
+  found
+}
