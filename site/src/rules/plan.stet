@@ -46,10 +46,14 @@ pub fn Plan.pledged_in(self, year: Size) -> Int {
   @pledges.sum(pledge => pledge.gives_in(@this_year + year))
 }
 
+pub fn Plan.next_scholar_id(self) -> Int { (@scholars.map(scholar => scholar.id).max() else 0) + 1 }
+
 // How many years it takes to see every scholar through. This year always counts.
 pub fn Plan.years_promised(self) -> Size {
   claim result >= 1
-  claim every scholar in @scholars { scholar.path.length() <= result }
+  claim every scholar in @scholars {
+    every year: Size { year < result or scholar.path.slot_in(year) is :finished }
+  }
 
   var years: Size = 1
   for scholar in @scholars { years = max(years, scholar.path.length()) }
