@@ -1,0 +1,89 @@
+// Reads grades, schools and sums of money as a coordinator would type them.
+import unicode
+import ./course { SchoolId }
+import ./grades { Grade }
+import ./prices { Prices }
+
+// Why something that was typed can't be done, as a sentence for the person who typed it.
+pub data Refusal { reason: Text }
+
+pub const no_school = "To be placed"
+
+const numerals: List<Text> = ["i", "ii", "iii", "iv", "v", "vi", "vii"]
+
+// The longer words come first, so that "form" isn't read as "f".
+const primary_words: List<Text> = ["standard", "std", "darasala", "darasa", "class"]
+const secondary_words: List<Text> = ["form", "kidatocha", "kidato", "f"]
+
+fn squeezed(text: Str) -> Text { unicode.trim(text).lower_ascii().replace(" ", "") }
+
+fn number_after(words: [Text], text: Str) -> Int? {
+  word = try words.first_where(word => text.starts_with(word))
+  rest = try text.strip_prefix(word)
+  if numerals.find(rest) is some(at) { at + 1 } else { rest.parse_digits(10) }
+}
+
+// Takes "Std 6", "Standard VI", "Darasa la 6", "Form 2", "F2" or "Kidato cha 2".
+pub fn read_grade(typed: Str) -> Grade? {
+  text = squeezed(typed).replace(".", "")
+  if number_after(primary_words, text) is some(number) { return Grade.from_name("std{number}") }
+  Grade.from_name("form{try number_after(secondary_words, text)}")
+}
+
+pub fn grade_named(typed: Str) -> Grade {
+  read_grade(typed) else fail Refusal {
+    reason: "“{typed}” isn't a grade. Type Std 1 to Std 7, or Form 1 to Form 6.",
+  }
+}
+
+// Takes a school's whole name, or any part that only one school has. A blank means no school.
+pub fn school_named(prices: Prices, typed: Str) -> SchoolId? {
+  key = unicode.name_key(typed)
+  if key.is_empty() or key == unicode.name_key(no_school) { return none }
+  if prices.schools.first_where(school => unicode.name_key(school.name) == key) is some(school) {
+    return school.id
+  }
+
+  match prices.schools.filter(school => unicode.name_key(school.name).contains(key)) {
+    [only] => only.id
+    [first, second, ..] => fail Refusal {
+      reason: "“{typed}” could be {first.name} or {second.name}.",
+    }
+    [] => fail Refusal {
+      reason: "There's no school called “{typed}”. Add it under Schools & costs.",
+    }
+  }
+}
+
+// A comma is only taken between thousands, since "1,5m" may well have meant one and a half million.
+fn read_whole(text: Str) -> Int? {
+  groups = text.split(',').list()
+  if groups.size > 1
+      and (not (1 <= groups[0].size <= 3) or groups[1..].any(group => group.size != 3)) {
+    return none
+  }
+
+  text.replace(",", "").parse_digits(10)
+}
+
+// `zeros` is how many places the suffix moves the point. A part of a shilling is refused.
+fn read_scaled(text: Str, zeros: Int) -> Int? {
+  (whole, fraction) = text.cut('.')
+  digits = fraction else ""
+  if digits.size > zeros { return none }
+  "{try read_whole(whole)}{digits.pad_end(zeros, fill: '0')}".parse_digits(10)
+}
+
+// Takes "1,250,000", "TSh 1250000/=", "1.25m" or "350k".
+pub fn read_shillings(typed: Str) -> Int? {
+  var text = squeezed(typed)
+  for mark in ["tshs", "tsh", "tzs", "/=", "/-"] { text = text.replace(mark, "") }
+  if text.strip_prefix("-") is some(owed) { return -(try read_positive(owed)) }
+  read_positive(text)
+}
+
+fn read_positive(text: Str) -> Int? {
+  if text.strip_suffix("m") is some(millions) { return read_scaled(millions, 6) }
+  if text.strip_suffix("k") is some(thousands) { return read_scaled(thousands, 3) }
+  read_whole(text)
+}

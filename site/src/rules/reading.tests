@@ -1,0 +1,51 @@
+import ./examples { hill, lake, small_prices }
+
+test "a grade is read however it's usually written" {
+  for typed in ["Form 4", "f4", " FORM IV ", "Kidato cha 4", "F.4"] {
+    expect read_grade(typed) == :form4
+  }
+
+  for typed in ["Std 6", "std. vi", "Standard 6", "Darasa la 6"] {
+    expect read_grade(typed) == :std6
+  }
+
+  for typed in ["", "4", "Form 7", "Std 0", "Form", "F-1", "fiv e"] {
+    expect read_grade(typed) is none
+  }
+}
+
+test "every grade reads back" (grade: Grade) { expect read_grade(grade.label) == grade }
+
+test "a school is found by any part of its name that's its own" {
+  expect school_named(small_prices(), "hill") == hill
+  expect school_named(small_prices(), " LAKE day ") == lake
+  expect school_named(small_prices(), " ") is none
+  expect school_named(small_prices(), "la") fails Refusal {
+    reason: "“la” could be Lake Day or Lamu Primary.",
+  }
+
+  expect school_named(small_prices(), "Oxford") fails Refusal { .. }
+}
+
+test "a whole name wins over a longer one that contains it" {
+  var prices = small_prices()
+  prices.schools[0].name = "Lake Day and Boarding"
+  expect school_named(prices, "lake day") == lake
+}
+
+test "shillings are read exactly, or not at all" {
+  for typed in ["1,250,000", "TSh 1250000/=", "1.25m", "1,250K", "1 250 000"] {
+    expect read_shillings(typed) == 1_250_000
+  }
+
+  expect read_shillings("-2.5k") == -2500
+  for typed in [
+    "", "m", "1,5m", "1.500", "12.50", "1.2345k", "1.-5k", "--4", "99999999999999999m",
+  ] {
+    expect read_shillings(typed) is none
+  }
+}
+
+test "any amount reads back as the page writes it" (amount: i32) {
+  expect read_shillings(Int(amount).with_commas()) == Int(amount)
+}
