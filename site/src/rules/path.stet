@@ -55,6 +55,12 @@ pub fn Path.row(self) -> List<Slot> {
 
 pub fn Path.length(self) -> Size { @row().size }
 
+pub fn Path.first_year_in_school(self) -> Size {
+  var year: Size = 0
+  while @is_away(year) { year += 1 }
+  year
+}
+
 // She's out of school in `year`, and the rest of her course waits for her.
 pub fn Path.pause(edit self, year: Size) {
   require @slot_in(year) is :studying(_)

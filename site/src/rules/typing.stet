@@ -1,0 +1,104 @@
+// Turns what's typed into a cell of the grid into a change to that scholar.
+import text_search
+import unicode
+import ./grades { Grade }
+import ./plan { Scholar }
+import ./prices { Prices }
+import ./reading { Refusal, grade_named, no_school, read_grade, school_named }
+import ./reshaping { Entry, reshaped }
+
+pub type Column = name | grade | school | year(Size)
+
+// The columns that come before the years.
+const leading: List<Column> = [:name, :grade, :school]
+
+pub fn Column.at(position: Size) -> Column {
+  leading.get(position) else Column.year(position - leading.size)
+}
+
+pub fn Column.position(self) -> Size {
+  match self {
+    :name => 0
+    :grade => 1
+    :school => 2
+    :year(year) => leading.size + year
+  }
+}
+
+pub fn checked_name(typed: Str) -> Text {
+  name = unicode.trim(typed)
+  if name.is_empty() { fail Refusal { reason: "Type a name." } }
+  name
+}
+
+fn begins(word: Str, typed: Str) -> Bool { word.starts_with(typed.lower_ascii()) }
+
+// "r" is enough for a repeat, and "p" for a pause.
+fn read_entry(prices: Prices, typed: Str) -> Entry {
+  text = unicode.trim(typed)
+  if text.is_empty() { return :clear }
+  if begins("repeat", text) { return :repeat }
+  if begins("pause", text) or begins("paused", text) { return :pause }
+  if read_grade(text) is some(grade) { return :grade(grade) }
+  :transfer(school_named(prices, text))
+}
+
+// The grade and the school are those of her next class, even if she's away this year.
+pub fn typed_into(scholar: Scholar, prices: Prices, column: Column, typed: Str) -> Scholar {
+  first_year = scholar.path.first_year_in_school()
+  (year, entry) = match column {
+    :name => return Scholar { ..scholar, name: checked_name(typed) }
+    :grade => (first_year, Entry.grade(grade_named(typed)))
+    :school => (first_year, Entry.transfer(school_named(prices, typed)))
+    :year(year) => (year, read_entry(prices, typed))
+  }
+
+  Scholar { ..scholar, path: reshaped(scholar.path, prices, year, entry) }
+}
+
+// The text that a cell is copied as, which changes nothing if it's typed back.
+pub fn cell_text(scholar: Scholar, prices: Prices, column: Column) -> Text {
+  first = scholar.path.course.first()
+  match column {
+    :name => scholar.name
+    :grade => first.grade.label
+    :school => prices.school_for(first)?.name else no_school
+    :year(year) => match scholar.path.slot_in(year) {
+      :studying(class) => class.grade.label
+      :paused => "Pause"
+      :waiting | :finished => ""
+    }
+  }
+}
+
+fn schools_teaching(prices: Prices, grade: Grade) -> List<Text> {
+  prices.schools.filter(school => school.offers(grade)).map(school => school.name) + [no_school]
+}
+
+fn choices(scholar: Scholar, prices: Prices, column: Column) -> List<Text> {
+  path = scholar.path
+  match column {
+    :name => []
+    :grade => Grade.all.map(grade => grade.label)
+    :school => schools_teaching(prices, path.course.first().grade)
+    :year(year) => {
+      at = path.years_in_school(year)
+      var found = List<Text>()
+      if at > 0 and year <= path.length() { found.push("Repeat") }
+      if year >= path.starts and path.course.classes.get(at) is some(class) {
+        found.push("Pause")
+        found.append(schools_teaching(prices, class.grade))
+      }
+
+      found
+    }
+  }
+}
+
+// What could go in a cell, among the choices that have a word which starts with what's been typed.
+pub fn suggestions(scholar: Scholar, prices: Prices, column: Column, typed: Str) -> List<Text> {
+  start = " {unicode.trim(typed)}"
+  matching =
+    choices(scholar, prices, column).filter(choice => text_search.contains(" {choice}", start))
+  Set.of(matching).keys()
+}

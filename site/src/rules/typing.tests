@@ -1,0 +1,49 @@
+import ./examples { hill, scholar, small_prices }
+
+fn asha() -> Scholar { scholar(1, "Asha", :form3, hill) }
+
+fn cells(scholar: Scholar) -> Text {
+  List.filled_by(8, at => cell_text(scholar, small_prices(), Column.at(at))).join("|")
+}
+
+fn after(column: Column, typed: Str) -> Text {
+  cells(typed_into(asha(), small_prices(), column, typed))
+}
+
+test "each column takes its own kind of text" {
+  expect after(:name, " Asha Juma ") == "Asha Juma|Form 3|Hill Girls|Form 3|Form 4|Form 5|Form 6|"
+  expect after(:grade, "f5") == "Asha|Form 5|Hill Girls|Form 5|Form 6|||"
+  expect after(:school, "lake") == "Asha|Form 3|Lake Day|Form 3|Form 4|Form 5|Form 6|"
+  expect after(:year(1), "R") == "Asha|Form 3|Hill Girls|Form 3|Form 3|Form 4|Form 5|Form 6"
+  expect after(:year(0), "paused") == "Asha|Form 3|Hill Girls|Pause|Form 3|Form 4|Form 5|Form 6"
+  expect after(:name, " ") fails Refusal { reason: "Type a name." }
+  expect after(:grade, "") fails Refusal { .. }
+}
+
+test "correcting the grade of a scholar who's away leaves her pause" {
+  away = typed_into(asha(), small_prices(), :year(0), "p")
+  expect cells(typed_into(away, small_prices(), :grade, "f5"))
+    == "Asha|Form 5|Hill Girls|Pause|Form 5|Form 6||"
+}
+
+test "typing back what a cell says changes nothing" (position: u8) {
+  var changed = asha()
+  for (year, typed) in [(1, "lake"), (1, "pause"), (3, "repeat")] {
+    changed = typed_into(changed, small_prices(), :year(year), typed)
+  }
+
+  column = Column.at(position % 12)
+  expect column.position() == position % 12
+  expect typed_into(changed, small_prices(), column, cell_text(changed, small_prices(), column))
+    == changed
+}
+
+test "a cell suggests only what it would take" {
+  expect suggestions(asha(), small_prices(), :year(0), "")
+    == ["Pause", "Hill Girls", "Lake Day", "To be placed"]
+  expect suggestions(asha(), small_prices(), :year(2), "")
+    == ["Repeat", "Pause", "Hill Girls", "To be placed"]
+  expect suggestions(asha(), small_prices(), :year(4), "") == ["Repeat"]
+  expect suggestions(asha(), small_prices(), :year(5), "") == []
+  expect suggestions(asha(), small_prices(), :school, "g") == ["Hill Girls"]
+}
