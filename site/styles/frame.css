@@ -1,0 +1,56 @@
+/* The masthead, and where the page's large parts go. */
+body { background: var(--paper) }
+
+.app {
+  display: grid;
+  grid-template: "masthead masthead" auto "workspace outlook" minmax(0, 1fr) / minmax(0, 1fr) auto;
+  height: 100dvh;
+}
+
+.masthead {
+  grid-area: masthead;
+  position: relative;
+  display: flex;
+  align-items: center;
+  gap: 0.75rem;
+  padding: 0.55rem 1.25rem 0.95rem;
+  background: var(--forest);
+  color: #fff;
+}
+
+/* A border of triangles, as along the hem of a kanga. */
+.masthead::after {
+  content: "";
+  position: absolute;
+  inset: auto 0 0;
+  height: 7px;
+  background: conic-gradient(from 135deg at 50% 0, var(--gold) 90deg, transparent 0) 0 0 / 14px 7px;
+}
+
+.masthead hgroup { flex: 1; min-width: 0; display: block }
+.masthead h1 { margin: 0; font-size: 1.3rem; line-height: 1.2; color: inherit }
+.masthead p { margin: 0; font-size: 0.82rem; color: #bfdcd5; overflow-wrap: anywhere }
+
+.emblem {
+  display: grid;
+  place-items: center;
+  flex: none;
+  width: 2.3rem;
+  height: 2.3rem;
+  border-radius: 50%;
+  background: var(--gold);
+  color: var(--forest);
+}
+
+.emblem svg { width: 1.35rem; height: 1.35rem }
+
+.workspace {
+  grid-area: workspace;
+  display: flex;
+  flex-direction: column;
+  gap: 0.6rem;
+  min-height: 0;
+  padding: 0.75rem 1.25rem;
+}
+
+.toolbar { display: flex; flex-wrap: wrap; align-items: center; gap: 0.5rem }

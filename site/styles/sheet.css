@@ -1,0 +1,93 @@
+/* The grid of scholars and years. */
+.sheet {
+  --name-width: 9.4rem;
+  min-height: 0;
+  overflow: auto;
+  border: 1px solid var(--rule);
+  border-radius: 10px;
+  background: var(--surface);
+  font-variant-numeric: tabular-nums;
+}
+
+.sheet table { width: 100%; margin: 0; border-collapse: separate; border-spacing: 0; font-size: 0.87rem }
+
+.sheet :is(th, td) {
+  position: relative;
+  padding: 0 0.55rem;
+  border: 0;
+  background: var(--surface);
+  white-space: nowrap;
+  vertical-align: middle;
+}
+
+.sheet tr > :first-child { position: sticky; left: 0; z-index: 1; padding-left: 0.8rem }
+.sheet thead { position: sticky; top: 0; z-index: 2 }
+.sheet thead th { height: 2.3rem; border-bottom: 1px solid var(--rule) }
+.sheet thead .year { min-width: 5.7rem; width: 11%; padding-right: 0.6rem; text-align: right; color: var(--foreground); font-weight: 700 }
+.sheet thead button { min-height: 0; padding: 0; border: 0; background: none; box-shadow: none; font-weight: 700 }
+.sheet thead .tightest { background: var(--gold-tint) }
+
+.sheet tbody tr { height: 3rem }
+.sheet tbody th { min-width: var(--name-width); max-width: 13rem; color: var(--foreground); font-size: inherit; font-weight: 600 }
+.sheet tbody td { max-width: 10rem }
+.sheet tbody .year { padding: 0 }
+
+.ribbon {
+  position: relative;
+  display: grid;
+  align-content: center;
+  justify-items: end;
+  height: 2.35rem;
+  margin-left: 2px;
+  padding: 0 0.55rem;
+  line-height: 1.2;
+}
+
+.ribbon b { display: flex; align-items: center; gap: 0.25rem; font-weight: 600 }
+.ribbon svg { width: 0.95rem; height: 0.95rem }
+.ribbon .cost { font-size: 0.78rem; opacity: 0.8 }
+.ribbon.first { border-start-start-radius: 6px; border-end-start-radius: 6px }
+.ribbon.last { margin-right: 2px; border-start-end-radius: 6px; border-end-end-radius: 6px }
+.ribbon.repeat { background-image: linear-gradient(#8884, #8884) }
+.ribbon.estimated .cost { font-style: italic }
+.ribbon.estimated .cost::before { content: "≈ " }
+
+/* The name of a new school sits on the ribbon's upper edge, like a flag. */
+.ribbon small {
+  position: absolute;
+  top: -0.55rem;
+  left: 0;
+  max-width: 100%;
+  padding: 0 0.3rem;
+  overflow: hidden;
+  border-radius: 4px 4px 4px 0;
+  background: var(--forest);
+  color: #fff;
+  font-size: 0.66rem;
+  line-height: 1.2;
+  text-overflow: ellipsis;
+}
+
+.ribbon.estimated small { background: var(--gold); color: #2e2200 }
+
+[data-stage="primary"] { background-color: var(--primary-school) }
+[data-stage="o_level"] { background-color: var(--o-level) }
+[data-stage="a_level"] { background-color: var(--a-level) }
+
+.paused {
+  justify-items: center;
+  background: repeating-linear-gradient(135deg, var(--rule) 0 2px, transparent 2px 7px);
+}
+
+.waiting { border-top: 2px dotted var(--rule) }
+.exam { display: inline-block; width: 0.42rem; height: 0.42rem; rotate: 45deg; background: #c2571a }
+
+.sheet tfoot { position: sticky; bottom: 0; z-index: 2 }
+.sheet tfoot :is(th, td) { height: 1.8rem; background: var(--paper); color: var(--foreground); font-size: 0.82rem; font-weight: 400 }
+.sheet tfoot tr:first-child > * { border-top: 1px solid var(--rule) }
+.sheet tfoot :is(.total, .left) > :not(.note) { font-weight: 700 }
+.sheet tfoot :is(.fees, .boarding, .exams) > *, .sheet tfoot .note { color: var(--muted-foreground) }
+.sheet tfoot button { display: flex; align-items: center; gap: 0.2rem; font: inherit }
+.sheet tfoot .amount { text-align: right }
+.sheet tfoot .tightest { background: var(--gold-tint) }
+.sheet tfoot .short { background: var(--red-tint); color: var(--red) }
