@@ -1,17 +1,57 @@
 // A planner for a scholarship fund, which promises each girl support until she finishes school.
 import icons { Icon }
+import widgets/shortcuts
+import widgets/toasts
 import ./fund
 import ./views/roster { Roster }
 
+type Step = back | forward
+
+const commands: List<shortcuts.Command<Step>> = [
+  shortcuts.Command { id: Step.back, label: "Undo", keys: "mod+z" },
+  shortcuts.Command { id: Step.forward, label: "Redo", keys: "mod+shift+z" },
+  shortcuts.Command { id: Step.forward, label: "Redo", keys: "mod+y" },
+]
+
 view Page() {
-  <div class="app">
+  var listener = shortcuts.Listener()
+
+  <div
+    class="app"
+    on.keydown={
+      step = @listener.press(event, commands) else return
+      match step {
+        :back => fund.step_back()
+        :forward => fund.step_forward()
+      }
+    }
+  >
     <header class="masthead">
       <span class="emblem"><Icon name={icons.graduation_cap}/></span>
       <hgroup>
         <h1>"Scholarship Promise Planner"</h1>
         <p>"{fund.plan.name} · school year {fund.plan.this_year}"</p>
       </hgroup>
+      <button
+        class="ghost icon"
+        aria-label="Undo"
+        title="Undo"
+        disabled={not fund.history.can_undo()}
+        on.click={fund.step_back()}
+      >
+        <Icon name={icons.undo_2}/>
+      </button>
+      <button
+        class="ghost icon"
+        aria-label="Redo"
+        title="Redo"
+        disabled={not fund.history.can_redo()}
+        on.click={fund.step_forward()}
+      >
+        <Icon name={icons.redo_2}/>
+      </button>
     </header>
     <main class="workspace"><Roster/></main>
+    <toasts.ToastList/>
   </div>
 }

@@ -20,6 +20,22 @@ pub fn costs(tab: BrowserTab, row: Int) -> List<Text> {
   tab.texts(css(".sheet tbody tr:nth-child({row}) .cost"))
 }
 
-pub fn names(tab: BrowserTab) -> List<Text> { tab.texts(css(".sheet tbody th")) }
+pub fn names(tab: BrowserTab) -> List<Text> { tab.texts(css("[role=rowheader]")) }
 
 pub fn totals(tab: BrowserTab, line: Str) -> List<Text> { tab.texts(css("tfoot .{line} .amount")) }
+
+// Columns count from 1 too, so this year is the fourth.
+pub fn cell(row: Int, column: Int) -> Text {
+  css(".sheet tbody tr:nth-child({row}) td:nth-child({column})")
+}
+
+pub fn type_keys(tab: BrowserTab, text: Str) {
+  for key in text.chars { tab.press("{key}") }
+}
+
+pub fn type_in_cell(tab: BrowserTab, row: Int, column: Int, text: Str) {
+  tab.click(cell(row, column))
+  tab.press("enter")
+  tab.type(css(".cell-editor"), text)
+  tab.press("enter")
+}

@@ -1,7 +1,12 @@
 // The plan that's open, which is saved in the browser, and the figures that follow from it.
 import locale
 import storage
-import ./rules/plan { CalendarYear }
+import extra/undo
+import ./rules/course { TooLong, max_classes }
+import ./rules/path { max_pauses }
+import ./rules/plan { CalendarYear, Plan, Scholar }
+import ./rules/prices { Prices }
+import ./rules/reading { Refusal }
 import ./rules/projection { project, tightest }
 import ./rules/sample { sample_plan }
 
@@ -12,7 +17,11 @@ fn calendar_year() -> CalendarYear {
 
 var opened_in = calendar_year()
 
-live saved = storage.slot("promise-planner", sample_plan(@opened_in))
+pub var history = undo.History<Plan>.new(max_steps: 100)
+
+// The history is dropped when another tab saves, or Undo would erase that tab's work.
+live saved =
+  storage.slot("promise-planner", sample_plan(@opened_in), on.outside_change: @history.clear())
 
 pub live plan = @saved.value
 pub live years_promised = @plan.years_promised()
@@ -21,3 +30,42 @@ pub live years_promised = @plan.years_promised()
 pub live projected = project(@plan, @years_promised + 1)
 
 pub live tightest_year = tightest(@projected.years[..@years_promised])
+
+// Makes a change as one step of Undo. If it's refused, nothing changes, and this returns why.
+pub fn change(make_change: fn(edit Plan) fails Refusal | TooLong) -> ignorable Text? {
+  @saved.read_again()
+  var changed = copy @plan
+  make_change(edit changed) catch failure {
+    return match failure {
+      Refusal(refusal) => refusal.reason
+      TooLong(_) => "A row can have at most {max_classes} years of school and {max_pauses} pauses."
+    }
+  }
+
+  if changed != @plan {
+    @history.record(copy @plan)
+    @saved.set(changed)
+  }
+
+  none
+}
+
+pub fn change_scholar(
+  id: Int,
+  changed: fn(Scholar, Prices) -> Scholar fails Refusal | TooLong,
+) -> Text? {
+  change(it => {
+    at = it.scholars.find_where(scholar => scholar.id == id) else return
+    it.scholars[at] = changed(it.scholars[at], it.prices)
+  })
+}
+
+pub fn step_back() {
+  var earlier = copy @plan
+  if @history.undo(edit earlier) { @saved.set(earlier) }
+}
+
+pub fn step_forward() {
+  var later = copy @plan
+  if @history.redo(edit later) { @saved.set(later) }
+}

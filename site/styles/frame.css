@@ -31,6 +31,9 @@ body { background: var(--paper) }
 .masthead h1 { margin: 0; font-size: 1.3rem; line-height: 1.2; color: inherit }
 .masthead p { margin: 0; font-size: 0.82rem; color: #bfdcd5; overflow-wrap: anywhere }
 
+.masthead > button { color: #fff }
+.masthead > button:hover:enabled { background: #fff2 }
+
 .emblem {
   display: grid;
   place-items: center;

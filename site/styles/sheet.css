@@ -28,8 +28,10 @@
 .sheet thead .tightest { background: var(--gold-tint) }
 
 .sheet tbody tr { height: 3rem }
-.sheet tbody th { min-width: var(--name-width); max-width: 13rem; color: var(--foreground); font-size: inherit; font-weight: 600 }
-.sheet tbody td { max-width: 10rem }
+.sheet tbody td { cursor: cell; scroll-margin: 2.5rem 1rem 8rem var(--name-width) }
+.sheet [role="rowheader"] { min-width: var(--name-width); font-weight: 600 }
+.sheet .words { display: block; max-width: 10rem; overflow: hidden; text-overflow: ellipsis }
+.sheet .current > td { background: var(--paper) }
 .sheet tbody .year { padding: 0 }
 
 .ribbon {
@@ -91,3 +93,28 @@
 .sheet tfoot .amount { text-align: right }
 .sheet tfoot .tightest { background: var(--gold-tint) }
 .sheet tfoot .short { background: var(--red-tint); color: var(--red) }
+
+/* The cursor takes the place of a focus ring round the whole grid. */
+.sheet table:has(.current):focus-visible { outline: none }
+.sheet table:focus-visible { outline-offset: -2px }
+
+.sheet td[aria-selected="true"]::after {
+  content: "";
+  position: absolute;
+  inset: 2px -1px 2px 0;
+  border: 2px solid var(--muted-foreground);
+  border-radius: 6px;
+  pointer-events: none;
+}
+
+.sheet:focus-within td[aria-selected="true"]::after { border-color: var(--primary-text) }
+
+.cell-editor {
+  position: absolute;
+  inset: 2px 0;
+  width: 100%;
+  min-width: 0;
+  height: auto;
+  padding: 0 0.5rem;
+  background: var(--surface);
+}

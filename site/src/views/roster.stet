@@ -1,42 +1,55 @@
 // The grid of scholars and years.
-import fields
 import extra/data_table
+import extra/data_table/cells
+import ../cursor { Place }
 import ../fund
-import ../rules/grades { Grade }
+import ../listing
 import ../rules/projection { Row }
-import ../rules/typing { cell_text }
+import ../rules/typing { Column, cell_text }
+import ./cell_editor { CellEditor }
 import ./totals { Totals }
 import ./year_cell { YearCell }
 
-// What the grid can be searched and sorted by.
-data Listing { id: Int, name: Text, grade: Grade, school: Text }
-Listing is fields.Fields
-
-const columns: List<data_table.Column> = [
-  data_table.column("name", "Scholar"),
-  data_table.column("grade", "Grade", searchable: false),
-  data_table.column("school", "School"),
-]
-
 pub view Roster() {
-  live listings = fund.plan.scholars.map(scholar => Listing {
-    id: scholar.id,
-    name: scholar.name,
-    grade: scholar.path.course.first().grade,
-    school: cell_text(scholar, fund.plan.prices, :school),
-  })
-
-  live table = data_table.table(@listings, listing => "{listing.id}", columns, is_paged: false)
-
   <div class="toolbar">
-    <data_table.Search table={@table} label="Find a scholar or school"/>
+    <data_table.Search table={listing.table} label="Find a scholar or school"/>
   </div>
+  if cursor.problem is some(problem) { <p role="alert">{problem}</p> }
+  <Sheet/>
+}
+
+fn press(event: KeyEvent) {
+  has_modifier = event.ctrl or event.meta
+  if cells.move_for(event.key, has_modifier, false) is some(move) {
+    cursor.move(move)
+  } else if event.key is "Enter" | "F2" {
+    cursor.open()
+  } else if event.key is "Delete" | "Backspace" {
+    cursor.enter("")
+  } else if event.key.char_count() == 1 and not has_modifier {
+    // A quick typist's second key can arrive before the editor has the focus.
+    cursor.begin("{cursor.draft else ""}{event.key}")
+  } else {
+    return
+  }
+
+  event.prevent_default()
+}
+
+view Sheet() {
   <div class="sheet">
-    <table aria-label="Scholars and years">
+    <table
+      id={cursor.grid_id}
+      role="grid"
+      tabindex="0"
+      aria-label="Scholars and years"
+      aria-activedescendant={if cursor.row is none { none } else { cursor.cell_id }}
+      on.keydown={if event.target_is_self { press(event) }}
+    >
       <thead>
         <tr>
-          for index, column in columns key index {
-            <data_table.Header table={@table} index={index} column={column}/>
+          for index, column in listing.columns key index {
+            <data_table.Header table={listing.table} index={index} column={column}/>
           }
           for year in 0..fund.projected.years.size {
             <th scope="col" class="year" class.tightest={year == fund.tightest_year}>
@@ -46,8 +59,11 @@ pub view Roster() {
         </tr>
       </thead>
       <tbody>
-        for position in @table.positions {
-          <ScholarRow row={fund.projected.rows[position]}/>
+        for row in listing.rows key row.scholar.id {
+          <ScholarRow
+            row={row}
+            current={if cursor.row?.scholar.id == row.scholar.id { cursor.column } else { none }}
+          />
         }
       </tbody>
       <Totals/>
@@ -55,13 +71,32 @@ pub view Roster() {
   </div>
 }
 
-view ScholarRow(row: Row) {
-  <tr>
-    <th scope="row">{row.scholar.name}</th>
-    <td>{cell_text(row.scholar, fund.plan.prices, :grade)}</td>
-    <td>{cell_text(row.scholar, fund.plan.prices, :school)}</td>
-    for year in 0..row.cells.size {
-      <td class="year"><YearCell row={row} year={year}/></td>
+// `current` is the cursor's column, if it's in this row.
+view ScholarRow(row: Row, current: Column?) {
+  <tr class.current={current is not none}>
+    for position in 0..Column.year(row.cells.size).position() {
+      column = Column.at(position)
+      <GridCell row={row} column={column} is_current={current == column}/>
     }
   </tr>
+}
+
+view GridCell(row: Row, column: Column, is_current: Bool) {
+  <td
+    id={if is_current { cursor.cell_id } else { none }}
+    role={if column is :name { "rowheader" } else { "gridcell" }}
+    class.year={column is :year(_)}
+    aria-selected={is_current}
+    on.click={if not is_current { cursor.select(Place { scholar: row.scholar.id, column }) }}
+    on.dblclick={if cursor.draft is none { cursor.open() }}
+  >
+    if column is :year(year) {
+      <YearCell row={row} year={year}/>
+    } else {
+      <span class="words">{cell_text(row.scholar, fund.plan.prices, column)}</span>
+    }
+    if is_current and cursor.draft is some(draft) {
+      <CellEditor key={row.scholar.id} scholar={row.scholar} column={column} draft={draft}/>
+    }
+  </td>
 }

@@ -1,0 +1,86 @@
+// The grid's current cell, and what's being typed into it.
+import extra/data_table/cells
+import widgets/toasts
+import ./fund
+import ./listing
+import ./rules/typing { Column, cell_text, typed_into }
+
+pub const grid_id = "grid"
+pub const cell_id = "current-cell"
+
+const lines_in_a_page = 10
+
+// It holds a scholar's id, so that the cursor stays with her when the rows are sorted.
+pub data Place { scholar: Int, column: Column }
+
+var chosen: Place? = none
+pub var draft: Text? = none
+pub var problem: Text? = none
+
+live last_column = Column.year(fund.projected.years.size - 1).position()
+live line = listing.rows.find_where(row => row.scholar.id == @chosen?.scholar)
+
+// There's no current row while a search hides her, and her column may have gone as a row shrank.
+pub live row = if @line is some(at) { listing.rows.get(at) } else { none }
+pub live column = Column.at(min(@chosen?.column.position() else 0, @last_column))
+
+pub fn select(place: Place) {
+  (@chosen, @draft, @problem) = (place, none, none)
+  Window.scroll_into_view(cell_id)
+}
+
+pub fn select_first_if_none() {
+  if @row is none and listing.rows.first() is some(first) {
+    select(Place { scholar: first.scholar.id, column: :name })
+  }
+}
+
+pub fn move(to: cells.Move) {
+  from = cells.Cell { line: @line else return select_first_if_none(), column: @column.position() }
+  last = cells.Cell { line: listing.rows.size - 1, column: @last_column }
+  reached = from.after(to, last, lines_in_a_page)
+  select(Place {
+    scholar: listing.rows[reached.line].scholar.id,
+    column: Column.at(reached.column),
+  })
+}
+
+pub fn current_text() -> Text? { cell_text(try @row?.scholar, fund.plan.prices, @column) }
+
+// A name is usually corrected, and anything else is replaced.
+pub fn open() {
+  begin(if @column is :name { current_text() else "" } else { "" })
+}
+
+pub fn begin(typed: Str) {
+  if @row is not none { (@draft, @problem) = (typed, none) }
+}
+
+pub fn cancel() {
+  (@draft, @problem) = (none, none)
+  Window.focus(grid_id)
+}
+
+// Makes an entry in the current cell. If it's refused, this returns false and `problem` says why.
+pub fn enter(typed: Str) -> ignorable Bool {
+  (id, in_column) = (@row?.scholar.id else return false, copy @column)
+  @problem =
+    fund.change_scholar(id, (scholar, prices) => typed_into(scholar, prices, in_column, typed))
+  if @problem is none { @draft = none }
+  @problem is none
+}
+
+// Enters the draft. A blank one changes nothing, since it's Delete that clears a cell.
+pub fn keep() -> ignorable Bool {
+  typed = copy (@draft else return true)
+  if not typed.is_blank() { return enter(typed) }
+  (@draft, @problem) = (none, none)
+  true
+}
+
+// The focus has gone elsewhere, so a draft that's refused can't wait to be corrected.
+pub fn leave() {
+  if keep() { return }
+  toasts.show("{@problem else ""} Nothing was changed.", kind: :warning)
+  (@draft, @problem) = (none, none)
+}

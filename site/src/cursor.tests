@@ -1,0 +1,101 @@
+import test_tabs { css, open_tab, role }
+import ./driving { cell, costs, grades, names, open_with, totals, type_in_cell, type_keys }
+import ./rules/examples { small_plan }
+
+with test_tabs
+
+test "typing a pause moves the rest of her row, and the totals follow" {
+  tab = open_with(small_plan())
+  tab.click(cell(1, 5))
+  type_keys(tab, "pause")
+  tab.press("enter")
+  expect grades(tab, 1) == ["Form 3", "Pause", "Form 4", "Form 5", "Form 6"]
+  expect totals(tab, "total") == ["1,840", "2,000", "3,600", "1,500", "1,560", "0"]
+  expect totals(tab, "left") == ["2,160", "3,160", "2,560", "4,060", "2,500", "2,500"]
+  tab.press("delete")
+  expect grades(tab, 1) == ["Form 3", "Form 4", "Form 5", "Form 6"]
+}
+
+test "a repeated exam year pays for the exam again" {
+  tab = open_with(small_plan())
+  type_in_cell(tab, 2, 5, "r")
+  expect grades(tab, 2) == ["Form 4", "Form 4", "Form 5", "Form 6"]
+  expect costs(tab, 2) == ["340", "340", "2,000", "2,060"]
+  expect tab.texts(css(".ribbon.repeat .cost")) == ["340"]
+}
+
+test "a transfer can be picked from the suggestions" {
+  tab = open_with(small_plan())
+  tab.double_click(cell(2, 5))
+  expect tab.texts(role(:option)) == ["Repeat", "Pause", "Hill Girls", "To be placed"]
+  tab.click(role(:option, "Hill Girls"))
+  expect costs(tab, 2) == ["340", "1,500", "1,560"]
+  expect tab.texts(css(".ribbon small")) == ["Hill Girls"] and tab.is_focused(css("#grid"))
+}
+
+test "a whole row can be retyped from the keyboard" {
+  tab = open_with(small_plan())
+  tab.focus(css("#grid"))
+  tab.press("down")
+  tab.press("down")
+  for typed in ["Rose", "f5", "hill"] {
+    type_keys(tab, typed)
+    tab.press("tab")
+  }
+
+  expect names(tab) == ["Asha", "Rose"] and costs(tab, 2) == ["1,500", "1,560"]
+}
+
+test "a refused entry says why, and waits to be corrected or canceled" {
+  tab = open_with(small_plan())
+  type_in_cell(tab, 1, 6, "lake")
+  expect tab.is_visible("Lake Day doesn't teach Form 5.") and tab.value("Asha in 2029") == "lake"
+  tab.press("escape")
+  expect not tab.is_visible("Lake Day doesn't teach Form 5.") and tab.is_disabled("Undo")
+}
+
+test "clicking away keeps a good entry in its own cell, and drops a bad one" {
+  tab = open_with(small_plan())
+  tab.click(cell(1, 5))
+  type_keys(tab, "p")
+  tab.click(cell(2, 5))
+  type_keys(tab, "f6")
+  tab.click(cell(1, 1))
+  expect grades(tab, 1)[1] == "Pause" and grades(tab, 2) == ["Form 4", "Form 5", "Form 6"]
+  expect tab.is_visible("Form 6 can't come straight after Form 4. Nothing was changed.")
+}
+
+test "opening a cell and pressing Enter doesn't clear it" {
+  tab = open_with(small_plan())
+  type_in_cell(tab, 1, 5, "p")
+  tab.press("enter")
+  tab.press("enter")
+  expect grades(tab, 1)[1] == "Pause"
+}
+
+test "an entry goes to the row that shows, however the rows are sorted" {
+  tab = open_with(small_plan())
+  tab.click("Scholar")
+  tab.click("Scholar")
+  type_in_cell(tab, 1, 1, "Aisha")
+  expect names(tab) == ["Asha", "Aisha"]
+    and tab.texts(css(".current [role=rowheader]")) == ["Aisha"]
+}
+
+test "changes can be undone and redone, and outlast a reload" {
+  tab = open_with(small_plan())
+  type_in_cell(tab, 1, 4, "p")
+  tab.press("ctrl+z")
+  expect grades(tab, 1)[0] == "Form 3" and tab.is_disabled("Undo")
+  tab.click("Redo")
+  tab.reload()
+  expect grades(tab, 1)[0] == "Pause"
+}
+
+test "two tabs keep each other's changes, and neither can undo the other's" {
+  first = open_with(small_plan())
+  second = open_tab("/")
+  type_in_cell(first, 1, 1, "Aisha")
+  type_in_cell(second, 2, 1, "Rose")
+  expect names(first) == ["Aisha", "Rose"] and first.is_disabled("Undo")
+}

@@ -1,0 +1,27 @@
+// Which of the grid's rows show, and in what order.
+import fields
+import extra/data_table
+import ./fund
+import ./rules/grades { Grade }
+import ./rules/typing { cell_text }
+
+// What the grid can be searched and sorted by.
+pub data Listing { id: Int, name: Text, grade: Grade, school: Text }
+pub Listing is fields.Fields
+
+pub const columns: List<data_table.Column> = [
+  data_table.column("name", "Scholar"),
+  data_table.column("grade", "Grade", searchable: false),
+  data_table.column("school", "School"),
+]
+
+live listings = fund.plan.scholars.map(scholar => Listing {
+  id: scholar.id,
+  name: scholar.name,
+  grade: scholar.path.course.first().grade,
+  school: cell_text(scholar, fund.plan.prices, :school),
+})
+
+pub live table = data_table.table(@listings, listing => "{listing.id}", columns, is_paged: false)
+
+pub live rows = @table.positions.filter_map(position => fund.projected.rows.get(position))
