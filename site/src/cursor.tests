@@ -56,13 +56,13 @@ test "a refused entry says why, and waits to be corrected or canceled" {
 
 test "clicking away keeps a good entry in its own cell, and drops a bad one" {
   tab = open_with(small_plan())
-  tab.click(cell(1, 5))
-  type_keys(tab, "p")
   tab.click(cell(2, 5))
+  type_keys(tab, "p")
+  tab.click(cell(1, 5))
   type_keys(tab, "f6")
   tab.click(cell(1, 1))
-  expect grades(tab, 1)[1] == "Pause" and grades(tab, 2) == ["Form 4", "Form 5", "Form 6"]
-  expect tab.is_visible("Form 6 can't come straight after Form 4. Nothing was changed.")
+  expect grades(tab, 2)[1] == "Pause" and grades(tab, 1) == ["Form 3", "Form 4", "Form 5", "Form 6"]
+  expect tab.is_visible("Form 6 can't come straight after Form 3. Nothing was changed.")
 }
 
 test "opening a cell and pressing Enter doesn't clear it" {

@@ -118,3 +118,28 @@
   padding: 0 0.5rem;
   background: var(--surface);
 }
+
+.legend { display: flex; flex-wrap: wrap; gap: 0.2rem 1rem; margin: 0; padding: 0; color: var(--muted-foreground); font-size: 0.78rem }
+.legend li { display: flex; align-items: center; gap: 0.35rem; margin: 0 }
+.legend svg { width: 0.95rem; height: 0.95rem }
+.swatch { width: 1.1rem; height: 0.75rem; border-radius: 3px }
+
+.inspector {
+  display: flex;
+  flex: none;
+  align-items: center;
+  gap: 0.4rem 1rem;
+  min-height: 3.3rem;
+  padding: 0.3rem 0.8rem;
+  border: 1px solid var(--rule);
+  border-radius: 10px;
+  background: var(--surface);
+  font-size: 0.87rem;
+}
+
+.inspector p { flex: 1; min-width: 0; margin: 0; line-height: 1.35; overflow-wrap: anywhere }
+.inspector .detail { display: block; color: var(--muted-foreground); font-size: 0.82rem }
+.inspector .actions, .inspector label { display: flex; align-items: center; gap: 0.4rem; white-space: nowrap }
+.inspector select { width: auto; min-height: 0; height: 2rem; padding-block: 0; font-size: inherit }
+.inspector.refused { border-color: var(--red); background: var(--red-tint); color: var(--red) }
+.inspector [role="alert"] { display: flex; align-items: center; gap: 0.5rem }

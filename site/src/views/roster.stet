@@ -1,12 +1,15 @@
 // The grid of scholars and years.
+import icons { Icon }
 import extra/data_table
 import extra/data_table/cells
 import ../cursor { Place }
 import ../fund
 import ../listing
+import ../rules/grades { Stage }
 import ../rules/projection { Row }
 import ../rules/typing { Column, cell_text }
 import ./cell_editor { CellEditor }
+import ./inspector { Inspector }
 import ./totals { Totals }
 import ./year_cell { YearCell }
 
@@ -14,8 +17,21 @@ pub view Roster() {
   <div class="toolbar">
     <data_table.Search table={listing.table} label="Find a scholar or school"/>
   </div>
-  if cursor.problem is some(problem) { <p role="alert">{problem}</p> }
+  <Inspector/>
   <Sheet/>
+  <Legend/>
+}
+
+view Legend() {
+  <ul class="legend" aria-label="Key to the grid">
+    for stage in Stage.all {
+      <li><i class="swatch" data-stage={stage}></i>{stage.label}</li>
+    }
+    <li><i class="exam"></i>"National exam"</li>
+    <li><Icon name={icons.repeat_2}/>"Repeated year"</li>
+    <li><Icon name={icons.graduation_cap}/>"Last year"</li>
+    <li>"≈ Estimated until she has a school"</li>
+  </ul>
 }
 
 fn press(event: KeyEvent) {

@@ -1,0 +1,56 @@
+import test_tabs { css, role }
+import ../driving { cell, costs, grades, open_with }
+import ../rules/examples { small_plan }
+
+with test_tabs
+
+test "a year's cost is explained" {
+  tab = open_with(small_plan())
+  tab.click(cell(1, 5))
+  expect tab.texts(css(".inspector strong")) == ["Asha in 2028"]
+  expect tab.texts(css(".detail")) == ["Form 4 at Hill Girls: fees 1,000 + boarding 500 + CSEE 40"]
+  tab.press("down")
+  expect tab.texts(css(".detail")) == ["Form 5, estimated: fees 1,200 + boarding 800"]
+}
+
+test "the buttons do what typing does" {
+  tab = open_with(small_plan())
+  tab.click(cell(1, 5))
+  tab.click(role(:button, "Pause"))
+  expect grades(tab, 1)[..3] == ["Form 3", "Pause", "Form 4"]
+    and tab.is_disabled(role(:button, "Pause"))
+  tab.click("Clear pause")
+  tab.click("Repeat")
+  tab.click("Transfer")
+  tab.click(role(:menuitem, "Lake Day"))
+  expect costs(tab, 1) == ["1,500", "300", "340", "2,000", "2,060"]
+  tab.click("Clear repeat")
+  tab.click("Clear transfer")
+  expect costs(tab, 1) == ["1,500", "1,540", "1,500", "1,560"]
+}
+
+test "her last grade can be repeated, but there's nothing to repeat in her first year" {
+  tab = open_with(small_plan())
+  tab.click(cell(1, 4))
+  expect tab.is_disabled("Repeat")
+  tab.click(cell(1, 8))
+  expect tab.is_disabled("Pause") and tab.is_disabled("Transfer")
+  tab.click("Repeat")
+  expect grades(tab, 1)[3..] == ["Form 6", "Form 6"]
+}
+
+test "a promise can end at Form 4" {
+  tab = open_with(small_plan())
+  tab.click(cell(1, 1))
+  expect tab.texts(css(".detail")) == ["Finishes in 2030, with TSh 6,100 still to pay"]
+  tab.type("Promised through", "Form 4")
+  expect tab.texts(css(".detail")) == ["Finishes in 2028, with TSh 3,040 still to pay"]
+}
+
+test "a cell can be edited without a keyboard's help" {
+  tab = open_with(small_plan())
+  tab.click(cell(1, 2))
+  tab.click("Edit cell")
+  tab.click(css("[role=option]", text: "Form 6"))
+  expect grades(tab, 1) == ["Form 6"]
+}
