@@ -1,6 +1,7 @@
 @import "stet/look";
 @import "./styles/frame.css";
 @import "./styles/sheet.css";
+@import "./styles/outlook.css";
 
 @palette { color: #0b6b5d; gray: warm }
 

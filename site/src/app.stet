@@ -3,6 +3,8 @@ import icons { Icon }
 import widgets/shortcuts
 import widgets/toasts
 import ./fund
+import ./views/intake_card { IntakeCard }
+import ./views/outlook { Outlook }
 import ./views/roster { Roster }
 
 type Step = back | forward
@@ -52,6 +54,7 @@ view Page() {
       </button>
     </header>
     <main class="workspace"><Roster/></main>
+    <aside class="outlook" aria-label="Outlook"><Outlook/><IntakeCard/></aside>
     <toasts.ToastList/>
   </div>
 }

@@ -1,4 +1,4 @@
-import test_tabs { css, open_tab, role }
+import test_tabs { css, open_tab }
 import ./driving { cell, costs, grades, names, open_with, totals, type_in_cell, type_keys }
 import ./rules/examples { small_plan }
 
@@ -27,8 +27,9 @@ test "a repeated exam year pays for the exam again" {
 test "a transfer can be picked from the suggestions" {
   tab = open_with(small_plan())
   tab.double_click(cell(2, 5))
-  expect tab.texts(role(:option)) == ["Repeat", "Pause", "Hill Girls", "To be placed"]
-  tab.click(role(:option, "Hill Girls"))
+  expect tab.texts(css("[role=listbox] [role=option]"))
+    == ["Repeat", "Pause", "Hill Girls", "To be placed"]
+  tab.click(css("[role=option]", text: "Hill Girls"))
   expect costs(tab, 2) == ["340", "1,500", "1,560"]
   expect tab.texts(css(".ribbon small")) == ["Hill Girls"] and tab.is_focused(css("#grid"))
 }
@@ -78,8 +79,7 @@ test "an entry goes to the row that shows, however the rows are sorted" {
   tab.click("Scholar")
   tab.click("Scholar")
   type_in_cell(tab, 1, 1, "Aisha")
-  expect names(tab) == ["Asha", "Aisha"]
-    and tab.texts(css(".current [role=rowheader]")) == ["Aisha"]
+  expect names(tab) == ["Asha", "Aisha"] and tab.texts(css(".current .name")) == ["Aisha"]
 }
 
 test "changes can be undone and redone, and outlast a reload" {

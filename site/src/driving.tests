@@ -20,7 +20,7 @@ pub fn costs(tab: BrowserTab, row: Int) -> List<Text> {
   tab.texts(css(".sheet tbody tr:nth-child({row}) .cost"))
 }
 
-pub fn names(tab: BrowserTab) -> List<Text> { tab.texts(css("[role=rowheader]")) }
+pub fn names(tab: BrowserTab) -> List<Text> { tab.texts(css(".sheet .name")) }
 
 pub fn totals(tab: BrowserTab, line: Str) -> List<Text> { tab.texts(css("tfoot .{line} .amount")) }
 

@@ -3,9 +3,11 @@ import locale
 import storage
 import extra/undo
 import ./rules/course { TooLong, max_classes }
+import ./rules/intake { Places, admit }
 import ./rules/path { max_pauses }
 import ./rules/plan { CalendarYear, Plan, Scholar }
 import ./rules/prices { Prices }
+import ./rules/proposal { Entrants, placeholder_names, propose }
 import ./rules/reading { Refusal }
 import ./rules/projection { project, tightest }
 import ./rules/sample { sample_plan }
@@ -26,10 +28,40 @@ live saved =
 pub live plan = @saved.value
 pub live years_promised = @plan.years_promised()
 
-// There's one spare year, in which a last grade can be repeated.
-pub live projected = project(@plan, @years_promised + 1)
+// Who the new scholars would be is only a question that's being asked, so it's no step of Undo.
+live asked = storage.slot("promise-planner-intake", Entrants {})
+var wanted: Places? = none
+
+pub live entrants = @asked.value
+pub live newcomer = @entrants.path(@plan.prices)
+pub live proposal = propose(@plan, @newcomer, @wanted)
+
+pub live years_ahead = if @proposal.count > 0 { @proposal.years.size } else { @years_promised }
+
+// There's always a year after the last graduation, in which a last grade can be repeated.
+pub live projected = project(@plan, max(@years_ahead, @years_promised + 1))
 
 pub live tightest_year = tightest(@projected.years[..@years_promised])
+pub live first_short_year = @projected.years.find_where(year => year.left < @plan.cushion)
+
+pub fn plan_for(others: Entrants) {
+  @asked.set(others)
+  @wanted = none
+}
+
+pub fn want(count: Places) { @wanted = count }
+
+// Nobody is proposed afterward, so that a second press can't make more promises.
+pub fn accept_proposal() -> Text? {
+  (count, path) = (copy @proposal.count, copy @newcomer)
+  if count == 0 { return none }
+  @wanted = 0
+  change(it => {
+    admit(edit it, path, placeholder_names(it, count)) catch _ {
+      fail Refusal { reason: "The plan has changed, and there's no longer room for them." }
+    }
+  })
+}
 
 // Makes a change as one step of Undo. If it's refused, nothing changes, and this returns why.
 pub fn change(make_change: fn(edit Plan) fails Refusal | TooLong) -> ignorable Text? {

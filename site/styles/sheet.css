@@ -29,7 +29,7 @@
 
 .sheet tbody tr { height: 3rem }
 .sheet tbody td { cursor: cell; scroll-margin: 2.5rem 1rem 8rem var(--name-width) }
-.sheet [role="rowheader"] { min-width: var(--name-width); font-weight: 600 }
+.sheet .name { min-width: var(--name-width); font-weight: 600 }
 .sheet .words { display: block; max-width: 10rem; overflow: hidden; text-overflow: ellipsis }
 .sheet .current > td { background: var(--paper) }
 .sheet tbody .year { padding: 0 }

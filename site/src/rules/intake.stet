@@ -13,7 +13,7 @@ pub type Places = Size where it <= max_intake
 // `each` is what one new scholar will have cost by then.
 pub data Margin { spare: Int, each: Int } where each >= 0
 
-pub type NoRoom {}
+pub data NoRoom {}
 
 spec fn cost_through(prices: Prices, path: Path, years: Size) -> Int {
   claim result >= 0
@@ -27,7 +27,7 @@ spec fn cost_through(prices: Prices, path: Path, years: Size) -> Int {
 
 // Whether the fund has its cushion when `years` years are over, if `count` new scholars take this
 // path.
-spec fn carries(plan: Plan, newcomer: Path, count: Int, years: Size) -> Bool {
+pub spec fn carries(plan: Plan, newcomer: Path, count: Int, years: Size) -> Bool {
   years == 0
     or plan.left_after(years) - count * cost_through(plan.prices, newcomer, years) >= plan.cushion
 }

@@ -100,7 +100,8 @@ view ScholarRow(row: Row, current: Column?) {
 view GridCell(row: Row, column: Column, is_current: Bool) {
   <td
     id={if is_current { cursor.cell_id } else { none }}
-    role={if column is :name { "rowheader" } else { "gridcell" }}
+    role="gridcell"
+    class.name={column is :name}
     class.year={column is :year(_)}
     aria-selected={is_current}
     on.click={if not is_current { cursor.select(Place { scholar: row.scholar.id, column }) }}

@@ -42,6 +42,16 @@ pub view Totals() {
         </td>
       }
     </tr>
+    if fund.proposal.count > 0 {
+      <Line
+        name="proposed"
+        label="With {fund.proposal.count} new"
+        amounts={List.filled_by(
+          @years.size,
+          year => @years[year].left - fund.proposal.used_by(year),
+        )}
+      />
+    }
   </tfoot>
 }
 

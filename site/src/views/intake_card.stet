@@ -1,0 +1,126 @@
+// Says how many new scholars the fund can take, and makes the promise to them.
+import icons { Icon }
+import widgets/toasts
+import ../fund
+import ../rules/grades { Grade }
+import ../rules/intake { Places, max_intake }
+import ../rules/path { Start, latest_start }
+import ../rules/proposal { Entrants }
+import ../rules/reading { no_school }
+
+pub view IntakeCard() {
+  live largest = fund.proposal.largest
+
+  <section class="intake" aria-labelledby="intake-title">
+    <h2 id="intake-title">"Largest safe intake"</h2>
+    <p class="headline">
+      <strong>"{@largest}{if @largest == max_intake { "+" } else { "" }}"</strong>
+      <span>
+        if @largest == 1 { "new scholar" } else { "new scholars" }
+      </span>
+    </p>
+    <p class="reason">{explain_limit()}</p>
+    <EntrantFields/>
+    if @largest > 0 { <Promise/> }
+  </section>
+}
+
+fn explain_limit() -> Text {
+  (largest, gap) = (fund.proposal.largest, fund.proposal.one_more)
+  if largest == max_intake {
+    return "That's as many as this page will propose. Check the costs."
+  }
+
+  if fund.first_short_year is not none {
+    return "The promises already made have to be paid for first."
+  }
+
+  who = if largest == 0 { "The first" } else { "One more" }
+  of_what = if fund.plan.cushion > 0 { " of its cushion" } else { "" }
+  "{who} would leave the fund TSh {gap.amount.with_commas()} short{of_what} in {fund.plan.this_year + gap.year}."
+}
+
+view EntrantFields() {
+  live entrants = fund.entrants
+  live course = fund.newcomer.course
+
+  <div class="fields">
+    <label>
+      "Starting in"
+      <select
+        value={@entrants.starts}
+        on.change={fund.plan_for(Entrants { ..@entrants, starts: value })}
+      >
+        for year in 0..=latest_start {
+          <option value="{year}">"{fund.plan.this_year + year}"</option>
+        }
+      </select>
+    </label>
+    <label>
+      "From"
+      <select
+        value={@entrants.first}
+        on.change={fund.plan_for(Entrants { ..@entrants, first: value })}
+      >
+        for grade in Grade.all { <option value={grade.name}>{grade.label}</option> }
+      </select>
+    </label>
+    <label>
+      "Through"
+      <select
+        value={@course.last().grade}
+        on.change={fund.plan_for(Entrants { ..@entrants, last: value })}
+      >
+        for grade in Grade.all if not grade.is_before(@entrants.first) {
+          <option value={grade.name}>{grade.label}</option>
+        }
+      </select>
+    </label>
+    <label class="across">
+      "At"
+      <select
+        value={@course.first().school}
+        on.change={fund.plan_for(Entrants { ..@entrants, school: value })}
+      >
+        for school in fund.plan.prices.schools if school.offers(@entrants.first) {
+          <option value="{school.id}">{school.name}</option>
+        }
+        <option value="">"{no_school}, at the estimates"</option>
+      </select>
+    </label>
+  </div>
+}
+
+view Promise() {
+  live count = fund.proposal.count
+  live each = fund.proposal.years.last()?.each else 0
+
+  fn accept() {
+    promised = copy @count
+    match fund.accept_proposal() {
+      some(reason) => toasts.show(reason, kind: :warning)
+      none => toasts.show(
+        "Added {promised.with_noun("new scholar", "new scholars")} to the grid.",
+        kind: :success,
+      )
+    }
+  }
+
+  <div class="promise">
+    <label>
+      <span>"Propose " <b>"{@count}"</b> ", at TSh {@each.with_commas()} each in all"</span>
+      <input
+        type="range"
+        aria-label="Scholars to propose"
+        min="0"
+        max={fund.proposal.largest}
+        value={@count}
+        on.input={fund.want(value)}
+      />
+    </label>
+    <button class="primary" disabled={@count == 0} on.click={accept()}>
+      <Icon name={icons.heart_handshake}/>
+      if @count == 0 { "Make the promise" } else { "Promise {@count.with_noun("place", "places")}" }
+    </button>
+  </div>
+}

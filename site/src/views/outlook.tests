@@ -1,0 +1,89 @@
+import test_tabs { BrowserTab, css, wait }
+import ../driving { names, open_with, totals, type_in_cell }
+import ../rules/examples { small_plan }
+import ../rules/plan { Plan }
+
+with test_tabs
+
+fn says(tab: BrowserTab, card: Str) -> List<Text> {
+  tab.texts(css(".{card} :is(.headline > *, .reason)"))
+}
+
+// Each of them costs 300, 320, 300 and 340.
+fn plan_for_day_girls(tab: BrowserTab) {
+  tab.type("Starting in", "2027")
+  tab.type("Through", "Form 4")
+  tab.type("At", "Lake Day")
+}
+
+test "the tightest year moves as a row is reshaped" {
+  tab = open_with(small_plan())
+  expect says(tab, "tightest-year")
+    == ["2029", "TSh 1,060 left", "Every promise is paid for, through 2030."]
+  type_in_cell(tab, 1, 5, "pause")
+  expect says(tab, "tightest-year")
+    == ["2027", "TSh 2,160 left", "Every promise is paid for, through 2031."]
+}
+
+test "a fund that runs out says when, and takes nobody" {
+  tab = open_with(Plan { ..small_plan(), in_bank: -700 })
+  expect says(tab, "tightest-year")
+    == ["2029", "TSh 640 short", "The fund runs out in 2028. It needs TSh 640 more."]
+  expect says(tab, "intake")
+    == ["0", "new scholars", "The promises already made have to be paid for first."]
+  expect tab.texts(css("tfoot .short")) == ["-80", "-640"] and tab.count(css(".promise")) == 0
+}
+
+test "the cushion isn't spent" {
+  tab = open_with(Plan { ..small_plan(), cushion: 1100 })
+  expect says(tab, "tightest-year")[2]
+    == "The fund falls below its cushion in 2029. It needs TSh 40 more."
+}
+
+test "the largest intake follows who they would be" {
+  tab = open_with(Plan { ..small_plan(), in_bank: 3000 })
+  expect says(tab, "intake")
+    == ["0", "new scholars", "The first would leave the fund TSh 3,220 short in 2033."]
+  plan_for_day_girls(tab)
+  expect says(tab, "intake")
+    == ["3", "new scholars", "One more would leave the fund TSh 620 short in 2029."]
+  expect totals(tab, "proposed") == ["3,260", "1,760", "300", "720", "720"]
+  tab.type("From", "Form 5")
+  expect tab.value("At") == "" and tab.value("Through") == "form5"
+  expect says(tab, "intake")[0] == "1"
+}
+
+test "a proposal shrinks when a promise needs its money" {
+  tab = open_with(Plan { ..small_plan(), in_bank: 3000 })
+  plan_for_day_girls(tab)
+  tab.type("Scholars to propose", "2")
+  expect tab.is_visible("Promise 2 places")
+  type_in_cell(tab, 2, 7, "repeat")
+  expect tab.is_visible("Promise 1 place")
+  expect totals(tab, "proposed") == ["3,860", "3,000", "2,140", "1,180", "1,180"]
+}
+
+test "a promise adds its scholars once, and can be undone" {
+  tab = open_with(Plan { ..small_plan(), in_bank: 3000 })
+  plan_for_day_girls(tab)
+  tab.type("Scholars to propose", "1")
+  tab.double_click("Promise 1 place")
+  expect names(tab) == ["Asha", "Neema", "New scholar 1"]
+  expect totals(tab, "total") == ["2,140", "3,860", "3,860", "1,900", "0"]
+  expect says(tab, "intake")[0] == "2"
+  tab.click("Undo")
+  expect names(tab) == ["Asha", "Neema"]
+}
+
+test "the chart's bars are to scale" {
+  tab = open_with(Plan { ..small_plan(), in_bank: 3500, cushion: 500 })
+  plan_for_day_girls(tab)
+  expect tab.texts(css(".chart .brief")) == ["4,660", "4,120", "3,560", "5,000"]
+  wait(1s)
+  track = tab.bounding_box(css(".chart .tightest .track"))
+  for (part, from, width) in [("kept", 0.0, 800.0), ("used", 800.0, 2760.0)] {
+    drawn = tab.bounding_box(css(".chart .tightest .{part}"))
+    expect (drawn.x - track.x - track.width * from / 5000.0).abs() < 1.0
+    expect (drawn.width - track.width * width / 5000.0).abs() < 1.0
+  }
+}
