@@ -29,9 +29,16 @@ pub fn select(place: Place) {
   Window.scroll_into_view(cell_id)
 }
 
-pub fn select_first_if_none() {
+fn select_first_if_none() {
   if @row is none and listing.rows.first() is some(first) {
     select(Place { scholar: first.scholar.id, column: :name })
+  }
+}
+
+pub fn select_newest() {
+  listing.table.show(listing.table.shown_query.unfiltered())
+  if fund.plan.scholars.last() is some(newest) {
+    select(Place { scholar: newest.id, column: :name })
   }
 }
 
@@ -46,6 +53,15 @@ pub fn move(to: cells.Move) {
 }
 
 pub fn current_text() -> Text? { cell_text(try @row?.scholar, fund.plan.prices, @column) }
+
+pub action copy_cell() {
+  skip if running
+
+  text = current_text() else return
+  if not await Clipboard.write(text) {
+    toasts.show("This browser wouldn't copy it.", kind: :warning)
+  }
+}
 
 // A name is usually corrected, and anything else is replaced.
 pub fn open() {

@@ -57,3 +57,8 @@ body { background: var(--paper) }
 }
 
 .toolbar { display: flex; flex-wrap: wrap; align-items: center; gap: 0.5rem }
+.toolbar .end { margin-inline-start: auto }
+.workspace .empty { border: 1px dashed var(--border); border-radius: 10px }
+
+dialog form { width: min(26rem, 100%) }
+dialog .pasted { min-height: 9rem; max-height: 40vh }

@@ -111,6 +111,12 @@ fn promise_through(id: Int, grade: Grade) {
   if problem is some(reason) { toasts.show(reason, kind: :warning) }
 }
 
+fn remove(scholar: Scholar) {
+  fund.change(it => it.scholars.retain(other => other.id != scholar.id))
+  toasts.show("Removed {scholar.name}. Undo brings her back.")
+  Window.focus(cursor.grid_id)
+}
+
 view AboutScholar(row: Row) {
   live course = row.scholar.path.course
   live graduation = fund.plan.this_year + row.scholar.path.length() - 1
@@ -131,5 +137,12 @@ view AboutScholar(row: Row) {
       </select>
     </label>
     <button class="small" on.click={cursor.open()}><Icon name={icons.pencil}/>"Edit cell"</button>
+    <button
+      class="small ghost"
+      aria-label="Remove {row.scholar.name}"
+      on.click={remove(row.scholar)}
+    >
+      <Icon name={icons.trash_2}/>"Remove"
+    </button>
   </div>
 }

@@ -1,25 +1,43 @@
-// The grid of scholars and years.
+// The Scholars tab: the grid, with what goes above and below it.
 import icons { Icon }
 import extra/data_table
-import extra/data_table/cells
-import ../cursor { Place }
 import ../fund
 import ../listing
 import ../rules/grades { Stage }
-import ../rules/projection { Row }
-import ../rules/typing { Column, cell_text }
-import ./cell_editor { CellEditor }
+import ./adding { AddScholar, PasteList }
 import ./inspector { Inspector }
-import ./totals { Totals }
-import ./year_cell { YearCell }
+import ./sheet { Sheet }
+
+type Adding = one | list(pasted: Text)
 
 pub view Roster() {
+  var adding: Adding? = none
+
   <div class="toolbar">
     <data_table.Search table={listing.table} label="Find a scholar or school"/>
+    <button class="ghost end" on.click={@adding = :list("")}>
+      <Icon name={icons.clipboard_list}/>"Paste a list"
+    </button>
+    <button on.click={@adding = :one}><Icon name={icons.plus}/>"Add scholar"</button>
   </div>
-  <Inspector/>
-  <Sheet/>
-  <Legend/>
+  if fund.plan.scholars.is_empty() {
+    <div class="empty">
+      <Icon name={icons.graduation_cap}/>
+      <h2>"No scholars yet"</h2>
+      <p>
+        "List your schools under Schools & costs. Then add each girl with this year's grade and school, and her row fills in through graduation."
+      </p>
+    </div>
+  } else {
+    <Inspector/>
+    <Sheet on.paste_list={@adding = :list(value)}/>
+    <Legend/>
+  }
+  match @adding {
+    some(:one) => <AddScholar on.close={@adding = none}/>
+    some(:list(pasted)) => <PasteList pasted={pasted} on.close={@adding = none}/>
+    none => {}
+  }
 }
 
 view Legend() {
@@ -32,88 +50,4 @@ view Legend() {
     <li><Icon name={icons.graduation_cap}/>"Last year"</li>
     <li>"≈ Estimated until she has a school"</li>
   </ul>
-}
-
-fn press(event: KeyEvent) {
-  has_modifier = event.ctrl or event.meta
-  if cells.move_for(event.key, has_modifier, false) is some(move) {
-    cursor.move(move)
-  } else if event.key is "Enter" | "F2" {
-    cursor.open()
-  } else if event.key is "Delete" | "Backspace" {
-    cursor.enter("")
-  } else if event.key.char_count() == 1 and not has_modifier {
-    // A quick typist's second key can arrive before the editor has the focus.
-    cursor.begin("{cursor.draft else ""}{event.key}")
-  } else {
-    return
-  }
-
-  event.prevent_default()
-}
-
-view Sheet() {
-  <div class="sheet">
-    <table
-      id={cursor.grid_id}
-      role="grid"
-      tabindex="0"
-      aria-label="Scholars and years"
-      aria-activedescendant={if cursor.row is none { none } else { cursor.cell_id }}
-      on.keydown={if event.target_is_self { press(event) }}
-    >
-      <thead>
-        <tr>
-          for index, column in listing.columns key index {
-            <data_table.Header table={listing.table} index={index} column={column}/>
-          }
-          for year in 0..fund.projected.years.size {
-            <th scope="col" class="year" class.tightest={year == fund.tightest_year}>
-              "{fund.plan.this_year + year}"
-            </th>
-          }
-        </tr>
-      </thead>
-      <tbody>
-        for row in listing.rows key row.scholar.id {
-          <ScholarRow
-            row={row}
-            current={if cursor.row?.scholar.id == row.scholar.id { cursor.column } else { none }}
-          />
-        }
-      </tbody>
-      <Totals/>
-    </table>
-  </div>
-}
-
-// `current` is the cursor's column, if it's in this row.
-view ScholarRow(row: Row, current: Column?) {
-  <tr class.current={current is not none}>
-    for position in 0..Column.year(row.cells.size).position() {
-      column = Column.at(position)
-      <GridCell row={row} column={column} is_current={current == column}/>
-    }
-  </tr>
-}
-
-view GridCell(row: Row, column: Column, is_current: Bool) {
-  <td
-    id={if is_current { cursor.cell_id } else { none }}
-    role="gridcell"
-    class.name={column is :name}
-    class.year={column is :year(_)}
-    aria-selected={is_current}
-    on.click={if not is_current { cursor.select(Place { scholar: row.scholar.id, column }) }}
-    on.dblclick={if cursor.draft is none { cursor.open() }}
-  >
-    if column is :year(year) {
-      <YearCell row={row} year={year}/>
-    } else {
-      <span class="words">{cell_text(row.scholar, fund.plan.prices, column)}</span>
-    }
-    if is_current and cursor.draft is some(draft) {
-      <CellEditor key={row.scholar.id} scholar={row.scholar} column={column} draft={draft}/>
-    }
-  </td>
 }

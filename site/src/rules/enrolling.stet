@@ -1,0 +1,58 @@
+// Adds the scholars who have already been promised, one at a time or from a pasted list. Unlike an
+// intake, they're never refused for lack of money, since the grid has to tell the truth.
+import csv
+import unicode
+import ./course { Course, SchoolId }
+import ./grades { Grade }
+import ./path { Path }
+import ./plan { Plan, Scholar }
+import ./reading { Refusal, grade_named, school_named }
+import ./typing { checked_name }
+
+// A name that's already in the grid is refused, because counting a girl twice is an easy slip.
+pub fn enroll(edit plan: Plan, typed_name: Str, grade: Grade, school: SchoolId?) {
+  name = checked_name(typed_name)
+  key = unicode.name_key(name)
+  if plan.scholars.any(scholar => unicode.name_key(scholar.name) == key) {
+    fail Refusal {
+      reason: "{name} is already in the grid. If this is another girl, add a middle name.",
+    }
+  }
+
+  if plan.prices.school(school) is some(found) and not found.offers(grade) {
+    fail Refusal { reason: "{found.name} doesn't teach {grade.label}." }
+  }
+
+  id = plan.next_scholar_id()
+  plan.scholars.push(Scholar { id, name, path: Path { course: Course(grade, :form6, school) } })
+}
+
+fn cells_of(line: Str) -> List<Text> {
+  rows = csv.rows(line, if line.has('\t') { '\t' } else { ',' }) catch _ {
+    fail Refusal { reason: "Its quotation marks don't match." }
+  }
+
+  rows.flat_map(row => row.map(cell => Text(unicode.trim(cell))))
+}
+
+fn enroll_line(edit plan: Plan, line: Str) {
+  cells = cells_of(line)
+  if cells.all(cell => cell.is_empty()) { return }
+  [name, grade, ..] = cells else fail Refusal { reason: "Give a name, a grade and a school." }
+  is_heading = grade.equals_no_case_ascii("grade")
+  if not is_heading {
+    enroll(edit plan, name, grade_named(grade), school_named(plan.prices, cells.get(2) else ""))
+  }
+}
+
+// Each line has a name, a grade and perhaps a school, between tabs or commas.
+pub fn with_list(plan: Plan, text: Str) -> Plan {
+  var changed = plan
+  for index, line in text.lines() {
+    enroll_line(edit changed, line) catch refusal {
+      fail Refusal { reason: "Line {index + 1}: {refusal.reason}" }
+    }
+  }
+
+  changed
+}

@@ -1,0 +1,112 @@
+// The grid of scholars and years, and its keys.
+import extra/data_table
+import extra/data_table/cells
+import extra/data_table/clipboard_text
+import ../cursor { Place }
+import ../fund
+import ../listing
+import ../rules/projection { Row }
+import ../rules/typing { Column, cell_text }
+import ./cell_editor { CellEditor }
+import ./totals { Totals }
+import ./year_cell { YearCell }
+
+fn press(event: KeyEvent) {
+  has_modifier = event.ctrl or event.meta
+  if cells.move_for(event.key, has_modifier, false) is some(move) {
+    cursor.move(move)
+  } else if event.key is "Enter" | "F2" {
+    cursor.open()
+  } else if event.key is "Delete" | "Backspace" {
+    cursor.enter("")
+  } else if event.key == "c" and has_modifier {
+    cursor.copy_cell()
+  } else if event.key.char_count() == 1 and not has_modifier {
+    // A quick typist's second key can arrive before the editor has the focus.
+    cursor.begin("{cursor.draft else ""}{event.key}")
+  } else {
+    return
+  }
+
+  event.prevent_default()
+}
+
+pub view Sheet(on.paste_list: Text) {
+  fn paste(event: TextEvent) {
+    if event.in_text_field or event.text.is_blank() { return }
+    event.prevent_default()
+    if clipboard_text.read(event.text) is [[only]] {
+      cursor.enter(only)
+    } else {
+      on.paste_list(event.text)
+    }
+  }
+
+  <div class="sheet">
+    <table
+      id={cursor.grid_id}
+      role="grid"
+      tabindex="0"
+      aria-label="Scholars and years"
+      aria-activedescendant={if cursor.row is none { none } else { cursor.cell_id }}
+      on.keydown={if event.target_is_self { press(event) }}
+      on.paste={paste(event)}
+    >
+      <thead>
+        <tr>
+          for index, column in listing.columns key index {
+            <data_table.Header table={listing.table} index={index} column={column}/>
+          }
+          for year in 0..fund.projected.years.size {
+            <th scope="col" class="year" class.tightest={year == fund.tightest_year}>
+              "{fund.plan.this_year + year}"
+            </th>
+          }
+        </tr>
+      </thead>
+      <tbody>
+        for row in listing.rows key row.scholar.id {
+          <ScholarRow
+            row={row}
+            current={if cursor.row?.scholar.id == row.scholar.id { cursor.column } else { none }}
+          />
+        }
+        if listing.rows.is_empty() {
+          <tr><td colspan="3" class="muted">"No scholar matches that search."</td></tr>
+        }
+      </tbody>
+      <Totals/>
+    </table>
+  </div>
+}
+
+// `current` is the cursor's column, if it's in this row.
+view ScholarRow(row: Row, current: Column?) {
+  <tr class.current={current is not none}>
+    for position in 0..Column.year(row.cells.size).position() {
+      column = Column.at(position)
+      <GridCell row={row} column={column} is_current={current == column}/>
+    }
+  </tr>
+}
+
+view GridCell(row: Row, column: Column, is_current: Bool) {
+  <td
+    id={if is_current { cursor.cell_id } else { none }}
+    role="gridcell"
+    class.name={column is :name}
+    class.year={column is :year(_)}
+    aria-selected={is_current}
+    on.click={if not is_current { cursor.select(Place { scholar: row.scholar.id, column }) }}
+    on.dblclick={if cursor.draft is none { cursor.open() }}
+  >
+    if column is :year(year) {
+      <YearCell row={row} year={year}/>
+    } else {
+      <span class="words">{cell_text(row.scholar, fund.plan.prices, column)}</span>
+    }
+    if is_current and cursor.draft is some(draft) {
+      <CellEditor key={row.scholar.id} scholar={row.scholar} column={column} draft={draft}/>
+    }
+  </td>
+}
