@@ -2,6 +2,7 @@
 @import "./styles/frame.css";
 @import "./styles/sheet.css";
 @import "./styles/outlook.css";
+@import "./styles/forms.css";
 
 @palette { color: #0b6b5d; gray: warm }
 

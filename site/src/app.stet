@@ -1,8 +1,10 @@
 // A planner for a scholarship fund, which promises each girl support until she finishes school.
 import icons { Icon }
 import widgets/shortcuts
+import widgets/tabs
 import widgets/toasts
 import ./fund
+import ./views/income { Income }
 import ./views/intake_card { IntakeCard }
 import ./views/outlook { Outlook }
 import ./views/roster { Roster }
@@ -53,8 +55,35 @@ view Page() {
         <Icon name={icons.redo_2}/>
       </button>
     </header>
-    <main class="workspace"><Roster/></main>
+    <Workspace/>
     <aside class="outlook" aria-label="Outlook"><Outlook/><IntakeCard/></aside>
     <toasts.ToastList/>
   </div>
+}
+
+table Tab  | label: Str {
+  scholars | "Scholars"
+  income   | "Income"
+}
+
+view Workspace() {
+  var tab = Tab.scholars
+
+  <main class="workspace">
+    <tabs.Tabs
+      id="parts"
+      aria-label="Parts of the plan"
+      items={Tab.all}
+      selected={@tab}
+      on.select={@tab = value}
+    >
+      view label(item) { {item.label} }
+    </tabs.Tabs>
+    <tabs.Panel id="parts" class="tab-{@tab.name}">
+      match @tab {
+        :scholars => <Roster/>
+        :income => <Income/>
+      }
+    </tabs.Panel>
+  </main>
 }

@@ -39,3 +39,8 @@ pub fn type_in_cell(tab: BrowserTab, row: Int, column: Int, text: Str) {
   tab.type(css(".cell-editor"), text)
   tab.press("enter")
 }
+
+pub fn fill(tab: BrowserTab, field: Str, text: Str) {
+  tab.type(field, text)
+  tab.press("enter")
+}

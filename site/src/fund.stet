@@ -2,6 +2,7 @@
 import locale
 import storage
 import extra/undo
+import widgets/toasts
 import ./rules/course { TooLong, max_classes }
 import ./rules/intake { Places, admit }
 import ./rules/path { max_pauses }
@@ -80,6 +81,10 @@ pub fn change(make_change: fn(edit Plan) fails Refusal | TooLong) -> ignorable T
   }
 
   none
+}
+
+pub fn change_or_warn(make_change: fn(edit Plan) fails Refusal | TooLong) {
+  if change(make_change) is some(reason) { toasts.show(reason, kind: :warning) }
 }
 
 pub fn change_scholar(

@@ -56,6 +56,17 @@ body { background: var(--paper) }
   padding: 0.75rem 1.25rem;
 }
 
+[role="tabpanel"] { display: flex; flex: 1; flex-direction: column; gap: 0.6rem; min-height: 0; margin: 0; padding: 0 }
+[role="tabpanel"]:not(.tab-scholars) { overflow-y: auto }
+[role="tablist"] { flex: none; margin: 0 }
+
+/* Where there's room, the grid's toolbar shares a line with the tabs. */
+@media (min-width: 78rem) {
+  .workspace { position: relative }
+  [role="tablist"] { height: 2.5rem; border: 0; box-shadow: none }
+  .toolbar { position: absolute; top: 0.75rem; right: 1.25rem }
+}
+
 .toolbar { display: flex; flex-wrap: wrap; align-items: center; gap: 0.5rem }
 .toolbar .end { margin-inline-start: auto }
 .workspace .empty { border: 1px dashed var(--border); border-radius: 10px }

@@ -1,13 +1,15 @@
 // All that the coordinator has typed, and what it means for the fund's money in any one year.
+import fields
 import json { Json }
 import ./path { Path }
 import ./prices { Prices }
 
 pub const max_amount = 1_000_000_000_000
+pub const last_year = 2200
 
 pub type Amount = Int where 0 <= it <= max_amount
 pub type Balance = Int where -max_amount <= it <= max_amount
-pub type CalendarYear = Int where 2000 <= it <= 2200
+pub type CalendarYear = Int where 2000 <= it <= last_year
 
 pub data Scholar is Json { key id: Int, name: Text, path: Path }
 
@@ -21,6 +23,8 @@ pub data Pledge is Json {
   last: CalendarYear,
   is_counted: Bool = true,
 } where first <= last
+
+pub Pledge is fields.Fields
 
 // `in_bank` is what the fund had as `this_year` began. `cushion` is the least that it may ever
 // hold.

@@ -1,0 +1,60 @@
+import test_tabs { BrowserTab, css }
+import ../driving { fill, open_with }
+import ../rules/examples { small_plan }
+
+with test_tabs
+
+fn open_income() -> BrowserTab {
+  tab = open_with(small_plan())
+  tab.click("Income")
+  tab
+}
+
+fn left(tab: BrowserTab) -> List<Text> { tab.texts(css(".chart .brief")) }
+
+test "the bank balance and the cushion can be typed in short" {
+  tab = open_income()
+  fill(tab, "In the bank", "1.5k")
+  expect tab.value("In the bank") == "1,500" and left(tab) == ["2,660", "2,120", "1,560", "3,000"]
+  fill(tab, "Cushion", "2k")
+  expect tab.texts(css(".chart .short .when")) == ["2029"]
+}
+
+test "an amount that can't be read is turned down" {
+  tab = open_income()
+  for typed in ["lots", "-5", "", "2000000000000"] {
+    fill(tab, "Amount from Rotary", typed)
+    expect tab.value("Amount from Rotary") == "3,000"
+  }
+
+  expect tab.has_text(css(".toasts"), "“lots” wasn't taken.") and tab.is_disabled("Undo")
+}
+
+test "a new pledge pays in its own years" {
+  tab = open_income()
+  tab.click("Add pledge")
+  expect tab.is_focused("Name of Donor 2")
+  fill(tab, "Name of Donor 2", "Lions")
+  fill(tab, "Amount from Lions", "100")
+  tab.type("First year from Lions", "2028")
+  expect tab.value("Last year from Lions") == "2028"
+  tab.type("Last year from Lions", "2029")
+  expect left(tab) == ["2,160", "1,720", "1,260", "2,700"]
+  tab.click("Remove Lions")
+  expect left(tab) == ["2,160", "1,620", "1,060", "2,500"]
+}
+
+test "a pledge can be switched off and on" {
+  tab = open_income()
+  tab.click("Count Rotary")
+  expect left(tab) == ["-840", "-4,380", "-7,940", "-9,500"]
+  tab.click("Count Rotary")
+  expect left(tab)[0] == "2,160"
+}
+
+test "an amount that's left half entered is kept when the tab changes" {
+  tab = open_income()
+  tab.type("In the bank", "2000")
+  tab.click("Scholars")
+  expect left(tab)[0] == "3,160"
+}

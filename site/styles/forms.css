@@ -1,0 +1,11 @@
+/* The tabs for income and costs. */
+.panel { flex: none; padding: 1rem; border: 1px solid var(--rule); border-radius: 10px; background: var(--surface) }
+.panel h2 { margin: 0; font-size: 1.2rem }
+.panel hgroup { display: block }
+.panel hgroup p { margin: 0; color: var(--muted-foreground); font-size: 0.87rem }
+.panel > header { display: flex; flex-wrap: wrap; align-items: center; justify-content: space-between; gap: 0.5rem; margin-bottom: 0.6rem }
+.panel td :is(input:not([type="checkbox"]), select) { width: 100%; min-width: 5.5rem }
+.panel td:first-child input { min-width: 11rem }
+
+.pairs { display: grid; grid-template-columns: repeat(auto-fill, minmax(var(--least, 17rem), 1fr)); align-items: start; gap: 0.75rem 1rem; margin-top: 0.6rem }
+.shillings { min-width: 0; text-align: right; font-variant-numeric: tabular-nums }
