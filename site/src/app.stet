@@ -4,6 +4,7 @@ import widgets/shortcuts
 import widgets/tabs
 import widgets/toasts
 import ./fund
+import ./views/costs { Costs }
 import ./views/income { Income }
 import ./views/intake_card { IntakeCard }
 import ./views/outlook { Outlook }
@@ -64,6 +65,7 @@ view Page() {
 table Tab  | label: Str {
   scholars | "Scholars"
   income   | "Income"
+  costs    | "Schools & costs"
 }
 
 view Workspace() {
@@ -83,6 +85,7 @@ view Workspace() {
       match @tab {
         :scholars => <Roster/>
         :income => <Income/>
+        :costs => <Costs/>
       }
     </tabs.Panel>
   </main>

@@ -1,4 +1,5 @@
 // What a year of study costs. Every amount is a whole number of Tanzanian shillings.
+import fields
 import json { Json }
 import ./course { Class, SchoolId }
 import ./grades { Grade, Stage }
@@ -23,6 +24,8 @@ pub table Teaches | label: Str        | first: Grade | last: Grade {
 }
 
 pub data School is Json { key id: SchoolId, name: Text, teaches: Teaches, rates: Rates }
+
+pub School is fields.Fields
 
 pub fn School.offers(self, grade: Grade) -> Bool {
   Int(@teaches.first) <= Int(grade) <= Int(@teaches.last)

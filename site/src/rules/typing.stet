@@ -33,15 +33,17 @@ pub fn checked_name(typed: Str) -> Text {
 
 fn begins(word: Str, typed: Str) -> Bool { word.starts_with(typed.lower_ascii()) }
 
-// "r" is enough for a repeat, and "p" for a pause.
-fn read_entry(prices: Prices, typed: Str) -> Entry {
+// Any entry but a school's name. "r" is enough for a repeat, and "p" for a pause.
+fn read_word(typed: Str) -> Entry? {
   text = unicode.trim(typed)
   if text.is_empty() { return :clear }
   if begins("repeat", text) { return :repeat }
-  if begins("pause", text) or begins("paused", text) { return :pause }
-  if read_grade(text) is some(grade) { return :grade(grade) }
-  :transfer(school_named(prices, text))
+  if begins("paused", text) { return :pause }
+  if unicode.name_key(text) == unicode.name_key(no_school) { return Entry.transfer(none) }
+  Entry.grade(try read_grade(text))
 }
+
+pub fn is_reserved(name: Str) -> Bool { read_word(name) is not none }
 
 // The grade and the school are those of her next class, even if she's away this year.
 pub fn typed_into(scholar: Scholar, prices: Prices, column: Column, typed: Str) -> Scholar {
@@ -50,7 +52,7 @@ pub fn typed_into(scholar: Scholar, prices: Prices, column: Column, typed: Str) 
     :name => return Scholar { ..scholar, name: checked_name(typed) }
     :grade => (first_year, Entry.grade(grade_named(typed)))
     :school => (first_year, Entry.transfer(school_named(prices, typed)))
-    :year(year) => (year, read_entry(prices, typed))
+    :year(year) => (year, read_word(typed) else Entry.transfer(school_named(prices, typed)))
   }
 
   Scholar { ..scholar, path: reshaped(scholar.path, prices, year, entry) }

@@ -10,7 +10,7 @@ import ./shillings_field { ShillingsField }
 const years_offered = 25
 
 const columns: List<data_table.Column> = [
-  data_table.column("donor", "Donor"),
+  data_table.column("donor", "Donor", width: 270),
   data_table.column("amount", "TSh a year"),
   data_table.column("first", "First year"),
   data_table.column("last", "Last year"),

@@ -1,0 +1,56 @@
+// Changes to the list of schools.
+import unicode
+import ./course { SchoolId }
+import ./grades { Stage }
+import ./plan { Plan }
+import ./prices { Prices, School }
+import ./reading { Refusal }
+import ./typing { checked_name, is_reserved }
+
+fn is_taken(prices: Prices, name: Str) -> Bool {
+  prices.schools.any(school => unicode.name_key(school.name) == unicode.name_key(name))
+}
+
+// It starts at the estimates, so that a school whose prices are forgotten isn't taken to be free.
+pub fn new_school(prices: Prices) -> School {
+  var id = (prices.schools.map(school => school.id).max() else 0) + 1
+  while is_taken(prices, "School {id}") { id += 1 }
+  School {
+    id,
+    name: "School {id}",
+    teaches: :secondary,
+    rates: prices.estimates[Int(Stage.o_level)],
+  }
+}
+
+// A school is chosen by typing its name in a cell, so no name may mean anything else there.
+pub fn renamed(school: School, prices: Prices, typed: Str) -> School {
+  name = checked_name(typed)
+  is_its_own = unicode.name_key(name) == unicode.name_key(school.name)
+  if not is_its_own and is_taken(prices, name) {
+    fail Refusal { reason: "There's already a school called {name}." }
+  }
+
+  if is_reserved(name) {
+    fail Refusal { reason: "“{name}” means something else in the grid." }
+  }
+
+  School { ..school, name }
+}
+
+// How many scholars will spend at least a year there.
+pub fn scholars_at(plan: Plan, id: SchoolId) -> Size {
+  plan.scholars.count(
+    scholar => scholar.path.course.classes.any(class => plan.prices.school_for(class)?.id == id)
+  )
+}
+
+// Its scholars are left to be placed, and won't be sent to a later school that's given its id.
+pub fn remove_school(edit plan: Plan, id: SchoolId) {
+  plan.prices.schools.retain(school => school.id != id)
+  for edit scholar in plan.scholars {
+    for at in 0..scholar.path.course.classes.size {
+      if scholar.path.course.classes[at].school == id { scholar.path.course.transfer(at, none) }
+    }
+  }
+}

@@ -1,0 +1,19 @@
+import ./examples { hill, lake, small_plan, small_prices, town }
+
+test "a school's name has to be its own" {
+  prices = small_prices()
+  expect renamed(prices.schools[0], prices, "HILL GIRLS").name == "HILL GIRLS"
+  for typed in ["lake day", "", "Pause", "r", "Form 1", "to be placed"] {
+    expect renamed(prices.schools[0], prices, typed) fails Refusal { .. }
+  }
+}
+
+test "a new school doesn't inherit a removed one's scholars" {
+  var plan = small_plan()
+  expect [hill, lake, town].map(id => scholars_at(plan, id)) == [1, 1, 0]
+  remove_school(edit plan, town)
+  remove_school(edit plan, lake)
+  added = new_school(plan.prices)
+  plan.prices.schools.push(added)
+  expect added.id == lake and scholars_at(plan, lake) == 0 and scholars_at(plan, hill) == 1
+}

@@ -1,0 +1,52 @@
+import test_tabs { BrowserTab, css }
+import ../driving { costs, fill, open_with, type_in_cell }
+import ../rules/examples { small_plan }
+
+with test_tabs
+
+fn open_costs() -> BrowserTab {
+  tab = open_with(small_plan())
+  tab.click("Schools & costs")
+  tab
+}
+
+test "each price reaches the years that it's for" {
+  tab = open_costs()
+  fill(tab, "Fees at Hill Girls", "2k")
+  fill(tab, "Boarding at Lake Day", "5")
+  fill(tab, "Fees for Form 5–6", "3000")
+  fill(tab, "Boarding for Form 5–6", "100")
+  fill(tab, "ACSEE, Form 6", "1")
+  tab.click("Scholars")
+  expect costs(tab, 1) == ["2,500", "2,540", "2,500", "2,501"]
+  expect costs(tab, 2) == ["345", "3,100", "3,101"]
+}
+
+test "prices can rise each year" {
+  tab = open_costs()
+  tab.type("Yearly rise", "10%")
+  tab.click("Scholars")
+  expect costs(tab, 1) == ["1,500", "1,694", "1,815", "2,078"]
+}
+
+test "a new school can be transferred to" {
+  tab = open_costs()
+  tab.click("Add school")
+  fill(tab, "Name of School 4", "hill girls")
+  expect tab.is_visible("There's already a school called hill girls.")
+  expect tab.value("Name of School 4") == "School 4"
+  fill(tab, "Name of School 4", "Pugu High")
+  tab.click("Scholars")
+  type_in_cell(tab, 2, 5, "pugu")
+  expect costs(tab, 2) == ["340", "900", "960"]
+}
+
+test "a scholar whose school goes, or stops teaching her grade, is still paid for" {
+  tab = open_costs()
+  tab.type("Grades at Hill Girls", "Form 1–4")
+  tab.click("Remove Lake Day")
+  expect tab.has_text(css(".toasts"), "Removed Lake Day, which leaves 1 scholar to be placed.")
+  tab.click("Scholars")
+  expect costs(tab, 1) == ["1,500", "1,540", "2,000", "2,060"]
+  expect costs(tab, 2) == ["940", "2,000", "2,060"]
+}
