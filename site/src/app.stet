@@ -1,5 +1,5 @@
 // A planner for a scholarship fund, which promises each girl support until she finishes school.
-import icons { Icon }
+import widgets/dialog
 import widgets/shortcuts
 import widgets/tabs
 import widgets/toasts
@@ -7,6 +7,7 @@ import ./fund
 import ./views/costs { Costs }
 import ./views/income { Income }
 import ./views/intake_card { IntakeCard }
+import ./views/masthead { Masthead }
 import ./views/outlook { Outlook }
 import ./views/roster { Roster }
 
@@ -31,33 +32,10 @@ view Page() {
       }
     }
   >
-    <header class="masthead">
-      <span class="emblem"><Icon name={icons.graduation_cap}/></span>
-      <hgroup>
-        <h1>"Scholarship Promise Planner"</h1>
-        <p>"{fund.plan.name} · school year {fund.plan.this_year}"</p>
-      </hgroup>
-      <button
-        class="ghost icon"
-        aria-label="Undo"
-        title="Undo"
-        disabled={not fund.history.can_undo()}
-        on.click={fund.step_back()}
-      >
-        <Icon name={icons.undo_2}/>
-      </button>
-      <button
-        class="ghost icon"
-        aria-label="Redo"
-        title="Redo"
-        disabled={not fund.history.can_redo()}
-        on.click={fund.step_forward()}
-      >
-        <Icon name={icons.redo_2}/>
-      </button>
-    </header>
+    <Masthead/>
     <Workspace/>
     <aside class="outlook" aria-label="Outlook"><Outlook/><IntakeCard/></aside>
+    <dialog.ConfirmDialog/>
     <toasts.ToastList/>
   </div>
 }

@@ -37,6 +37,10 @@ pub fn Course.first(self) -> Class { @classes[0] }
 
 pub fn Course.last(self) -> Class { @classes[@classes.size - 1] }
 
+pub fn Course.after_first(self) -> Course? {
+  if @classes.size == 1 { none } else { Course { classes: @classes[1..] } }
+}
+
 pub fn Course.is_repeat(self, at: Size) -> Bool {
   0 < at < @classes.size and @classes[at].grade == @classes[at - 1].grade
 }
