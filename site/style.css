@@ -3,6 +3,7 @@
 @import "./styles/sheet.css";
 @import "./styles/outlook.css";
 @import "./styles/forms.css";
+@import "./styles/small_and_print.css";
 
 @palette { color: #0b6b5d; gray: warm }
 

@@ -60,6 +60,11 @@ view Workspace() {
       view label(item) { {item.label} }
     </tabs.Tabs>
     <tabs.Panel id="parts" class="tab-{@tab.name}">
+      if fund.is_unreadable {
+        <p class="alert danger" role="alert">
+          "The plan that's saved in this browser can't be read, so this is the sample. Open a backup from the Plan menu."
+        </p>
+      }
       match @tab {
         :scholars => <Roster/>
         :income => <Income/>

@@ -4,6 +4,7 @@ import storage
 import extra/undo
 import widgets/toasts
 import ./rules/course { TooLong, max_classes }
+import ./rules/documents { read_plan }
 import ./rules/intake { Places, admit }
 import ./rules/path { max_pauses }
 import ./rules/plan { CalendarYear, Plan, Scholar }
@@ -18,15 +19,20 @@ fn calendar_year() -> CalendarYear {
   (locale.local_date(Clock.now())?.year else 0).clamp(2020, 2150)
 }
 
-var opened_in = calendar_year()
+pub var opened_in = calendar_year()
 
 pub var history = undo.History<Plan>.new(max_steps: 100)
 
 // The history is dropped when another tab saves, or Undo would erase that tab's work.
-live saved =
-  storage.slot("promise-planner", sample_plan(@opened_in), on.outside_change: @history.clear())
+live saved = storage.slot(
+  "promise-planner",
+  sample_plan(@opened_in),
+  from_text: read_plan,
+  on.outside_change: @history.clear(),
+)
 
 pub live plan = @saved.value
+pub live is_unreadable = @saved.is_unreadable
 pub live years_promised = @plan.years_promised()
 
 // Who the new scholars would be is only a question that's being asked, so it's no step of Undo.

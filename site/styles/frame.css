@@ -32,7 +32,9 @@ body { background: var(--paper) }
 .masthead p { margin: 0; font-size: 0.82rem; color: #bfdcd5; overflow-wrap: anywhere }
 
 .masthead > button { color: #fff }
-.masthead > button:hover:enabled { background: #fff2 }
+.masthead > button:is(:hover:enabled, [aria-expanded="true"]) { background: #fff2 }
+
+.masthead > button.invite, .masthead > button.invite:hover:enabled { background: var(--gold); color: #2e2200; font-weight: 600 }
 
 .emblem {
   display: grid;

@@ -20,7 +20,7 @@
   vertical-align: middle;
 }
 
-.sheet tr > :first-child { position: sticky; left: 0; z-index: 1; padding-left: 0.8rem }
+.sheet tr > :first-child { position: sticky; left: 0; z-index: 1; padding-left: 0.8rem; border-right: 1px solid var(--rule) }
 .sheet thead { position: sticky; top: 0; z-index: 2 }
 .sheet thead th { height: 2.3rem; border-bottom: 1px solid var(--rule) }
 .sheet thead .year { min-width: 5.7rem; width: 11%; padding-right: 0.6rem; text-align: right; color: var(--foreground); font-weight: 700 }

@@ -6,6 +6,8 @@ import ./plan { CalendarYear, Plan, Pledge, Scholar }
 import ./prices { Price, Prices, Rates, School, Teaches }
 import ./typing { typed_into }
 
+pub const sample_name = "Sample fund"
+
 const mwanga = 1
 const upendo = 2
 const tumaini = 3
@@ -53,7 +55,7 @@ fn scholar(
 
 pub fn sample_plan(year: CalendarYear) -> Plan {
   Plan {
-    name: "Binti Asome Fund",
+    name: sample_name,
     this_year: year,
     in_bank: 24_000_000,
     cushion: 3_000_000,
@@ -103,4 +105,9 @@ pub fn sample_plan(year: CalendarYear) -> Plan {
       },
     ],
   }
+}
+
+// It keeps the sample's estimates, since estimates of 0 would make every promise look affordable.
+pub fn blank_plan(name: Str, year: CalendarYear) -> Plan {
+  Plan { name, this_year: year, prices: Prices { ..sample_prices(), schools: [] } }
 }

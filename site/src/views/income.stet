@@ -23,8 +23,15 @@ pub view Income() {
     data_table.table(fund.plan.pledges, pledge => "{pledge.id}", columns, is_paged: false)
 
   <section class="panel">
-    <h2>"In hand"</h2>
+    <h2>"The fund"</h2>
     <div class="pairs">
+      <label>
+        "Fund's name"
+        <input
+          value={fund.plan.name}
+          on.change={fund.change_or_warn(it => it.name = checked_name(value))}
+        />
+      </label>
       <label>
         "In the bank as {fund.plan.this_year} began"
         <ShillingsField

@@ -1,18 +1,32 @@
 // The bar along the top, with Undo and what can be done to the plan as a whole.
+import browser
 import icons { Icon }
+import json
 import locale
 import widgets/dialog
 import widgets/menus
 import ../fund
+import ../rules/documents { spreadsheet }
 import ../rules/new_year { a_year_on, graduating }
+import ../rules/sample { sample_name }
+import ./replacing { NewPlan, OpenBackup }
+
+type Replacing = with_new | with_backup
 
 pub view Masthead() {
+  var replacing: Replacing? = none
+
   <header class="masthead">
     <span class="emblem"><Icon name={icons.graduation_cap}/></span>
     <hgroup>
       <h1>"Scholarship Promise Planner"</h1>
       <p>"{fund.plan.name} · school year {fund.plan.this_year}"</p>
     </hgroup>
+    if fund.plan.name == sample_name {
+      <button class="invite" on.click={@replacing = :with_new}>"Start your own plan"</button>
+    } else if fund.plan.this_year < fund.opened_in {
+      <button class="invite" on.click={move_on()}>"{fund.plan.this_year} is over. Move on?"</button>
+    }
     <button
       class="ghost icon"
       aria-label="Undo"
@@ -34,8 +48,28 @@ pub view Masthead() {
     <menus.Menu class="ghost">
       view label() { "Plan" <Icon name={icons.chevron_down}/> }
       <menus.MenuItem on.click={move_on()}>"Move on to {fund.plan.this_year + 1}…"</menus.MenuItem>
+      <hr/>
+      <menus.MenuItem on.click={download(spreadsheet(fund.plan, fund.projected), "csv")}>
+        "Download as a spreadsheet"
+      </menus.MenuItem>
+      <menus.MenuItem on.click={Window.print()}>"Print"</menus.MenuItem>
+      <hr/>
+      <menus.MenuItem on.click={download(json.encode(fund.plan), "json")}>
+        "Save a backup"
+      </menus.MenuItem>
+      <menus.MenuItem on.click={@replacing = :with_backup}>"Open a backup…"</menus.MenuItem>
+      <menus.MenuItem on.click={@replacing = :with_new}>"Start a new plan…"</menus.MenuItem>
     </menus.Menu>
   </header>
+  match @replacing {
+    some(:with_new) => <NewPlan on.close={@replacing = none}/>
+    some(:with_backup) => <OpenBackup on.close={@replacing = none}/>
+    none => {}
+  }
+}
+
+fn download(text: Str, extension: Str) {
+  Files.download(File([text], "promises-{fund.plan.this_year}.{extension}"))
 }
 
 action move_on() {

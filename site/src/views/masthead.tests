@@ -1,6 +1,7 @@
 import test_tabs { BrowserTab, css, open_tab, role }
-import ../driving { grades, names, open_with, totals, type_in_cell }
+import ../driving { fill, grades, names, open_with, totals, type_in_cell }
 import ../rules/examples { small_plan }
+import ../rules/plan { Plan }
 
 with test_tabs
 
@@ -25,4 +26,61 @@ test "two tabs that both agree to move on move one year" {
   for tab in [first, second] { pick(tab, "Move on to 2028…") }
   for tab in [first, second] { tab.click("Move on") }
   expect second.texts(css("thead .year"))[0] == "2028"
+}
+
+test "a plan from an earlier year offers to move on" {
+  tab = open_with(Plan { ..small_plan(), this_year: 2001 })
+  tab.click("2001 is over. Move on?")
+  tab.click("Cancel")
+  expect tab.texts(css("thead .year"))[0] == "2001"
+}
+
+test "the sample makes way for a plan of one's own" {
+  tab = open_tab("/")
+  tab.click("Start your own plan")
+  tab.click("Start")
+  expect tab.is_visible("Type a name.")
+  fill(tab, "Your fund's name", "Elimu")
+  expect tab.is_visible("No scholars yet") and not tab.is_visible("Start your own plan")
+  expect tab.texts(css(".intake strong")) == ["0"]
+  tab.click("Undo")
+  expect names(tab).size == 11
+}
+
+test "a backup opens in another browser, and no other file does" {
+  home = open_with(small_plan())
+  pick(home, "Save a backup")
+  away = open_tab("/", browser: "laptop")
+  away.add_file("other.json", "application/json", "\{}".bytes)
+  away.add_file("backup.json", "application/json", home.downloads()[0].body)
+  pick(away, "Open a backup…")
+  away.type("Backup file", "other.json")
+  expect away.is_visible("That isn't a backup from this page. Nothing was changed.")
+  away.type("Backup file", "backup.json")
+  expect away.count(role(:dialog)) == 0 and totals(away, "left") == totals(home, "left")
+}
+
+test "the spreadsheet runs through every graduation" {
+  tab = open_with(small_plan())
+  pick(tab, "Download as a spreadsheet")
+  file = tab.downloads()[0]
+  expect file.name == "promises-2027.csv"
+  expect file.text().lines().has("Total cost,,1840,,3540,,3560,,1560,,0,")
+}
+
+test "a damaged save is reported, and isn't thrown away" {
+  tab = open_tab("/")
+  tab.store(:local, "promise-planner", "damaged")
+  tab.reload()
+  expect tab.has_text(css(".alert"), "can't be read")
+  type_in_cell(tab, 1, 1, "Rose")
+  expect tab.stored(:local, "promise-planner.unread") == "damaged"
+}
+
+test "a change that can't be saved still shows, and the next builds on it" {
+  tab = open_with(small_plan())
+  tab.set_storage_full(true)
+  type_in_cell(tab, 1, 1, "Rose")
+  type_in_cell(tab, 2, 1, "Eva")
+  expect names(tab) == ["Rose", "Eva"] and tab.screen().contains("save")
 }
