@@ -1,6 +1,7 @@
-import test_tabs { css, open_tab }
-import ./driving { costs, grades, names, open_with, totals }
-import ./rules/examples { small_plan }
+import test_tabs { BrowserTab, css, open_tab, wait }
+import ./driving { cell, costs, grades, names, open_with, totals }
+import ./rules/examples { hill, scholar, small_plan }
+import ./rules/plan { Plan }
 
 with test_tabs
 
@@ -35,4 +36,49 @@ test "searching and sorting move whole rows, and leave the totals alone" {
   expect names(tab) == ["Neema", "Asha"] and costs(tab, 1) == ["340", "2,000", "2,060"]
   tab.type("Find a scholar or school", "hill")
   expect names(tab) == ["Asha"] and totals(tab, "total")[0] == "1,840"
+}
+
+fn is_in_clear_view(tab: BrowserTab) -> Bool {
+  wait(1s)
+  current = tab.bounding_box(css("#current-cell"))
+  (sheet, heading, footer) = (
+    tab.bounding_box(css(".sheet")),
+    tab.bounding_box(css("thead")),
+    tab.bounding_box(css("tfoot")),
+  )
+  is_between =
+    heading.y + heading.height <= current.y + 1.0 and current.y + current.height <= footer.y + 1.0
+  is_between and sheet.x <= current.x and current.x + current.width <= sheet.x + sheet.width
+}
+
+test "in a fund of 400, every scholar is counted and the cursor stays in view" {
+  set_time_limit(120s)
+  girls = List.filled_by(400, at => scholar(at, "Girl {at}", :form1, hill))
+  tab = open_with(Plan { ..small_plan(), scholars: girls })
+  tab.resize(1280, 720)
+  expect totals(tab, "total")[..2] == ["600,000", "608,000"]
+  tab.click(cell(1, 1))
+  for key in ["ctrl+end", "pageup", "pageup", "up", "home", "pagedown", "down", "ctrl+home"] {
+    tab.press(key)
+    expect is_in_clear_view(tab)
+  }
+}
+
+test "every tab fits a phone" {
+  tab = open_tab("/")
+  tab.resize(360, 740)
+  for part in ["Income", "Schools & costs", "Scholars"] {
+    tab.click(part)
+    expect not tab.overflows_horizontally(css("html"))
+  }
+
+  for column in [1, 5] {
+    tab.click(cell(4, column))
+    expect not tab.overflows_horizontally(css(".actions"))
+  }
+}
+
+test "random use never breaks the page" {
+  set_time_limit(120s)
+  open_with(small_plan()).run_random_steps(80)
 }

@@ -6,6 +6,7 @@ import ./listing
 import ./rules/typing { Column, cell_text, typed_into }
 
 pub const grid_id = "grid"
+pub const scroller_id = "sheet"
 pub const cell_id = "current-cell"
 
 const lines_in_a_page = 10
@@ -26,6 +27,7 @@ pub live column = Column.at(min(@chosen?.column.position() else 0, @last_column)
 
 pub fn select(place: Place) {
   (@chosen, @draft, @problem) = (place, none, none)
+  Window.reveal_row(scroller_id, "{place.scholar}")
   Window.scroll_into_view(cell_id)
 }
 

@@ -11,13 +11,13 @@ pub fn open_with(plan: Plan) -> BrowserTab {
   tab
 }
 
-// Rows count from 1, as they do in CSS.
+// Rows count from 1.
 pub fn grades(tab: BrowserTab, row: Int) -> List<Text> {
-  tab.texts(css(".sheet tbody tr:nth-child({row}) .ribbon b"))
+  tab.texts(css("[data-line='{row}'] .ribbon b"))
 }
 
 pub fn costs(tab: BrowserTab, row: Int) -> List<Text> {
-  tab.texts(css(".sheet tbody tr:nth-child({row}) .cost"))
+  tab.texts(css("[data-line='{row}'] .cost"))
 }
 
 pub fn names(tab: BrowserTab) -> List<Text> { tab.texts(css(".sheet .name")) }
@@ -25,9 +25,7 @@ pub fn names(tab: BrowserTab) -> List<Text> { tab.texts(css(".sheet .name")) }
 pub fn totals(tab: BrowserTab, line: Str) -> List<Text> { tab.texts(css("tfoot .{line} .amount")) }
 
 // Columns count from 1 too, so this year is the fourth.
-pub fn cell(row: Int, column: Int) -> Text {
-  css(".sheet tbody tr:nth-child({row}) td:nth-child({column})")
-}
+pub fn cell(row: Int, column: Int) -> Text { css("[data-line='{row}'] td:nth-child({column})") }
 
 pub fn type_keys(tab: BrowserTab, text: Str) {
   for key in text.chars { tab.press("{key}") }

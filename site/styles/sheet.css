@@ -27,7 +27,7 @@
 .sheet thead button { min-height: 0; padding: 0; border: 0; background: none; box-shadow: none; font-weight: 700 }
 .sheet thead .tightest { background: var(--gold-tint) }
 
-.sheet tbody tr { height: 3rem }
+.sheet .scholar { height: 2.85rem }
 .sheet tbody td { cursor: cell; scroll-margin: 2.5rem 1rem 8rem var(--name-width) }
 .sheet .name { min-width: var(--name-width); font-weight: 600 }
 .sheet .words { display: block; max-width: 10rem; overflow: hidden; text-overflow: ellipsis }
@@ -39,7 +39,7 @@
   display: grid;
   align-content: center;
   justify-items: end;
-  height: 2.35rem;
+  height: 2.25rem;
   margin-left: 2px;
   padding: 0 0.55rem;
   line-height: 1.2;

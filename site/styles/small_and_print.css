@@ -15,6 +15,8 @@
   /* Its height is fixed, so that the grid doesn't move under a finger as the words change. */
   .inspector { flex-direction: column; align-items: stretch; justify-content: space-between; min-height: 6.4rem; padding: 0.5rem 0.6rem }
   .inspector .actions { overflow-x: auto }
+  .inspector .actions { gap: 0.25rem }
+  .inspector .actions button { padding-inline: 0.45rem; font-size: 0.82rem }
   .inspector .actions svg { display: none }
 
   .sheet { --name-width: 6.8rem }

@@ -9,11 +9,19 @@ import ./plan { Plan, Scholar }
 import ./reading { Refusal, grade_named, school_named }
 import ./typing { checked_name }
 
-// A name that's already in the grid is refused, because counting a girl twice is an easy slip.
-pub fn enroll(edit plan: Plan, typed_name: Str, grade: Grade, school: SchoolId?) {
+fn name_keys(plan: Plan) -> Set<Text> {
+  Set.of(plan.scholars.map(scholar => unicode.name_key(scholar.name)))
+}
+
+pub fn enroll(edit plan: Plan, name: Str, grade: Grade, school: SchoolId?) {
+  var taken = name_keys(plan)
+  add(edit plan, edit taken, name, grade, school)
+}
+
+// A name that's already `taken` is refused, because counting a girl twice is an easy slip.
+fn add(edit plan: Plan, edit taken: Set<Text>, typed_name: Str, grade: Grade, school: SchoolId?) {
   name = checked_name(typed_name)
-  key = unicode.name_key(name)
-  if plan.scholars.any(scholar => unicode.name_key(scholar.name) == key) {
+  if not taken.add(unicode.name_key(name)) {
     fail Refusal {
       reason: "{name} is already in the grid. If this is another girl, add a middle name.",
     }
@@ -35,21 +43,27 @@ fn cells_of(line: Str) -> List<Text> {
   rows.flat_map(row => row.map(cell => Text(unicode.trim(cell))))
 }
 
-fn enroll_line(edit plan: Plan, line: Str) {
+fn add_line(edit plan: Plan, edit taken: Set<Text>, line: Str) {
   cells = cells_of(line)
   if cells.all(cell => cell.is_empty()) { return }
   [name, grade, ..] = cells else fail Refusal { reason: "Give a name, a grade and a school." }
   is_heading = grade.equals_no_case_ascii("grade")
   if not is_heading {
-    enroll(edit plan, name, grade_named(grade), school_named(plan.prices, cells.get(2) else ""))
+    add(
+      edit plan,
+      edit taken,
+      name,
+      grade_named(grade),
+      school_named(plan.prices, cells.get(2) else ""),
+    )
   }
 }
 
 // Each line has a name, a grade and perhaps a school, between tabs or commas.
 pub fn with_list(plan: Plan, text: Str) -> Plan {
-  var changed = plan
+  var changed = plan, taken = name_keys(plan)
   for index, line in text.lines() {
-    enroll_line(edit changed, line) catch refusal {
+    add_line(edit changed, edit taken, line) catch refusal {
       fail Refusal { reason: "Line {index + 1}: {refusal.reason}" }
     }
   }

@@ -29,7 +29,7 @@ fn next_rates(prices: Prices, rates: Rates) -> Rates {
 }
 
 fn prices_a_year_on(prices: Prices) -> Prices {
-  var next = prices
+  var next = copy prices
   for edit school in next.schools { school.rates = next_rates(prices, school.rates) }
   for edit rates in next.estimates { rates = next_rates(prices, rates) }
   for edit fee in next.exam_fees { fee = next_price(prices, fee) }
@@ -42,7 +42,7 @@ pub fn graduating(plan: Plan) -> List<Scholar> {
 
 pub fn a_year_on(plan: Plan) -> Plan {
   Plan {
-    ..plan,
+    ..copy plan,
     this_year: CalendarYear.of(plan.this_year + 1) else too_large(),
     in_bank: Balance.of(project(plan, 1).years[0].left) else too_large(),
     scholars: plan.scholars.filter_map(scholar => Scholar {

@@ -24,7 +24,7 @@ pub view Inspector() {
     } else {
       <p class="hint">
         "Pick a year in any row, and type " <kbd>"repeat"</kbd> ", " <kbd>"pause"</kbd>
-        " or the name of a new school. The rest of her row follows."
+        " or the name of another school. The rest of her row follows."
       </p>
     }
   </div>

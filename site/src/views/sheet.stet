@@ -42,7 +42,7 @@ pub view Sheet(on.paste_list: Text) {
     }
   }
 
-  <div class="sheet">
+  <div class="sheet" id={cursor.scroller_id}>
     <table
       id={cursor.grid_id}
       role="grid"
@@ -65,8 +65,9 @@ pub view Sheet(on.paste_list: Text) {
         </tr>
       </thead>
       <tbody>
-        for row in listing.rows key row.scholar.id {
+        for line, row in listing.rows key row.scholar.id row_height 43 {
           <ScholarRow
+            line={line}
             row={row}
             current={if cursor.row?.scholar.id == row.scholar.id { cursor.column } else { none }}
           />
@@ -81,8 +82,8 @@ pub view Sheet(on.paste_list: Text) {
 }
 
 // `current` is the cursor's column, if it's in this row.
-view ScholarRow(row: Row, current: Column?) {
-  <tr class.current={current is not none}>
+view ScholarRow(line: Size, row: Row, current: Column?) {
+  <tr class="scholar" data-line={line + 1} class.current={current is not none}>
     for position in 0..Column.year(row.cells.size).position() {
       column = Column.at(position)
       <GridCell row={row} column={column} is_current={current == column}/>
