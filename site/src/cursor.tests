@@ -99,3 +99,26 @@ test "two tabs keep each other's changes, and neither can undo the other's" {
   type_in_cell(second, 2, 1, "Rose")
   expect names(first) == ["Aisha", "Rose"] and first.is_disabled("Undo")
 }
+
+test "a name can't be deleted, and Escape or a click puts the complaint away" {
+  tab = open_with(small_plan())
+  tab.click(cell(1, 1))
+  for uses_key in [true, false] {
+    tab.press("delete")
+    expect tab.is_visible("Type a name.")
+    if uses_key { tab.press("escape") } else { tab.click(cell(1, 1)) }
+    expect not tab.is_visible("Type a name.") and names(tab) == ["Asha", "Neema"]
+  }
+}
+
+test "an entry that's half typed when another tab removes her goes to nobody else" {
+  (first, second) = (open_with(small_plan()), open_tab("/"))
+  first.click(cell(1, 5))
+  type_keys(first, "p")
+  second.click(cell(1, 1))
+  second.click("Remove Asha")
+  first.press("enter")
+  first.click(cell(1, 5))
+  expect grades(first, 1) == ["Form 4", "Form 5", "Form 6"]
+    and first.count(css(".cell-editor")) == 0
+}

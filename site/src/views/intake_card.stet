@@ -43,6 +43,9 @@ fn explain_limit() -> Text {
 view EntrantFields() {
   live entrants = fund.entrants
   live course = fund.newcomer.course
+  live first_outgrown = @course.classes.first_where(
+    class => class.school is not none and fund.plan.prices.school_for(class) is none
+  )
 
   <div class="fields">
     <label>
@@ -88,6 +91,11 @@ view EntrantFields() {
         <option value="">"{no_school}, at the estimates"</option>
       </select>
     </label>
+    if @first_outgrown is some(class) {
+      <small class="across muted">
+        "From {class.grade.label} they need another school, so the estimates apply."
+      </small>
+    }
   </div>
 }
 

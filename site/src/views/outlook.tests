@@ -87,3 +87,13 @@ test "the chart's bars are to scale" {
     expect (drawn.width - track.width * width / 5000.0).abs() < 1.0
   }
 }
+
+test "the slider follows the largest intake, and says what each scholar costs" {
+  tab = open_with(Plan { ..small_plan(), in_bank: 9000 })
+  tab.type("At", "Lake Day")
+  expect tab.is_visible("From Form 5 they need another school, so the estimates apply.")
+  expect tab.value("Scholars to propose") == "1"
+  expect tab.texts(css(".promise span")) == ["Propose 1, at TSh 5,320 each in all"]
+  plan_for_day_girls(tab)
+  expect tab.value("Scholars to propose") == "8"
+}

@@ -17,6 +17,8 @@ fn press(event: KeyEvent) {
     cursor.move(move)
   } else if event.key is "Enter" | "F2" {
     cursor.open()
+  } else if event.key == "Escape" {
+    cursor.cancel()
   } else if event.key is "Delete" | "Backspace" {
     cursor.enter("")
   } else if event.key == "c" and has_modifier {
@@ -66,11 +68,14 @@ pub view Sheet(on.paste_list: Text) {
       </thead>
       <tbody>
         for line, row in listing.rows key row.scholar.id row_height 43 {
-          <ScholarRow
-            line={line}
-            row={row}
-            current={if cursor.row?.scholar.id == row.scholar.id { cursor.column } else { none }}
-          />
+          current = if cursor.row?.scholar.id == row.scholar.id {
+            some(cursor.column)
+          } else {
+            none
+          }
+          <tr class="scholar" data-line={line + 1} class.current={current is not none}>
+            <RowCells row={row} current={current}/>
+          </tr>
         }
         if listing.rows.is_empty() {
           <tr><td colspan="3" class="muted">"No scholar matches that search."</td></tr>
@@ -82,13 +87,11 @@ pub view Sheet(on.paste_list: Text) {
 }
 
 // `current` is the cursor's column, if it's in this row.
-view ScholarRow(line: Size, row: Row, current: Column?) {
-  <tr class="scholar" data-line={line + 1} class.current={current is not none}>
-    for position in 0..Column.year(row.cells.size).position() {
-      column = Column.at(position)
-      <GridCell row={row} column={column} is_current={current == column}/>
-    }
-  </tr>
+view RowCells(row: Row, current: Column?) {
+  for position in 0..Column.year(row.cells.size).position() {
+    column = Column.at(position)
+    <GridCell row={row} column={column} is_current={current == column}/>
+  }
 }
 
 view GridCell(row: Row, column: Column, is_current: Bool) {
@@ -98,7 +101,11 @@ view GridCell(row: Row, column: Column, is_current: Bool) {
     class.name={column is :name}
     class.year={column is :year(_)}
     aria-selected={is_current}
-    on.click={if not is_current { cursor.select(Place { scholar: row.scholar.id, column }) }}
+    on.click={
+      if not is_current or cursor.draft is none {
+        cursor.select(Place { scholar: row.scholar.id, column })
+      }
+    }
     on.dblclick={if cursor.draft is none { cursor.open() }}
   >
     if column is :year(year) {
