@@ -21,6 +21,13 @@ test "the grid fills each row through graduation, and adds up each year" {
   expect tab.texts(css(".sheet .tightest")) == ["2029", "1,060"]
 }
 
+test "the five exams and her last year are marked and paid for" {
+  tab = open_with(Plan { ..small_plan(), scholars: [scholar(1, "Eva", :std1, none)] })
+  expect tab.texts(css(".ribbon:has(.exam) b")) == ["Std 4", "Std 7", "Form 2", "Form 4", "Form 6"]
+  expect tab.texts(css(".ribbon:has(.exam) .cost")) == ["151", "157", "920", "940", "2,060"]
+  expect tab.texts(css(".ribbon:has([aria-label=graduates]) b")) == ["Form 6"]
+}
+
 test "the total opens into fees, boarding and exams" {
   tab = open_with(small_plan())
   tab.click("Total cost")

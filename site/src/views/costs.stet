@@ -96,7 +96,7 @@ view SchoolField(school: School, field: Str) {
       most={max_price}
       on.set={change(it => School { ..it, rates: Rates { ..it.rates, boarding: value } })}
     />
-    "scholars" => "{scholars_at(fund.plan, school.id)}"
+    "scholars" => <span class="attending">"{scholars_at(fund.plan, school.id)}"</span>
     else => <button class="ghost icon" aria-label="Remove {school.name}" on.click={remove(school)}>
       <Icon name={icons.trash_2}/>
     </button>

@@ -50,3 +50,10 @@ test "a scholar whose school goes, or stops teaching her grade, is still paid fo
   expect costs(tab, 1) == ["1,500", "1,540", "2,000", "2,060"]
   expect costs(tab, 2) == ["940", "2,000", "2,060"]
 }
+
+test "each school says how many scholars will be there" {
+  tab = open_with(small_plan())
+  type_in_cell(tab, 2, 5, "hill")
+  tab.click("Schools & costs")
+  expect tab.texts(css(".attending")) == ["2", "1", "0"]
+}

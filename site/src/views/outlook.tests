@@ -97,3 +97,13 @@ test "the slider follows the largest intake, and says what each scholar costs" {
   plan_for_day_girls(tab)
   expect tab.value("Scholars to propose") == "8"
 }
+
+test "a debt is drawn to the left of zero, and the cushion to its right" {
+  tab = open_with(Plan { ..small_plan(), in_bank: -700, cushion: 160 })
+  expect tab.texts(css(".chart .brief")) == ["460", "-80", "-640", "800"]
+  track = tab.bounding_box(css(".chart .tightest .track"))
+  debt = tab.bounding_box(css(".chart .tightest .kept"))
+  cushion = tab.bounding_box(css(".chart .tightest .cushion"))
+  expect (debt.x - track.x).abs() < 1.0 and (debt.width - track.width * 640.0 / 1440.0).abs() < 1.0
+  expect (cushion.x - track.x - track.width * 800.0 / 1440.0).abs() < 1.0
+}
