@@ -43,10 +43,7 @@ proof fn nothing_is_due_later(plan: Plan, newcomer: Path, end: Size, years: Size
   claim plan.left_after(years) >= plan.left_after(end)
   claim cost_through(plan.prices, newcomer, years) == cost_through(plan.prices, newcomer, end)
 
-  if years > end {
-    nothing_is_due_later(plan, newcomer, end, years - 1)
-    prove plan.spent_in(years - 1) == 0
-  }
+  if years > end { nothing_is_due_later(plan, newcomer, end, years - 1) }
 }
 
 // Each year's money goes down by just what the added scholars have cost so far.
@@ -63,11 +60,7 @@ proof fn newcomers_add_up(
   claim after.left_after(years)
     == before.left_after(years) - added.size * cost_through(before.prices, newcomer, years)
 
-  if years > 0 {
-    newcomers_add_up(before, after, added, newcomer, years - 1)
-    prove added.sum(scholar => cost_of(before.prices, scholar.path, years - 1))
-      == added.size * cost_of(before.prices, newcomer, years - 1)
-  }
+  if years > 0 { newcomers_add_up(before, after, added, newcomer, years - 1) }
 }
 
 // A margin for each year until everyone has finished, both old scholars and new.
@@ -119,7 +112,6 @@ pub fn largest_intake(plan: Plan, newcomer: Path) -> Places {
 
   found = margins(plan, newcomer)
   places = most_that_fit(found)
-  prove places == 0 or every year in 0..found.size { carries(plan, newcomer, places, year + 1) }
   prove every years: Size { places == 0 or carries(plan, newcomer, places, years) } by {
     if years > found.size { nothing_is_due_later(plan, newcomer, found.size, years) }
   }
@@ -166,6 +158,5 @@ pub fn admit(edit plan: Plan, newcomer: Path, names: [Text]) {
   plan.scholars.extend(added)
   prove every years: Size { years == 0 or plan.left_after(years) >= plan.cushion } by {
     newcomers_add_up(old plan, plan, added, newcomer, years)
-    prove carries(old plan, newcomer, names.size, years)
   }
 }

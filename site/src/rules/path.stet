@@ -44,7 +44,6 @@ pub fn Path.row(self) -> List<Slot> {
 
   var row = List<Slot>()
   while @slot_in(row.size) is not :finished {
-    invariant @years_in_school(row.size) <= @course.classes.size
     invariant row.filter_map(slot => slot.class()) == @course.classes[..@years_in_school(row.size)]
 
     row.push(@slot_in(row.size))

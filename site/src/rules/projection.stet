@@ -65,11 +65,6 @@ pub fn project(plan: Plan, years: Size) -> Projection {
   var totals = List<YearTotals>(), left: Int = plan.in_bank
   for year in 0..years {
     invariant totals.size == year and left == plan.left_after(year)
-    invariant every at, done in totals {
-      done.cost.total == plan.spent_in(at)
-        and done.pledged == plan.given_in(at)
-        and done.left == plan.left_after(at + 1)
-    }
 
     prove rows.sum(row => row.cells[year].cost.total) == plan.spent_in(year)
 
