@@ -3,6 +3,7 @@ import widgets/dialog
 import widgets/shortcuts
 import widgets/tabs
 import widgets/toasts
+import widgets/tooltips
 import ./fund
 import ./views/costs { Costs }
 import ./views/income { Income }
@@ -37,6 +38,7 @@ view Page() {
     <aside class="outlook" aria-label="Outlook"><Outlook/><IntakeCard/></aside>
     <dialog.ConfirmDialog/>
     <toasts.ToastList/>
+    <tooltips.Tooltips/>
   </div>
 }
 

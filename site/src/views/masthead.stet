@@ -30,7 +30,7 @@ pub view Masthead() {
     <button
       class="ghost icon"
       aria-label="Undo"
-      title="Undo"
+      data-tip="Undo"
       disabled={not fund.history.can_undo()}
       on.click={fund.step_back()}
     >
@@ -39,7 +39,7 @@ pub view Masthead() {
     <button
       class="ghost icon"
       aria-label="Redo"
-      title="Redo"
+      data-tip="Redo"
       disabled={not fund.history.can_redo()}
       on.click={fund.step_forward()}
     >

@@ -54,9 +54,9 @@ test "a backup opens in another browser, and no other file does" {
   away.add_file("other.json", "application/json", "\{}".bytes)
   away.add_file("backup.json", "application/json", home.downloads()[0].body)
   pick(away, "Open a backup…")
-  away.type("Backup file", "other.json")
+  away.drop_files(css(".drop-zone"), ["other.json"])
   expect away.is_visible("That isn't a backup from this page. Nothing was changed.")
-  away.type("Backup file", "backup.json")
+  away.type("Choose a file", "backup.json")
   expect away.count(role(:dialog)) == 0 and totals(away, "left") == totals(home, "left")
 }
 

@@ -1,4 +1,5 @@
 // The dialogs that put another plan in place of the open one.
+import uploads
 import widgets/dialog
 import widgets/toasts
 import ../fund
@@ -49,7 +50,7 @@ pub view NewPlan(on.close) {
 }
 
 pub view OpenBackup(on.close) {
-  var failures = 0
+  var is_refused = false
 
   action open(file: File) {
     skip if running
@@ -59,25 +60,25 @@ pub view OpenBackup(on.close) {
       toasts.show("Opened {opened.name}.", kind: :success)
       await on.close()
     } else {
-      @failures += 1
+      @is_refused = true
     }
   }
 
   <dialog.Dialog aria-label="Open a backup" on.close={on.close()}>
     <form on.submit={on.close()}>
       <h2>"Open a backup"</h2>
-      // A new key replaces the field, so that the same file can be chosen again.
-      <label>
-        "Backup file"
-        <input
-          type="file"
+      <uploads.DropZone class="empty" on.files={for file in value { open(file) }}>
+        <p>"Drop a backup here, or"</p>
+        <uploads.FileButton
           accept=".json"
-          key={@failures}
-          on.change={for file in event.files { open(file) }}
-        />
-      </label>
+          multiple={false}
+          on.files={for file in value { open(file) }}
+        >
+          "Choose a file"
+        </uploads.FileButton>
+      </uploads.DropZone>
       <Warning/>
-      if @failures > 0 {
+      if @is_refused {
         <p class="danger" role="alert">
           "That isn't a backup from this page. Nothing was changed."
         </p>
