@@ -29,6 +29,7 @@
 
 .sheet .scholar { height: 2.85rem }
 .sheet tbody td { cursor: cell; scroll-margin: 2.5rem 1rem 8rem var(--name-width) }
+.sheet:has(.fees) tbody td { scroll-margin-bottom: 13.5rem }
 .sheet .name { min-width: var(--name-width); font-weight: 600 }
 .sheet .words { display: block; max-width: 10rem; overflow: hidden; text-overflow: ellipsis }
 .sheet .current > td { background: var(--paper) }

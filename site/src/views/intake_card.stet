@@ -1,6 +1,7 @@
 // Says how many new scholars the fund can take, and makes the promise to them.
 import icons { Icon }
 import widgets/toasts
+import ../cursor
 import ../fund
 import ../rules/grades { Grade }
 import ../rules/intake { Places, max_intake }
@@ -35,7 +36,7 @@ fn explain_limit() -> Text {
     return "The promises already made have to be paid for first."
   }
 
-  who = if largest == 0 { "The first" } else { "One more" }
+  who = if largest == 0 { "Even one" } else { "One more" }
   of_what = if fund.plan.cushion > 0 { " of its cushion" } else { "" }
   "{who} would leave the fund TSh {gap.amount.with_commas()} short{of_what} in {fund.plan.this_year + gap.year}."
 }
@@ -105,13 +106,12 @@ view Promise() {
 
   fn accept() {
     promised = copy @count
-    match fund.accept_proposal() {
-      some(reason) => toasts.show(reason, kind: :warning)
-      none => toasts.show(
-        "Added {promised.with_noun("new scholar", "new scholars")} to the grid.",
-        kind: :success,
-      )
-    }
+    if fund.accept_proposal() is some(reason) { return toasts.show(reason, kind: :warning) }
+    toasts.show(
+      "Added {promised.with_noun("new scholar", "new scholars")} to the grid.",
+      kind: :success,
+    )
+    cursor.select_newest()
   }
 
   <div class="promise">

@@ -43,7 +43,7 @@ test "the cushion isn't spent" {
 test "the largest intake follows who they would be" {
   tab = open_with(Plan { ..small_plan(), in_bank: 3000 })
   expect says(tab, "intake")
-    == ["0", "new scholars", "The first would leave the fund TSh 3,220 short in 2033."]
+    == ["0", "new scholars", "Even one would leave the fund TSh 3,220 short in 2033."]
   plan_for_day_girls(tab)
   expect says(tab, "intake")
     == ["3", "new scholars", "One more would leave the fund TSh 620 short in 2029."]
@@ -70,7 +70,7 @@ test "a promise adds its scholars once, and can be undone" {
   tab.double_click("Promise 1 place")
   expect names(tab) == ["Asha", "Neema", "New scholar 1"]
   expect totals(tab, "total") == ["2,140", "3,860", "3,860", "1,900", "0"]
-  expect says(tab, "intake")[0] == "2"
+  expect says(tab, "intake")[0] == "2" and tab.texts(css(".current .name")) == ["New scholar 1"]
   tab.click("Undo")
   expect names(tab) == ["Asha", "Neema"]
 }
