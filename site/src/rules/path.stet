@@ -31,6 +31,12 @@ pub fn Path.years_in_school(self, year: Size) -> Size {
 }
 
 pub fn Path.slot_in(self, year: Size) -> Slot {
+  // The costs and their claims both go by this, so it's pinned to the path's own fields.
+  claim (result is :waiting) == (year < @starts)
+  claim (result is :paused) == (@pauses.has(year) and year >= @starts and result is not :finished)
+  claim (result is :finished) == (@years_in_school(year) >= @course.classes.size)
+  claim if result is :studying(class) { class == @course.classes[@years_in_school(year)] }
+
   class = @course.classes.get(@years_in_school(year)) else return :finished
   if year < @starts { :waiting } else if @is_away(year) { :paused } else { :studying(class) }
 }

@@ -1,6 +1,7 @@
 // All that the coordinator has typed, and what it means for the fund's money in any one year.
 import fields
 import json { Json }
+import ./charges { due }
 import ./path { Path }
 import ./prices { Prices }
 
@@ -66,17 +67,21 @@ pub fn Plan.years_promised(self) -> Size {
 
 // The plain meaning of the fund's figures, which the claims hold the code to.
 pub spec fn cost_of(prices: Prices, path: Path, year: Size) -> Int {
-  prices.due(path.slot_in(year), year)
+  due(prices, path.slot_in(year), year)
 }
 
 pub spec fn Plan.spent_in(self, year: Size) -> Int {
   @scholars.sum(scholar => cost_of(@prices, scholar.path, year))
 }
 
+// It doesn't call `gives_in`, so that a slip there can't change both sides of a proof.
 pub spec fn Plan.given_in(self, year: Size) -> Int {
   claim result >= 0
 
-  @pledges.sum(pledge => pledge.gives_in(@this_year + year))
+  @pledges.sum(pledge => {
+    is_outside = @this_year + year < pledge.first or @this_year + year > pledge.last
+    if is_outside or not pledge.is_counted { 0 } else { pledge.amount }
+  })
 }
 
 // What's left once `years` years are over. Money can be carried forward, but never borrowed from a

@@ -1,6 +1,7 @@
 // What a year of study costs. Every amount is a whole number of Tanzanian shillings.
 import fields
 import json { Json }
+import ./charges { charges_for, due, is_taught_at, price_after }
 import ./course { Class, SchoolId }
 import ./grades { Grade, Stage }
 import ./path { Slot }
@@ -28,6 +29,8 @@ pub data School is Json { key id: SchoolId, name: Text, teaches: Teaches, rates:
 pub School is fields.Fields
 
 pub fn School.offers(self, grade: Grade) -> Bool {
+  claim result == is_taught_at(grade, @teaches)
+
   Int(@teaches.first) <= Int(grade) <= Int(@teaches.last)
 }
 
@@ -74,24 +77,6 @@ fn Prices.exam_fee(self, class: Class) -> Price {
   if class.grade.exam is some(exam) { @exam_fees[Int(exam)] } else { 0 }
 }
 
-// What a price has become after some years. Each rise is rounded up to a whole shilling.
-spec fn price_after(price: Price, rise: Percent, years: Size) -> Int {
-  claim result >= price
-
-  if years == 0 { return price }
-  (price_after(price, rise, years - 1) * (100 + rise) + 99) / 100
-}
-
-// A year in school costs its fees, boarding and exam, and any other year costs nothing.
-pub spec fn Prices.due(self, slot: Slot, year: Size) -> Int {
-  claim result >= 0
-
-  class = slot.class() else return 0
-  price_after(@rates_for(class).fees, @yearly_rise, year)
-    + price_after(@rates_for(class).boarding, @yearly_rise, year)
-    + price_after(@exam_fee(class), @yearly_rise, year)
-}
-
 pub fn Prices.risen(self, price: Price, years: Size) -> Int {
   claim result == price_after(price, @yearly_rise, years)
 
@@ -105,8 +90,18 @@ pub fn Prices.risen(self, price: Price, years: Size) -> Int {
   risen
 }
 
+// Whether the total and each of its parts are what charges.stet says.
+pub spec fn Cost.is_due(self, prices: Prices, slot: Slot, year: Size) -> Bool {
+  :studying(class) = slot else return @total == 0 and @fees == 0 and @boarding == 0 and @exam == 0
+  charges = charges_for(prices, class)
+  @total == due(prices, slot, year)
+    and @fees == price_after(charges.fees, prices.yearly_rise, year)
+    and @boarding == price_after(charges.boarding, prices.yearly_rise, year)
+    and @exam == price_after(charges.exam, prices.yearly_rise, year)
+}
+
 pub fn Prices.cost(self, slot: Slot, year: Size) -> Cost {
-  claim result.total == @due(slot, year)
+  claim result.is_due(self, slot, year)
 
   class = slot.class() else return Cost()
   rates = @rates_for(class)

@@ -17,7 +17,7 @@ pub fn Row.total(self) -> Int { @cells.sum(cell => cell.cost.total) }
 fn project_row(scholar: Scholar, prices: Prices, years: Size) -> Row {
   claim result.scholar == scholar and result.cells.size == years
   claim every year, cell in result.cells {
-    cell.slot == scholar.path.slot_in(year) and cell.cost.total == prices.due(cell.slot, year)
+    cell.slot == scholar.path.slot_in(year) and cell.cost.is_due(prices, cell.slot, year)
   }
 
   cells = List.filled_by(years, year => {
@@ -31,6 +31,9 @@ fn project_row(scholar: Scholar, prices: Prices, years: Size) -> Row {
 fn add_up(rows: [Row], year: Size) -> Cost {
   require every row in rows { year < row.cells.size }
   claim result.total == rows.sum(row => row.cells[year].cost.total)
+  claim result.fees == rows.sum(row => row.cells[year].cost.fees)
+  claim result.boarding == rows.sum(row => row.cells[year].cost.boarding)
+  claim result.exam == rows.sum(row => row.cells[year].cost.exam)
 
   var sum = Cost()
   for row in rows { sum = sum.plus(row.cells[year].cost) }
@@ -47,12 +50,20 @@ pub fn project(plan: Plan, years: Size) -> Projection {
     every year, cell in row.cells {
       cell.slot == row.scholar.path.slot_in(year)
         and cell.cost.total == cost_of(plan.prices, row.scholar.path, year)
+        and cell.cost.is_due(plan.prices, cell.slot, year)
     }
   }
 
   // Each year's total is the sum of the cells above it, to the shilling.
   claim every year, totals in result.years {
     totals.cost.total == result.rows.sum(row => row.cells[year].cost.total)
+  }
+
+  // So are its fees, its boarding and its exams.
+  claim every year, totals in result.years {
+    totals.cost.fees == result.rows.sum(row => row.cells[year].cost.fees)
+      and totals.cost.boarding == result.rows.sum(row => row.cells[year].cost.boarding)
+      and totals.cost.exam == result.rows.sum(row => row.cells[year].cost.exam)
   }
 
   claim every year, totals in result.years {
