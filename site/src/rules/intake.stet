@@ -15,7 +15,8 @@ pub data Margin { spare: Int, each: Int } where each >= 0
 
 pub data NoRoom {}
 
-spec fn cost_through(prices: Prices, path: Path, years: Size) -> Int {
+// What one scholar on this path will have cost once `years` years are over.
+pub spec fn cost_through(prices: Prices, path: Path, years: Size) -> Int {
   claim result >= 0
 
   if years == 0 {
@@ -141,9 +142,28 @@ pub fn widest_gap(years: [Margin], count: Size) -> Gap {
 pub fn admit(edit plan: Plan, newcomer: Path, names: [Text]) {
   require not names.is_empty()
   claim fails == (names.size > largest_intake(old plan, newcomer))
+  claim succeeds
+    == (names.size <= max_intake
+      and every years: Size { carries(old plan, newcomer, names.size, years) })
   claim if fails { identical(plan, old plan) }
   claim identical(plan, Plan { ..old plan, scholars: plan.scholars })
   claim if succeeds { plan.scholars.size == (old plan).scholars.size + names.size }
+
+  // Each of them is promised the whole path that was proposed, under an id that nobody else has.
+  spec first = (old plan).scholars.size
+  claim every at in first..plan.scholars.size {
+    plan.scholars[at].name == names[at - first]
+      and identical(plan.scholars[at].path, newcomer)
+      and every earlier in 0..at { plan.scholars[earlier].id != plan.scholars[at].id }
+  }
+
+  // They use just the money that was set aside for them.
+  claim every years: Size {
+    if succeeds {
+      plan.left_after(years)
+        == (old plan).left_after(years) - names.size * cost_through(plan.prices, newcomer, years)
+    }
+  }
 
   // Nobody's promise is changed or dropped to make room, and every year is still paid for.
   claim (old plan).scholars.is_prefix_of(plan.scholars)
@@ -156,7 +176,10 @@ pub fn admit(edit plan: Plan, newcomer: Path, names: [Text]) {
   added =
     List.filled_by(names.size, at => Scholar { id: first_id + at, name: names[at], path: newcomer })
   plan.scholars.extend(added)
-  prove every years: Size { years == 0 or plan.left_after(years) >= plan.cushion } by {
+  prove every years: Size {
+    plan.left_after(years)
+      == (old plan).left_after(years) - names.size * cost_through(plan.prices, newcomer, years)
+  } by {
     newcomers_add_up(old plan, plan, added, newcomer, years)
   }
 }

@@ -51,7 +51,11 @@ pub fn Plan.pledged_in(self, year: Size) -> Int {
   @pledges.sum(pledge => pledge.gives_in(@this_year + year))
 }
 
-pub fn Plan.next_scholar_id(self) -> Int { (@scholars.map(scholar => scholar.id).max() else 0) + 1 }
+pub fn Plan.next_scholar_id(self) -> Int {
+  claim every scholar in @scholars { scholar.id < result }
+
+  (@scholars.map(scholar => scholar.id).max() else 0) + 1
+}
 
 // How many years it takes to see every scholar through. This year always counts.
 pub fn Plan.years_promised(self) -> Size {

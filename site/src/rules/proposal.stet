@@ -1,5 +1,6 @@
 // The intake that the coordinator is thinking of, and what it would do to the fund.
 import json { Json }
+import ./charges { is_taught_at }
 import ./course { Class, Course, SchoolId }
 import ./grades { Grade }
 import ./intake { Gap, Margin, Places, carries, largest_intake, margins, widest_gap }
@@ -16,8 +17,20 @@ pub data Entrants is Json {
   starts: Start = 1,
 }
 
+spec fn is_open_to(prices: Prices, id: SchoolId?, grade: Grade) -> Bool {
+  prices.schools.first_where(school => id == school.id) is some(school)
+    and is_taught_at(grade, school.teaches)
+}
+
 // A school that has been removed, or that doesn't teach their first grade, counts as no school.
 pub fn Entrants.path(self, prices: Prices) -> Path {
+  claim result.starts == @starts and result.pauses.is_empty()
+  claim result.course.classes.size == max(Int(@last) - Int(@first), 0) + 1
+  claim every at, class in result.course.classes {
+    Int(class.grade) == Int(@first) + at
+      and class.school == if is_open_to(prices, @school, @first) { @school } else { none }
+  }
+
   school = prices.school_for(Class { grade: @first, school: @school })?.id
   Path { course: Course(@first, @last, school), starts: @starts }
 }
@@ -49,6 +62,8 @@ pub fn Proposal.used_by(self, year: Size) -> Int {
 
 // Names for new scholars until the real ones are known, such as "New scholar 4".
 pub fn placeholder_names(plan: Plan, count: Size) -> List<Text> {
+  claim result.size == count
+
   var names = List<Text>(), number = 1
   while names.size < count {
     name = "New scholar {number}"

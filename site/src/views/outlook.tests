@@ -1,4 +1,5 @@
-import test_tabs { BrowserTab, css, wait }
+import json
+import test_tabs { BrowserTab, css, open_tab, wait }
 import ../driving { names, open_with, totals, type_in_cell }
 import ../rules/examples { small_plan }
 import ../rules/plan { Plan }
@@ -106,4 +107,29 @@ test "a debt is drawn to the left of zero, and the cushion to its right" {
   cushion = tab.bounding_box(css(".chart .tightest .cushion"))
   expect (debt.x - track.x).abs() < 1.0 and (debt.width - track.width * 640.0 / 1440.0).abs() < 1.0
   expect (cushion.x - track.x - track.width * 800.0 / 1440.0).abs() < 1.0
+}
+
+test "two tabs can't both promise the same room" {
+  first = open_with(Plan { ..small_plan(), in_bank: 3000 })
+  plan_for_day_girls(first)
+  second = open_tab("/")
+  first.type("Scholars to propose", "2")
+  expect second.is_visible("Promise 3 places")
+  first.click("Promise 2 places")
+  second.click("Promise 1 place")
+  for tab in [first, second] {
+    expect names(tab) == ["Asha", "Neema", "New scholar 1", "New scholar 2", "New scholar 3"]
+    expect totals(tab, "left") == ["3,260", "1,760", "300", "720", "720"]
+    expect tab.count(css(".promise")) == 0
+  }
+}
+
+test "a promise is refused if a tab that it hasn't heard from has used the money" {
+  tab = open_with(Plan { ..small_plan(), in_bank: 3000 })
+  plan_for_day_girls(tab)
+  poorer = json.encode(Plan { ..small_plan(), in_bank: 2699 })
+  tab.store(:local, "promise-planner", poorer, is_heard: false)
+  tab.click("Promise 3 places")
+  expect tab.is_visible("The plan has changed, and there's no longer room for them.")
+  expect names(tab) == ["Asha", "Neema"] and tab.stored(:local, "promise-planner") == poorer
 }
