@@ -24,8 +24,9 @@ pub fn bars(years: [YearTotals], proposal: Proposal, cushion: Int) -> Chart {
     high: max(amounts.max() else 0, max(cushion, 1)),
   }
 
+  left_with = proposal.left_with(years)
   drawn = List.filled_by(amounts.size, year => {
-    (left, kept) = (amounts[year], amounts[year] - proposal.used_by(year))
+    (left, kept) = (amounts[year], left_with[year])
     Bar { left, kept: scale.between(0, kept), used: scale.between(kept, left) }
   })
 

@@ -34,7 +34,7 @@ pub spec fn carries(plan: Plan, newcomer: Path, count: Int, years: Size) -> Bool
 }
 
 // Once everyone has finished, the fund can only grow.
-proof fn nothing_is_due_later(plan: Plan, newcomer: Path, end: Size, years: Size) {
+pub proof fn nothing_is_due_later(plan: Plan, newcomer: Path, end: Size, years: Size) {
   require end <= years
   require every year: Size { year < end or newcomer.slot_in(year) is :finished }
   require every scholar in plan.scholars {

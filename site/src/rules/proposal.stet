@@ -3,10 +3,14 @@ import json { Json }
 import ./charges { is_taught_at }
 import ./course { Class, Course, SchoolId }
 import ./grades { Grade }
-import ./intake { Gap, Margin, Places, carries, largest_intake, margins, widest_gap }
+import ./intake {
+  Gap, Margin, Places, carries, cost_through, largest_intake, margins, max_intake,
+  nothing_is_due_later, widest_gap,
+}
 import ./path { Path, Start }
 import ./plan { Plan }
 import ./prices { Prices }
+import ./projection { YearTotals, project }
 
 // Every new scholar is planned for alike. They start next year in Form 1, unless this says
 // otherwise.
@@ -37,6 +41,13 @@ pub fn Entrants.path(self, prices: Prices) -> Path {
 
 // `one_more` is what the fund lacks for one scholar beyond `largest`.
 pub data Proposal { count: Places, largest: Places, years: List<Margin>, one_more: Gap }
+  where not years.is_empty()
+
+// How far below its cushion the fund would be once `years` years are over, with `count` more
+// scholars.
+spec fn lacking(plan: Plan, newcomer: Path, count: Int, years: Size) -> Int {
+  plan.cushion + count * cost_through(plan.prices, newcomer, years) - plan.left_after(years)
+}
 
 // Proposes as many as are wanted, or all that fit, whichever is fewer.
 pub fn propose(plan: Plan, newcomer: Path, wanted: Places?) -> Proposal {
@@ -44,7 +55,41 @@ pub fn propose(plan: Plan, newcomer: Path, wanted: Places?) -> Proposal {
   claim result.count == min(wanted else result.largest, result.largest)
   claim result.count == 0 or every years: Size { carries(plan, newcomer, result.count, years) }
 
+  // Its years run until everyone has finished, both old scholars and new.
+  claim result.years == margins(plan, newcomer)
+
+  // What it says they'll use is what `admit` then takes from each year.
+  claim every years: Size {
+    years == 0
+      or result.used_by(years - 1) == result.count * cost_through(plan.prices, newcomer, years)
+  }
+
+  // Each one's cost in all leaves out none of her years.
+  claim every years: Size {
+    if newcomer.slot_in(years) is :finished {
+      result.cost_of_each() == cost_through(plan.prices, newcomer, years)
+    }
+  }
+
+  // One more scholar would lack just that amount in that year, and no more in any year to come.
+  spec gap = result.one_more
+  claim gap.amount == lacking(plan, newcomer, result.largest + 1, gap.year + 1)
+  claim every years: Size {
+    years == 0 or lacking(plan, newcomer, result.largest + 1, years) <= gap.amount
+  }
+
+  claim result.largest == max_intake or gap.amount > 0
+
   (largest, years) = (largest_intake(plan, newcomer), margins(plan, newcomer))
+  prove every later: Size {
+    later < years.size
+      or (plan.left_after(later) >= plan.left_after(years.size)
+        and cost_through(plan.prices, newcomer, later)
+          == cost_through(plan.prices, newcomer, years.size))
+  } by {
+    if later >= years.size { nothing_is_due_later(plan, newcomer, years.size, later) }
+  }
+
   Proposal {
     count: min(wanted else largest, largest),
     largest,
@@ -53,11 +98,30 @@ pub fn propose(plan: Plan, newcomer: Path, wanted: Places?) -> Proposal {
   }
 }
 
+// What one new scholar costs, from her first year to her last.
+pub fn Proposal.cost_of_each(self) -> Int { @years[@years.size - 1].each }
+
 // What the proposed scholars will have cost by the end of a year.
 pub fn Proposal.used_by(self, year: Size) -> Int {
-  require not @years.is_empty()
-
   @count * @years[min(year, @years.size - 1)].each
+}
+
+// What each of these years would end with, once the proposed scholars were paid for too.
+pub fn Proposal.left_with(self, years: [YearTotals]) -> List<Int> {
+  claim result.size == years.size
+
+  List.filled_by(years.size, year => years[year].left - @used_by(year))
+}
+
+// The "With N new" row is what the fund would have left, and is never below the cushion.
+pub proof fn proposed_row_is_true(plan: Plan, newcomer: Path, wanted: Places?, years: Size) {
+  spec proposal = propose(plan, newcomer, wanted)
+  claim every year, left in proposal.left_with(project(plan, years).years) {
+    left
+        == plan.left_after(year + 1)
+          - proposal.count * cost_through(plan.prices, newcomer, year + 1)
+      and (proposal.count == 0 or left >= plan.cushion)
+  }
 }
 
 // Names for new scholars until the real ones are known, such as "New scholar 4".

@@ -1,6 +1,5 @@
 import ./examples { lake, scholar, small_plan, small_prices }
 import ./intake { admit }
-import ./projection { project }
 
 fn day_girls() -> Path {
   Entrants { last: :form4, school: lake, starts: 0 }.path(small_prices())
@@ -32,9 +31,7 @@ test "what a proposal says it will use is what its scholars then cost" (entrants
   proposal = propose(plan, newcomer, 3)
   before = project(plan, 18).years
   admit(edit plan, newcomer, placeholder_names(plan, proposal.count))
-  for year, totals in project(plan, 18).years {
-    expect totals.left == before[year].left - proposal.used_by(year)
-  }
+  expect project(plan, 18).years.map(year => year.left) == proposal.left_with(before)
 }
 
 test "a placeholder never has another scholar's name" {

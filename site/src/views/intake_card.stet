@@ -102,7 +102,7 @@ view EntrantFields() {
 
 view Promise() {
   live count = fund.proposal.count
-  live each = fund.proposal.years.last()?.each else 0
+  live each = fund.proposal.cost_of_each()
 
   fn accept() {
     promised = copy @count

@@ -46,10 +46,7 @@ pub view Totals() {
       <Line
         name="proposed"
         label="With {fund.proposal.count} new"
-        amounts={List.filled_by(
-          @years.size,
-          year => @years[year].left - fund.proposal.used_by(year),
-        )}
+        amounts={fund.proposal.left_with(@years)}
       />
     }
   </tfoot>
