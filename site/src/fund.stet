@@ -11,7 +11,7 @@ import ./rules/plan { CalendarYear, Plan, Scholar }
 import ./rules/prices { Prices }
 import ./rules/proposal { Entrants, placeholder_names, propose }
 import ./rules/reading { Refusal }
-import ./rules/projection { project, tightest }
+import ./rules/projection { first_short, project, tightest }
 import ./rules/sample { sample_plan }
 
 // A clock that's far out is no reason to show nothing.
@@ -49,7 +49,7 @@ pub live years_ahead = if @proposal.count > 0 { @proposal.years.size } else { @y
 pub live projected = project(@plan, max(@years_ahead, @years_promised + 1))
 
 pub live tightest_year = tightest(@projected.years[..@years_promised])
-pub live first_short_year = @projected.years.find_where(year => year.left < @plan.cushion)
+pub live first_short_year = first_short(@projected.years, @plan.cushion)
 
 pub fn plan_for(others: Entrants) {
   @asked.set(others)

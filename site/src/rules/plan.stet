@@ -94,3 +94,15 @@ pub spec fn Plan.left_after(self, years: Size) -> Int {
   if years == 0 { return @in_bank }
   @left_after(years - 1) + @given_in(years - 1) - @spent_in(years - 1)
 }
+
+// Once every scholar has finished, the fund can only grow.
+pub proof fn only_grows(plan: Plan, end: Size, years: Size) {
+  require end <= years
+  require every scholar in plan.scholars {
+    every year: Size { year < end or scholar.path.slot_in(year) is :finished }
+  }
+
+  claim plan.left_after(years) >= plan.left_after(end)
+
+  if years > end { only_grows(plan, end, years - 1) }
+}

@@ -1,6 +1,6 @@
 // The figures that the page shows: a row for each scholar, and the totals under each year.
 import ./path { Slot }
-import ./plan { Plan, Scholar, cost_of }
+import ./plan { Plan, Scholar, cost_of, only_grows }
 import ./prices { Cost, Prices }
 
 pub data Cell { slot: Slot, cost: Cost }
@@ -100,4 +100,34 @@ pub fn tightest(years: [YearTotals]) -> Size {
   }
 
   found
+}
+
+// The first of these years that ends below the cushion.
+pub fn first_short(years: [YearTotals], cushion: Int) -> Size? {
+  claim (result is none) == every year in years { year.left >= cushion }
+  claim if result is some(at) {
+    at < years.size
+      and years[at].left < cushion
+      and every earlier in 0..at { years[earlier].left >= cushion }
+  }
+
+  years.find_where(year => year.left < cushion)
+}
+
+// The page looks no further than the last graduation, and misses nothing by that.
+pub proof fn no_later_year_is_worse(plan: Plan, shown: [YearTotals], promised: Size, years: Size) {
+  // `years_promised` and `project` claim these.
+  require 1 <= promised <= shown.size
+  require every scholar in plan.scholars {
+    every year: Size { year < promised or scholar.path.slot_in(year) is :finished }
+  }
+
+  require every year, totals in shown { totals.left == plan.left_after(year + 1) }
+
+  claim years == 0 or shown[tightest(shown[..promised])].left <= plan.left_after(years)
+  claim years == 0
+    or first_short(shown, plan.cushion) is not none
+    or plan.left_after(years) >= plan.cushion
+
+  if years > promised { only_grows(plan, promised, years) }
 }

@@ -40,3 +40,8 @@ test "a fund with no scholars still has this year" {
   plan = Plan { ..small_plan(), scholars: [] }
   expect project(plan, plan.years_promised()).years.map(year => year.left) == [4000]
 }
+
+test "a year that ends with just the cushion isn't short" {
+  years = project(small_plan(), 4).years
+  expect [1060, 1061, 1621].map(cushion => first_short(years, cushion)) == [none, 2, 1]
+}
