@@ -38,6 +38,8 @@ pub fn Course.first(self) -> Class { @classes[0] }
 pub fn Course.last(self) -> Class { @classes[@classes.size - 1] }
 
 pub fn Course.after_first(self) -> Course? {
+  claim if result is some(rest) { rest.classes == @classes[1..] } else { @classes.size == 1 }
+
   if @classes.size == 1 { none } else { Course { classes: @classes[1..] } }
 }
 
@@ -68,12 +70,21 @@ pub fn Course.drop_repeat(edit self, at: Size) {
   _ = @classes.remove(at)
 }
 
+// Whether the class at `index` is in the same spell at one school as the class at `from`.
+pub spec fn Course.stays_until(self, from: Size, index: Int) -> Bool {
+  from <= index < @classes.size
+    and every between in from..=index { @classes[between].school == @classes[from].school }
+}
+
 // Moves her to `school` from the class `at` until her next transfer.
 pub fn Course.transfer(edit self, at: Size, school: SchoolId?) {
   require at < @classes.size
   claim @classes.size == old @classes.size and @classes[at].school == school
   claim every index, class in old @classes { @classes[index].grade == class.grade }
   claim every index in 0..at { @classes[index] == (old @classes)[index] }
+  claim every index, class in old @classes {
+    @classes[index].school == if (old self).stays_until(at, index) { school } else { class.school }
+  }
 
   leaving = copy @classes[at].school
   for index in at..@classes.size {
@@ -86,6 +97,7 @@ pub fn Course.transfer(edit self, at: Size, school: SchoolId?) {
 pub fn Course.start_in(edit self, grade: Grade) {
   claim if succeeds { @first().grade == grade } else { identical(self, old self) }
   claim if succeeds and not (old @last()).grade.is_before(grade) { @last() == old @last() }
+  claim Int(@last().grade) >= Int((old @last()).grade)
 
   first = copy @first()
   if grade.is_before(first.grade) {
@@ -104,6 +116,11 @@ pub fn Course.end_in(edit self, grade: Grade) {
   require not grade.is_before(@first().grade)
   claim if succeeds { @last().grade == grade } else { identical(self, old self) }
   claim @first() == old @first()
+
+  // It only adds classes at the end, or takes away those that are past `grade`.
+  claim every at, class in old @classes {
+    if Int(class.grade) <= Int(grade) { @classes.get(at) == class }
+  }
 
   last = copy @last()
   if last.grade.is_before(grade) {
