@@ -30,6 +30,15 @@ pub fn Path.years_in_school(self, year: Size) -> Size {
   @years_in_school(year - 1) + if @is_away(year - 1) { 0 } else { 1 }
 }
 
+// Her place in the course depends only on the years that have gone by.
+proof fn same_so_far(one: Path, other: Path, years: Size) {
+  require one.starts == other.starts
+  require every year in 0..years { one.pauses.has(year) == other.pauses.has(year) }
+  claim one.years_in_school(years) == other.years_in_school(years)
+
+  if years > 0 { same_so_far(one, other, years - 1) }
+}
+
 pub fn Path.slot_in(self, year: Size) -> Slot {
   // The costs and their claims both go by this, so it's pinned to the path's own fields.
   claim (result is :waiting) == (year < @starts)
@@ -90,6 +99,13 @@ pub fn Path.pause(edit self, year: Size) {
 
 pub fn Path.drop_pause(edit self, year: Size) {
   claim @course == old @course and @slot_in(year) is not :paused
+  claim every other: Size {
+    @pauses.has(other) == (other != year and (old @pauses).has(other))
+  }
+
+  claim every earlier in 0..=year {
+    @years_in_school(earlier) == (old self).years_in_school(earlier)
+  }
 
   @pauses.retain(paused => paused != year)
 }
@@ -97,6 +113,23 @@ pub fn Path.drop_pause(edit self, year: Size) {
 // A row that gets shorter can leave a pause beyond its end, where nobody could see or clear it. It
 // would come back by surprise if the row grew again.
 pub fn Path.forget_late_pauses(edit self) {
+  claim identical(self, Path { ..old self, pauses: @pauses })
+  claim every year: Size {
+    @pauses.has(year) == ((old @pauses).has(year) and (old self).slot_in(year) is not :finished)
+  }
+
+  claim @pauses.size == (old @pauses).count(paused => (old self).slot_in(paused) is not :finished)
+
+  // Her row looks just as it did.
+  claim every year: Size { @slot_in(year) == (old self).slot_in(year) }
+  claim every year: Size {
+    (year > 0 and (old self).slot_in(year - 1) is :finished)
+      or @years_in_school(year) == (old self).years_in_school(year)
+  }
+
   length = @length()
   @pauses.retain(paused => paused < length)
+  prove every year in 0..=length { @years_in_school(year) == (old self).years_in_school(year) } by {
+    same_so_far(self, old self, year)
+  }
 }

@@ -1,5 +1,6 @@
 // What each kind of entry does to a scholar's row.
 import ./course { SchoolId }
+import ./effects { can_pause, is_paused }
 import ./grades { Grade }
 import ./path { Path }
 import ./prices { Prices }
@@ -9,11 +10,12 @@ pub type Entry = pause | repeat | transfer(SchoolId?) | grade(Grade) | clear
 
 // Returns her path once `entry` has been made in the cell for `year`.
 pub fn reshaped(path: Path, prices: Prices, year: Size, entry: Entry) -> Path {
-  claim if succeeds and entry is :pause {
-    result.course == path.course and result.slot_in(year) is :paused
-  }
+  claim if succeeds and entry is :pause { is_paused(path, result, year) }
+  claim if entry is :pause { succeeds == can_pause(path, year) }
 
+  // A backup may hold a pause beyond her graduation, which a longer row would bring into view.
   var changed = path
+  changed.forget_late_pauses()
   match entry {
     :pause => pause(edit changed, year)
     :repeat => repeat(edit changed, year)
@@ -112,6 +114,7 @@ fn clear(edit path: Path, year: Size) {
 pub fn promised_through(path: Path, grade: Grade) -> Path {
   if grade.is_before(path.course.first().grade) { refuse("She's already past {grade.label}.") }
   var changed = path
+  changed.forget_late_pauses()
   changed.course.end_in(grade)
   changed.forget_late_pauses()
   changed

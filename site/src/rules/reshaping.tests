@@ -79,3 +79,14 @@ test "no entries panic, hide a pause or change an earlier year" (entries: List<(
     path = changed
   }
 }
+
+test "a pause that a backup hides beyond her graduation stays out of her row" {
+  hiding = Path { ..form2(), pauses: [3] }
+  for entry in [Entry.pause, :repeat, :grade(:form1)] {
+    year = if entry is :grade(_) { 0 } else { 1 }
+    expect reshaped(hiding, small_prices(), year, entry)
+      == reshaped(form2(), small_prices(), year, entry)
+  }
+
+  expect promised_through(hiding, :form6) == promised_through(form2(), :form6)
+}
