@@ -1,7 +1,7 @@
 // What a year of school should cost, for the claims to hold prices.stet to. It's written a second
 // time on purpose, and uses none of that file's functions or the columns of the grades' table, so
 // that a slip in those can't change both sides of a proof.
-import ./course { Class }
+import ./course { Class, SchoolId }
 import ./grades { Grade }
 import ./path { Slot }
 import ./prices { Percent, Prices, Rates, Teaches }
@@ -15,6 +15,12 @@ pub spec fn is_taught_at(grade: Grade, teaches: Teaches) -> Bool {
     :form5 | :form6 => teaches is :a_level | :secondary | :everything
     else => teaches is :primary | :everything
   }
+}
+
+// Whether this school is on the list, and teaches this grade.
+pub spec fn is_open_to(prices: Prices, id: SchoolId?, grade: Grade) -> Bool {
+  prices.schools.first_where(school => id == school.id) is some(school)
+    and is_taught_at(grade, school.teaches)
 }
 
 // She pays her school's rates if it teaches her grade, and otherwise the estimate for that grade.

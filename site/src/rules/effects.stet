@@ -1,6 +1,9 @@
 // What each kind of entry has to do to a row, for the claims to hold reshaping.stet and typing.stet
 // to. Each compares her path `before` an entry in the cell for `year` with her path `after` it.
+import ./charges { is_open_to }
+import ./course { SchoolId, max_classes }
 import ./path { Path, max_pauses }
+import ./prices { Prices }
 
 // Only the pauses that show in her row count toward the limit.
 pub spec fn can_pause(path: Path, year: Size) -> Bool {
@@ -31,5 +34,56 @@ pub spec fn is_paused(before: Path, after: Path, year: Size) -> Bool {
     and every later: Size {
       later < delay
         or (after.slot_in(later) is :finished) == (before.slot_in(later - delay) is :finished)
+    }
+}
+
+// The cell has to come after one of her classes, and no later than the year after her last.
+pub spec fn can_repeat(path: Path, year: Size) -> Bool {
+  (at, classes) = (path.years_in_school(year), path.course.classes)
+  year > 0
+    and at > 0
+    and path.slot_in(year - 1) is not :finished
+    and (classes.size < max_classes or classes.get(at)?.grade == classes[at - 1].grade)
+}
+
+// She takes her latest class again in this year, and all the later ones still follow. If the next
+// was a repeat already, there isn't a second.
+pub spec fn is_repeated(before: Path, after: Path, year: Size) -> Bool {
+  (at, classes) = (before.years_in_school(year), before.course.classes)
+  if not (1 <= at <= classes.size) { return false }
+  was_repeat = classes.get(at)?.grade == classes[at - 1].grade
+  after.course.classes == (if was_repeat { classes[..] } else { classes[..at] + classes[at - 1..] })
+    and after.slot_in(year) == :studying(after.course.classes[at])
+    and every earlier in 0..year { after.slot_in(earlier) == before.slot_in(earlier) }
+}
+
+// She has to have a class ahead of her, and a school that's on the list has to teach it.
+pub spec fn can_transfer(path: Path, prices: Prices, year: Size, school: SchoolId?) -> Bool {
+  class = path.course.classes.get(path.years_in_school(year)) else return false
+  year >= path.starts
+    and (is_open_to(prices, school, class.grade)
+      or not prices.schools.any(other => school == other.id))
+}
+
+// Her classes from this year until her next transfer move to `school`, and nothing else changes.
+// Asking for no school does nothing if she has outgrown hers already.
+pub spec fn is_transferred(
+  before: Path,
+  after: Path,
+  prices: Prices,
+  year: Size,
+  school: SchoolId?,
+) -> Bool {
+  (at, classes) = (before.years_in_school(year), before.course.classes)
+  leaving = classes.get(at) else return false
+  moves = school is not none or is_open_to(prices, leaving.school, leaving.grade)
+  after.course.classes.size == classes.size
+    and every index, class in classes {
+      is_moved = moves and before.course.stays_until(at, index)
+      after.course.classes[index].grade == class.grade
+        and after.course.classes[index].school == if is_moved { school } else { class.school }
+    }
+    and every other: Size {
+      after.slot_in(other).class()?.grade == before.slot_in(other).class()?.grade
     }
 }

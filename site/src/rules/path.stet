@@ -67,7 +67,12 @@ pub fn Path.row(self) -> List<Slot> {
   row
 }
 
-pub fn Path.length(self) -> Size { @row().size }
+pub fn Path.length(self) -> Size {
+  claim result > @starts and @years_in_school(result) == @course.classes.size
+  claim every year: Size { (year < result) == (@slot_in(year) is not :finished) }
+
+  @row().size
+}
 
 pub fn Path.first_year_in_school(self) -> Size {
   var year: Size = 0

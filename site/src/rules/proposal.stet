@@ -1,6 +1,6 @@
 // The intake that the coordinator is thinking of, and what it would do to the fund.
 import json { Json }
-import ./charges { is_taught_at }
+import ./charges { is_open_to }
 import ./course { Class, Course, SchoolId }
 import ./grades { Grade }
 import ./intake {
@@ -19,11 +19,6 @@ pub data Entrants is Json {
   last: Grade = :form6,
   school: SchoolId? = none,
   starts: Start = 1,
-}
-
-spec fn is_open_to(prices: Prices, id: SchoolId?, grade: Grade) -> Bool {
-  prices.schools.first_where(school => id == school.id) is some(school)
-    and is_taught_at(grade, school.teaches)
 }
 
 // A school that has been removed, or that doesn't teach their first grade, counts as no school.

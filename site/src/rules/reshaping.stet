@@ -1,6 +1,6 @@
 // What each kind of entry does to a scholar's row.
 import ./course { SchoolId }
-import ./effects { can_pause, is_paused }
+import ./effects { can_pause, can_repeat, can_transfer, is_paused, is_repeated, is_transferred }
 import ./grades { Grade }
 import ./path { Path }
 import ./prices { Prices }
@@ -12,6 +12,13 @@ pub type Entry = pause | repeat | transfer(SchoolId?) | grade(Grade) | clear
 pub fn reshaped(path: Path, prices: Prices, year: Size, entry: Entry) -> Path {
   claim if succeeds and entry is :pause { is_paused(path, result, year) }
   claim if entry is :pause { succeeds == can_pause(path, year) }
+  claim if succeeds and entry is :repeat { is_repeated(path, result, year) }
+  claim if entry is :repeat { succeeds == can_repeat(path, year) }
+  claim if succeeds and entry is :transfer(school) {
+    is_transferred(path, result, prices, year, school)
+  }
+
+  claim if entry is :transfer(school) { succeeds == can_transfer(path, prices, year, school) }
 
   // A backup may hold a pause beyond her graduation, which a longer row would bring into view.
   var changed = path
@@ -36,6 +43,11 @@ fn check_enrolled(path: Path, year: Size) {
 
 // A class can also be added in the year straight after her last, as when she retakes Form 6.
 fn place_for_class(path: Path, year: Size) -> Size {
+  claim succeeds == (year >= path.starts and (year == 0 or path.slot_in(year - 1) is not :finished))
+  claim if succeeds {
+    result == path.years_in_school(year) and result <= path.course.classes.size
+  }
+
   if year != path.length() { check_enrolled(path, year) }
   path.years_in_school(year)
 }
@@ -46,6 +58,9 @@ fn pause(edit path: Path, year: Size) {
 }
 
 fn repeat(edit path: Path, year: Size) {
+  claim succeeds == can_repeat(old path, year)
+  claim if succeeds { is_repeated(old path, path, year) }
+
   at = place_for_class(path, year)
   if at == 0 {
     refuse("This is her first year here. Type the grade that she's in.")
@@ -58,6 +73,9 @@ fn repeat(edit path: Path, year: Size) {
 
 // In a paused year, this chooses the school that she comes back to.
 fn transfer(edit path: Path, prices: Prices, year: Size, id: SchoolId?) {
+  claim succeeds == can_transfer(old path, prices, year, id)
+  claim if succeeds { is_transferred(old path, path, prices, year, id) }
+
   check_enrolled(path, year)
   at = path.years_in_school(year)
   grade = path.course.classes[at].grade
