@@ -122,6 +122,8 @@ pub fn Course.end_in(edit self, grade: Grade) {
     if Int(class.grade) <= Int(grade) { @classes.get(at) == class }
   }
 
+  claim if (old @last()).grade.is_before(grade) { (old @classes).is_prefix_of(@classes) }
+
   last = copy @last()
   if last.grade.is_before(grade) {
     added = Course(Grade.all[Int(last.grade) + 1], grade, last.school).classes

@@ -87,3 +87,25 @@ pub spec fn is_transferred(
       after.slot_in(other).class()?.grade == before.slot_in(other).class()?.grade
     }
 }
+
+// What no entry may do: shorten her promise, change a year that she has already spent in school,
+// or add or drop a pause in another year, unless she has finished by then.
+pub spec fn keeps_promise(before: Path, after: Path, year: Size) -> Bool {
+  Int(after.course.last().grade) >= Int(before.course.last().grade)
+    and after.starts == before.starts
+    and every earlier in 0..year {
+      before.slot_in(earlier) is not :studying(_)
+        or after.slot_in(earlier) == before.slot_in(earlier)
+    }
+    and every other: Size {
+      other == year
+        or after.slot_in(other) is :finished
+        or (after.slot_in(other) is :paused) == (before.slot_in(other) is :paused)
+    }
+}
+
+// Clearing a pause puts her back in school that year, with the same classes to take.
+pub spec fn is_resumed(before: Path, after: Path, year: Size) -> Bool {
+  identical(after.course, before.course)
+    and after.slot_in(year).class() == before.course.classes.get(before.years_in_school(year))
+}

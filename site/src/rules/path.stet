@@ -112,11 +112,14 @@ pub fn Path.drop_pause(edit self, year: Size) {
     @years_in_school(earlier) == (old self).years_in_school(earlier)
   }
 
+  claim every other: Size { @years_in_school(other) >= (old self).years_in_school(other) }
+
   @pauses.retain(paused => paused != year)
 }
 
 // A row that gets shorter can leave a pause beyond its end, where nobody could see or clear it. It
-// would come back by surprise if the row grew again.
+// would come back by surprise if the row grew again. A backup may hold one too, so this is called
+// before a row grows, as well as after it shrinks.
 pub fn Path.forget_late_pauses(edit self) {
   claim identical(self, Path { ..old self, pauses: @pauses })
   claim every year: Size {

@@ -1,6 +1,9 @@
 // What each kind of entry does to a scholar's row.
 import ./course { SchoolId }
-import ./effects { can_pause, can_repeat, can_transfer, is_paused, is_repeated, is_transferred }
+import ./effects {
+  can_pause, can_repeat, can_transfer, is_paused, is_repeated, is_resumed, is_transferred,
+  keeps_promise,
+}
 import ./grades { Grade }
 import ./path { Path }
 import ./prices { Prices }
@@ -10,6 +13,7 @@ pub type Entry = pause | repeat | transfer(SchoolId?) | grade(Grade) | clear
 
 // Returns her path once `entry` has been made in the cell for `year`.
 pub fn reshaped(path: Path, prices: Prices, year: Size, entry: Entry) -> Path {
+  claim if succeeds { keeps_promise(path, result, year) }
   claim if succeeds and entry is :pause { is_paused(path, result, year) }
   claim if entry is :pause { succeeds == can_pause(path, year) }
   claim if succeeds and entry is :repeat { is_repeated(path, result, year) }
@@ -19,10 +23,12 @@ pub fn reshaped(path: Path, prices: Prices, year: Size, entry: Entry) -> Path {
   }
 
   claim if entry is :transfer(school) { succeeds == can_transfer(path, prices, year, school) }
+  claim if succeeds and entry is :grade(grade) { result.slot_in(year).class()?.grade == grade }
+  claim if entry is :clear {
+    succeeds and (path.slot_in(year) is not :paused or is_resumed(path, result, year))
+  }
 
-  // A backup may hold a pause beyond her graduation, which a longer row would bring into view.
   var changed = path
-  changed.forget_late_pauses()
   match entry {
     :pause => pause(edit changed, year)
     :repeat => repeat(edit changed, year)
@@ -52,7 +58,40 @@ fn place_for_class(path: Path, year: Size) -> Size {
   path.years_in_school(year)
 }
 
+// Changing her course from one year's class onward leaves the years before it alone.
+proof fn earlier_years_stay(before: Path, after: Path, year: Size) {
+  spec at = before.years_in_school(year)
+
+  require identical(after, Path { ..before, course: after.course })
+  require year == 0 or before.slot_in(year - 1) is not :finished
+  require at <= before.course.classes.size and at < after.course.classes.size
+  require every index in 0..at { after.course.classes[index] == before.course.classes[index] }
+
+  claim every earlier in 0..year { after.slot_in(earlier) == before.slot_in(earlier) }
+}
+
+// She's in school in `year`, whether or not it was paused.
+fn attend(edit path: Path, year: Size) {
+  require year >= path.starts and path.years_in_school(year) < path.course.classes.size
+  claim identical(path, Path { ..old path, pauses: path.pauses })
+  claim path.slot_in(year) == :studying(path.course.classes[(old path).years_in_school(year)])
+  claim every earlier in 0..year { path.slot_in(earlier) == (old path).slot_in(earlier) }
+  claim every other: Size {
+    other == year
+      or path.slot_in(other) is :finished
+      or path.pauses.has(other) == (old path).pauses.has(other)
+  }
+
+  path.drop_pause(year)
+  path.forget_late_pauses()
+}
+
 fn pause(edit path: Path, year: Size) {
+  claim succeeds == can_pause(old path, year)
+  claim if succeeds { is_paused(old path, path, year) }
+  claim if succeeds { keeps_promise(old path, path, year) }
+
+  path.forget_late_pauses()
   check_enrolled(path, year)
   if path.slot_in(year) is :studying(_) { path.pause(year) }
 }
@@ -60,21 +99,25 @@ fn pause(edit path: Path, year: Size) {
 fn repeat(edit path: Path, year: Size) {
   claim succeeds == can_repeat(old path, year)
   claim if succeeds { is_repeated(old path, path, year) }
+  claim if succeeds { keeps_promise(old path, path, year) }
 
+  path.forget_late_pauses()
   at = place_for_class(path, year)
   if at == 0 {
     refuse("This is her first year here. Type the grade that she's in.")
   }
 
+  spec start = path
   if not path.course.is_repeat(at) { path.course.repeat(at) }
-  path.drop_pause(year)
-  path.forget_late_pauses()
+  proof earlier_years_stay(start, path, year)
+  attend(edit path, year)
 }
 
 // In a paused year, this chooses the school that she comes back to.
 fn transfer(edit path: Path, prices: Prices, year: Size, id: SchoolId?) {
   claim succeeds == can_transfer(old path, prices, year, id)
   claim if succeeds { is_transferred(old path, path, prices, year, id) }
+  claim if succeeds { keeps_promise(old path, path, year) }
 
   check_enrolled(path, year)
   at = path.years_in_school(year)
@@ -87,7 +130,12 @@ fn transfer(edit path: Path, prices: Prices, year: Size, id: SchoolId?) {
 }
 
 fn set_grade(edit path: Path, year: Size, grade: Grade) {
+  claim if succeeds { path.slot_in(year).class()?.grade == grade }
+  claim if succeeds { keeps_promise(old path, path, year) }
+
+  path.forget_late_pauses()
   at = place_for_class(path, year)
+  spec start = path
   if at == 0 {
     path.course.start_in(grade)
   } else {
@@ -97,12 +145,20 @@ fn set_grade(edit path: Path, year: Size, grade: Grade) {
       refuse("{grade.label} can't come straight after {before.label}.")
     }
 
-    while path.course.is_repeat(at) { path.course.drop_repeat(at) }
+    while path.course.is_repeat(at) {
+      invariant identical(path, Path { ..start, course: path.course })
+      invariant at <= path.course.classes.size
+        and path.course.classes[..at] == start.course.classes[..at]
+      invariant path.course.last().grade == start.course.last().grade
+
+      path.course.drop_repeat(at)
+    }
+
     if at == path.course.classes.size { path.course.end_in(grade) }
   }
 
-  path.drop_pause(year)
-  path.forget_late_pauses()
+  proof earlier_years_stay(start, path, year)
+  attend(edit path, year)
 }
 
 // The entry that clearing a cell would take back. A cell with two loses its repeat first.
@@ -117,6 +173,9 @@ pub fn entry_in(path: Path, year: Size) -> Entry? {
 }
 
 fn clear(edit path: Path, year: Size) {
+  claim if (old path).slot_in(year) is :paused { is_resumed(old path, path, year) }
+  claim keeps_promise(old path, path, year)
+
   at = path.years_in_school(year)
   match entry_in(path, year) {
     some(:pause) => path.drop_pause(year)
@@ -130,6 +189,15 @@ fn clear(edit path: Path, year: Size) {
 
 // Changes the grade that her promise runs through.
 pub fn promised_through(path: Path, grade: Grade) -> Path {
+  claim if succeeds { result.course.last().grade == grade }
+
+  // Up to that grade, each of her years in school stays as it was.
+  claim every year: Size {
+    if succeeds and path.slot_in(year) is :studying(class) and Int(class.grade) <= Int(grade) {
+      result.slot_in(year) == path.slot_in(year)
+    }
+  }
+
   if grade.is_before(path.course.first().grade) { refuse("She's already past {grade.label}.") }
   var changed = path
   changed.forget_late_pauses()
