@@ -75,6 +75,8 @@ pub fn Path.length(self) -> Size {
 }
 
 pub fn Path.first_year_in_school(self) -> Size {
+  claim @years_in_school(result) == 0 and @slot_in(result) is :studying(_)
+
   var year: Size = 0
   while @is_away(year) { year += 1 }
   year

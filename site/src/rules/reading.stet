@@ -38,6 +38,10 @@ pub fn grade_named(typed: Str) -> Grade {
 
 // Takes a school's whole name, or any part that only one school has. A blank means no school.
 pub fn school_named(prices: Prices, typed: Str) -> SchoolId? {
+  claim if succeeds and result is some(id) {
+    any school in prices.schools { school.id == id }
+  }
+
   key = unicode.name_key(typed)
   if key.is_empty() or key == unicode.name_key(no_school) { return none }
   if prices.schools.first_where(school => unicode.name_key(school.name) == key) is some(school) {

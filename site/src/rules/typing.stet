@@ -1,6 +1,10 @@
 // Turns what's typed into a cell of the grid into a change to that scholar.
 import text_search
 import unicode
+import ./effects {
+  can_pause, can_repeat, can_transfer, is_paused, is_repeated, is_resumed, is_transferred,
+  keeps_promise,
+}
 import ./grades { Grade }
 import ./plan { Scholar }
 import ./prices { Prices }
@@ -33,8 +37,18 @@ pub fn checked_name(typed: Str) -> Text {
 
 fn begins(word: Str, typed: Str) -> Bool { word.starts_with(typed.lower_ascii()) }
 
+// Whether what's typed is all or the start of `word`, in either case.
+spec fn abbreviates(typed: Str, word: Str) -> Bool {
+  letters = unicode.trim(typed).lower_ascii()
+  letters.size > 0 and letters.is_prefix_of(word)
+}
+
 // Any entry but a school's name. "r" is enough for a repeat, and "p" for a pause.
 fn read_word(typed: Str) -> Entry? {
+  claim (result == Entry.pause) == abbreviates(typed, "paused")
+  claim (result == Entry.repeat) == abbreviates(typed, "repeat")
+  claim (result == Entry.clear) == unicode.trim(typed).is_empty()
+
   text = unicode.trim(typed)
   if text.is_empty() { return :clear }
   if begins("repeat", text) { return :repeat }
@@ -47,6 +61,47 @@ pub fn is_reserved(name: Str) -> Bool { read_word(name) is not none }
 
 // The grade and the school are those of her next class, even if she's away this year.
 pub fn typed_into(scholar: Scholar, prices: Prices, column: Column, typed: Str) -> Scholar {
+  spec path = scholar.path
+  claim if succeeds { result.id == scholar.id }
+  claim if succeeds {
+    if column is :name { identical(result.path, path) } else { result.name == scholar.name }
+  }
+
+  claim if succeeds and column is :year(year) { keeps_promise(path, result.path, year) }
+  claim if column is :year(year) and abbreviates(typed, "paused") {
+    succeeds == can_pause(path, year) and (fails or is_paused(path, result.path, year))
+  }
+
+  claim if column is :year(year) and abbreviates(typed, "repeat") {
+    succeeds == can_repeat(path, year) and (fails or is_repeated(path, result.path, year))
+  }
+
+  claim if column is :year(year)
+      and not is_reserved(typed)
+      and school_named(prices, typed) returns school {
+    succeeds == can_transfer(path, prices, year, school)
+      and (fails or is_transferred(path, result.path, prices, year, school))
+  }
+
+  claim if column is :year(year)
+      and unicode.trim(typed).is_empty()
+      and path.slot_in(year) is :paused {
+    succeeds and is_resumed(path, result.path, year)
+  }
+
+  // Correcting her grade or school leaves her pauses where they are.
+  claim if succeeds and column is :grade | :school {
+    keeps_promise(path, result.path, path.first_year_in_school())
+  }
+
+  claim if succeeds and column is :grade {
+    result.path.slot_in(path.first_year_in_school()).class()?.grade == read_grade(typed)
+  }
+
+  claim if succeeds and column is :school and school_named(prices, typed) returns school {
+    is_transferred(path, result.path, prices, path.first_year_in_school(), school)
+  }
+
   first_year = scholar.path.first_year_in_school()
   (year, entry) = match column {
     :name => return Scholar { ..scholar, name: checked_name(typed) }

@@ -47,3 +47,10 @@ test "a cell suggests only what it would take" {
   expect suggestions(asha(), small_prices(), :year(5), "") == []
   expect suggestions(asha(), small_prices(), :school, "g") == ["Hill Girls"]
 }
+
+test "the start of a word is enough, and anything more names a school" {
+  for typed in ["p", "PAUSE", " Paused\u{a0}"] { expect read_word(typed) == Entry.pause }
+  for typed in ["r", "Rep", "repeat "] { expect read_word(typed) == Entry.repeat }
+  for typed in ["Pangani", "Repeat School", "pauses", "Fatima"] { expect not is_reserved(typed) }
+  expect read_word(" to be PLACED") == Entry.transfer(none)
+}
