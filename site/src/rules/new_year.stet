@@ -1,26 +1,53 @@
 // Moves the plan on to the next school year, without changing anything that it projects.
-import ./path { Path }
-import ./plan { Balance, CalendarYear, Plan, Scholar }
-import ./prices { Price, Prices, Rates }
+import ./charges { Charges, charges_for, due, price_after }
+import ./course { Class }
+import ./path { Path, Slot }
+import ./plan { Balance, CalendarYear, Plan, Scholar, cost_of }
+import ./prices { Percent, Price, Prices, Rates }
 import ./projection { project }
 import ./reading { Refusal }
 
+part proofs/new_year
+
+// Whether `next` is the same row as `path`, without its first year.
+spec fn is_a_year_on(path: Path, next: Path) -> Bool {
+  every later: Size { later == 0 or next.slot_in(later - 1) == path.slot_in(later) }
+}
+
 // It's none if this is her last year.
 fn path_a_year_on(path: Path) -> Path? {
+  claim (result is none) == (path.slot_in(1) is :finished)
+  claim if result is some(next) { is_a_year_on(path, next) }
+
   var course = path.course
   if path.slot_in(0) is :studying(_) { course = try course.after_first() }
-  Path {
+  next = Path {
     course,
     starts: max(path.starts - 1, 0),
     pauses: path.pauses.filter(year => year > 0).map(year => Size(year - 1)),
   }
+
+  prove every later: Size {
+    later == 0 or next.pauses.has(later - 1) == path.pauses.has(later)
+  }
+
+  proof row_moves_up(path, next)
+  next
 }
 
 fn too_large() -> never {
   fail Refusal { reason: "Next year's figures are too large for this page." }
 }
 
+spec fn has_risen(before: Charges, after: Charges, rise: Percent) -> Bool {
+  after.fees == price_after(before.fees, rise, 1)
+    and after.boarding == price_after(before.boarding, rise, 1)
+    and after.exam == price_after(before.exam, rise, 1)
+}
+
 fn next_price(prices: Prices, price: Price) -> Price {
+  claim if succeeds { result == price_after(price, prices.yearly_rise, 1) }
+
   Price.of(prices.risen(price, 1)) else too_large()
 }
 
@@ -29,19 +56,61 @@ fn next_rates(prices: Prices, rates: Rates) -> Rates {
 }
 
 fn prices_a_year_on(prices: Prices) -> Prices {
+  claim if succeeds { result.yearly_rise == prices.yearly_rise }
+  claim every class: Class {
+    if succeeds {
+      has_risen(charges_for(prices, class), charges_for(result, class), prices.yearly_rise)
+    }
+  }
+
   var next = copy prices
   for edit school in next.schools { school.rates = next_rates(prices, school.rates) }
   for edit rates in next.estimates { rates = next_rates(prices, rates) }
   for edit fee in next.exam_fees { fee = next_price(prices, fee) }
+  prove every class: Class {
+    has_risen(charges_for(prices, class), charges_for(next, class), prices.yearly_rise)
+  } by {
+    charges_rise(prices, next, class)
+  }
+
   next
 }
 
 pub fn graduating(plan: Plan) -> List<Scholar> {
+  claim result == plan.scholars.filter(scholar => scholar.path.slot_in(1) is :finished)
+
   plan.scholars.filter(scholar => path_a_year_on(scholar.path) is none)
 }
 
 pub fn a_year_on(plan: Plan) -> Plan {
-  Plan {
+  claim if succeeds {
+    result.this_year == plan.this_year + 1 and result.in_bank == plan.left_after(1)
+  }
+
+  claim if succeeds {
+    result.cushion == plan.cushion and identical(result.pledges, plan.pledges)
+  }
+
+  // Only those who have finished leave, and everyone else keeps the rest of her row.
+  spec staying = plan.scholars.filter(scholar => scholar.path.slot_in(1) is not :finished)
+  claim if succeeds {
+    result.scholars.size == staying.size and every at, scholar in result.scholars {
+      scholar.id == staying[at].id
+        and scholar.name == staying[at].name
+        and is_a_year_on(staying[at].path, scholar.path)
+    }
+  }
+
+  // Every later year costs, receives and ends with just what it did.
+  claim every later: Size {
+    if succeeds and later > 0 {
+      result.spent_in(later - 1) == plan.spent_in(later)
+        and result.given_in(later - 1) == plan.given_in(later)
+        and result.left_after(later - 1) == plan.left_after(later)
+    }
+  }
+
+  next = Plan {
     ..copy plan,
     this_year: CalendarYear.of(plan.this_year + 1) else too_large(),
     in_bank: Balance.of(project(plan, 1).years[0].left) else too_large(),
@@ -51,4 +120,20 @@ pub fn a_year_on(plan: Plan) -> Plan {
     }),
     prices: prices_a_year_on(plan.prices),
   }
+
+  prove every later: Size {
+    later == 0 or next.spent_in(later - 1) == plan.spent_in(later)
+  } by {
+    if later > 0 {
+      costs_stay(plan.scholars, next.scholars, plan.prices, next.prices, later)
+    }
+  }
+
+  prove every later: Size {
+    later == 0 or next.left_after(later - 1) == plan.left_after(later)
+  } by {
+    if later > 0 { balances_stay(plan, next, later) }
+  }
+
+  next
 }

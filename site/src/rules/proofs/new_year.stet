@@ -1,0 +1,124 @@
+// The lemmas that show that moving on a year changes no later year's figures.
+part of new_year
+
+proof fn place_moves_up(path: Path, next: Path, later: Size) {
+  require later > 0 and next.starts == max(path.starts - 1, 0)
+  require every year: Size {
+    year == 0 or next.pauses.has(year - 1) == path.pauses.has(year)
+  }
+
+  claim next.years_in_school(later - 1) == path.years_in_school(later) - path.years_in_school(1)
+
+  if later > 1 { place_moves_up(path, next, later - 1) }
+}
+
+proof fn row_moves_up(path: Path, next: Path) {
+  require next.starts == max(path.starts - 1, 0)
+  require every year: Size {
+    year == 0 or next.pauses.has(year - 1) == path.pauses.has(year)
+  }
+
+  require next.course.classes == path.course.classes[path.years_in_school(1)..]
+  claim is_a_year_on(path, next)
+
+  prove every later: Size { later == 0 or next.slot_in(later - 1) == path.slot_in(later) } by {
+    if later > 0 { place_moves_up(path, next, later) }
+  }
+}
+
+spec fn rates_have_risen(before: Rates, after: Rates, rise: Percent) -> Bool {
+  after.fees == price_after(before.fees, rise, 1)
+    and after.boarding == price_after(before.boarding, rise, 1)
+}
+
+proof fn charges_rise(prices: Prices, next: Prices, class: Class) {
+  spec rise = prices.yearly_rise
+
+  require next.schools.size == prices.schools.size
+  require every at, school in prices.schools {
+    next.schools[at].id == school.id
+      and next.schools[at].teaches == school.teaches
+      and rates_have_risen(school.rates, next.schools[at].rates, rise)
+  }
+
+  require every at in 0..3 {
+    rates_have_risen(prices.estimates[at], next.estimates[at], rise)
+  }
+
+  require every at in 0..5 {
+    next.exam_fees[at] == price_after(prices.exam_fees[at], rise, 1)
+  }
+
+  claim has_risen(charges_for(prices, class), charges_for(next, class), rise)
+
+  prove next.schools.find_where(school => class.school == school.id)
+    == prices.schools.find_where(school => class.school == school.id)
+}
+
+// One rise, and then the rest, come to the same as all of them.
+proof fn rises_follow_on(price: Int, rise: Percent, later: Size) {
+  require later > 0
+  claim price_after(price_after(price, rise, 1), rise, later - 1) == price_after(price, rise, later)
+
+  if later > 1 { rises_follow_on(price, rise, later - 1) }
+}
+
+proof fn dues_stay(prices: Prices, next: Prices, slot: Slot, later: Size) {
+  require later > 0 and next.yearly_rise == prices.yearly_rise
+  require every class: Class {
+    has_risen(charges_for(prices, class), charges_for(next, class), prices.yearly_rise)
+  }
+
+  claim due(next, slot, later - 1) == due(prices, slot, later)
+
+  if slot is :studying(class) {
+    charges = charges_for(prices, class)
+    rises_follow_on(charges.fees, prices.yearly_rise, later)
+    rises_follow_on(charges.boarding, prices.yearly_rise, later)
+    rises_follow_on(charges.exam, prices.yearly_rise, later)
+  }
+}
+
+proof fn costs_stay(
+  scholars: [Scholar],
+  moved: [Scholar],
+  prices: Prices,
+  next: Prices,
+  later: Size,
+) {
+  spec staying = scholars.filter(scholar => scholar.path.slot_in(1) is not :finished)
+
+  require later > 0 and next.yearly_rise == prices.yearly_rise
+  require every class: Class {
+    has_risen(charges_for(prices, class), charges_for(next, class), prices.yearly_rise)
+  }
+
+  require moved.size == staying.size
+  require every at, scholar in moved { is_a_year_on(staying[at].path, scholar.path) }
+
+  claim moved.sum(scholar => cost_of(next, scholar.path, later - 1))
+    == scholars.sum(scholar => cost_of(prices, scholar.path, later))
+
+  prove every at, scholar in moved {
+    cost_of(next, scholar.path, later - 1) == cost_of(prices, staying[at].path, later)
+  } by {
+    dues_stay(prices, next, staying[at].path.slot_in(later), later)
+  }
+
+  prove moved.sum(scholar => cost_of(next, scholar.path, later - 1))
+    == staying.sum(scholar => cost_of(prices, scholar.path, later))
+
+  // Those who leave would have cost nothing.
+  prove every scholar in scholars {
+    scholar.path.slot_in(1) is not :finished or cost_of(prices, scholar.path, later) == 0
+  }
+}
+
+proof fn balances_stay(plan: Plan, next: Plan, later: Size) {
+  require later > 0 and next.in_bank == plan.left_after(1)
+  require every year: Size { year == 0 or next.spent_in(year - 1) == plan.spent_in(year) }
+  require every year: Size { year == 0 or next.given_in(year - 1) == plan.given_in(year) }
+  claim next.left_after(later - 1) == plan.left_after(later)
+
+  if later > 1 { balances_stay(plan, next, later - 1) }
+}
