@@ -2,7 +2,7 @@
 // intake, they're never refused for lack of money, since the grid has to tell the truth.
 import csv
 import unicode
-import ./course { Course, SchoolId }
+import ./course { Class, Course, SchoolId }
 import ./grades { Grade }
 import ./path { Path }
 import ./plan { Plan, Scholar }
@@ -13,7 +13,23 @@ fn name_keys(plan: Plan) -> Set<Text> {
   Set.of(plan.scholars.map(scholar => unicode.name_key(scholar.name)))
 }
 
+// Whether scholars were only added, each with an id of her own and a promise through Form 6.
+spec fn only_adds(before: Plan, after: Plan) -> Bool {
+  identical(after, Plan { ..before, scholars: after.scholars })
+    and before.scholars.is_prefix_of(after.scholars)
+    and every at in before.scholars.size..after.scholars.size {
+      after.scholars[at].path.course.last().grade == :form6
+        and every earlier in 0..at { after.scholars[earlier].id != after.scholars[at].id }
+    }
+}
+
 pub fn enroll(edit plan: Plan, name: Str, grade: Grade, school: SchoolId?) {
+  claim only_adds(old plan, plan)
+  claim plan.scholars.size == (old plan).scholars.size + if succeeds { 1 } else { 0 }
+  claim if succeeds and plan.scholars.last() is some(added) {
+    added.path.slot_in(0) == :studying(Class { grade, school })
+  }
+
   var taken = name_keys(plan)
   add(edit plan, edit taken, name, grade, school)
 }
@@ -44,6 +60,8 @@ fn cells_of(line: Str) -> List<Text> {
 }
 
 fn add_line(edit plan: Plan, edit taken: Set<Text>, line: Str) {
+  claim only_adds(old plan, plan)
+
   cells = cells_of(line)
   if cells.all(cell => cell.is_empty()) { return }
   [name, grade, ..] = cells else fail Refusal { reason: "Give a name, a grade and a school." }
@@ -61,8 +79,12 @@ fn add_line(edit plan: Plan, edit taken: Set<Text>, line: Str) {
 
 // Each line has a name, a grade and perhaps a school, between tabs or commas.
 pub fn with_list(plan: Plan, text: Str) -> Plan {
+  claim if succeeds { only_adds(plan, result) }
+
   var changed = plan, taken = name_keys(plan)
   for index, line in text.lines() {
+    invariant only_adds(plan, changed)
+
     add_line(edit changed, edit taken, line) catch refusal {
       fail Refusal { reason: "Line {index + 1}: {refusal.reason}" }
     }

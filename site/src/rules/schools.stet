@@ -1,8 +1,9 @@
 // Changes to the list of schools.
 import unicode
-import ./course { SchoolId }
+import ./course { SchoolId, max_classes }
 import ./grades { Stage }
-import ./plan { Plan }
+import ./path { Path }
+import ./plan { Plan, Scholar }
 import ./prices { Prices, School }
 import ./reading { Refusal }
 import ./typing { checked_name, is_reserved }
@@ -45,11 +46,44 @@ pub fn scholars_at(plan: Plan, id: SchoolId) -> Size {
   )
 }
 
+// Whether she has left the school in her first `done` classes, and nothing else about her changed.
+spec fn has_left(before: Scholar, after: Scholar, id: SchoolId, done: Int) -> Bool {
+  classes = after.path.course.classes
+  identical(after, Scholar { ..before, path: Path { ..before.path, course: after.path.course } })
+    and classes.size == before.path.course.classes.size
+    and every at, class in before.path.course.classes {
+      classes[at].grade == class.grade
+        and if class.school == id {
+          classes[at].school is none or (at >= done and classes[at].school == id)
+        } else {
+          classes[at].school == class.school
+        }
+    }
+}
+
 // Its scholars are left to be placed, and won't be sent to a later school that's given its id.
 pub fn remove_school(edit plan: Plan, id: SchoolId) {
+  claim plan.prices.schools == (old plan).prices.schools.filter(school => school.id != id)
+  claim plan.scholars.size == (old plan).scholars.size
+  claim every at, scholar in plan.scholars {
+    has_left((old plan).scholars[at], scholar, id, max_classes)
+  }
+
   plan.prices.schools.retain(school => school.id != id)
-  for edit scholar in plan.scholars {
+  for done, edit scholar in plan.scholars {
+    invariant plan.scholars.size == (old plan).scholars.size
+    invariant every at in 0..done {
+      has_left((old plan).scholars[at], plan.scholars[at], id, max_classes)
+    }
+
+    invariant every at in done..plan.scholars.size {
+      identical(plan.scholars[at], (old plan).scholars[at])
+    }
+
+    spec before = scholar
     for at in 0..scholar.path.course.classes.size {
+      invariant has_left(before, scholar, id, at)
+
       if scholar.path.course.classes[at].school == id { scholar.path.course.transfer(at, none) }
     }
   }
