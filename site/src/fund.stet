@@ -4,7 +4,7 @@ import storage
 import extra/undo
 import widgets/toasts
 import ./rules/course { TooLong, max_classes }
-import ./rules/documents { read_plan }
+import ./rules/documents { has_usable_ids, read_plan }
 import ./rules/intake { Places, admit }
 import ./rules/path { max_pauses }
 import ./rules/plan { CalendarYear, Plan, Scholar }
@@ -79,6 +79,11 @@ pub fn change(make_change: fn(edit Plan) fails Refusal | TooLong) -> ignorable T
       Refusal(refusal) => refusal.reason
       TooLong(_) => "A row can have at most {max_classes} years of school and {max_pauses} pauses."
     }
+  }
+
+  // A backup that was edited by hand can leave no id for the next scholar, pledge or school.
+  if not has_usable_ids(changed) {
+    return "This plan has run out of ids, so nothing more can be added."
   }
 
   if changed != @plan {

@@ -11,13 +11,16 @@ fn are_usable(ids: [Int]) -> Bool {
   Set.of(ids).size == ids.size and ids.all(id => 0 <= id <= max_id)
 }
 
+pub fn has_usable_ids(plan: Plan) -> Bool {
+  are_usable(plan.scholars.map(scholar => scholar.id))
+    and are_usable(plan.pledges.map(pledge => pledge.id))
+    and are_usable(plan.prices.schools.map(school => school.id))
+}
+
 // The types' own rules are checked as they're read. Ids are left, which a hand may have edited.
 pub fn read_plan(text: Str) -> Plan? {
   plan = try json.try_decode<Plan>(text)
-  is_sound = are_usable(plan.scholars.map(scholar => scholar.id))
-    and are_usable(plan.pledges.map(pledge => pledge.id))
-    and are_usable(plan.prices.schools.map(school => school.id))
-  if is_sound { plan } else { none }
+  if has_usable_ids(plan) { plan } else { none }
 }
 
 fn scholar_line(plan: Plan, row: Row) -> List<Text> {

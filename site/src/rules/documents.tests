@@ -26,3 +26,29 @@ test "the spreadsheet has each cell and total, and can't run a name as a formula
     `"Left at year's end","","460","","-80",""`,
   ]
 }
+
+test "any plan whose ids are in order reads back" (generated: Plan) {
+  var plan = generated
+  for at, edit scholar in plan.scholars { scholar.id = at }
+  for at, edit pledge in plan.pledges { pledge.id = at }
+  for at, edit school in plan.prices.schools { school.id = at }
+  expect read_plan(json.encode(plan)) == plan
+}
+
+test "a file is refused if its pledges or schools share an id, or a figure is out of range" {
+  text = json.encode(sample_plan(2027))
+  for (sound, broken) in [
+    (`"id":2,"donor"`, `"id":1,"donor"`),
+    (`"id":2,"name":"Upendo Day"`, `"id":1,"name":"Upendo Day"`),
+    (`"cushion":3000000`, `"cushion":-1`),
+    (`"amount":6000000`, `"amount":-6000000`),
+    (`"fees":280000`, `"fees":-280000`),
+    (`"fees":280000`, `"fees":280000.5`),
+    (`"last":2034`, `"last":2026`),
+    (`"yearly_rise":4`, `"yearly_rise":-4`),
+    (`"pauses":[1]`, `"pauses":[-1]`),
+    (`"starts":0`, `"starts":4`),
+  ] {
+    expect text.contains(sound) and read_plan(text.replace(sound, broken)) is none
+  }
+}

@@ -74,7 +74,10 @@ pub view PasteList(pasted: Str, on.close) {
 
   fn add() {
     added = @count.with_noun("scholar", "scholars")
-    if fund.change(it => it = with_list(it, @text)) is not none { return }
+    if fund.change(it => it = with_list(it, @text)) is some(reason) {
+      return toasts.show(reason, kind: :warning)
+    }
+
     toasts.show("Added {added}.", kind: :success)
     cursor.select_newest()
     on.close()

@@ -1,6 +1,6 @@
 import test_tabs { css }
 import ../driving { cell, costs, grades, names, open_with, totals }
-import ../rules/examples { small_plan }
+import ../rules/examples { scholar, small_plan }
 import ../rules/plan { Plan }
 
 with test_tabs
@@ -68,4 +68,14 @@ test "removing a scholar can be undone" {
   expect names(tab) == ["Neema"] and totals(tab, "total")[0] == "340"
   tab.click("Undo")
   expect names(tab) == ["Asha", "Neema"]
+}
+
+test "a change is refused if the saved plan couldn't be read afterward" {
+  tab = open_with(Plan { ..small_plan(), scholars: [scholar(1_000_000_000, "Asha", :form6, none)] })
+  tab.click("Add scholar")
+  tab.type("Name", "Rose")
+  tab.click("Add")
+  expect tab.is_visible("This plan has run out of ids, so nothing more can be added.")
+  tab.reload()
+  expect names(tab) == ["Asha"]
 }

@@ -46,7 +46,7 @@ view Schools() {
 
 fn add_school() {
   school = new_school(fund.plan.prices)
-  fund.change(it => it.prices.schools.push(school))
+  fund.change_or_warn(it => it.prices.schools.push(school))
   Window.focus("school-{school.id}")
 }
 

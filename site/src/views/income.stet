@@ -72,7 +72,7 @@ pub view Income() {
 fn add_pledge() {
   id = (fund.plan.pledges.map(pledge => pledge.id).max() else 0) + 1
   year = fund.plan.this_year
-  fund.change(it => it.pledges.push(Pledge {
+  fund.change_or_warn(it => it.pledges.push(Pledge {
     id,
     donor: "Donor {id}",
     amount: 0,
