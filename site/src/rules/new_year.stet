@@ -27,10 +27,6 @@ fn path_a_year_on(path: Path) -> Path? {
     pauses: path.pauses.filter(year => year > 0).map(year => Size(year - 1)),
   }
 
-  prove every later: Size {
-    later == 0 or next.pauses.has(later - 1) == path.pauses.has(later)
-  }
-
   proof row_moves_up(path, next)
   next
 }

@@ -129,5 +129,6 @@ pub proof fn no_later_year_is_worse(plan: Plan, shown: [YearTotals], promised: S
     or first_short(shown, plan.cushion) is not none
     or plan.left_after(years) >= plan.cushion
 
+  // A later year ends with at least what the last graduation's year does.
   if years > promised { only_grows(plan, promised, years) }
 }

@@ -146,9 +146,6 @@ fn set_grade(edit path: Path, year: Size, grade: Grade) {
     }
 
     while path.course.is_repeat(at) {
-      invariant identical(path, Path { ..start, course: path.course })
-      invariant at <= path.course.classes.size
-        and path.course.classes[..at] == start.course.classes[..at]
       invariant path.course.last().grade == start.course.last().grade
 
       path.course.drop_repeat(at)

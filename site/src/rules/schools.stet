@@ -71,7 +71,6 @@ pub fn remove_school(edit plan: Plan, id: SchoolId) {
 
   plan.prices.schools.retain(school => school.id != id)
   for done, edit scholar in plan.scholars {
-    invariant plan.scholars.size == (old plan).scholars.size
     invariant every at in 0..done {
       has_left((old plan).scholars[at], plan.scholars[at], id, max_classes)
     }

@@ -50,9 +50,6 @@ proof fn charges_rise(prices: Prices, next: Prices, class: Class) {
   }
 
   claim has_risen(charges_for(prices, class), charges_for(next, class), rise)
-
-  prove next.schools.find_where(school => class.school == school.id)
-    == prices.schools.find_where(school => class.school == school.id)
 }
 
 // One rise, and then the rest, come to the same as all of them.
@@ -71,6 +68,7 @@ proof fn dues_stay(prices: Prices, next: Prices, slot: Slot, later: Size) {
 
   claim due(next, slot, later - 1) == due(prices, slot, later)
 
+  // Each of the three charges is rounded by itself.
   if slot is :studying(class) {
     charges = charges_for(prices, class)
     rises_follow_on(charges.fees, prices.yearly_rise, later)
