@@ -133,3 +133,9 @@ test "a promise is refused if a tab that it hasn't heard from has used the money
   expect tab.is_visible("The plan has changed, and there's no longer room for them.")
   expect names(tab) == ["Asha", "Neema"] and tab.stored(:local, "promise-planner") == poorer
 }
+
+test "the page proposes at most 500, and says so" {
+  tab = open_with(Plan { ..small_plan(), in_bank: 900_000_000 })
+  expect says(tab, "intake")
+    == ["500+", "new scholars", "That's as many as this page will propose. Check the costs."]
+}
