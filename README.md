@@ -23,29 +23,81 @@ It opens on a made-up sample. Try that, and then press **Start your own plan**.
 
 ## The rules, and what's proved
 
-The rules are in site/src/rules, which has no vars or views.
+The rules are in site/src/rules, which has no vars or views. Two files there say a second time what
+should happen, for the claims to hold the code to: charges.stet for prices, and effects.stet for
+entries. Don't merge them with the code. The proofs are about calls that return, so it's only tested
+that nothing hangs or overflows.
 
-**A proposed intake never leaves an existing promise unfunded** (intake.stet, proposal.stet). It's
-proved that with the proposed scholars, the fund ends every year to come with at least its cushion.
-If it's short already, nobody is proposed. One more than the largest intake would leave some year
-short, unless that's the limit of 500. Making the promise changes no existing scholar, and is
-refused exactly when there isn't room.
+### A proposed intake never leaves an existing promise unfunded
 
-**A pause shifts the remaining grades without skipping or repeating any** (path.stet, course.stet).
-It's proved that a row has each class of her course once, in order, wherever the pauses fall. A new
-pause leaves her course and her earlier years alone, and puts her exactly one class behind in every
-later year. No course skips a grade or goes back to an earlier one.
+Proved, in intake.stet and proposal.stet:
 
-**Each year's total equals the scholars' costs to the shilling** (projection.stet). It's proved that
-the projection has a row for each scholar, that each total is the sum of that year's cells, and that
-what's left is the bank balance plus the pledges less the costs so far. It's also proved that the
-tightest year has the least left among the years that it's chosen from.
+- With the proposed scholars, the fund ends every year to come with at least its cushion. If it's
+  short already, nobody is proposed. One more than the largest intake would leave some year short,
+  unless that's the limit of 500.
+- The "With N new" row is what the fund would have left, and each one's cost covers all her years.
+  The sum that one more would lack is the most that she'd lack in any year, and is for the year named.
+- Making the promise adds each new scholar on the whole course that was asked for, with an id of her
+  own, and changes nothing else. It's refused exactly when there isn't room, or for more than 500.
 
-**Only tested:** which school's prices and which exam apply to a class, which years a pledge covers,
-the split of a total into fees, boarding and exams, the sum that one more scholar would need, reading
-what's typed, the rest of what repeats and transfers do, moving on a year, saving, the spreadsheet,
-and all that the page draws. The printout was only looked at. No browser but Chromium was tried, and
-no screen reader.
+### A pause shifts the remaining grades without skipping or repeating any
+
+Proved, in path.stet, course.stet, reshaping.stet and typing.stet, for what's typed in a year's cell:
+
+- A row has each class of her course once, in order, wherever the pauses fall. No course skips a
+  grade or goes back to an earlier one.
+- A new **pause** leaves her course, her earlier years and her other pauses alone. She's one class
+  behind in every later year, and finishes exactly one year later. Clearing it puts her back in
+  school that year, with the same course.
+- A **repeat** has her take her latest class again that year, and all her later classes still follow.
+- A **transfer** moves her classes from that year until her next transfer, and no others. Every year
+  keeps its grade.
+- Each of those three is refused exactly when it can't be made, as after graduation, past a row's
+  limits, or at a school that doesn't teach her grade.
+- No entry lowers the grade that she's promised through, changes an earlier year in school, or adds
+  or drops a pause in another year before she finishes.
+
+It's proved that all or the start of `pause` or `repeat` is read as that word. Which school or grade
+other text names is only tested. So is the rest of what a typed grade does, and clearing a repeat or
+a transfer.
+
+### Each year's total equals the scholars' costs to the shilling
+
+Proved, in prices.stet, plan.stet and projection.stet:
+
+- Each cell has her school's fees and boarding, or the estimate if she has no school that teaches her
+  grade, and that grade's exam, each with its yearly rises. A year out of school costs nothing.
+- There's a row for each scholar, and each total is the sum of that year's cells. So are its fees,
+  its boarding and its exams.
+- A pledge counts from its first year to its last, unless it's switched off. What's left is the bank
+  balance plus the pledges less the costs so far.
+- No year to come ends with less than the tightest one. If no year that's shown is short, none ever is.
+
+### Other changes to the plan
+
+Proved, in new_year.stet, enrolling.stet, schools.stet and reshaping.stet:
+
+- Moving on a year drops only those who have finished, and keeps the rest of everyone else's row.
+  Every later year costs, receives and ends with just what it did.
+- Adding scholars, by name or from a list, changes no other promise, and gives each an id of her own.
+- Removing a school leaves its classes to be placed, and changes nothing else about any scholar.
+- Setting **Promised through** keeps each of her years in school up to that grade.
+
+These say what a change does when it goes through. That good ones aren't refused is only tested.
+
+### Checked as it runs
+
+A saved plan or a backup is checked against the types' limits, and for ids that clash, as it's read.
+Each change is refused if it would leave ids that couldn't be read back.
+
+### Only tested
+
+No proof covers the page: which values it passes to the rules, how many years it shows, or what it
+draws. So figures.tests reads the figures back after each of a run of steps, and compares them with
+a search far past graduation. Also only tested are the limits' own values (500, 20 and 10), reading
+amounts and pasted lists, editing pledges and prices, removing a scholar, Undo, saving, two tabs at
+once, the chart and the spreadsheet. The printout was only looked at. No browser but Chromium was
+tried, and no screen reader.
 
 ## What it decides where the brief is silent
 
