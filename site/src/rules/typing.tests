@@ -1,4 +1,4 @@
-import ./examples { hill, scholar, small_prices }
+import ./examples { hill, scholar, small_prices, town }
 
 fn asha() -> Scholar { scholar(1, "Asha", :form3, hill) }
 
@@ -24,6 +24,14 @@ test "correcting the grade of a scholar who's away leaves her pause" {
   away = typed_into(asha(), small_prices(), :year(0), "p")
   expect cells(typed_into(away, small_prices(), :grade, "f5"))
     == "Asha|Form 5|Hill Girls|Pause|Form 5|Form 6||"
+}
+
+test "a girl who's put back to primary and placed there keeps her secondary school" {
+  var eva = scholar(1, "Eva", :form1, hill)
+  eva = typed_into(eva, small_prices(), :grade, "std 7")
+  eva = typed_into(eva, small_prices(), :school, "lamu")
+  expect eva.path.course.classes.map(class => class.school else 0)
+    == [town, hill, hill, hill, hill, hill, hill]
 }
 
 test "typing back what a cell says changes nothing" (position: u8) {
