@@ -104,6 +104,18 @@ pub spec fn keeps_promise(before: Path, after: Path, year: Size) -> Bool {
     }
 }
 
+// The only school that she can lose is the one that this year's cell shows, if it shows any.
+pub spec fn keeps_other_schools(before: Path, after: Path, prices: Prices, year: Size) -> Bool {
+  here = before.course.classes.get(before.years_in_school(year))
+  every class in before.course.classes {
+    is_shown_here =
+      here is some(own) and own.school == class.school and is_open_to(prices, own.school, own.grade)
+    is_shown_here
+      or not is_open_to(prices, class.school, class.grade)
+      or after.course.classes.has(class)
+  }
+}
+
 // Clearing a pause puts her back in school that year, with the same classes to take.
 pub spec fn is_resumed(before: Path, after: Path, year: Size) -> Bool {
   identical(after.course, before.course)

@@ -2,7 +2,7 @@
 import ./course { SchoolId }
 import ./effects {
   can_pause, can_repeat, can_transfer, is_paused, is_repeated, is_resumed, is_transferred,
-  keeps_promise,
+  keeps_other_schools, keeps_promise,
 }
 import ./grades { Grade }
 import ./path { Path }
@@ -14,6 +14,7 @@ pub type Entry = pause | repeat | transfer(SchoolId?) | grade(Grade) | clear
 // Returns her path once `entry` has been made in the cell for `year`.
 pub fn reshaped(path: Path, prices: Prices, year: Size, entry: Entry) -> Path {
   claim if succeeds { keeps_promise(path, result, year) }
+  claim if succeeds and entry is not :grade(_) { keeps_other_schools(path, result, prices, year) }
   claim if succeeds and entry is :pause { is_paused(path, result, year) }
   claim if entry is :pause { succeeds == can_pause(path, year) }
   claim if succeeds and entry is :repeat { is_repeated(path, result, year) }
