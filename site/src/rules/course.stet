@@ -76,19 +76,26 @@ pub spec fn Course.stays_until(self, from: Size, index: Int) -> Bool {
     and every between in from..=index { @classes[between].school == @classes[from].school }
 }
 
-// Moves her to `school` from the class `at` until her next transfer.
-pub fn Course.transfer(edit self, at: Size, school: SchoolId?) {
-  require at < @classes.size
+// Moves her to `school` from the class `at` until her next transfer, or the class `end` if
+// that's sooner.
+pub fn Course.transfer(edit self, at: Size, school: SchoolId?, end: Size = max_classes) {
+  require at < @classes.size and at < end
   claim @classes.size == old @classes.size and @classes[at].school == school
   claim every index, class in old @classes { @classes[index].grade == class.grade }
   claim every index in 0..at { @classes[index] == (old @classes)[index] }
   claim every index, class in old @classes {
-    @classes[index].school == if (old self).stays_until(at, index) { school } else { class.school }
+    is_moved = index < end and (old self).stays_until(at, index)
+    @classes[index].school == if is_moved { school } else { class.school }
   }
 
   leaving = copy @classes[at].school
   for index in at..@classes.size {
-    if @classes[index].school != leaving { break }
+    invariant index <= end and (index == at or (old self).stays_until(at, index - 1))
+    invariant every other, class in old @classes {
+      @classes[other].school == if at <= other < index { school } else { class.school }
+    }
+
+    if index == end or @classes[index].school != leaving { break }
     @classes[index].school = school
   }
 }

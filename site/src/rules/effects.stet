@@ -1,9 +1,13 @@
 // What each kind of entry has to do to a row, for the claims to hold reshaping.stet and typing.stet
 // to. Each compares her path `before` an entry in the cell for `year` with her path `after` it.
 import ./charges { is_open_to }
-import ./course { SchoolId, max_classes }
+import ./course { Class, Course, SchoolId, max_classes }
 import ./path { Path, max_pauses }
 import ./prices { Prices }
+
+spec fn is_placed(prices: Prices, class: Class) -> Bool {
+  is_open_to(prices, class.school, class.grade)
+}
 
 // Only the pauses that show in her row count toward the limit.
 pub spec fn can_pause(path: Path, year: Size) -> Bool {
@@ -65,6 +69,14 @@ pub spec fn can_transfer(path: Path, prices: Prices, year: Size, school: SchoolI
       or not prices.schools.any(other => school == other.id))
 }
 
+// Whether her row shows no transfer after the class at `from`, up to the one at `index`. Outgrowing
+// a school isn't one, but coming to a school after years with none is.
+pub spec fn is_same_spell(course: Course, prices: Prices, from: Size, index: Int) -> Bool {
+  course.stays_until(from, index)
+    and (is_placed(prices, course.classes[from])
+      or every between in from..=index { not is_placed(prices, course.classes[between]) })
+}
+
 // Her classes from this year until her next transfer move to `school`, and nothing else changes.
 // Asking for no school does nothing if she has outgrown hers already.
 pub spec fn is_transferred(
@@ -76,10 +88,10 @@ pub spec fn is_transferred(
 ) -> Bool {
   (at, classes) = (before.years_in_school(year), before.course.classes)
   leaving = classes.get(at) else return false
-  moves = school is not none or is_open_to(prices, leaving.school, leaving.grade)
+  moves = school is not none or is_placed(prices, leaving)
   after.course.classes.size == classes.size
     and every index, class in classes {
-      is_moved = moves and before.course.stays_until(at, index)
+      is_moved = moves and is_same_spell(before.course, prices, at, index)
       after.course.classes[index].grade == class.grade
         and after.course.classes[index].school == if is_moved { school } else { class.school }
     }
@@ -108,11 +120,8 @@ pub spec fn keeps_promise(before: Path, after: Path, year: Size) -> Bool {
 pub spec fn keeps_other_schools(before: Path, after: Path, prices: Prices, year: Size) -> Bool {
   here = before.course.classes.get(before.years_in_school(year))
   every class in before.course.classes {
-    is_shown_here =
-      here is some(own) and own.school == class.school and is_open_to(prices, own.school, own.grade)
-    is_shown_here
-      or not is_open_to(prices, class.school, class.grade)
-      or after.course.classes.has(class)
+    is_shown_here = here is some(own) and own.school == class.school and is_placed(prices, own)
+    is_shown_here or not is_placed(prices, class) or after.course.classes.has(class)
   }
 }
 

@@ -1,5 +1,5 @@
 // What each kind of entry does to a scholar's row.
-import ./course { SchoolId }
+import ./course { Course, SchoolId }
 import ./effects {
   can_pause, can_repeat, can_transfer, is_paused, is_repeated, is_resumed, is_transferred,
   keeps_other_schools, keeps_promise,
@@ -35,7 +35,7 @@ pub fn reshaped(path: Path, prices: Prices, year: Size, entry: Entry) -> Path {
     :repeat => repeat(edit changed, year)
     :transfer(school) => transfer(edit changed, prices, year, school)
     :grade(grade) => set_grade(edit changed, year, grade)
-    :clear => clear(edit changed, year)
+    :clear => clear(edit changed, prices, year)
   }
 
   changed
@@ -114,6 +114,17 @@ fn repeat(edit path: Path, year: Size) {
   attend(edit path, year)
 }
 
+// A class that's still to be placed may be down for a school that only teaches her later grades.
+// Her row shows a transfer where those begin, so the move stops there.
+fn move(edit course: Course, prices: Prices, at: Size, school: SchoolId?) {
+  years_unplaced = course.classes[at..].find_where(class => prices.school_for(class) is not none)
+  if years_unplaced is some(years) and years > 0 {
+    course.transfer(at, school, end: at + years)
+  } else {
+    course.transfer(at, school)
+  }
+}
+
 // In a paused year, this chooses the school that she comes back to.
 fn transfer(edit path: Path, prices: Prices, year: Size, id: SchoolId?) {
   claim succeeds == can_transfer(old path, prices, year, id)
@@ -127,7 +138,7 @@ fn transfer(edit path: Path, prices: Prices, year: Size, id: SchoolId?) {
     refuse("{school.name} doesn't teach {grade.label}.")
   }
 
-  if prices.school_for(path.course.classes[at])?.id != id { path.course.transfer(at, id) }
+  if prices.school_for(path.course.classes[at])?.id != id { move(edit path.course, prices, at, id) }
 }
 
 fn set_grade(edit path: Path, year: Size, grade: Grade) {
@@ -170,15 +181,17 @@ pub fn entry_in(path: Path, year: Size) -> Entry? {
   }
 }
 
-fn clear(edit path: Path, year: Size) {
+fn clear(edit path: Path, prices: Prices, year: Size) {
   claim if (old path).slot_in(year) is :paused { is_resumed(old path, path, year) }
   claim keeps_promise(old path, path, year)
+  claim keeps_other_schools(old path, path, prices, year)
 
   at = path.years_in_school(year)
   match entry_in(path, year) {
     some(:pause) => path.drop_pause(year)
     some(:repeat) => path.course.drop_repeat(at)
-    some(:transfer(_)) => path.course.transfer(at, copy path.course.classes[at - 1].school)
+    some(:transfer(_)) =>
+      move(edit path.course, prices, at, copy path.course.classes[at - 1].school)
     else => return
   }
 
