@@ -50,8 +50,9 @@ test "the largest intake follows who they would be" {
     == ["3", "new scholars", "One more would leave the fund TSh 620 short in 2029."]
   expect totals(tab, "proposed") == ["3,260", "1,760", "300", "720", "720"]
   tab.type("From", "Form 5")
-  expect tab.value("At") == "" and tab.value("Through") == "form5"
-  expect says(tab, "intake")[0] == "1"
+  expect tab.value("At") == "" and tab.value("Through") == "form6"
+  expect says(tab, "intake")
+    == ["0", "new scholars", "Even one would leave the fund TSh 1,000 short in 2029."]
 }
 
 test "a proposal shrinks when a promise needs its money" {
