@@ -30,6 +30,9 @@ pub fn Entrants.path(self, prices: Prices) -> Path {
       and class.school == if is_open_to(prices, @school, @first) { @school } else { none }
   }
 
+  // Their promise never stops short of the end of school, except where the coordinator said.
+  claim result.course.last().grade == :form6 or result.course.last().grade == @last
+
   school = prices.school_for(Class { grade: @first, school: @school })?.id
   Path { course: Course(@first, @last, school), starts: @starts }
 }
