@@ -20,14 +20,15 @@ pub Course is Json
 
 pub data TooLong {}
 
-// Each grade from `first` to `last`, once. If `last` comes before `first`, it's just `first`.
+// Each grade from `first` to `last`, once.
 pub fn Course.new(first: Grade, last: Grade, school: SchoolId?) -> Course {
-  claim result.classes.size == max(Int(last) - Int(first), 0) + 1
+  require not last.is_before(first)
+  claim result.classes.size == Int(last) - Int(first) + 1
   claim every at, class in result.classes {
     Int(class.grade) == Int(first) + at and class.school == school
   }
 
-  count = max(Int(last) - Int(first), 0) + 1
+  count = Int(last) - Int(first) + 1
   Course {
     classes: List.filled_by(count, at => Class { grade: Grade.all[Int(first) + at], school }),
   }

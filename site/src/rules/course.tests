@@ -4,7 +4,7 @@ fn shown(course: Course) -> Text {
 
 test "a course has each grade once, and runs on from primary into secondary" {
   expect shown(Course(:std6, :form2, 1)) == "std6@1 std7@1 form1@1 form2@1"
-  expect shown(Course(:form6, :form4, none)) == "form6@0"
+  expect shown(Course(:form6, :form6, none)) == "form6@0"
 }
 
 test "a repeat takes the class before it again, and can be dropped" {

@@ -22,9 +22,11 @@ pub data Entrants is Json {
 }
 
 // A school that has been removed, or that doesn't teach their first grade, counts as no school.
+// If they start past `last`, that was chosen for other girls, and they're promised the rest of
+// school.
 pub fn Entrants.path(self, prices: Prices) -> Path {
   claim result.starts == @starts and result.pauses.is_empty()
-  claim result.course.classes.size == max(Int(@last) - Int(@first), 0) + 1
+  claim result.course.last().grade == if Int(@first) <= Int(@last) { @last } else { :form6 }
   claim every at, class in result.course.classes {
     Int(class.grade) == Int(@first) + at
       and class.school == if is_open_to(prices, @school, @first) { @school } else { none }
@@ -34,7 +36,8 @@ pub fn Entrants.path(self, prices: Prices) -> Path {
   claim result.course.last().grade == :form6 or result.course.last().grade == @last
 
   school = prices.school_for(Class { grade: @first, school: @school })?.id
-  Path { course: Course(@first, @last, school), starts: @starts }
+  last = if @last.is_before(@first) { Grade.form6 } else { @last }
+  Path { course: Course(@first, last, school), starts: @starts }
 }
 
 // `one_more` is what the fund lacks for one scholar beyond `largest`.
