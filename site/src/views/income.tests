@@ -1,5 +1,5 @@
 import test_tabs { BrowserTab, css }
-import ../driving { fill, open_with }
+import ../driving { fill, open_with, type_keys }
 import ../rules/examples { small_plan }
 
 with test_tabs
@@ -42,6 +42,16 @@ test "a new pledge pays in its own years" {
   expect left(tab) == ["2,160", "1,720", "1,260", "2,700"]
   tab.click("Remove Lions")
   expect left(tab) == ["2,160", "1,620", "1,060", "2,500"]
+}
+
+test "typing a pledge's last year doesn't make it start sooner" {
+  var plan = small_plan()
+  plan.pledges[0].first = 2029
+  tab = open_with(plan)
+  tab.click("Income")
+  tab.focus("Last year from Rotary")
+  type_keys(tab, "2029")
+  expect left(tab)[..3] == ["-840", "-4,380", "-4,940"]
 }
 
 test "a pledge can be switched off and on" {
