@@ -1,5 +1,5 @@
 import test_tabs { BrowserTab, css, open_tab, wait }
-import ./driving { cell, costs, grades, names, open_with, totals }
+import ./driving { cell, costs, grades, names, open_with, totals, type_in_cell }
 import ./rules/examples { hill, scholar, small_plan }
 import ./rules/plan { Plan }
 
@@ -82,6 +82,28 @@ test "every tab fits a phone" {
   for column in [1, 5] {
     tab.click(cell(4, column))
     expect not tab.overflows_horizontally(css(".actions"))
+  }
+}
+
+// A closed <select> makes a change at each key, so it's only fit for a change that the next undoes.
+test "running through a select's options by keyboard, and back, leaves the plan as it was" {
+  set_time_limit(120s)
+  tab = open_with(small_plan())
+  type_in_cell(tab, 2, 6, "pause")
+  tab.click(cell(2, 1))
+  before = tab.stored(:local, "promise-planner")
+  tab.click(each("Scholars", "Income", "Schools & costs"))
+  focused = css("select:focus")
+  for _ in 0..tab.count(css("select")) {
+    tab.press("tab")
+    while tab.count(focused) == 0 { tab.press("tab") }
+    chosen = tab.value(focused)
+    tab.press("home")
+    first = tab.value(focused)
+    tab.press("end")
+    expect tab.value(focused) != first
+    while tab.value(focused) != chosen { tab.press("up") }
+    expect tab.stored(:local, "promise-planner") == before
   }
 }
 
