@@ -42,3 +42,9 @@ pub fn fill(tab: BrowserTab, field: Str, text: Str) {
   tab.type(field, text)
   tab.press("enter")
 }
+
+// Picks from a `menus.Select`, which `type` can't.
+pub fn choose(tab: BrowserTab, field: Str, option: Str) {
+  tab.click(field)
+  tab.click(css("[role=option]", text: option))
+}

@@ -141,6 +141,5 @@
 .inspector p { flex: 1; min-width: 0; margin: 0; line-height: 1.35; overflow-wrap: anywhere }
 .inspector .detail { display: block; color: var(--muted-foreground); font-size: 0.82rem }
 .inspector .actions, .inspector label { display: flex; align-items: center; gap: 0.4rem; white-space: nowrap }
-.inspector select { width: auto; min-height: 0; height: 2rem; padding-block: 0; font-size: inherit }
 .inspector.refused { border-color: var(--red); background: var(--red-tint); color: var(--red) }
 .inspector [role="alert"] { display: flex; align-items: center; gap: 0.5rem }

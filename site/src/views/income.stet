@@ -1,6 +1,7 @@
 // The Income tab: what the fund has, and what it has been pledged.
 import icons { Icon }
 import extra/data_table
+import widgets/menus
 import ../fund
 import ../rules/plan { CalendarYear, Pledge, last_year, max_amount }
 import ../rules/reading { Refusal }
@@ -132,11 +133,16 @@ view PledgeField(pledge: Pledge, field: Str) {
   }
 }
 
+// A pledge's first and last years push each other along. A <select> would do that at each year that
+// the keys pass on the way, and leave the pledge longer than it was.
 view YearField(label: Str, year: CalendarYear, on.set: CalendarYear) {
   live earliest = min(year, fund.plan.this_year)
   live latest = max(year, min(fund.plan.this_year + years_offered, last_year))
 
-  <select aria-label={label} value={year} on.change={on.set(value)}>
-    for choice in @earliest..=@latest { <option value="{choice}">"{choice}"</option> }
-  </select>
+  <menus.Select aria-label={label}>
+    view label() { "{year}" }
+    for choice in @earliest..=@latest {
+      <menus.Option selected={choice == year} on.click={on.set(choice)}>"{choice}"</menus.Option>
+    }
+  </menus.Select>
 }

@@ -1,5 +1,5 @@
 import test_tabs { BrowserTab, css }
-import ../driving { fill, open_with, type_keys }
+import ../driving { choose, fill, open_with, type_keys }
 import ../rules/examples { small_plan }
 
 with test_tabs
@@ -36,9 +36,9 @@ test "a new pledge pays in its own years" {
   expect tab.is_focused("Name of Donor 2")
   fill(tab, "Name of Donor 2", "Lions")
   fill(tab, "Amount from Lions", "100")
-  tab.type("First year from Lions", "2028")
-  expect tab.value("Last year from Lions") == "2028"
-  tab.type("Last year from Lions", "2029")
+  choose(tab, "First year from Lions", "2028")
+  expect tab.texts("Last year from Lions") == ["2028"]
+  choose(tab, "Last year from Lions", "2029")
   expect left(tab) == ["2,160", "1,720", "1,260", "2,700"]
   tab.click("Remove Lions")
   expect left(tab) == ["2,160", "1,620", "1,060", "2,500"]
@@ -50,8 +50,10 @@ test "typing a pledge's last year doesn't make it start sooner" {
   tab = open_with(plan)
   tab.click("Income")
   tab.focus("Last year from Rotary")
+  tab.press("enter")
   type_keys(tab, "2029")
-  expect left(tab)[..3] == ["-840", "-4,380", "-4,940"]
+  tab.press("enter")
+  expect left(tab) == ["-840", "-4,380", "-4,940", "-6,500"]
 }
 
 test "a pledge can be switched off and on" {

@@ -128,13 +128,20 @@ view AboutScholar(row: Row) {
     </span>
   </p>
   <div class="actions">
+    // A <select> would cut her row short at each grade that the keys pass on the way.
     <label>
       "Promised through"
-      <select value={@course.last().grade} on.change={promise_through(row.scholar.id, value)}>
+      <menus.Select class="small">
+        view label() { {@course.last().grade.label} }
         for grade in Grade.all if not grade.is_before(@course.first().grade) {
-          <option value={grade.name}>{grade.label}</option>
+          <menus.Option
+            selected={grade == @course.last().grade}
+            on.click={promise_through(row.scholar.id, grade)}
+          >
+            {grade.label}
+          </menus.Option>
         }
-      </select>
+      </menus.Select>
     </label>
     <button class="small" on.click={cursor.open()}><Icon name={icons.pencil}/>"Edit cell"</button>
     <button

@@ -1,5 +1,5 @@
 import test_tabs { css, role }
-import ../driving { cell, costs, grades, open_with, type_in_cell, type_keys }
+import ../driving { cell, choose, costs, grades, open_with, type_in_cell, type_keys }
 import ../rules/examples { small_plan }
 
 with test_tabs
@@ -43,7 +43,7 @@ test "a promise can end at Form 4" {
   tab = open_with(small_plan())
   tab.click(cell(1, 1))
   expect tab.texts(css(".detail")) == ["Finishes in 2030, with TSh 6,100 still to pay"]
-  tab.type("Promised through", "Form 4")
+  choose(tab, "Promised through", "Form 4")
   expect tab.texts(css(".detail")) == ["Finishes in 2028, with TSh 3,040 still to pay"]
 }
 
@@ -53,7 +53,10 @@ test "typing the grade that she's already promised through keeps her pause and h
   type_in_cell(tab, 2, 6, "pause")
   tab.click(cell(2, 1))
   tab.focus("Promised through")
+  tab.press("enter")
   type_keys(tab, "form 6")
+  tab.press("enter")
+  expect tab.count(css("[role=option]")) == 0
   expect grades(tab, 2) == ["Form 4", "Form 5", "Pause", "Form 6"]
   expect costs(tab, 2) == ["340", "1,500", "1,560"]
 }
