@@ -34,6 +34,17 @@ test "a transfer can be picked from the suggestions" {
   expect tab.texts(css(".ribbon small")) == ["Hill Girls"] and tab.is_focused(css("#grid"))
 }
 
+test "Tab enters the suggestion that's marked, and not the letter that found it" {
+  var plan = small_plan()
+  plan.prices.schools[0].name = "Pugu High"
+  tab = open_with(plan)
+  tab.click(cell(2, 5))
+  type_keys(tab, "p")
+  for key in ["down", "down", "tab"] { tab.press(key) }
+  expect grades(tab, 2) == ["Form 4", "Form 5", "Form 6"]
+  expect costs(tab, 2) == ["340", "1,500", "1,560"]
+}
+
 test "a whole row can be retyped from the keyboard" {
   tab = open_with(small_plan())
   tab.focus(css("#grid"))
