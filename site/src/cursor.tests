@@ -45,6 +45,24 @@ test "Tab enters the suggestion that's marked, and not the letter that found it"
   expect costs(tab, 2) == ["340", "1,500", "1,560"]
 }
 
+test "each key that ends an entry does what a click on the marked suggestion does" {
+  set_time_limit(120s)
+  (key, lands_in) = each(("enter", 2028), ("tab", 2029), ("shift+tab", 2027))
+  tab = open_with(small_plan())
+  for place, choice in ["Repeat", "Pause", "Hill Girls"] {
+    tab.double_click(cell(2, 5))
+    tab.click(css("[role=option]", text: choice))
+    clicked = (grades(tab, 2), costs(tab, 2))
+    tab.press("ctrl+z")
+    tab.press("enter")
+    for _ in 0..=place { tab.press("down") }
+    tab.press(key)
+    expect (grades(tab, 2), costs(tab, 2)) == clicked
+    expect tab.texts(css(".inspector strong")) == ["Neema in {lands_in}"]
+    tab.press("ctrl+z")
+  }
+}
+
 test "a whole row can be retyped from the keyboard" {
   tab = open_with(small_plan())
   tab.focus(css("#grid"))
