@@ -29,6 +29,7 @@ pub view CellEditor(scholar: Scholar, column: Column, draft: Str) {
   fn press(event: KeyEvent) {
     event.stop_propagation()
     if event.key == "Escape" { return cursor.cancel() }
+    if event.key == "Tab" and @list.active is some(at) { cursor.begin(@offered[at]) }
     if @list.press(event) or event.key is not ("Enter" | "Tab") { return }
     event.prevent_default()
     if not cursor.keep() { return }
