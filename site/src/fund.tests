@@ -2,7 +2,8 @@ import json
 import test_tabs
 import ./driving { open_with, type_in_cell }
 import ./rules/examples { small_plan }
-import ./rules/plan { Plan }
+import ./rules/plan { Plan, Pledge }
+import ./rules/schools { new_school }
 
 with test_tabs
 
@@ -13,4 +14,34 @@ test "Undo doesn't erase the work of a tab that it hasn't heard from" {
   tab.store(:local, "promise-planner", theirs, is_heard: false)
   tab.click("Undo")
   expect tab.stored(:local, "promise-planner") == theirs
+}
+
+test "a button does the same whether or not another tab's save has been heard" {
+  set_time_limit(120s)
+  (part, button) = each(
+    ("Income", "Add pledge"),
+    ("Income", "Remove Rotary"),
+    ("Schools & costs", "Add school"),
+    ("Schools & costs", "Remove Lake Day"),
+    ("Scholars", "Pause"),
+    ("Scholars", "Undo"),
+    ("Scholars", "Redo"),
+  )
+  var theirs = Plan { ..small_plan(), in_bank: 2699 }
+  theirs.pledges.push(Pledge { ..theirs.pledges[0], id: 2, donor: "Lions" })
+  theirs.prices.schools.push(new_school(theirs.prices))
+  var outcomes = List<Text?>()
+  tab = open_with(small_plan())
+  for is_heard in [true, false] {
+    tab.store(:local, "promise-planner", json.encode(small_plan()))
+    tab.click("Scholars")
+    for column in [5, 6] { type_in_cell(tab, 1, column, "repeat") }
+    tab.click("Undo")
+    tab.click(part)
+    tab.store(:local, "promise-planner", json.encode(theirs), is_heard: is_heard)
+    if tab.is_enabled(button) { tab.click(button) }
+    outcomes.push(tab.stored(:local, "promise-planner"))
+  }
+
+  expect outcomes[0] == outcomes[1]
 }
