@@ -109,11 +109,13 @@ pub fn change_scholar(
 }
 
 pub fn step_back() {
+  @saved.read_again()
   var earlier = copy @plan
   if @history.undo(edit earlier) { @saved.set(earlier) }
 }
 
 pub fn step_forward() {
+  @saved.read_again()
   var later = copy @plan
   if @history.redo(edit later) { @saved.set(later) }
 }

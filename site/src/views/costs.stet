@@ -45,9 +45,8 @@ view Schools() {
 }
 
 fn add_school() {
-  school = new_school(fund.plan.prices)
-  fund.change_or_warn(it => it.prices.schools.push(school))
-  Window.focus("school-{school.id}")
+  fund.change_or_warn(it => it.prices.schools.push(new_school(it.prices)))
+  if fund.plan.prices.schools.last() is some(added) { Window.focus("school-{added.id}") }
 }
 
 fn remove(school: School) {

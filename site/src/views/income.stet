@@ -71,17 +71,12 @@ pub view Income() {
 }
 
 fn add_pledge() {
-  id = (fund.plan.pledges.map(pledge => pledge.id).max() else 0) + 1
-  year = fund.plan.this_year
-  fund.change_or_warn(it => it.pledges.push(Pledge {
-    id,
-    donor: "Donor {id}",
-    amount: 0,
-    first: year,
-    last: year,
-  }))
+  fund.change_or_warn(it => {
+    (id, year) = ((it.pledges.map(pledge => pledge.id).max() else 0) + 1, it.this_year)
+    it.pledges.push(Pledge { id, donor: "Donor {id}", amount: 0, first: year, last: year })
+  })
 
-  Window.focus("donor-{id}")
+  if fund.plan.pledges.last() is some(added) { Window.focus("donor-{added.id}") }
 }
 
 view PledgeField(pledge: Pledge, field: Str) {
