@@ -49,3 +49,9 @@ test "shillings are read exactly, or not at all" {
 test "any amount reads back as the page writes it" (amount: i32) {
   expect read_shillings(Int(amount).with_commas()) == Int(amount)
 }
+
+test "two amounts aren't run together into one" {
+  for typed in ["600000 950000", "500/=600", "1 5m", "12000 50"] {
+    expect read_shillings(typed) is none
+  }
+}
