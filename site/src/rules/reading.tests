@@ -55,3 +55,18 @@ test "two amounts aren't run together into one" {
     expect read_shillings(typed) is none
   }
 }
+
+test "an amount is read with its marks round it, and its thousands apart or not" (amount: u32) {
+  digits = Int(amount).with_commas().replace(",", each(",", " ", ""))
+  (before, after) = each(("", ""), ("TSh ", "/="), ("tzs", " /-"), (" ", " TShs "))
+  expect read_shillings("{before}{digits}{after}") == Int(amount)
+  expect read_shillings("{before}-{digits}{after}") == -Int(amount)
+  expect read_shillings("- {before}{digits} k{after}") == Int(amount) * -1000
+}
+
+test "nothing but a thousands separator joins two runs of digits" (first: u16, second: u16) {
+  between = each(",", " ", ", ", "/=", "/- ", "TSh", " tzs ", "k", "m ")
+  is_thousands = between is "," | " " and first < 1000 and 100 <= second < 1000
+  expect read_shillings("{first}{between}{second}")
+    == if is_thousands { some(Int(first) * 1000 + second) } else { none }
+}
