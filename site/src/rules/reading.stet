@@ -59,15 +59,16 @@ pub fn school_named(prices: Prices, typed: Str) -> SchoolId? {
   }
 }
 
-// A comma is only taken between thousands, since "1,5m" may well have meant one and a half million.
+// A comma or a space is only taken between thousands, since "1,5m" may well have meant one and a
+// half million.
 fn read_whole(text: Str) -> Int? {
-  groups = text.split(',').list()
+  groups = text.split(if text.has(',') { ',' } else { ' ' }).list()
   if groups.size > 1
       and (not (1 <= groups[0].size <= 3) or groups[1..].any(group => group.size != 3)) {
     return none
   }
 
-  text.replace(",", "").parse_digits(10)
+  groups.join("").parse_digits(10)
 }
 
 // `zeros` is how many places the suffix moves the point. A part of a shilling is refused.
@@ -78,16 +79,24 @@ fn read_scaled(text: Str, zeros: Int) -> Int? {
   "{try read_whole(whole)}{digits.pad_end(zeros, fill: '0')}".parse_digits(10)
 }
 
+fn without_marks(typed: Str) -> Text {
+  var text = unicode.trim(typed).lower_ascii()
+  for mark in ["tshs", "tsh", "tzs", "/=", "/-"] {
+    text = Text((text.strip_prefix(mark) else text.strip_suffix(mark) else text).trim())
+  }
+
+  text
+}
+
 // Takes "1,250,000", "TSh 1250000/=", "1.25m" or "350k".
 pub fn read_shillings(typed: Str) -> Int? {
-  var text = squeezed(typed)
-  for mark in ["tshs", "tsh", "tzs", "/=", "/-"] { text = text.replace(mark, "") }
-  if text.strip_prefix("-") is some(owed) { return -(try read_positive(owed)) }
+  text = without_marks(typed)
+  if text.strip_prefix("-") is some(owed) { return -(try read_positive(without_marks(owed))) }
   read_positive(text)
 }
 
 fn read_positive(text: Str) -> Int? {
-  if text.strip_suffix("m") is some(millions) { return read_scaled(millions, 6) }
-  if text.strip_suffix("k") is some(thousands) { return read_scaled(thousands, 3) }
+  if text.strip_suffix("m") is some(millions) { return read_scaled(millions.trim(), 6) }
+  if text.strip_suffix("k") is some(thousands) { return read_scaled(thousands.trim(), 3) }
   read_whole(text)
 }
