@@ -22,4 +22,12 @@ test "a bad line is named" {
   expect problem("Eva,F1\nEVA,F2").starts_with("Line 2: EVA is already in the grid.")
 }
 
+test "a school that isn't listed isn't taken for one whose name hides it" {
+  var plan = small_plan()
+  plan.prices.schools[1].name = "Nuru Secondary"
+  expect with_list(plan, "Eva, Form 1, Uru Secondary") fails Refusal {
+    reason: "Line 1: There's no school called “Uru Secondary”. Add it under Schools & costs.",
+  }
+}
+
 test "no text makes it panic" (text: Text) { _ = problem(text) }
