@@ -1,4 +1,5 @@
 import ./examples { hill, lake, small_prices }
+import ./prices { School }
 
 test "a grade is read however it's usually written" {
   for typed in ["Form 4", "f4", " FORM IV ", "Kidato cha 4", "F.4"] {
@@ -25,6 +26,24 @@ test "a school is found by any part of its name that's its own" {
   }
 
   expect school_named(small_prices(), "Oxford") fails Refusal { .. }
+}
+
+test "every piece of a name finds its school if it starts a word, and otherwise nothing" {
+  var prices = small_prices()
+  name = "Mt.Zion Day-Boarding (Uru)"
+  prices.schools = [School { ..prices.schools[0], name }]
+  word_starts = [0, 3, 8, 12, 22]
+  for from in 0..name.size {
+    if name[from] is not ('a'..='z' | 'A'..='Z') { continue }
+    for to in from + 1..=name.size {
+      piece = name[from..to].lower_ascii()
+      if word_starts.any(start => name[start..].lower_ascii().starts_with(piece.trim())) {
+        expect school_named(prices, piece) == hill
+      } else {
+        expect school_named(prices, piece) fails Refusal { .. }
+      }
+    }
+  }
 }
 
 test "a whole name wins over a longer one that contains it" {
