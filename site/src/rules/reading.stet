@@ -36,7 +36,17 @@ pub fn grade_named(typed: Str) -> Grade {
   }
 }
 
-// Takes a school's whole name, or any part that only one school has. A blank means no school.
+// A part has to begin where a word does, since Uru Secondary isn't Nuru Secondary.
+fn has_part(name: [u8], part: [u8]) -> Bool {
+  for at in 0..name.size {
+    is_in_word = at > 0 and name[at - 1] is 'a'..='z' | '0'..='9'
+    if not is_in_word and name[at..].starts_with(part) { return true }
+  }
+
+  false
+}
+
+// Takes a school's whole name, or a part that only one school has. A blank means no school.
 pub fn school_named(prices: Prices, typed: Str) -> SchoolId? {
   claim if succeeds and result is some(id) {
     any school in prices.schools { school.id == id }
@@ -48,7 +58,7 @@ pub fn school_named(prices: Prices, typed: Str) -> SchoolId? {
     return school.id
   }
 
-  match prices.schools.filter(school => unicode.name_key(school.name).contains(key)) {
+  match prices.schools.filter(school => has_part(unicode.name_key(school.name), key)) {
     [only] => only.id
     [first, second, ..] => fail Refusal {
       reason: "“{typed}” could be {first.name} or {second.name}.",
