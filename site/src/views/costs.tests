@@ -51,6 +51,16 @@ test "a scholar whose school goes, or stops teaching her grade, is still paid fo
   expect costs(tab, 2) == ["940", "2,000", "2,060"]
 }
 
+test "the intake isn't moved to a new school that's given a removed one's id" {
+  tab = open_costs()
+  tab.type("From", "Std 1")
+  tab.type("At", "Lamu Primary")
+  tab.click("Remove Lamu Primary")
+  tab.click("Add school")
+  tab.type("Grades at School 3", "Std 1–7")
+  expect tab.value("At") == ""
+}
+
 test "each school says how many scholars will be there" {
   tab = open_with(small_plan())
   type_in_cell(tab, 2, 5, "hill")
