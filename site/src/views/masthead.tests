@@ -1,3 +1,4 @@
+import json
 import test_tabs { BrowserTab, css, open_tab, role }
 import ../driving { fill, grades, names, open_with, totals, type_in_cell }
 import ../rules/examples { small_plan }
@@ -58,6 +59,31 @@ test "a backup opens in another browser, and no other file does" {
   expect away.is_visible("That isn't a backup from this page. Nothing was changed.")
   away.type("Choose a file", "backup.json")
   expect away.count(role(:dialog)) == 0 and totals(away, "left") == totals(home, "left")
+}
+
+test "the intake's school doesn't pass to another, however the first one went" {
+  tab = open_with(small_plan())
+  tab.click("Schools & costs")
+  tab.click("Add school")
+  tab.type("At", "School 4")
+  match each("removed", "undone", "new plan", "backup") {
+    "removed" => tab.click("Remove School 4")
+    "undone" => tab.click("Undo")
+    "new plan" => {
+      pick(tab, "Start a new plan…")
+      fill(tab, "Your fund's name", "Elimu")
+    }
+    else => {
+      var other = small_plan()
+      other.prices.schools[0].id = 4
+      tab.add_file("other.json", "application/json", json.encode(other).bytes)
+      pick(tab, "Open a backup…")
+      tab.type("Choose a file", "other.json")
+    }
+  }
+
+  for _ in 0..4 { tab.click("Add school") }
+  expect tab.value("At") == ""
 }
 
 test "the spreadsheet runs through every graduation" {
