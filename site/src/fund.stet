@@ -56,6 +56,9 @@ pub fn plan_for(others: Entrants) {
   @wanted = none
 }
 
+// The intake's school is kept by its id, so this is called when that id may mean another school.
+pub fn unplace_intake() { plan_for(Entrants { ..@entrants, school: none }) }
+
 pub fn want(count: Places) { @wanted = count }
 
 // Nobody is proposed afterward, so that a second press can't make more promises.

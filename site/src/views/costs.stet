@@ -45,8 +45,13 @@ view Schools() {
 }
 
 fn add_school() {
-  fund.change_or_warn(it => it.prices.schools.push(new_school(it.prices)))
-  if fund.plan.prices.schools.last() is some(added) { Window.focus("school-{added.id}") }
+  if fund.change(it => it.prices.schools.push(new_school(it.prices))) is some(reason) {
+    return toasts.show(reason, kind: :warning)
+  }
+
+  id = fund.plan.prices.schools.last()?.id else panic("a school was just added")
+  if fund.entrants.school == id { fund.unplace_intake() }
+  Window.focus("school-{id}")
 }
 
 fn remove(school: School) {

@@ -57,6 +57,7 @@ pub view OpenBackup(on.close) {
 
     if read_plan(await Files.read_text(file) else "") is some(opened) {
       fund.change(it => it = opened)
+      fund.unplace_intake()
       toasts.show("Opened {opened.name}.", kind: :success)
       await on.close()
     } else {
