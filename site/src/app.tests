@@ -2,6 +2,7 @@ import test_tabs { BrowserTab, css, open_tab, wait }
 import ./driving { cell, costs, grades, names, open_with, totals, type_in_cell }
 import ./rules/examples { hill, scholar, small_plan }
 import ./rules/plan { Plan }
+import ./rules/sample { sample_plan }
 
 with test_tabs
 
@@ -83,6 +84,24 @@ test "every tab fits a phone" {
     tab.click(cell(4, column))
     expect not tab.overflows_horizontally(css(".actions"))
   }
+}
+
+// An A4 or a Letter page is about 960 pixels wide inside its margins. Chromium shrinks what's wider
+// by up to a third, and cuts off the rest.
+fn fits_on_paper(plan: Plan) -> Bool {
+  tab = open_with(plan)
+  tab.resize(960, 720)
+  tab.set_printing(true)
+  last_year = tab.bounding_box(css("thead .year:last-child"))
+  last_year.x + last_year.width <= 960.0 * 1.5
+}
+
+test "the printout reaches the graduation of a Std 1 girl who starts in three years" {
+  var plan = sample_plan(2027)
+  plan.scholars.push(scholar(12, "Eva", :std1, none))
+  plan.scholars[11].path.starts = 3
+  plan.scholars[11].path.pauses = [5, 6]
+  expect fits_on_paper(plan)
 }
 
 // A closed <select> makes a change at each key, so it's only fit for a change that the next undoes.
