@@ -1,7 +1,8 @@
 import test_tabs { BrowserTab, css, open_tab, wait }
 import ./driving { cell, costs, grades, names, open_with, totals, type_in_cell }
 import ./rules/examples { hill, scholar, small_plan }
-import ./rules/plan { Plan }
+import ./rules/plan { Plan, max_amount }
+import ./rules/prices { Rates, max_price, max_rise }
 import ./rules/sample { sample_plan }
 
 with test_tabs
@@ -101,6 +102,18 @@ test "the printout reaches the graduation of a Std 1 girl who starts in three ye
   plan.scholars.push(scholar(12, "Eva", :std1, none))
   plan.scholars[11].path.starts = 3
   plan.scholars[11].path.pauses = [5, 6]
+  expect fits_on_paper(plan)
+}
+
+test "the printout fits however many years there are, at the largest prices" {
+  set_time_limit(120s)
+  var plan = Plan { ..small_plan(), in_bank: -max_amount }
+  plan.prices.yearly_rise = max_rise
+  plan.prices.estimates = [Rates { fees: max_price, boarding: max_price }; 3]
+  (repeats, pauses) = each((0, 0), (3, 0), (7, 10))
+  plan.scholars[0] = scholar(1, "Mwanaisha Abdallah Mwakalinga", :std1, none)
+  plan.scholars[0].path.pauses = List.filled_by(pauses, at => at + 1)
+  for _ in 0..repeats { plan.scholars[0].path.course.repeat(13) }
   expect fits_on_paper(plan)
 }
 
