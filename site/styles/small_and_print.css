@@ -33,7 +33,9 @@
   .outlook { display: grid; grid-template-columns: 1fr 1fr; width: auto; padding: 0.75rem 0 0; overflow: visible; break-inside: avoid }
   .workspace, [role="tabpanel"] { display: block; padding: 0.4rem 0; overflow: visible !important }
   .sheet { overflow: visible; border: 0; --name-width: 0 }
-  .sheet table { font-size: 0.7rem }
+
+  /* Paper can't scroll, so a grid of many years is drawn smaller. */
+  .sheet table { zoom: min(1, 11 / var(--years)); font-size: 0.7rem }
   .sheet :is(thead, tfoot), .sheet tr > :first-child { position: static }
   .sheet tfoot { display: table-row-group }
   .sheet tr { break-inside: avoid }

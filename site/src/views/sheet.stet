@@ -44,7 +44,7 @@ pub view Sheet(on.paste_list: Text) {
     }
   }
 
-  <div class="sheet" id={cursor.scroller_id}>
+  <div class="sheet" id={cursor.scroller_id} style.--years={fund.projected.years.size}>
     <table
       id={cursor.grid_id}
       role="grid"
