@@ -45,3 +45,12 @@ test "a button does the same whether or not another tab's save has been heard" {
 
   expect outcomes[0] == outcomes[1]
 }
+
+// A test can't kill its browser, so this checks where the plan is kept.
+test "a change is saved where it outlasts a crash" {
+  tab = open_with(small_plan())
+  type_in_cell(tab, 1, 1, "Rose")
+  var changed = small_plan()
+  changed.scholars[0].name = "Rose"
+  expect tab.stored(:unsent, "promise-planner") == json.encode(changed)
+}
