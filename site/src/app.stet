@@ -64,7 +64,7 @@ view Workspace() {
     <tabs.Panel id="parts" class="tab-{@tab.name}">
       if fund.is_unreadable {
         <p class="alert danger" role="alert">
-          "The plan that's saved in this browser can't be read, so this is the sample. Open a backup from the Plan menu."
+          "The plan that's saved in this browser can't be read, so this is the sample or an older plan. Open a backup from the Plan menu."
         </p>
       }
       match @tab {

@@ -123,7 +123,7 @@ test "running through a select's options by keyboard, and back, leaves the plan 
   tab = open_with(small_plan())
   type_in_cell(tab, 2, 6, "pause")
   tab.click(cell(2, 1))
-  before = tab.stored(:local, "promise-planner")
+  before = tab.stored(:unsent, "promise-planner")
   tab.click(each("Scholars", "Income", "Schools & costs"))
   focused = css("select:focus")
   for _ in 0..tab.count(css("select")) {
@@ -135,7 +135,7 @@ test "running through a select's options by keyboard, and back, leaves the plan 
     tab.press("end")
     expect tab.value(focused) != first
     while tab.value(focused) != chosen { tab.press("up") }
-    expect tab.stored(:local, "promise-planner") == before
+    expect tab.stored(:unsent, "promise-planner") == before
   }
 }
 

@@ -6,7 +6,7 @@ import ./rules/plan { Plan }
 pub fn open_with(plan: Plan) -> BrowserTab {
   tab = open_blank_tab()
   tab.visit("/")
-  tab.store(:local, "promise-planner", json.encode(plan))
+  tab.store(:unsent, "promise-planner", json.encode(plan))
   tab.reload()
   tab
 }

@@ -129,7 +129,7 @@ fn follow(in_bank: Int, cushion: Int, rise: Percent, steps: [Step]) {
       }
     }
 
-    expect tab.stored(:local, "promise-planner") == json.encode(plan)
+    expect tab.stored(:unsent, "promise-planner") == json.encode(plan)
     expect_grid(tab, plan)
     expect_outlook(tab, plan, newcomer)
   }

@@ -23,16 +23,24 @@ pub var opened_in = calendar_year()
 
 pub var history = undo.History<Plan>.new(max_steps: 100)
 
+// Earlier versions of the page kept the plan here, where a crash could lose the latest changes.
+// It's only read, and stands in until the first change.
+live saved_before = storage.slot("promise-planner", sample_plan(@opened_in), from_text: read_plan)
+
 // The history is dropped when another tab saves, or Undo would erase that tab's work.
 live saved = storage.slot(
   "promise-planner",
-  sample_plan(@opened_in),
+  @saved_before.value,
   from_text: read_plan,
+  area: :unsent,
   on.outside_change: @history.clear(),
 )
 
 pub live plan = @saved.value
-pub live is_unreadable = @saved.is_unreadable
+
+pub live is_unreadable =
+  @saved.is_unreadable or (@saved.found is none and @saved_before.is_unreadable)
+
 pub live years_promised = @plan.years_promised()
 
 // Who the new scholars would be is only a question that's being asked, so it's no step of Undo.

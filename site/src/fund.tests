@@ -1,6 +1,6 @@
 import json
-import test_tabs
-import ./driving { open_with, type_in_cell }
+import test_tabs { css, open_tab }
+import ./driving { names, open_with, type_in_cell }
 import ./rules/examples { small_plan }
 import ./rules/plan { Plan, Pledge }
 import ./rules/schools { new_school }
@@ -11,9 +11,9 @@ test "Undo doesn't erase the work of a tab that it hasn't heard from" {
   tab = open_with(small_plan())
   type_in_cell(tab, 1, 5, "pause")
   theirs = json.encode(Plan { ..small_plan(), in_bank: 2699 })
-  tab.store(:local, "promise-planner", theirs, is_heard: false)
+  tab.store(:unsent, "promise-planner", theirs, is_heard: false)
   tab.click("Undo")
-  expect tab.stored(:local, "promise-planner") == theirs
+  expect tab.stored(:unsent, "promise-planner") == theirs
 }
 
 test "a button does the same whether or not another tab's save has been heard" {
@@ -33,14 +33,14 @@ test "a button does the same whether or not another tab's save has been heard" {
   var outcomes = List<Text?>()
   tab = open_with(small_plan())
   for is_heard in [true, false] {
-    tab.store(:local, "promise-planner", json.encode(small_plan()))
+    tab.store(:unsent, "promise-planner", json.encode(small_plan()))
     tab.click("Scholars")
     for column in [5, 6] { type_in_cell(tab, 1, column, "repeat") }
     tab.click("Undo")
     tab.click(part)
-    tab.store(:local, "promise-planner", json.encode(theirs), is_heard: is_heard)
+    tab.store(:unsent, "promise-planner", json.encode(theirs), is_heard: is_heard)
     if tab.is_enabled(button) { tab.click(button) }
-    outcomes.push(tab.stored(:local, "promise-planner"))
+    outcomes.push(tab.stored(:unsent, "promise-planner"))
   }
 
   expect outcomes[0] == outcomes[1]
@@ -53,4 +53,23 @@ test "a change is saved where it outlasts a crash" {
   var changed = small_plan()
   changed.scholars[0].name = "Rose"
   expect tab.stored(:unsent, "promise-planner") == json.encode(changed)
+}
+
+test "a plan that an earlier version saved is opened, and isn't written over" {
+  tab = open_tab("/")
+  tab.store(:local, "promise-planner", json.encode(small_plan()))
+  tab.reload()
+  type_in_cell(tab, 1, 1, "Rose")
+  tab.reload()
+  expect names(tab) == ["Rose", "Neema"]
+  expect tab.stored(:local, "promise-planner") == json.encode(small_plan())
+}
+
+test "an earlier version's damaged save is reported until there's a new one" {
+  tab = open_tab("/")
+  tab.store(:local, "promise-planner", "damaged")
+  tab.reload()
+  expect tab.has_text(css(".alert"), "can't be read")
+  type_in_cell(tab, 1, 1, "Rose")
+  expect tab.count(css(".alert")) == 0 and tab.stored(:local, "promise-planner") == "damaged"
 }

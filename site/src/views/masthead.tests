@@ -96,11 +96,11 @@ test "the spreadsheet runs through every graduation" {
 
 test "a damaged save is reported, and isn't thrown away" {
   tab = open_tab("/")
-  tab.store(:local, "promise-planner", "damaged")
+  tab.store(:unsent, "promise-planner", "damaged")
   tab.reload()
   expect tab.has_text(css(".alert"), "can't be read")
   type_in_cell(tab, 1, 1, "Rose")
-  expect tab.stored(:local, "promise-planner.unread") == "damaged"
+  expect tab.stored(:unsent, "promise-planner.unread") == "damaged"
 }
 
 test "a change that can't be saved still shows, and the next builds on it" {

@@ -129,10 +129,10 @@ test "a promise is refused if a tab that it hasn't heard from has used the money
   tab = open_with(Plan { ..small_plan(), in_bank: 3000 })
   plan_for_day_girls(tab)
   poorer = json.encode(Plan { ..small_plan(), in_bank: 2699 })
-  tab.store(:local, "promise-planner", poorer, is_heard: false)
+  tab.store(:unsent, "promise-planner", poorer, is_heard: false)
   tab.click("Promise 3 places")
   expect tab.is_visible("The plan has changed, and there's no longer room for them.")
-  expect names(tab) == ["Asha", "Neema"] and tab.stored(:local, "promise-planner") == poorer
+  expect names(tab) == ["Asha", "Neema"] and tab.stored(:unsent, "promise-planner") == poorer
 }
 
 test "the page proposes at most 500, and says so" {
