@@ -130,3 +130,23 @@ pub spec fn is_resumed(before: Path, after: Path, year: Size) -> Bool {
   identical(after.course, before.course)
     and after.slot_in(year).class() == before.course.classes.get(before.years_in_school(year))
 }
+
+// Clearing a cell in which she studies drops its repeat, or else undoes its transfer. Any other
+// class stays as it was.
+pub spec fn is_cleared(before: Path, after: Path, prices: Prices, year: Size) -> Bool {
+  (at, classes) = (before.years_in_school(year), before.course.classes)
+  if before.slot_in(year) is not :studying(_) or at == 0 {
+    return identical(after.course, before.course)
+  }
+
+  if classes[at].grade == classes[at - 1].grade {
+    return after.course.classes == classes.without(at)
+  }
+
+  after.course.classes.size == classes.size and every index, class in classes {
+    is_moved = is_same_spell(before.course, prices, at, index)
+    after.course.classes[index].grade == class.grade
+      and after.course.classes[index].school
+        == if is_moved { classes[at - 1].school } else { class.school }
+  }
+}

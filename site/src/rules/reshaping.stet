@@ -1,8 +1,8 @@
 // What each kind of entry does to a scholar's row.
 import ./course { Course, SchoolId }
 import ./effects {
-  can_pause, can_repeat, can_transfer, is_paused, is_repeated, is_resumed, is_transferred,
-  keeps_other_schools, keeps_promise,
+  can_pause, can_repeat, can_transfer, is_cleared, is_paused, is_repeated, is_resumed,
+  is_transferred, keeps_other_schools, keeps_promise,
 }
 import ./grades { Grade }
 import ./path { Path }
@@ -25,6 +25,7 @@ pub fn reshaped(path: Path, prices: Prices, year: Size, entry: Entry) -> Path {
 
   claim if entry is :transfer(school) { succeeds == can_transfer(path, prices, year, school) }
   claim if succeeds and entry is :grade(grade) { result.slot_in(year).class()?.grade == grade }
+  claim if succeeds and entry is :clear { is_cleared(path, result, prices, year) }
   claim if entry is :clear {
     succeeds and (path.slot_in(year) is not :paused or is_resumed(path, result, year))
   }
@@ -185,6 +186,7 @@ fn clear(edit path: Path, prices: Prices, year: Size) {
   claim if (old path).slot_in(year) is :paused { is_resumed(old path, path, year) }
   claim keeps_promise(old path, path, year)
   claim keeps_other_schools(old path, path, prices, year)
+  claim is_cleared(old path, path, prices, year)
 
   at = path.years_in_school(year)
   match entry_in(path, year) {

@@ -2,8 +2,8 @@
 import text_search
 import unicode
 import ./effects {
-  can_pause, can_repeat, can_transfer, is_paused, is_repeated, is_resumed, is_transferred,
-  keeps_promise,
+  can_pause, can_repeat, can_transfer, is_cleared, is_paused, is_repeated, is_resumed,
+  is_transferred, keeps_promise,
 }
 import ./grades { Grade }
 import ./plan { Scholar }
@@ -87,6 +87,10 @@ pub fn typed_into(scholar: Scholar, prices: Prices, column: Column, typed: Str) 
       and unicode.trim(typed).is_empty()
       and path.slot_in(year) is :paused {
     succeeds and is_resumed(path, result.path, year)
+  }
+
+  claim if column is :year(year) and unicode.trim(typed).is_empty() {
+    succeeds and is_cleared(path, result.path, prices, year)
   }
 
   // Correcting her grade or school leaves her pauses where they are.
