@@ -13,12 +13,20 @@ fn name_keys(plan: Plan) -> Set<Text> {
   Set.of(plan.scholars.map(scholar => unicode.name_key(scholar.name)))
 }
 
-// Whether scholars were only added, each with an id of her own and a promise through Form 6.
+// Whether scholars were only added, each with an id of her own and a promise from this year through
+// Form 6, a grade a year, at one school.
 spec fn only_adds(before: Plan, after: Plan) -> Bool {
   identical(after, Plan { ..before, scholars: after.scholars })
     and before.scholars.is_prefix_of(after.scholars)
     and every at in before.scholars.size..after.scholars.size {
-      after.scholars[at].path.course.last().grade == :form6
+      path = after.scholars[at].path
+      first = path.course.classes[0]
+      path.starts == 0
+        and path.pauses.is_empty()
+        and path.course.last().grade == :form6
+        and every year, class in path.course.classes {
+          Int(class.grade) == Int(first.grade) + year and class.school == first.school
+        }
         and every earlier in 0..at { after.scholars[earlier].id != after.scholars[at].id }
     }
 }

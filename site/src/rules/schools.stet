@@ -64,6 +64,8 @@ spec fn has_left(before: Scholar, after: Scholar, id: SchoolId, done: Int) -> Bo
 // Its scholars are left to be placed, and won't be sent to a later school that's given its id.
 pub fn remove_school(edit plan: Plan, id: SchoolId) {
   claim plan.prices.schools == (old plan).prices.schools.filter(school => school.id != id)
+  claim identical(plan.prices, Prices { ..(old plan).prices, schools: plan.prices.schools })
+  claim identical(plan, Plan { ..old plan, scholars: plan.scholars, prices: plan.prices })
   claim plan.scholars.size == (old plan).scholars.size
   claim every at, scholar in plan.scholars {
     has_left((old plan).scholars[at], scholar, id, max_classes)
