@@ -2,6 +2,7 @@
 // to. Each compares her path `before` an entry in the cell for `year` with her path `after` it.
 import ./charges { is_open_to }
 import ./course { Class, Course, SchoolId, max_classes }
+import ./grades { Grade }
 import ./path { Path, max_pauses }
 import ./prices { Prices }
 
@@ -148,5 +149,13 @@ pub spec fn is_cleared(before: Path, after: Path, prices: Prices, year: Size) ->
     after.course.classes[index].grade == class.grade
       and after.course.classes[index].school
         == if is_moved { classes[at - 1].school } else { class.school }
+  }
+}
+
+// Typing a grade leaves her every class that she had in a later grade, at its school.
+pub spec fn keeps_later_grades(before: Path, after: Path, grade: Grade) -> Bool {
+  (was, now) = (before.course.classes, after.course.classes)
+  every at, class in was {
+    Int(class.grade) <= Int(grade) or now.get(at + now.size - was.size) == class
   }
 }

@@ -141,6 +141,7 @@ pub fn widest_gap(years: [Margin], count: Size) -> Gap {
 // Makes the promise to a new scholar for each name.
 pub fn admit(edit plan: Plan, newcomer: Path, names: [Text]) {
   require not names.is_empty()
+  claim terminates
   claim fails == (names.size > largest_intake(old plan, newcomer))
   claim succeeds
     == (names.size <= max_intake

@@ -79,6 +79,7 @@ pub fn graduating(plan: Plan) -> List<Scholar> {
 }
 
 pub fn a_year_on(plan: Plan) -> Plan {
+  claim terminates
   claim if succeeds {
     result.this_year == plan.this_year + 1 and result.in_bank == plan.left_after(1)
   }

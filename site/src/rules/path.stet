@@ -22,6 +22,9 @@ pub data Path is Json { course: Course, starts: Start = 0, pauses: List<Size> = 
 
 fn Path.is_away(self, year: Int) -> Bool { year < @starts or @pauses.any(paused => paused == year) }
 
+// A year from which she's never away, which shows that the loops over her years end.
+spec fn Path.back_for_good(self) -> Int { @starts + (@pauses.max() else 0) + 1 }
+
 // How many years she has spent in school before this one, which is also her place in the course.
 pub fn Path.years_in_school(self, year: Size) -> Size {
   claim result == range_list(0, year).count(earlier => not @is_away(earlier))
@@ -60,6 +63,10 @@ pub fn Path.row(self) -> List<Slot> {
   var row = List<Slot>()
   while @slot_in(row.size) is not :finished {
     invariant row.filter_map(slot => slot.class()) == @course.classes[..@years_in_school(row.size)]
+    decreases (
+      @course.classes.size - @years_in_school(row.size),
+      @back_for_good() - min(row.size, @back_for_good()),
+    )
 
     row.push(@slot_in(row.size))
   }
@@ -78,7 +85,12 @@ pub fn Path.first_year_in_school(self) -> Size {
   claim @years_in_school(result) == 0 and @slot_in(result) is :studying(_)
 
   var year: Size = 0
-  while @is_away(year) { year += 1 }
+  while @is_away(year) {
+    decreases @back_for_good() - year
+
+    year += 1
+  }
+
   year
 }
 

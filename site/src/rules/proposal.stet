@@ -52,6 +52,7 @@ spec fn lacking(plan: Plan, newcomer: Path, count: Int, years: Size) -> Int {
 
 // Proposes as many as are wanted, or all that fit, whichever is fewer.
 pub fn propose(plan: Plan, newcomer: Path, wanted: Places?) -> Proposal {
+  claim terminates
   claim result.largest == largest_intake(plan, newcomer)
   claim result.count == min(wanted else result.largest, result.largest)
   claim result.count == 0 or every years: Size { carries(plan, newcomer, result.count, years) }

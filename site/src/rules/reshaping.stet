@@ -2,7 +2,7 @@
 import ./course { Course, SchoolId }
 import ./effects {
   can_pause, can_repeat, can_transfer, is_cleared, is_paused, is_repeated, is_resumed,
-  is_transferred, keeps_other_schools, keeps_promise,
+  is_transferred, keeps_later_grades, keeps_other_schools, keeps_promise,
 }
 import ./grades { Grade }
 import ./path { Path }
@@ -13,6 +13,7 @@ pub type Entry = pause | repeat | transfer(SchoolId?) | grade(Grade) | clear
 
 // Returns her path once `entry` has been made in the cell for `year`.
 pub fn reshaped(path: Path, prices: Prices, year: Size, entry: Entry) -> Path {
+  claim terminates
   claim if succeeds { keeps_promise(path, result, year) }
   claim if succeeds and entry is not :grade(_) { keeps_other_schools(path, result, prices, year) }
   claim if succeeds and entry is :pause { is_paused(path, result, year) }
@@ -25,6 +26,7 @@ pub fn reshaped(path: Path, prices: Prices, year: Size, entry: Entry) -> Path {
 
   claim if entry is :transfer(school) { succeeds == can_transfer(path, prices, year, school) }
   claim if succeeds and entry is :grade(grade) { result.slot_in(year).class()?.grade == grade }
+  claim if succeeds and entry is :grade(grade) { keeps_later_grades(path, result, grade) }
   claim if succeeds and entry is :clear { is_cleared(path, result, prices, year) }
   claim if entry is :clear {
     succeeds and (path.slot_in(year) is not :paused or is_resumed(path, result, year))
@@ -144,6 +146,7 @@ fn transfer(edit path: Path, prices: Prices, year: Size, id: SchoolId?) {
 
 fn set_grade(edit path: Path, year: Size, grade: Grade) {
   claim if succeeds { path.slot_in(year).class()?.grade == grade }
+  claim if succeeds { keeps_later_grades(old path, path, grade) }
   claim if succeeds { keeps_promise(old path, path, year) }
 
   path.forget_late_pauses()
@@ -160,6 +163,17 @@ fn set_grade(edit path: Path, year: Size, grade: Grade) {
 
     while path.course.is_repeat(at) {
       invariant path.course.last().grade == start.course.last().grade
+      invariant at <= path.course.classes.size <= start.course.classes.size
+      invariant every index, class in start.course.classes {
+        dropped = start.course.classes.size - path.course.classes.size
+        if index < at {
+          path.course.classes[index] == class
+        } else if index < at + dropped {
+          class.grade == before
+        } else {
+          path.course.classes[index - dropped] == class
+        }
+      }
 
       path.course.drop_repeat(at)
     }
@@ -202,6 +216,7 @@ fn clear(edit path: Path, prices: Prices, year: Size) {
 
 // Changes the grade that her promise runs through.
 pub fn promised_through(path: Path, grade: Grade) -> Path {
+  claim terminates
   claim if succeeds { result.course.last().grade == grade }
 
   // Up to that grade, each of her years in school stays as it was.

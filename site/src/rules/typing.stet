@@ -62,6 +62,7 @@ pub fn is_reserved(name: Str) -> Bool { read_word(name) is not none }
 // The grade and the school are those of her next class, even if she's away this year.
 pub fn typed_into(scholar: Scholar, prices: Prices, column: Column, typed: Str) -> Scholar {
   spec path = scholar.path
+  claim terminates
   claim if succeeds { result.id == scholar.id }
   claim if succeeds {
     if column is :name { identical(result.path, path) } else { result.name == scholar.name }
