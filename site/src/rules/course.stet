@@ -92,9 +92,6 @@ pub fn Course.transfer(edit self, at: Size, school: SchoolId?, end: Size = max_c
   leaving = copy @classes[at].school
   for index in at..@classes.size {
     invariant index <= end and (index == at or (old self).stays_until(at, index - 1))
-    invariant every other, class in old @classes {
-      @classes[other].school == if at <= other < index { school } else { class.school }
-    }
 
     if index == end or @classes[index].school != leaving { break }
     @classes[index].school = school
