@@ -10,7 +10,7 @@ import ../rules/typing { checked_name }
 
 view Warning() {
   <p class="muted">
-    "This replaces {fund.plan.name}. Undo can bring that back until you close or reload the page."
+    "This replaces {fund.plan.name}. Undo can bring that back for now, but only a backup will keep it."
   </p>
 }
 
