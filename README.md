@@ -8,25 +8,49 @@ server, and keeps the plan in the browser. It's written in Stet, whose pages are
     stet prove          # proves the claims
     stet test           # runs the tests, some of them in Chromium
 
+## Questions for the owner
+
+The brief doesn't settle these. The first four can make an intake look safer than it is, with every
+proof still true, so answer them before a real fund relies on the page.
+
+1. **When do pledges arrive?** Money is counted at each year's end, so December's gift pays January's
+   fees, and the fund can run dry in between. It could count a pledge only from the next year.
+2. **Should anything be kept for repeats that nobody has typed?** Only the cushion is, and a new
+   plan's is 0. So after the largest intake, one repeat can leave a promise short. A new plan could
+   ask for a cushion.
+3. **May an intake be promised at the estimates?** It may, and a new plan's estimates are the
+   sample's made-up ones. It could wait for the fund's own, or use its dearest school.
+4. **May a promise stop partway through school?** It may end at any grade, such as Form 3, and the
+   grid marks that as her graduation. The choice could be just Std 7, Form 4 and Form 6.
+5. **What does a grade mean after a pause in this year?** If a Form 3 girl is paused now, typing
+   Form 4 next year is taken to correct her grade, so Form 3 goes. It could be refused as a skip.
+6. **Should `repeat` work in this year's cell?** It's refused, since last year isn't kept. Once the
+   plan has moved on, type her old grade, and then her old school if she had left it.
+7. **May two scholars share a name?** Adding a second is refused, but renaming one, such as "New
+   scholar 1", isn't. So a girl can be counted twice.
+
 ## Using it
 
 It opens on a made-up sample. Try that, and then press **Start your own plan**.
 
-- **Scholars.** Add each girl with this year's grade and school, or paste a list. In any year's
+- **Scholars.** Add each girl with this year's grade and school, or paste a list. In a year's
   cell, type `repeat`, `pause` or another school's name, or use the buttons above the grid. `r`, `p`
-  or part of a name is enough. The arrows move, Enter edits, Delete clears, and Ctrl+Z undoes.
+  or the start of a word in the name is enough. The arrows move, Enter edits, Delete clears, and
+  Ctrl+Z undoes.
 - **Income** has the bank balance, a cushion to keep, and pledges, which can be switched off.
 - **Schools & costs** has fees, boarding, exam fees and a yearly rise. `1.2m` and `350k` both work.
 - **Largest safe intake** follows every change. Choose who they would be, and promise them places.
 - **Plan** moves on to the next school year, prints, and saves a spreadsheet or a backup. Save
-  backups, since clearing the browser's data erases the plan.
+  backups, since clearing the browser's data erases the plan. Undo keeps 100 steps, and forgets them
+  at a reload or when another tab saves. What's being typed is saved at Enter, or on leaving its field.
 
 ## The rules, and what's proved
 
 The rules are in site/src/rules, which has no vars or views. Two files there say a second time what
 should happen, for the claims to hold the code to: charges.stet for prices, and effects.stet for
-entries. Don't merge them with the code. The proofs are about calls that return, so it's only tested
-that nothing hangs or overflows.
+entries. Don't merge them with the code. It's proved that nothing hangs in an entry, a change to
+**Promised through**, a proposal, admitting its scholars or moving on a year. That's only tested of the
+rest, and it's only tested that nothing overflows or panics.
 
 ### A proposed intake never leaves an existing promise unfunded
 
@@ -37,6 +61,7 @@ Proved, in intake.stet and proposal.stet:
   unless that's the limit of 500.
 - The "With N new" row is what the fund would have left, and each one's cost covers all her years.
   The sum that one more would lack is the most that she'd lack in any year, and is for the year named.
+- Their course runs through the grade that was chosen, or through Form 6 if they start past that.
 - Making the promise adds each new scholar on the whole course that was asked for, with an id of her
   own, and changes nothing else. It's refused exactly when there isn't room, or for more than 500.
 
@@ -51,15 +76,18 @@ Proved, in path.stet, course.stet, reshaping.stet and typing.stet, for what's ty
   school that year, with the same course.
 - A **repeat** has her take her latest class again that year, and all her later classes still follow.
 - A **transfer** moves her classes from that year until her next transfer, and no others. Every year
-  keeps its grade.
-- Each of those three is refused exactly when it can't be made, as after graduation, past a row's
-  limits, or at a school that doesn't teach her grade.
+  keeps its grade. Finding a school for a year that has none never takes away one that she has later.
+- **Clearing** a repeat drops that one class. Clearing a transfer moves the classes that it covers
+  back to her previous school. Neither changes any other class.
+- A typed **grade** puts her in that grade that year, and keeps all her classes in later grades.
+- A pause, a repeat or a transfer is refused exactly when it can't be made, as after graduation, past
+  a row's limits, or at a school that doesn't teach her grade.
 - No entry lowers the grade that she's promised through, changes an earlier year in school, or adds
   or drops a pause in another year before she finishes.
 
 It's proved that all or the start of `pause` or `repeat` is read as that word. Which school or grade
-other text names is only tested. So is the rest of what a typed grade does, and clearing a repeat or
-a transfer.
+other text names is only tested. So is what a typed grade does to her repeats of that grade and the
+one before, and when it's refused.
 
 ### Each year's total equals the scholars' costs to the shilling
 
@@ -79,8 +107,9 @@ Proved, in new_year.stet, enrolling.stet, schools.stet and reshaping.stet:
 
 - Moving on a year drops only those who have finished, and keeps the rest of everyone else's row.
   Every later year costs, receives and ends with just what it did.
-- Adding scholars, by name or from a list, changes no other promise, and gives each an id of her own.
-- Removing a school leaves its classes to be placed, and changes nothing else about any scholar.
+- Adding scholars, by name or from a list, changes no other promise. Each gets an id of her own, and
+  a grade a year from now through Form 6. That a list's lines all get there is only tested.
+- Removing a school leaves its classes to be placed, and changes nothing else in the plan.
 - Setting **Promised through** keeps each of her years in school up to that grade.
 
 These say what a change does when it goes through. That good ones aren't refused is only tested.
@@ -96,8 +125,8 @@ No proof covers the page: which values it passes to the rules, how many years it
 draws. So figures.tests reads the figures back after each of a run of steps, and compares them with
 a search far past graduation. Also only tested are the limits' own values (500, 20 and 10), reading
 amounts and pasted lists, editing pledges and prices, removing a scholar, Undo, saving, two tabs at
-once, the chart and the spreadsheet. The printout was only looked at. No browser but Chromium was
-tried, and no screen reader.
+once, the chart, the spreadsheet and the printout's width. That the plan outlasts a killed browser was
+tried by hand. No browser but Chromium was tried, and no screen reader.
 
 ## What it decides where the brief is silent
 
