@@ -8,27 +8,6 @@ server, and keeps the plan in the browser. It's written in Stet, whose pages are
     stet prove          # proves the claims
     stet test           # runs the tests, some of them in Chromium
 
-## Questions for the owner
-
-The brief doesn't settle these. The first four can make an intake look safer than it is, with every
-proof still true, so answer them before a real fund relies on the page.
-
-1. **When do pledges arrive?** Money is counted at each year's end, so December's gift pays January's
-   fees, and the fund can run dry in between. It could count a pledge only from the next year.
-2. **Should anything be kept for repeats that nobody has typed?** Only the cushion is, and a new
-   plan's is 0. So after the largest intake, one repeat can leave a promise short. A new plan could
-   ask for a cushion.
-3. **May an intake be promised at the estimates?** It may, and a new plan's estimates are the
-   sample's made-up ones. It could wait for the fund's own, or use its dearest school.
-4. **May a promise stop partway through school?** It may end at any grade, such as Form 3, and the
-   grid marks that as her graduation. The choice could be just Std 7, Form 4 and Form 6.
-5. **What does a grade mean after a pause in this year?** If a Form 3 girl is paused now, typing
-   Form 4 next year is taken to correct her grade, so Form 3 goes. It could be refused as a skip.
-6. **Should `repeat` work in this year's cell?** It's refused, since last year isn't kept. Once the
-   plan has moved on, type her old grade, and then her old school if she had left it.
-7. **May two scholars share a name?** Adding a second is refused, but renaming one, such as "New
-   scholar 1", isn't. So a girl can be counted twice.
-
 ## Using it
 
 It opens on a made-up sample. Try that, and then press **Start your own plan**.
@@ -128,13 +107,21 @@ amounts and pasted lists, editing pledges and prices, removing a scholar, Undo, 
 once, the chart, the spreadsheet and the printout's width. That the plan outlasts a killed browser was
 tried by hand. No browser but Chromium was tried, and no screen reader.
 
-## What it decides where the brief is silent
+## Its rules where the brief is silent
 
 - School is Std 1–7 and Form 1–6, with national exams in Std 4, Std 7 and Forms 2, 4 and 6. The
   six-year primary school of the 2023 reform isn't modeled.
 - A promise runs through Form 6, unless it's shortened: pick her name, and set **Promised through**.
-- Money carries forward, and is never borrowed from a later year. It's counted at each year's end,
-  so a pledge is taken to arrive in time for that year's bills.
+  It may end at any grade, since girls do leave. Only Std 7, Form 4 and Form 6 are marked as
+  graduating, and for any other the page says that her support ends.
+- An intake runs through Std 7, Form 4 or Form 6. A remembered choice of another grade becomes the
+  next of them.
+- An intake may be promised at the estimates. Its card shows each one that its course uses, as fees
+  plus boarding at this year's prices. If a listed school that teaches that stage charges more, it
+  warns, and names the dearest, or the first listed in a tie.
+- Money carries forward, and is never borrowed from a later year. It's counted at each year's end.
+  A pledge's years are those whose bills it arrives in time to pay, so a December gift belongs under
+  the next year.
 - The tightest year is the one that ends with the least, up to the last present scholar's graduation.
 - A year for which she has no school, as after she leaves primary, is priced at that stage's
   estimate, and marked ≈.
@@ -142,7 +129,8 @@ tried by hand. No browser but Chromium was tried, and no screen reader.
 - Repeats and transfers move with their grades. A pause stays in its calendar year.
 - A school has one price for all its grades. If it has day girls and boarders, list it twice.
 - Each price rises yearly on last year's, rounded up to the shilling. Pledges don't rise.
-- No allowance is made for repeats that nobody has typed. That's what the cushion is for.
+- The cushion is all that's kept for repeats that nobody has typed. While it's 0, the intake card
+  warns that nothing is.
 - Scholars who are added by name are promises already made, so they're never refused for lack of
   money. The page shows the shortfall instead.
 - A row has at most 20 years of school and 10 pauses. An intake starts within three years.
