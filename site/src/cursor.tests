@@ -1,6 +1,7 @@
 import test_tabs { css, open_tab }
 import ./driving { cell, costs, grades, names, open_with, totals, type_in_cell, type_keys }
 import ./rules/examples { small_plan }
+import ./rules/sample { sample_plan }
 
 with test_tabs
 
@@ -14,6 +15,20 @@ test "typing a pause moves the rest of her row, and the totals follow" {
   expect totals(tab, "left") == ["2,160", "3,160", "2,560", "4,060", "2,500", "2,500"]
   tab.press("delete")
   expect grades(tab, 1) == ["Form 3", "Form 4", "Form 5", "Form 6"]
+}
+
+test "a grade can't be skipped after a pause, but the Grade column still corrects it" {
+  tab = open_with(sample_plan(2027))
+  type_in_cell(tab, 5, 4, "pause")
+  type_in_cell(tab, 5, 5, "Form 4")
+  expect grades(tab, 5) == ["Pause", "Form 3", "Form 4", "Form 5", "Form 6"]
+  expect totals(tab, "total")[1] == "11,752,000"
+  expect tab.is_visible(
+    "After her pause she's due to take Form 3. Her grade is corrected in the Grade column."
+  )
+  tab.press("escape")
+  type_in_cell(tab, 5, 2, "Form 4")
+  expect grades(tab, 5) == ["Pause", "Form 4", "Form 5", "Form 6"]
 }
 
 test "a repeated exam year pays for the exam again" {
