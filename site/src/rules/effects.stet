@@ -159,3 +159,9 @@ pub spec fn keeps_later_grades(before: Path, after: Path, grade: Grade) -> Bool 
     Int(class.grade) <= Int(grade) or now.get(at + now.size - was.size) == class
   }
 }
+
+// Every grade that she had to take is still ahead of her. A course has no gaps, so its ends tell.
+pub spec fn skips_no_grade(before: Path, after: Path) -> Bool {
+  Int(after.course.first().grade) <= Int(before.course.first().grade)
+    and Int(after.course.last().grade) >= Int(before.course.last().grade)
+}

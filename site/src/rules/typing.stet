@@ -3,7 +3,7 @@ import text_search
 import unicode
 import ./effects {
   can_pause, can_repeat, can_transfer, is_cleared, is_paused, is_repeated, is_resumed,
-  is_transferred, keeps_promise,
+  is_transferred, keeps_promise, skips_no_grade,
 }
 import ./grades { Grade }
 import ./plan { Scholar }
@@ -69,6 +69,12 @@ pub fn typed_into(scholar: Scholar, prices: Prices, column: Column, typed: Str) 
   }
 
   claim if succeeds and column is :year(year) { keeps_promise(path, result.path, year) }
+
+  // Only the cell that opens her row can correct her grade, and no pause comes before that one.
+  claim if succeeds and column is :year(year) and year != path.starts {
+    skips_no_grade(path, result.path)
+  }
+
   claim if column is :year(year) and abbreviates(typed, "paused") {
     succeeds == can_pause(path, year) and (fails or is_paused(path, result.path, year))
   }
