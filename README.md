@@ -59,6 +59,9 @@ Proved, in path.stet, course.stet, reshaping.stet and typing.stet, for what's ty
 - **Clearing** a repeat drops that one class. Clearing a transfer moves the classes that it covers
   back to her previous school. Neither changes any other class.
 - A typed **grade** puts her in that grade that year, and keeps all her classes in later grades.
+- In the cell after a pause, a grade is refused unless it's the one that she's due to take, or a
+  repeat of her latest. No entry drops a grade that she had to take, except a grade typed in the cell
+  that opens her row. That corrects her grade, as the Grade column always does.
 - A pause, a repeat or a transfer is refused exactly when it can't be made, as after graduation, past
   a row's limits, or at a school that doesn't teach her grade.
 - No entry lowers the grade that she's promised through, changes an earlier year in school, or adds
@@ -66,7 +69,7 @@ Proved, in path.stet, course.stet, reshaping.stet and typing.stet, for what's ty
 
 It's proved that all or the start of `pause` or `repeat` is read as that word. Which school or grade
 other text names is only tested. So is what a typed grade does to her repeats of that grade and the
-one before, and when it's refused.
+one before, and when it's refused in a cell that doesn't follow a pause.
 
 ### Each year's total equals the scholars' costs to the shilling
 

@@ -62,6 +62,14 @@ pub spec fn is_repeated(before: Path, after: Path, year: Size) -> Bool {
     and every earlier in 0..year { after.slot_in(earlier) == before.slot_in(earlier) }
 }
 
+// After a pause she takes the grade that she's due to, or her latest one again.
+pub spec fn can_return_in(path: Path, year: Size, grade: Grade) -> Bool {
+  (at, classes) = (path.years_in_school(year), path.course.classes)
+  if at == 0 { return grade == classes[0].grade }
+  latest = classes.get(at - 1) else return false
+  Int(grade) == Int(latest.grade) + 1 or (grade == latest.grade and can_repeat(path, year))
+}
+
 // She has to have a class ahead of her, and a school that's on the list has to teach it.
 pub spec fn can_transfer(path: Path, prices: Prices, year: Size, school: SchoolId?) -> Bool {
   class = path.course.classes.get(path.years_in_school(year)) else return false

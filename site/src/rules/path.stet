@@ -53,6 +53,8 @@ pub fn Path.slot_in(self, year: Size) -> Slot {
   if year < @starts { :waiting } else if @is_away(year) { :paused } else { :studying(class) }
 }
 
+pub fn Path.follows_pause(self, year: Size) -> Bool { year > 0 and @slot_in(year - 1) is :paused }
+
 // Her row of the grid, from this year to her graduation.
 pub fn Path.row(self) -> List<Slot> {
   // She takes every class of her course once, in order, wherever the pauses fall.

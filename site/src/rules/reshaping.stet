@@ -1,8 +1,9 @@
 // What each kind of entry does to a scholar's row.
 import ./course { Course, SchoolId }
 import ./effects {
-  can_pause, can_repeat, can_transfer, is_cleared, is_paused, is_repeated, is_resumed,
-  is_transferred, keeps_later_grades, keeps_other_schools, keeps_promise,
+  can_pause, can_repeat, can_return_in, can_transfer, is_cleared, is_paused, is_repeated,
+  is_resumed, is_transferred, keeps_later_grades, keeps_other_schools, keeps_promise,
+  skips_no_grade,
 }
 import ./grades { Grade }
 import ./path { Path }
@@ -15,6 +16,7 @@ pub type Entry = pause | repeat | transfer(SchoolId?) | grade(Grade) | clear
 pub fn reshaped(path: Path, prices: Prices, year: Size, entry: Entry) -> Path {
   claim terminates
   claim if succeeds { keeps_promise(path, result, year) }
+  claim if succeeds and year != path.starts { skips_no_grade(path, result) }
   claim if succeeds and entry is not :grade(_) { keeps_other_schools(path, result, prices, year) }
   claim if succeeds and entry is :pause { is_paused(path, result, year) }
   claim if entry is :pause { succeeds == can_pause(path, year) }
@@ -27,6 +29,10 @@ pub fn reshaped(path: Path, prices: Prices, year: Size, entry: Entry) -> Path {
   claim if entry is :transfer(school) { succeeds == can_transfer(path, prices, year, school) }
   claim if succeeds and entry is :grade(grade) { result.slot_in(year).class()?.grade == grade }
   claim if succeeds and entry is :grade(grade) { keeps_later_grades(path, result, grade) }
+  claim if entry is :grade(grade) and path.follows_pause(year) {
+    succeeds == can_return_in(path, year, grade)
+  }
+
   claim if succeeds and entry is :clear { is_cleared(path, result, prices, year) }
   claim if entry is :clear {
     succeeds and (path.slot_in(year) is not :paused or is_resumed(path, result, year))
@@ -144,13 +150,27 @@ fn transfer(edit path: Path, prices: Prices, year: Size, id: SchoolId?) {
   if prices.school_for(path.course.classes[at])?.id != id { move(edit path.course, prices, at, id) }
 }
 
+// `at` is the place in her course that she comes back to.
+fn check_return(course: Course, at: Size, grade: Grade) {
+  due = course.classes[at].grade
+  is_allowed = if at == 0 { grade == due } else { grade.can_follow(course.classes[at - 1].grade) }
+  if not is_allowed {
+    refuse(
+      "After her pause she's due to take {due.label}. Her grade is corrected in the Grade column."
+    )
+  }
+}
+
 fn set_grade(edit path: Path, year: Size, grade: Grade) {
+  claim if (old path).follows_pause(year) { succeeds == can_return_in(old path, year, grade) }
+  claim if succeeds and year != (old path).starts { skips_no_grade(old path, path) }
   claim if succeeds { path.slot_in(year).class()?.grade == grade }
   claim if succeeds { keeps_later_grades(old path, path, grade) }
   claim if succeeds { keeps_promise(old path, path, year) }
 
   path.forget_late_pauses()
   at = place_for_class(path, year)
+  if path.follows_pause(year) { check_return(path.course, at, grade) }
   spec start = path
   if at == 0 {
     path.course.start_in(grade)
@@ -212,6 +232,21 @@ fn clear(edit path: Path, prices: Prices, year: Size) {
   }
 
   path.forget_late_pauses()
+}
+
+// Corrects the grade of her next class, even if she's away until then.
+pub fn regraded(path: Path, grade: Grade) -> Path {
+  claim terminates
+  claim if succeeds { keeps_later_grades(path, result, grade) }
+  claim if succeeds and path.first_year_in_school() returns year {
+    result.slot_in(year).class()?.grade == grade and keeps_promise(path, result, year)
+  }
+
+  var changed = path
+  changed.forget_late_pauses()
+  changed.course.start_in(grade)
+  changed.forget_late_pauses()
+  changed
 }
 
 // Changes the grade that her promise runs through.

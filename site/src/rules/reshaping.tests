@@ -41,6 +41,18 @@ test "an entry in a paused year" {
   expect after([(1, :pause), (1, :transfer(lake))]) == "form2 - form3* form4*"
 }
 
+test "after a pause she takes the grade that's due, or her latest again" {
+  expect after([(0, :pause), (1, :grade(:form2))]) == "- form2 form3 form4"
+  expect after([(1, :pause), (2, :grade(:form2))]) == "form2 - form2 form3 form4"
+  expect after([(1, :pause), (2, :repeat), (2, :grade(:form3))]) == "form2 - form3 form4"
+  for grade in [Grade.form1, :form4] {
+    expect after([(0, :pause), (1, :pause), (1, :grade(grade))]) fails Refusal { .. }
+    expect after([(1, :pause), (2, :grade(grade))]) fails Refusal {
+      reason: "After her pause she's due to take Form 3. Her grade is corrected in the Grade column.",
+    }
+  }
+}
+
 test "clearing takes back one entry at a time" {
   expect after([(1, :pause), (1, :clear)]) == "form2 form3 form4"
   expect after([(1, :repeat), (1, :transfer(lake)), (1, :clear)]) == "form2 form3* form4*"

@@ -9,7 +9,7 @@ import ./grades { Grade }
 import ./plan { Scholar }
 import ./prices { Prices }
 import ./reading { Refusal, grade_named, no_school, read_grade, school_named }
-import ./reshaping { Entry, reshaped }
+import ./reshaping { Entry, regraded, reshaped }
 
 pub type Column = name | grade | school | year(Size)
 
@@ -116,7 +116,7 @@ pub fn typed_into(scholar: Scholar, prices: Prices, column: Column, typed: Str) 
   first_year = scholar.path.first_year_in_school()
   (year, entry) = match column {
     :name => return Scholar { ..scholar, name: checked_name(typed) }
-    :grade => (first_year, Entry.grade(grade_named(typed)))
+    :grade => return Scholar { ..scholar, path: regraded(scholar.path, grade_named(typed)) }
     :school => (first_year, Entry.transfer(school_named(prices, typed)))
     :year(year) => (year, read_word(typed) else Entry.transfer(school_named(prices, typed)))
   }
