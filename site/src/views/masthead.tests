@@ -1,8 +1,9 @@
 import json
 import test_tabs { BrowserTab, css, open_tab, role }
-import ../driving { fill, grades, names, open_with, totals, type_in_cell }
+import ../driving { cell, costs, fill, grades, names, open_with, totals, type_in_cell }
 import ../rules/examples { small_plan }
 import ../rules/plan { Plan }
+import ../rules/sample { sample_plan }
 
 with test_tabs
 
@@ -20,6 +21,51 @@ test "moving on a year drops the first column and the graduates" {
   expect names(tab) == ["Asha"] and grades(tab, 1) == ["Form 4", "Form 5", "Form 6"]
   expect tab.texts(css("thead .year"))[0] == "2028"
   expect totals(tab, "left") == ["1,900", "3,400", "4,840", "4,840"]
+}
+
+// Neema has left, so Zawadi is in the second row and Asha in the third.
+fn sample_moved_on() -> BrowserTab {
+  tab = open_with(sample_plan(2027))
+  pick(tab, "Move on to 2028…")
+  tab.click("Move on")
+  tab.reload()
+  tab
+}
+
+test "last year's class can be repeated after moving on, and the repeat cleared" {
+  set_time_limit(120s)
+  tab = sample_moved_on()
+  for way in ["repeat", "Form 4", "button"] {
+    if way == "button" { tab.click("Repeat") } else { type_in_cell(tab, 2, 4, way) }
+    expect grades(tab, 2) == ["Form 4", "Form 5", "Form 6"]
+    expect costs(tab, 2) == ["592,800", "2,000,960", "2,137,243"]
+    expect tab.texts(cell(2, 3)) == ["Upendo Day"]
+    expect tab.texts(css("[data-line='2'] .ribbon small")) == ["Nuru High"]
+    expect tab.texts(css("[data-line='2'] .ribbon:has([aria-label=repeated]) b")) == ["Form 4"]
+    expect totals(tab, "total")[..3] == ["10,472,800", "13,357,760", "13,993,319"]
+    tab.press("delete")
+    expect grades(tab, 2) == ["Form 5", "Form 6"] and costs(tab, 2)[0] == "1,924,000"
+    expect tab.texts(cell(2, 3)) == ["Nuru High"]
+  }
+}
+
+test "a girl who's paused after moving on can repeat her latest class, and can't skip the next" {
+  tab = sample_moved_on()
+  type_in_cell(tab, 3, 5, "Form 5")
+  expect tab.has_text(css(".inspector"), "due to take Form 4")
+  tab.press("escape")
+  type_in_cell(tab, 3, 5, "repeat")
+  expect grades(tab, 3) == ["Pause", "Form 3", "Form 4", "Form 5", "Form 6"]
+  expect costs(tab, 3) == ["1,676,480", "1,799,784", "1,813,282", "1,946,648"]
+}
+
+test "a repeat is refused where no class is on record" {
+  tab = open_with(sample_plan(2027))
+  type_in_cell(tab, 4, 4, "repeat")
+  expect tab.is_visible(
+    "No earlier class of hers is on record. Type her grade and then her school, beside her name."
+  )
+  expect tab.is_disabled("Undo")
 }
 
 test "two tabs that both agree to move on move one year" {
