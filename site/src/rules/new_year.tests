@@ -1,4 +1,5 @@
-import ./examples { hill, scholar, small_plan }
+import ./course { max_classes }
+import ./examples { hill, scholar, small_plan, small_prices }
 import ./path { Start }
 import ./prices { Percent, max_price }
 import ./reshaping { Entry, reshaped }
@@ -31,6 +32,58 @@ test "every later year is projected just as it was" (
   for passed in 1..=6 {
     plan = a_year_on(plan)
     expect project(plan, 12 - passed).years == before[passed..]
+  }
+}
+
+fn repeated(plan: Plan, year: Size) -> Plan? {
+  var changed = plan
+  edit path = changed.scholars[0].path
+  path = reshaped(path, plan.prices, year, :repeat) catch _ { return none }
+  changed
+}
+
+// Each step is an entry in a year's cell or, if it's none, moving on.
+test "a repeat gives the same row and totals just after moving on as just before" (
+  steps: List<(u8, Entry)?>,
+  year: u8,
+  rise: Percent,
+) {
+  var plan = Plan { ..small_plan(), scholars: [scholar(1, "Asha", :form2, hill)] }
+  plan.prices.yearly_rise = rise
+  for step in steps {
+    edit path = plan.scholars[0].path
+    if step is some((number, entry)) {
+      path = reshaped(path, plan.prices, number % 3, entry) catch _ { continue }
+    } else if path.length() > 1 {
+      plan = a_year_on(plan)
+    }
+  }
+
+  path = plan.scholars[0].path
+  if path.length() == 1 or path.course.classes.size == max_classes { return }
+  (early, late) = (repeated(plan, year % 3 + 1), repeated(a_year_on(plan), year % 3))
+  expect late == if early is some(made) { some(a_year_on(made)) } else { none }
+}
+
+test "nothing typed in a year's cell skips a grade across a pause, even last year's" (
+  steps: List<(u8, Entry)?>,
+) {
+  var path = Path { ..scholar(1, "Asha", :std5, none).path, pauses: [0, 2, 3] }
+  var gone_by = List<Slot>()
+  for step in steps {
+    some((number, entry)) = step else {
+      next = path_a_year_on(path) else return
+      gone_by.push(path.slot_in(0))
+      path = next
+      continue
+    }
+
+    year = number % 3
+    before = gone_by + path.row()
+    path = reshaped(path, small_prices(), year, entry) catch _ { continue }
+    if before.get(gone_by.size + year - 1) != Slot.paused { continue }
+    taken = (gone_by + path.row()).filter_map(slot => slot.class()?.grade)
+    expect before.filter_map(slot => slot.class()?.grade).all(grade => taken.has(grade))
   }
 }
 
