@@ -54,22 +54,24 @@ Proved, in path.stet, course.stet, reshaping.stet and typing.stet, for what's ty
   behind in every later year, and finishes exactly one year later. Clearing it puts her back in
   school that year, with the same course.
 - A **repeat** has her take her latest class again that year, and all her later classes still follow.
+  Typing that class's grade does the same. It may be the class that moving on remembered.
 - A **transfer** moves her classes from that year until her next transfer, and no others. Every year
   keeps its grade. Finding a school for a year that has none never takes away one that she has later.
 - **Clearing** a repeat drops that one class. Clearing a transfer moves the classes that it covers
-  back to her previous school. Neither changes any other class.
+  back to her previous school. Neither changes any other class. It's refused only for a repeat that's
+  her one class left.
 - A typed **grade** puts her in that grade that year, and keeps all her classes in later grades.
 - In the cell after a pause, a grade is refused unless it's the one that she's due to take, or a
   repeat of her latest. No entry drops a grade that she had to take, except a grade typed in the cell
-  that opens her row. That corrects her grade, as the Grade column always does.
+  that opens her row, with no pause before it. That corrects her grade, as the Grade column does.
 - A pause, a repeat or a transfer is refused exactly when it can't be made, as after graduation, past
   a row's limits, or at a school that doesn't teach her grade.
 - No entry lowers the grade that she's promised through, changes an earlier year in school, or adds
   or drops a pause in another year before she finishes.
 
 It's proved that all or the start of `pause` or `repeat` is read as that word. Which school or grade
-other text names is only tested. So is what a typed grade does to her repeats of that grade and the
-one before, and when it's refused in a cell that doesn't follow a pause.
+other text names is only tested. So is what any other typed grade does to her repeats of that grade and
+the one before, and when it's refused in a cell that doesn't follow a pause.
 
 ### Each year's total equals the scholars' costs to the shilling
 
@@ -89,9 +91,13 @@ Proved, in new_year.stet, enrolling.stet, schools.stet and reshaping.stet:
 
 - Moving on a year drops only those who have finished, and keeps the rest of everyone else's row.
   Every later year costs, receives and ends with just what it did.
+- Moving on remembers each one's latest grade and school, through pauses, and whether she was paused.
+  A repeat that could be typed just before can be typed just after, and leaves her the same classes
+  to take. That it gives the same row and totals is only tested.
+- In the Grade column, the remembered grade repeats that class, and a change to any other forgets it.
 - Adding scholars, by name or from a list, changes no other promise. Each gets an id of her own, and
   a grade a year from now through Form 6. That a list's lines all get there is only tested.
-- Removing a school leaves its classes to be placed, and changes nothing else in the plan.
+- Removing a school leaves its classes to be placed, remembered ones too, and changes nothing else.
 - Setting **Promised through** keeps each of her years in school up to that grade.
 
 These say what a change does when it goes through. That good ones aren't refused is only tested.
@@ -129,6 +135,11 @@ tried by hand. No browser but Chromium was tried, and no screen reader.
 - A year for which she has no school, as after she leaves primary, is priced at that stage's
   estimate, and marked ≈.
 - A paused year costs nothing, and a repeated one costs everything again, including its exam.
+- A repeat needs a class on record. A girl has none until the plan has moved on past one of hers, so
+  type her grade and then her school.
+- In the cell of a repeat, the next grade clears the repeat, even after a pause. In this year's cell,
+  a grade that couldn't follow her remembered class is a correction, and forgets that class.
+- A repeat that's all that's left of her promise can't be cleared. If she has finished, remove her.
 - Repeats and transfers move with their grades. A pause stays in its calendar year.
 - A school has one price for all its grades. If it has day girls and boarders, list it twice.
 - Each price rises yearly on last year's, rounded up to the shilling. Pledges don't rise.

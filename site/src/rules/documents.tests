@@ -1,4 +1,5 @@
 import ./examples { small_plan }
+import ./new_year { a_year_on }
 import ./projection { project }
 import ./sample { sample_plan }
 
@@ -51,4 +52,26 @@ test "a file is refused if its pledges or schools share an id, or a figure is ou
   ] {
     expect text.contains(sound) and read_plan(text.replace(sound, broken)) is none
   }
+}
+
+test "a backup keeps last year's classes and pauses, unless one couldn't lead to this year's" {
+  plan = a_year_on(a_year_on(sample_plan(2027)))
+  text = json.encode(plan)
+  expect read_plan(text) == plan and text.contains(`"was_paused":true`)
+  expect read_plan(text.replace(`"previous":{"grade":"form5"`, `"previous":{"grade":"form1"`))
+    is none
+}
+
+test "a plan from before last year was remembered opens as it was" {
+  text = """
+    \{"name":"Old","this_year":2027,"in_bank":5000,"cushion":0,"pledges":[],
+    "scholars":[\{"id":1,"name":"Asha","path":\{"starts":0,"pauses":[1],
+    "course":\{"classes":[\{"grade":"form3","school":1},\{"grade":"form4"}]}}}],
+    "prices":\{"exam_fees":[1,7,20,40,60],"yearly_rise":0,
+    "schools":[\{"id":1,"name":"Hill","teaches":"secondary","rates":\{"fees":900,"boarding":50}}],
+    "estimates":[\{"fees":1,"boarding":0},\{"fees":700,"boarding":0},\{"fees":3,"boarding":0}]}}
+    """
+  plan = read_plan(text) else panic("it's a sound plan")
+  expect project(plan, 4).years.map(year => year.cost.total) == [950, 0, 740, 0]
+  expect plan.scholars[0].path.course.previous is none and not plan.scholars[0].path.was_paused
 }

@@ -42,31 +42,36 @@ pub spec fn is_paused(before: Path, after: Path, year: Size) -> Bool {
     }
 }
 
+// The last class that she takes before `year`, whether it's in her row or on record.
+pub spec fn latest_class(path: Path, year: Size) -> Class? {
+  at = path.years_in_school(year)
+  if at > 0 { path.course.classes.get(at - 1) } else { path.course.previous }
+}
+
 // The cell has to come after one of her classes, and no later than the year after her last.
 pub spec fn can_repeat(path: Path, year: Size) -> Bool {
   (at, classes) = (path.years_in_school(year), path.course.classes)
-  year > 0
-    and at > 0
-    and path.slot_in(year - 1) is not :finished
-    and (classes.size < max_classes or classes.get(at)?.grade == classes[at - 1].grade)
+  latest = latest_class(path, year) else return false
+  year >= path.starts
+    and (year == 0 or path.slot_in(year - 1) is not :finished)
+    and (classes.size < max_classes or classes.get(at)?.grade == latest.grade)
 }
 
 // She takes her latest class again in this year, and all the later ones still follow. If the next
 // was a repeat already, there isn't a second.
 pub spec fn is_repeated(before: Path, after: Path, year: Size) -> Bool {
   (at, classes) = (before.years_in_school(year), before.course.classes)
-  if not (1 <= at <= classes.size) { return false }
-  was_repeat = classes.get(at)?.grade == classes[at - 1].grade
-  after.course.classes == (if was_repeat { classes[..] } else { classes[..at] + classes[at - 1..] })
+  latest = latest_class(before, year) else return false
+  was_repeat = classes.get(at)?.grade == latest.grade
+  after.course.classes
+      == (if was_repeat { classes[..] } else { classes[..at] + [latest] + classes[at..] })
     and after.slot_in(year) == :studying(after.course.classes[at])
     and every earlier in 0..year { after.slot_in(earlier) == before.slot_in(earlier) }
 }
 
 // After a pause she takes the grade that she's due to, or her latest one again.
 pub spec fn can_return_in(path: Path, year: Size, grade: Grade) -> Bool {
-  (at, classes) = (path.years_in_school(year), path.course.classes)
-  if at == 0 { return grade == classes[0].grade }
-  latest = classes.get(at - 1) else return false
+  latest = latest_class(path, year) else return grade == path.course.classes[0].grade
   Int(grade) == Int(latest.grade) + 1 or (grade == latest.grade and can_repeat(path, year))
 }
 
@@ -114,6 +119,7 @@ pub spec fn is_transferred(
 pub spec fn keeps_promise(before: Path, after: Path, year: Size) -> Bool {
   Int(after.course.last().grade) >= Int(before.course.last().grade)
     and after.starts == before.starts
+    and after.was_paused == before.was_paused
     and every earlier in 0..year {
       before.slot_in(earlier) is not :studying(_)
         or after.slot_in(earlier) == before.slot_in(earlier)
@@ -140,18 +146,22 @@ pub spec fn is_resumed(before: Path, after: Path, year: Size) -> Bool {
     and after.slot_in(year).class() == before.course.classes.get(before.years_in_school(year))
 }
 
+// A row can't be empty, so a repeat that's her only class can't be cleared.
+pub spec fn can_clear(path: Path, year: Size) -> Bool {
+  :studying(class) = path.slot_in(year) else return true
+  path.course.classes.size > 1 or path.course.previous?.grade != class.grade
+}
+
 // Clearing a cell in which she studies drops its repeat, or else undoes its transfer. Any other
 // class stays as it was.
 pub spec fn is_cleared(before: Path, after: Path, prices: Prices, year: Size) -> Bool {
   (at, classes) = (before.years_in_school(year), before.course.classes)
-  if before.slot_in(year) is not :studying(_) or at == 0 {
-    return identical(after.course, before.course)
-  }
-
-  if classes[at].grade == classes[at - 1].grade {
+  if before.slot_in(year) is not :studying(_) { return identical(after.course, before.course) }
+  if classes[at].grade == latest_class(before, year)?.grade {
     return after.course.classes == classes.without(at)
   }
 
+  if at == 0 { return identical(after.course, before.course) }
   after.course.classes.size == classes.size and every index, class in classes {
     is_moved = is_same_spell(before.course, prices, at, index)
     after.course.classes[index].grade == class.grade
@@ -168,8 +178,11 @@ pub spec fn keeps_later_grades(before: Path, after: Path, grade: Grade) -> Bool 
   }
 }
 
-// Every grade that she had to take is still ahead of her. A course has no gaps, so its ends tell.
+// Every grade that she had yet to take is still ahead of her. A course has no gaps, and leads on
+// from any class that's on record, so its ends tell.
 pub spec fn skips_no_grade(before: Path, after: Path) -> Bool {
-  Int(after.course.first().grade) <= Int(before.course.first().grade)
+  after.course.previous == before.course.previous
+    and (before.course.previous is not none
+      or Int(after.course.first().grade) <= Int(before.course.first().grade))
     and Int(after.course.last().grade) >= Int(before.course.last().grade)
 }

@@ -1,6 +1,7 @@
 // Moves the plan on to the next school year, without changing anything that it projects.
 import ./charges { Charges, charges_for, due, price_after }
 import ./course { Class }
+import ./effects { can_repeat, is_repeated }
 import ./path { Path, Slot }
 import ./plan { Balance, CalendarYear, Plan, Scholar, cost_of }
 import ./prices { Percent, Price, Prices, Rates }
@@ -14,10 +15,17 @@ spec fn is_a_year_on(path: Path, next: Path) -> Bool {
   every later: Size { later == 0 or next.slot_in(later - 1) == path.slot_in(later) }
 }
 
+// Whether `next` remembers her latest class, which a pause leaves as it was, and the pause itself.
+spec fn remembers(path: Path, next: Path) -> Bool {
+  next.was_paused == (path.slot_in(0) is :paused)
+    and next.course.previous
+      == if path.slot_in(0) is :studying(class) { some(class) } else { path.course.previous }
+}
+
 // It's none if this is her last year.
 fn path_a_year_on(path: Path) -> Path? {
   claim (result is none) == (path.slot_in(1) is :finished)
-  claim if result is some(next) { is_a_year_on(path, next) }
+  claim if result is some(next) { is_a_year_on(path, next) and remembers(path, next) }
 
   var course = path.course
   if path.slot_in(0) is :studying(_) { course = try course.after_first() }
@@ -25,10 +33,24 @@ fn path_a_year_on(path: Path) -> Path? {
     course,
     starts: max(path.starts - 1, 0),
     pauses: path.pauses.filter(year => year > 0).map(year => Size(year - 1)),
+    was_paused: path.slot_in(0) is :paused,
   }
 
   proof row_moves_up(path, next)
   next
+}
+
+// A repeat that could be made just before moving on can be made just after, and gives her the same
+// classes to take.
+pub proof fn repeat_can_wait(path: Path, next: Path, early: Path, late: Path, year: Size) {
+  require path_a_year_on(path) is some(moved) and identical(moved, next)
+  require can_repeat(path, year + 1)
+  claim can_repeat(next, year)
+  claim if is_repeated(path, early, year + 1) and is_repeated(next, late, year) {
+    late.course.classes == early.course.classes[path.years_in_school(1)..]
+  }
+
+  place_moves_up(path, next, year + 1)
 }
 
 fn too_large() -> never {
@@ -95,6 +117,7 @@ pub fn a_year_on(plan: Plan) -> Plan {
       scholar.id == staying[at].id
         and scholar.name == staying[at].name
         and is_a_year_on(staying[at].path, scholar.path)
+        and remembers(staying[at].path, scholar.path)
     }
   }
 

@@ -1,4 +1,4 @@
-import ./course { max_classes }
+import ./course { Class, max_classes }
 import ./examples { hill, scholar, small_plan, small_prices }
 import ./path { Start }
 import ./prices { Percent, max_price }
@@ -11,8 +11,11 @@ test "scholars move up, and those who have finished leave" {
   }
 
   expect graduating(plan).map(leaver => leaver.name) == ["Eva"]
-  expect a_year_on(plan)
-    == Plan { ..plan, this_year: 2028, in_bank: 940, scholars: [scholar(1, "Asha", :form6, hill)] }
+  var asha = scholar(1, "Asha", :form5, hill)
+  asha.path.course = asha.path.course.after_first() else panic("she has Form 6 to take")
+  expect asha.path.course.classes == [Class { grade: :form6, school: hill }]
+  expect asha.path.course.previous == Class { grade: :form5, school: hill }
+  expect a_year_on(plan) == Plan { ..plan, this_year: 2028, in_bank: 940, scholars: [asha] }
 }
 
 test "every later year is projected just as it was" (

@@ -17,8 +17,13 @@ pub fn Slot.class(self) -> Class? {
   if self is :studying(class) { class } else { none }
 }
 
-pub data Path is Json { course: Course, starts: Start = 0, pauses: List<Size> = [] }
-  where pauses.size <= max_pauses
+// `was_paused` is about last year, which has left the grid.
+pub data Path is Json {
+  course: Course,
+  starts: Start = 0,
+  pauses: List<Size> = [],
+  was_paused: Bool = false,
+} where pauses.size <= max_pauses
 
 fn Path.is_away(self, year: Int) -> Bool { year < @starts or @pauses.any(paused => paused == year) }
 
@@ -53,7 +58,9 @@ pub fn Path.slot_in(self, year: Size) -> Slot {
   if year < @starts { :waiting } else if @is_away(year) { :paused } else { :studying(class) }
 }
 
-pub fn Path.follows_pause(self, year: Size) -> Bool { year > 0 and @slot_in(year - 1) is :paused }
+pub fn Path.follows_pause(self, year: Size) -> Bool {
+  if year == @starts { @was_paused } else { year > 0 and @slot_in(year - 1) is :paused }
+}
 
 // Her row of the grid, from this year to her graduation.
 pub fn Path.row(self) -> List<Slot> {

@@ -1,8 +1,8 @@
 // What each kind of entry does to a scholar's row.
 import ./course { Course, SchoolId }
 import ./effects {
-  can_pause, can_repeat, can_return_in, can_transfer, is_cleared, is_paused, is_repeated,
-  is_resumed, is_transferred, keeps_later_grades, keeps_other_schools, keeps_promise,
+  can_clear, can_pause, can_repeat, can_return_in, can_transfer, is_cleared, is_paused, is_repeated,
+  is_resumed, is_transferred, keeps_later_grades, keeps_other_schools, keeps_promise, latest_class,
   skips_no_grade,
 }
 import ./grades { Grade }
@@ -16,7 +16,10 @@ pub type Entry = pause | repeat | transfer(SchoolId?) | grade(Grade) | clear
 pub fn reshaped(path: Path, prices: Prices, year: Size, entry: Entry) -> Path {
   claim terminates
   claim if succeeds { keeps_promise(path, result, year) }
-  claim if succeeds and year != path.starts { skips_no_grade(path, result) }
+  claim if succeeds and (year != path.starts or path.was_paused or entry is not :grade(_)) {
+    skips_no_grade(path, result)
+  }
+
   claim if succeeds and entry is not :grade(_) { keeps_other_schools(path, result, prices, year) }
   claim if succeeds and entry is :pause { is_paused(path, result, year) }
   claim if entry is :pause { succeeds == can_pause(path, year) }
@@ -29,13 +32,18 @@ pub fn reshaped(path: Path, prices: Prices, year: Size, entry: Entry) -> Path {
   claim if entry is :transfer(school) { succeeds == can_transfer(path, prices, year, school) }
   claim if succeeds and entry is :grade(grade) { result.slot_in(year).class()?.grade == grade }
   claim if succeeds and entry is :grade(grade) { keeps_later_grades(path, result, grade) }
+  claim if entry is :grade(grade) and grade == latest_class(path, year)?.grade {
+    succeeds == can_repeat(path, year) and (fails or is_repeated(path, result, year))
+  }
+
   claim if entry is :grade(grade) and path.follows_pause(year) {
     succeeds == can_return_in(path, year, grade)
   }
 
   claim if succeeds and entry is :clear { is_cleared(path, result, prices, year) }
-  claim if entry is :clear {
-    succeeds and (path.slot_in(year) is not :paused or is_resumed(path, result, year))
+  claim if entry is :clear { succeeds == can_clear(path, year) }
+  claim if entry is :clear and path.slot_in(year) is :paused {
+    succeeds and is_resumed(path, result, year)
   }
 
   var changed = path
@@ -113,8 +121,10 @@ fn repeat(edit path: Path, year: Size) {
 
   path.forget_late_pauses()
   at = place_for_class(path, year)
-  if at == 0 {
-    refuse("This is her first year here. Type the grade that she's in.")
+  if path.course.class_before(at) is none {
+    refuse(
+      "No earlier class of hers is on record. Type her grade and then her school, beside her name."
+    )
   }
 
   spec start = path
@@ -153,7 +163,8 @@ fn transfer(edit path: Path, prices: Prices, year: Size, id: SchoolId?) {
 // `at` is the place in her course that she comes back to.
 fn check_return(course: Course, at: Size, grade: Grade) {
   due = course.classes[at].grade
-  is_allowed = if at == 0 { grade == due } else { grade.can_follow(course.classes[at - 1].grade) }
+  latest = course.class_before(at)?.grade
+  is_allowed = if latest is some(earlier) { grade.can_follow(earlier) } else { grade == due }
   if not is_allowed {
     refuse(
       "After her pause she's due to take {due.label}. Her grade is corrected in the Grade column."
@@ -163,20 +174,27 @@ fn check_return(course: Course, at: Size, grade: Grade) {
 
 fn set_grade(edit path: Path, year: Size, grade: Grade) {
   claim if (old path).follows_pause(year) { succeeds == can_return_in(old path, year, grade) }
-  claim if succeeds and year != (old path).starts { skips_no_grade(old path, path) }
+  claim if succeeds and (year != (old path).starts or (old path).was_paused) {
+    skips_no_grade(old path, path)
+  }
+
+  claim if grade == latest_class(old path, year)?.grade {
+    succeeds == can_repeat(old path, year) and (fails or is_repeated(old path, path, year))
+  }
+
   claim if succeeds { path.slot_in(year).class()?.grade == grade }
   claim if succeeds { keeps_later_grades(old path, path, grade) }
   claim if succeeds { keeps_promise(old path, path, year) }
 
   path.forget_late_pauses()
   at = place_for_class(path, year)
+  if grade == path.course.class_before(at)?.grade { return repeat(edit path, year) }
   if path.follows_pause(year) { check_return(path.course, at, grade) }
   spec start = path
   if at == 0 {
     path.course.start_in(grade)
   } else {
     before = path.course.classes[at - 1].grade
-    if grade == before { return repeat(edit path, year) }
     if not grade.can_follow(before) {
       refuse("{grade.label} can't come straight after {before.label}.")
     }
@@ -217,14 +235,18 @@ pub fn entry_in(path: Path, year: Size) -> Entry? {
 }
 
 fn clear(edit path: Path, prices: Prices, year: Size) {
+  claim succeeds == can_clear(old path, year)
   claim if (old path).slot_in(year) is :paused { is_resumed(old path, path, year) }
   claim keeps_promise(old path, path, year)
   claim keeps_other_schools(old path, path, prices, year)
-  claim is_cleared(old path, path, prices, year)
+  claim if succeeds { is_cleared(old path, path, prices, year) }
 
   at = path.years_in_school(year)
   match entry_in(path, year) {
     some(:pause) => path.drop_pause(year)
+    some(:repeat) if path.course.classes.size == 1 => refuse(
+      "This repeat is her only year left. If she has finished, pick her name and remove her."
+    )
     some(:repeat) => path.course.drop_repeat(at)
     some(:transfer(_)) =>
       move(edit path.course, prices, at, copy path.course.classes[at - 1].school)
@@ -234,7 +256,8 @@ fn clear(edit path: Path, prices: Prices, year: Size) {
   path.forget_late_pauses()
 }
 
-// Corrects the grade of her next class, even if she's away until then.
+// Corrects the grade of her next class, even if she's away until then. The grade of the class
+// that's on record repeats that class, and a change to any other forgets it.
 pub fn regraded(path: Path, grade: Grade) -> Path {
   claim terminates
   claim if succeeds { keeps_later_grades(path, result, grade) }
@@ -242,9 +265,27 @@ pub fn regraded(path: Path, grade: Grade) -> Path {
     result.slot_in(year).class()?.grade == grade and keeps_promise(path, result, year)
   }
 
+  spec is_again = grade == path.course.previous?.grade
+  claim if succeeds {
+    result.course.previous
+      == if is_again or grade == path.course.first().grade { path.course.previous } else { none }
+  }
+
+  claim if succeeds and is_again and path.first_year_in_school() returns year {
+    is_repeated(path, result, year)
+  }
+
   var changed = path
   changed.forget_late_pauses()
-  changed.course.start_in(grade)
+  if grade != path.course.first().grade {
+    if grade == path.course.previous?.grade {
+      changed.course.repeat(0)
+    } else {
+      changed.course.forget_previous()
+      changed.course.start_in(grade)
+    }
+  }
+
   changed.forget_late_pauses()
   changed
 }

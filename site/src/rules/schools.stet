@@ -46,10 +46,14 @@ pub fn scholars_at(plan: Plan, id: SchoolId) -> Size {
   )
 }
 
-// Whether she has left the school in her first `done` classes, and nothing else about her changed.
+// Whether she has left the school in her first `done` classes and in any that's on record, and
+// nothing else about her changed.
 spec fn has_left(before: Scholar, after: Scholar, id: SchoolId, done: Int) -> Bool {
   classes = after.path.course.classes
+  (was, now) = (before.path.course.previous, after.path.course.previous)
   identical(after, Scholar { ..before, path: Path { ..before.path, course: after.path.course } })
+    and now?.grade == was?.grade
+    and now?.school == (if was?.school == id { none } else { was?.school })
     and classes.size == before.path.course.classes.size
     and every at, class in before.path.course.classes {
       classes[at].grade == class.grade
@@ -59,6 +63,17 @@ spec fn has_left(before: Scholar, after: Scholar, id: SchoolId, done: Int) -> Bo
           classes[at].school == class.school
         }
     }
+}
+
+fn leave(edit scholar: Scholar, id: SchoolId) {
+  claim has_left(old scholar, scholar, id, max_classes)
+
+  if scholar.path.course.previous?.school == id { scholar.path.course.unplace_previous() }
+  for at in 0..scholar.path.course.classes.size {
+    invariant has_left(old scholar, scholar, id, at)
+
+    if scholar.path.course.classes[at].school == id { scholar.path.course.transfer(at, none) }
+  }
 }
 
 // Its scholars are left to be placed, and won't be sent to a later school that's given its id.
@@ -81,11 +96,6 @@ pub fn remove_school(edit plan: Plan, id: SchoolId) {
       identical(plan.scholars[at], (old plan).scholars[at])
     }
 
-    spec before = scholar
-    for at in 0..scholar.path.course.classes.size {
-      invariant has_left(before, scholar, id, at)
-
-      if scholar.path.course.classes[at].school == id { scholar.path.course.transfer(at, none) }
-    }
+    leave(edit scholar, id)
   }
 }

@@ -1,4 +1,7 @@
 import ./examples { hill, lake, small_plan, small_prices, town }
+import ./course { Class }
+import ./new_year { a_year_on }
+import ./reshaping { reshaped }
 
 test "a school's name has to be its own" {
   prices = small_prices()
@@ -16,4 +19,13 @@ test "a new school doesn't inherit a removed one's scholars" {
   added = new_school(plan.prices)
   plan.prices.schools.push(added)
   expect added.id == lake and scholars_at(plan, lake) == 0 and scholars_at(plan, hill) == 1
+}
+
+test "last year's class is repeated at no school, if its own was removed" {
+  var plan = a_year_on(small_plan())
+  remove_school(edit plan, town)
+  remove_school(edit plan, lake)
+  plan.prices.schools.push(new_school(plan.prices))
+  again = plan.scholars.map(girl => reshaped(girl.path, plan.prices, 0, :repeat).course.first())
+  expect again == [Class { grade: :form3, school: hill }, Class { grade: :form4, school: none }]
 }

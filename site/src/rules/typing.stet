@@ -2,7 +2,7 @@
 import text_search
 import unicode
 import ./effects {
-  can_pause, can_repeat, can_transfer, is_cleared, is_paused, is_repeated, is_resumed,
+  can_clear, can_pause, can_repeat, can_transfer, is_cleared, is_paused, is_repeated, is_resumed,
   is_transferred, keeps_promise, skips_no_grade,
 }
 import ./grades { Grade }
@@ -70,8 +70,8 @@ pub fn typed_into(scholar: Scholar, prices: Prices, column: Column, typed: Str) 
 
   claim if succeeds and column is :year(year) { keeps_promise(path, result.path, year) }
 
-  // Only the cell that opens her row can correct her grade, and no pause comes before that one.
-  claim if succeeds and column is :year(year) and year != path.starts {
+  // Only the cell that opens her row can correct her grade, unless last year was a pause.
+  claim if succeeds and column is :year(year) and (year != path.starts or path.was_paused) {
     skips_no_grade(path, result.path)
   }
 
@@ -97,7 +97,7 @@ pub fn typed_into(scholar: Scholar, prices: Prices, column: Column, typed: Str) 
   }
 
   claim if column is :year(year) and unicode.trim(typed).is_empty() {
-    succeeds and is_cleared(path, result.path, prices, year)
+    succeeds == can_clear(path, year) and (fails or is_cleared(path, result.path, prices, year))
   }
 
   // Correcting her grade or school leaves her pauses where they are.
@@ -152,7 +152,10 @@ fn choices(scholar: Scholar, prices: Prices, column: Column) -> List<Text> {
     :year(year) => {
       at = path.years_in_school(year)
       var found = List<Text>()
-      if at > 0 and year <= path.length() { found.push("Repeat") }
+      if path.course.class_before(at) is not none and path.starts <= year <= path.length() {
+        found.push("Repeat")
+      }
+
       if year >= path.starts and path.course.classes.get(at) is some(class) {
         found.push("Pause")
         found.append(schools_teaching(prices, class.grade))

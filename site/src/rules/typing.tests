@@ -1,4 +1,8 @@
-import ./examples { hill, scholar, small_prices, town }
+import ./course { Class }
+import ./examples { hill, lake, scholar, small_plan, small_prices, town }
+import ./new_year { a_year_on }
+import ./plan { Plan }
+import ./reshaping { promised_through }
 
 fn asha() -> Scholar { scholar(1, "Asha", :form3, hill) }
 
@@ -61,4 +65,59 @@ test "the start of a word is enough, and anything more names a school" {
   for typed in ["r", "Rep", "repeat "] { expect read_word(typed) == Entry.repeat }
   for typed in ["Pangani", "Repeat School", "pauses", "Fatima"] { expect not is_reserved(typed) }
   expect read_word(" to be PLACED") == Entry.transfer(none)
+}
+
+fn moved_on(girl: Scholar) -> Scholar {
+  a_year_on(Plan { ..small_plan(), scholars: [girl] }).scholars[0]
+}
+
+// She took Form 3 at Lake Day last year, and has come to Hill Girls for Form 4.
+fn from_lake() -> Scholar {
+  moved_on(typed_into(scholar(1, "Asha", :form3, lake), small_prices(), :year(1), "hill"))
+}
+
+fn with_entries(girl: Scholar, entries: [(Column, Str)]) -> Scholar {
+  var changed = girl
+  for (column, typed) in entries { changed = typed_into(changed, small_prices(), column, typed) }
+  changed
+}
+
+test "last year's grade repeats that class, in either column, and only once" {
+  for entry in [(Column.year(0), "r"), (:year(0), "f3"), (:grade, "f3")] {
+    expect cells(with_entries(from_lake(), [entry, entry]))
+      == "Asha|Form 3|Lake Day|Form 3|Form 4|Form 5|Form 6|"
+    for back in ["", "f4"] {
+      expect with_entries(from_lake(), [entry, (:year(0), back)]) == from_lake()
+    }
+  }
+}
+
+test "correcting her to another grade forgets last year's class" {
+  (column, typed) = (each(Column.grade, :year(0)), each("f2", "f5"))
+  expect with_entries(from_lake(), [(column, typed), (:year(0), "r")]) fails Refusal { .. }
+  expect with_entries(from_lake(), [(:year(0), "r"), (:grade, "f4")]).path.course.previous is none
+}
+
+test "her own grade, another school or Delete leaves last year's class on record" {
+  for entry in [(Column.grade, "f4"), (:year(0), "f4"), (:school, "to be placed"), (:year(0), "")] {
+    expect with_entries(from_lake(), [entry]).path.course.previous
+      == Class { grade: :form3, school: lake }
+  }
+}
+
+test "her latest class is remembered through years of pause" {
+  back = moved_on(moved_on(with_entries(from_lake(), [(:year(0), "p"), (:year(1), "p")])))
+  expect suggestions(back, small_prices(), :year(0), "r") == ["Repeat"]
+  expect cells(with_entries(back, [(:year(0), "r")]))
+    == "Asha|Form 3|Lake Day|Form 3|Form 4|Form 5|Form 6|"
+  expect with_entries(back, [(:year(0), "f5")]) fails Refusal { .. }
+  expect cells(with_entries(back, [(:grade, "f5")])) == "Asha|Form 5|Hill Girls|Form 5|Form 6|||"
+}
+
+test "a repeat that's her only year left can't be cleared" {
+  var last = with_entries(from_lake(), [(:year(0), "r")])
+  last.path = promised_through(last.path, :form3)
+  expect with_entries(last, [(:year(0), "")]) fails Refusal {
+    reason: "This repeat is her only year left. If she has finished, pick her name and remove her.",
+  }
 }
