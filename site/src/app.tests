@@ -117,6 +117,24 @@ test "the printout fits however many years there are, at the largest prices" {
   expect fits_on_paper(plan)
 }
 
+const search = "Find a scholar or school"
+
+// What the grid's scholars cost in one of its years, which count from 0.
+fn column_total(tab: BrowserTab, year: Int) -> Int {
+  tab.texts(css(".scholar td:nth-child({year + 4}) .cost"))
+    .sum(text => text.replace(",", "").to_int() else panic("{text} isn't an amount"))
+}
+
+test "a printout has every scholar during a search, which is still there afterward" {
+  tab = open_with(sample_plan(2027))
+  tab.type(search, "Nuru")
+  tab.set_printing(true)
+  expect names(tab).size == 11 and column_total(tab, 0) == 11_910_000
+  expect totals(tab, "total")[0] == "11,910,000"
+  tab.set_printing(false)
+  expect names(tab) == ["Neema Mushi"] and tab.value(search) == "Nuru"
+}
+
 // A closed <select> makes a change at each key, so it's only fit for a change that the next undoes.
 test "running through a select's options by keyboard, and back, leaves the plan as it was" {
   set_time_limit(120s)
