@@ -1,6 +1,7 @@
 import test_tabs { BrowserTab, css, open_tab, wait }
 import ./driving { cell, costs, grades, names, open_with, totals, type_in_cell }
 import ./rules/examples { hill, scholar, small_plan }
+import ./rules/grades as levels { Grade }
 import ./rules/plan { Plan, max_amount }
 import ./rules/prices { Rates, max_price, max_rise }
 import ./rules/sample { sample_plan }
@@ -133,6 +134,38 @@ test "a printout has every scholar during a search, which is still there afterwa
   expect totals(tab, "total")[0] == "11,910,000"
   tab.set_printing(false)
   expect names(tab) == ["Neema Mushi"] and tab.value(search) == "Nuru"
+}
+
+// With 80 scholars, the screen draws only those that are in view.
+test "on paper each year's total is the printed scholars' costs, whatever the screen shows" {
+  set_time_limit(120s)
+  girls = List.filled_by(each(3, 80), at => scholar(at, "Girl {at}", Grade.all[at % 4 + 9], hill))
+  tab = open_with(Plan { ..small_plan(), scholars: girls })
+  for heading in ["Scholar", "Grade"] {
+    tab.type(search, "")
+    tab.click(heading)
+    top = names(tab)[..3]
+    for sought in ["", "Girl 2", "hill", "nobody"] {
+      tab.type(search, sought)
+      shown = names(tab)
+      tab.set_printing(true)
+      expect names(tab).size == girls.size and names(tab)[..3] == top
+      for year, total in totals(tab, "total") {
+        expect column_total(tab, year).with_commas() == total
+      }
+
+      tab.set_printing(false)
+      expect names(tab).first() == shown.first() and tab.value(search) == sought
+    }
+  }
+}
+
+test "an entry that's being typed doesn't cover a cost on paper" {
+  tab = open_with(small_plan())
+  tab.double_click(cell(1, 4))
+  expect tab.is_visible(css(".cell-editor")) and tab.is_visible(css("[role=listbox]"))
+  tab.set_printing(true)
+  expect not tab.is_visible(css(".cell-editor")) and not tab.is_visible(css("[role=listbox]"))
 }
 
 // A closed <select> makes a change at each key, so it's only fit for a change that the next undoes.
