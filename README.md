@@ -22,6 +22,7 @@ It opens on a made-up sample. Try that, and then press **Start your own plan**.
 - **Plan** moves on to the next school year, prints, and saves a spreadsheet or a backup. Save
   backups, since clearing the browser's data erases the plan. Undo keeps 100 steps, and forgets them
   at a reload or when another tab saves. What's being typed is saved at Enter, or on leaving its field.
+  A printed grid has every scholar, up to Stet's limit of 10,000 rows, whatever is being searched for.
 
 ## The rules, and what's proved
 
@@ -113,7 +114,7 @@ No proof covers the page: which values it passes to the rules, how many years it
 draws. So figures.tests reads the figures back after each of a run of steps, and compares them with
 a search far past graduation. Also only tested are the limits' own values (500, 20 and 10), reading
 amounts and pasted lists, editing pledges and prices, removing a scholar, Undo, saving, two tabs at
-once, the chart, the spreadsheet and the printout's width. That the plan outlasts a killed browser was
+once, the chart, the spreadsheet, and that the printout fits and adds up. That the plan outlasts a killed browser was
 tried by hand. No browser but Chromium was tried, and no screen reader.
 
 ## Its rules where the brief is silent

@@ -2,6 +2,7 @@
 import fields
 import extra/data_table
 import ./fund
+import ./paper
 import ./rules/grades { Grade }
 import ./rules/typing { cell_text }
 
@@ -22,6 +23,16 @@ live listings = fund.plan.scholars.map(scholar => Listing {
   school: cell_text(scholar, fund.plan.prices, :school),
 })
 
-pub live table = data_table.table(@listings, listing => "{listing.id}", columns, is_paged: false)
+var query = data_table.Query {}
+
+// The totals are everyone's, so paper gets every row, whatever is being searched for.
+pub live table = data_table.table(
+  @listings,
+  listing => "{listing.id}",
+  columns,
+  query: if paper.is_printing { @query.unfiltered() } else { @query },
+  is_paged: false,
+  on.query: @query = value,
+)
 
 pub live rows = @table.positions.filter_map(position => fund.projected.rows.get(position))

@@ -42,5 +42,5 @@
   .sheet thead .year { min-width: 0 }
   .sheet :is(.cost, tfoot th, tfoot td) { font-size: 0.65rem }
   .sheet :is(.ribbon, tfoot .amount) { padding-inline: 0.2rem }
-  .sheet td[aria-selected]::after { display: none }
+  .sheet td[aria-selected]::after, .cell-editor, .sheet [role="listbox"] { display: none }
 }
