@@ -73,3 +73,21 @@ test "an earlier version's damaged save is reported until there's a new one" {
   type_in_cell(tab, 1, 1, "Rose")
   expect tab.count(css(".alert")) == 0 and tab.stored(:local, "promise-planner") == "damaged"
 }
+
+test "a save that can't be read is offered as a download, until it's discarded" {
+  tab = open_tab("/")
+  tab.store(:unsent, "promise-planner", "damaged")
+  tab.reload()
+  type_in_cell(tab, 1, 1, "Rose")
+  tab.reload()
+  expect names(tab)[0] == "Rose" and tab.is_visible("Download it")
+  tab.click("Download it")
+  expect tab.downloads().map(file => file.text()) == ["damaged"]
+  tab.click("Discard it…")
+  tab.click("Cancel")
+  tab.click("Discard it…")
+  tab.click("Discard")
+  expect not tab.is_visible("Download it")
+  tab.reload()
+  expect names(tab)[0] == "Rose" and not tab.is_visible("Download it")
+}
