@@ -1,5 +1,5 @@
 import json
-import test_tabs { css, open_tab }
+import test_tabs { BrowserTab, TabStorageArea, css, open_tab }
 import ./driving { names, open_with, type_in_cell }
 import ./rules/examples { small_plan }
 import ./rules/plan { Plan, Pledge }
@@ -90,4 +90,66 @@ test "a save that can't be read is offered as a download, until it's discarded" 
   expect not tab.is_visible("Download it")
   tab.reload()
   expect names(tab)[0] == "Rose" and not tab.is_visible("Download it")
+}
+
+// Downloads each text that's offered.
+fn offered(tab: BrowserTab) -> List<List<u8>> {
+  before = tab.downloads().size
+  for at in 1..=tab.count(css(".unread li")) {
+    tab.click(css(".unread li:nth-child({at}) button", text: "Download it"))
+  }
+
+  tab.downloads()[before..].map(file => file.body).sorted()
+}
+
+test "each damaged save is offered exactly as it was, whatever happens, until it's discarded" {
+  set_time_limit(240s)
+  (area, edits) = each<(TabStorageArea, Bool)>((:unsent, true), (:unsent, false), (:local, true))
+  texts: List<Text> = ["\u{feff} \{\"name\": \"Wasichana – é\"\r\n", "", "[]"]
+  tab = open_tab("/")
+  var kept = List<List<u8>>()
+  for at, text in if edits { texts[..] } else { texts[..1] } {
+    tab.store(if at == 0 { area } else { :unsent }, "promise-planner", text)
+    kept = (kept + [text.into_bytes()]).sorted()
+    expect offered(tab) == kept
+    if edits { type_in_cell(tab, 1, 1, "Rose") }
+    expect offered(tab) == kept
+    tab.reload()
+  }
+
+  other = open_tab("/")
+  while not kept.is_empty() {
+    tab.click(css(".unread li:first-child button", text: "Discard it…"))
+    tab.click("Discard")
+    left = offered(tab)
+    expect left.size == kept.size - 1 and left.all(text => kept.has(text))
+    expect offered(other) == left
+    kept = left
+  }
+
+  expect names(tab)[0] == if edits { "Rose" } else { "Neema Mushi" }
+  type_in_cell(tab, 1, 1, "Eva")
+  tab.reload()
+  expect names(tab)[0] == "Eva" and tab.count(css(".alert")) == 0
+}
+
+test "discarding a damaged save leaves a plan that an unheard tab has saved in its place" {
+  tab = open_tab("/")
+  tab.store(:unsent, "promise-planner", "damaged")
+  tab.click("Discard it…")
+  tab.store(:unsent, "promise-planner", json.encode(small_plan()), is_heard: false)
+  tab.click("Discard")
+  expect tab.stored(:unsent, "promise-planner") == json.encode(small_plan()) and offered(tab) == []
+}
+
+test "a damaged save stays while there's no room to set it aside" {
+  tab = open_tab("/")
+  tab.store(:unsent, "promise-planner", "damaged")
+  tab.set_storage_full(true)
+  type_in_cell(tab, 1, 1, "Rose")
+  expect offered(tab) == ["damaged".bytes]
+  expect tab.stored(:unsent, "promise-planner") == "damaged"
+  tab.click("Discard it…")
+  tab.click("Discard")
+  expect names(tab)[0] == "Rose" and offered(tab) == []
 }
