@@ -23,6 +23,8 @@ It opens on a made-up sample. Try that, and then press **Start your own plan**.
   backups, since clearing the browser's data erases the plan. Undo keeps 100 steps, and forgets them
   at a reload or when another tab saves. What's being typed is saved at Enter, or on leaving its field.
   A printed grid has every scholar, up to Stet's limit of 10,000 rows, whatever is being searched for.
+- **A save that can't be read** is kept, and offered above the grid as a download, exactly as it was,
+  until it's discarded. If there's no room to keep it beside a new plan, changes aren't saved.
 
 ## The rules, and what's proved
 
@@ -113,8 +115,8 @@ Each change is refused if it would leave ids that couldn't be read back.
 No proof covers the page: which values it passes to the rules, how many years it shows, or what it
 draws. So figures.tests reads the figures back after each of a run of steps, and compares them with
 a search far past graduation. Also only tested are the limits' own values (500, 20 and 10), reading
-amounts and pasted lists, editing pledges and prices, removing a scholar, Undo, saving, two tabs at
-once, the chart, the spreadsheet, and that the printout fits and adds up. That the plan outlasts a killed browser was
+amounts and pasted lists, editing pledges and prices, removing a scholar, Undo, saving, keeping an
+unreadable save, two tabs at once, the chart, the spreadsheet, and that the printout fits and adds up. That the plan outlasts a killed browser was
 tried by hand. No browser but Chromium was tried, and no screen reader.
 
 ## Its rules where the brief is silent

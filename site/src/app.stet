@@ -11,6 +11,7 @@ import ./views/intake_card { IntakeCard }
 import ./views/masthead { Masthead }
 import ./views/outlook { Outlook }
 import ./views/roster { Roster }
+import ./views/unread_saves { UnreadSaves }
 
 type Step = back | forward
 
@@ -67,6 +68,7 @@ view Workspace() {
           "The plan that's saved in this browser can't be read, so this is the sample or an older plan. Open a backup from the Plan menu."
         </p>
       }
+      <UnreadSaves/>
       match @tab {
         :scholars => <Roster/>
         :income => <Income/>

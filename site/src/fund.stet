@@ -14,6 +14,8 @@ import ./rules/reading { Refusal }
 import ./rules/projection { first_short, project, tightest }
 import ./rules/sample { sample_plan }
 
+pub const plan_key = "promise-planner"
+
 // A clock that's far out is no reason to show nothing.
 fn calendar_year() -> CalendarYear {
   (locale.local_date(Clock.now())?.year else 0).clamp(2020, 2150)
@@ -25,11 +27,11 @@ pub var history = undo.History<Plan>.new(max_steps: 100)
 
 // Earlier versions of the page kept the plan here, where a crash could lose the latest changes.
 // It's only read, and stands in until the first change.
-live saved_before = storage.slot("promise-planner", sample_plan(@opened_in), from_text: read_plan)
+live saved_before = storage.slot(plan_key, sample_plan(@opened_in), from_text: read_plan)
 
 // The history is dropped when another tab saves, or Undo would erase that tab's work.
 live saved = storage.slot(
-  "promise-planner",
+  plan_key,
   @saved_before.value,
   from_text: read_plan,
   area: :unsent,

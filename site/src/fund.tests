@@ -69,9 +69,9 @@ test "an earlier version's damaged save is reported until there's a new one" {
   tab = open_tab("/")
   tab.store(:local, "promise-planner", "damaged")
   tab.reload()
-  expect tab.has_text(css(".alert"), "can't be read")
+  expect tab.has_text(css(".alert.danger"), "can't be read")
   type_in_cell(tab, 1, 1, "Rose")
-  expect tab.count(css(".alert")) == 0 and tab.stored(:local, "promise-planner") == "damaged"
+  expect tab.count(css(".alert.danger")) == 0 and tab.stored(:local, "promise-planner") == "damaged"
 }
 
 test "a save that can't be read is offered as a download, until it's discarded" {
@@ -112,7 +112,7 @@ test "each damaged save is offered exactly as it was, whatever happens, until it
     tab.store(if at == 0 { area } else { :unsent }, "promise-planner", text)
     kept = (kept + [text.into_bytes()]).sorted()
     expect offered(tab) == kept
-    if edits { type_in_cell(tab, 1, 1, "Rose") }
+    if edits { type_in_cell(tab, 1, 1, "Rose {at}") }
     expect offered(tab) == kept
     tab.reload()
   }
@@ -127,7 +127,7 @@ test "each damaged save is offered exactly as it was, whatever happens, until it
     kept = left
   }
 
-  expect names(tab)[0] == if edits { "Rose" } else { "Neema Mushi" }
+  expect names(tab)[0] == if edits { "Rose 2" } else { "Neema Mushi" }
   type_in_cell(tab, 1, 1, "Eva")
   tab.reload()
   expect names(tab)[0] == "Eva" and tab.count(css(".alert")) == 0
@@ -152,4 +152,14 @@ test "a damaged save stays while there's no room to set it aside" {
   tab.click("Discard it…")
   tab.click("Discard")
   expect names(tab)[0] == "Rose" and offered(tab) == []
+}
+
+test "discarding a save that was damaged while its plan was open keeps that plan" {
+  tab = open_with(small_plan())
+  tab.store(:unsent, "promise-planner", "damaged")
+  expect names(tab) == ["Asha", "Neema"]
+  tab.click("Discard it…")
+  tab.click("Discard")
+  tab.reload()
+  expect names(tab) == ["Asha", "Neema"] and offered(tab) == []
 }

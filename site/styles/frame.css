@@ -73,5 +73,9 @@ body { background: var(--paper) }
 .toolbar .end { margin-inline-start: auto }
 .workspace .empty { border: 1px dashed var(--border); border-radius: 10px }
 
+.unread { display: grid; flex: none; gap: 0.4rem; max-height: 8rem; margin: 0; padding: 0; overflow-y: auto }
+.unread li { display: flex; flex-wrap: wrap; align-items: center; gap: 0.4rem; margin: 0; padding-block: 0.4rem }
+.unread span { flex: 1 1 14rem }
+
 dialog form { width: min(26rem, 100%) }
 dialog .pasted { min-height: 9rem; max-height: 40vh }

@@ -29,7 +29,7 @@
 @media print {
   body { background: none; print-color-adjust: exact }
   .app { display: block; height: auto }
-  .masthead > button, .toolbar, .inspector, .promise button, .promise input, [role="tablist"] { display: none }
+  .masthead > button, .toolbar, .inspector, .unread, .promise button, .promise input, [role="tablist"] { display: none }
   .outlook { display: grid; grid-template-columns: 1fr 1fr; width: auto; padding: 0.75rem 0 0; overflow: visible; break-inside: avoid }
   .workspace, [role="tabpanel"] { display: block; padding: 0.4rem 0; overflow: visible !important }
   .sheet { overflow: visible; border: 0; --name-width: 0 }

@@ -144,7 +144,7 @@ test "a damaged save is reported, and isn't thrown away" {
   tab = open_tab("/")
   tab.store(:unsent, "promise-planner", "damaged")
   tab.reload()
-  expect tab.has_text(css(".alert"), "can't be read")
+  expect tab.has_text(css(".alert.danger"), "can't be read")
   type_in_cell(tab, 1, 1, "Rose")
   expect tab.stored(:unsent, "promise-planner.unread") == "damaged"
 }
