@@ -155,6 +155,29 @@ test "a name can't be deleted, and Escape or a click puts the complaint away" {
   }
 }
 
+test "a girl can't be renamed to another's name, but her own capitals can change" {
+  tab = open_with(sample_plan(2027))
+  type_in_cell(tab, 5, 1, "neema mushi")
+  expect names(tab)[4] == "Furaha Lema"
+  expect tab.is_visible(
+    "neema mushi is already in the grid. If this is another girl, add a middle name."
+  )
+  tab.press("escape")
+  type_in_cell(tab, 1, 1, "NEEMA MUSHI")
+  expect names(tab)[0] == "NEEMA MUSHI"
+}
+
+test "a plan that already has two of a name opens, and both can be edited" {
+  var plan = small_plan()
+  plan.scholars[1].name = "Asha"
+  tab = open_with(plan)
+  type_in_cell(tab, 1, 5, "pause")
+  type_in_cell(tab, 2, 1, "ASHA")
+  expect names(tab) == ["Asha", "ASHA"] and grades(tab, 1)[1] == "Pause"
+  type_in_cell(tab, 1, 1, "Rose")
+  expect names(tab) == ["Rose", "ASHA"]
+}
+
 test "an entry that's half typed when another tab removes her goes to nobody else" {
   (first, second) = (open_with(small_plan()), open_tab("/"))
   first.click(cell(1, 5))

@@ -38,3 +38,8 @@ test "a placeholder never has another scholar's name" {
   plan = Plan { ..small_plan(), scholars: [scholar(1, "New scholar 2", :form1, none)] }
   expect placeholder_names(plan, 2) == ["New scholar 1", "New scholar 3"]
 }
+
+test "a placeholder doesn't differ from another scholar's name only in its capitals" {
+  plan = Plan { ..small_plan(), scholars: [scholar(1, "NEW SCHOLAR 1", :form1, none)] }
+  expect placeholder_names(plan, 1) == ["New scholar 2"]
+}
