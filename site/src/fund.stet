@@ -5,6 +5,7 @@ import extra/undo
 import widgets/toasts
 import ./rules/course { TooLong, max_classes }
 import ./rules/documents { has_usable_ids, read_plan }
+import ./rules/enrolling { replace_scholar }
 import ./rules/intake { Places, admit }
 import ./rules/path { max_pauses }
 import ./rules/plan { CalendarYear, Plan, Scholar }
@@ -117,7 +118,8 @@ pub fn change_scholar(
 ) -> Text? {
   change(it => {
     at = it.scholars.find_where(scholar => scholar.id == id) else return
-    it.scholars[at] = changed(it.scholars[at], it.prices)
+    scholar = changed(it.scholars[at], it.prices)
+    replace_scholar(edit it, at, scholar)
   })
 }
 

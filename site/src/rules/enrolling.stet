@@ -31,8 +31,31 @@ spec fn only_adds(before: Plan, after: Plan) -> Bool {
     }
 }
 
+spec fn are_namesakes(plan: Plan, one: Int, other: Int) -> Bool {
+  0 <= one < other < plan.scholars.size
+    and unicode.name_key(plan.scholars[one].name) == unicode.name_key(plan.scholars[other].name)
+}
+
+// Two rows share a name only if they did already, as they may in an older plan.
+spec fn counts_nobody_twice(before: Plan, after: Plan) -> Bool {
+  every other in 0..after.scholars.size {
+    every one in 0..other {
+      not are_namesakes(after, one, other) or are_namesakes(before, one, other)
+    }
+  }
+}
+
+// Every change to a scholar's row comes through here.
+pub fn replace_scholar(edit plan: Plan, at: Size, changed: Scholar) {
+  require at < plan.scholars.size
+  claim counts_nobody_twice(old plan, plan)
+
+  plan.scholars[at] = changed
+}
+
 pub fn enroll(edit plan: Plan, name: Str, grade: Grade, school: SchoolId?) {
   claim only_adds(old plan, plan)
+  claim counts_nobody_twice(old plan, plan)
   claim plan.scholars.size == (old plan).scholars.size + if succeeds { 1 } else { 0 }
   claim if succeeds and plan.scholars.last() is some(added) {
     added.path.slot_in(0) == :studying(Class { grade, school })

@@ -1,5 +1,6 @@
 // The intake that the coordinator is thinking of, and what it would do to the fund.
 import json { Json }
+import unicode
 import ./charges { is_open_to }
 import ./course { Class, Course, SchoolId }
 import ./grades { Grade }
@@ -129,6 +130,9 @@ pub proof fn proposed_row_is_true(plan: Plan, newcomer: Path, wanted: Places?, y
 // Names for new scholars until the real ones are known, such as "New scholar 4".
 pub fn placeholder_names(plan: Plan, count: Size) -> List<Text> {
   claim result.size == count
+  claim every name in result {
+    every scholar in plan.scholars { unicode.name_key(scholar.name) != unicode.name_key(name) }
+  }
 
   var names = List<Text>(), number = 1
   while names.size < count {
