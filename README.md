@@ -100,6 +100,9 @@ Proved, in new_year.stet, enrolling.stet, schools.stet and reshaping.stet:
 - In the Grade column, the remembered grade repeats that class, and a change to any other forgets it.
 - Adding scholars, by name or from a list, changes no other promise. Each gets an id of her own, and
   a grade a year from now through Form 6. That a list's lines all get there is only tested.
+- No girl who's added or renamed gets another's name, whatever its capitals, and nor does an
+  intake's placeholder. A rename is refused exactly then, so two who share a name in an older plan
+  can still be edited.
 - Removing a school leaves its classes to be placed, remembered ones too, and changes nothing else.
 - Setting **Promised through** keeps each of her years in school up to that grade.
 

@@ -1,5 +1,6 @@
 // Adds the scholars who have already been promised, one at a time or from a pasted list. Unlike an
-// intake, they're never refused for lack of money, since the grid has to tell the truth.
+// intake, they're never refused for lack of money, since the grid has to tell the truth. No girl
+// may be given another's name, whether she's added or renamed.
 import csv
 import unicode
 import ./course { Class, Course, SchoolId }
@@ -9,7 +10,7 @@ import ./plan { Plan, Scholar }
 import ./reading { Refusal, grade_named, school_named }
 import ./typing { checked_name }
 
-fn name_keys(plan: Plan) -> Set<Text> {
+pub fn name_keys(plan: Plan) -> Set<Text> {
   Set.of(plan.scholars.map(scholar => unicode.name_key(scholar.name)))
 }
 
@@ -45,11 +46,28 @@ spec fn counts_nobody_twice(before: Plan, after: Plan) -> Bool {
   }
 }
 
-// Every change to a scholar's row comes through here.
+fn refuse_twice(name: Str) -> never {
+  fail Refusal {
+    reason: "{name} is already in the grid. If this is another girl, add a middle name.",
+  }
+}
+
+// Puts back a scholar who has been edited, unless she has been renamed to another's name.
 pub fn replace_scholar(edit plan: Plan, at: Size, changed: Scholar) {
   require at < plan.scholars.size
   claim counts_nobody_twice(old plan, plan)
 
+  spec girls = (old plan).scholars
+  spec new_key = unicode.name_key(changed.name)
+  claim fails
+    == (new_key != unicode.name_key(girls[at].name)
+      and any girl in girls { unicode.name_key(girl.name) == new_key })
+  claim identical(plan, Plan { ..old plan, scholars: plan.scholars })
+  claim plan.scholars == if fails { girls[..] } else { girls[..at] + [changed] + girls[at + 1..] }
+
+  key = unicode.name_key(changed.name)
+  is_her_own = key == unicode.name_key(plan.scholars[at].name)
+  if not is_her_own and name_keys(plan).has(key) { refuse_twice(changed.name) }
   plan.scholars[at] = changed
 }
 
@@ -68,12 +86,7 @@ pub fn enroll(edit plan: Plan, name: Str, grade: Grade, school: SchoolId?) {
 // A name that's already `taken` is refused, because counting a girl twice is an easy slip.
 fn add(edit plan: Plan, edit taken: Set<Text>, typed_name: Str, grade: Grade, school: SchoolId?) {
   name = checked_name(typed_name)
-  if not taken.add(unicode.name_key(name)) {
-    fail Refusal {
-      reason: "{name} is already in the grid. If this is another girl, add a middle name.",
-    }
-  }
-
+  if not taken.add(unicode.name_key(name)) { refuse_twice(name) }
   if plan.prices.school(school) is some(found) and not found.offers(grade) {
     fail Refusal { reason: "{found.name} doesn't teach {grade.label}." }
   }
@@ -90,8 +103,14 @@ fn cells_of(line: Str) -> List<Text> {
   rows.flat_map(row => row.map(cell => Text(unicode.trim(cell))))
 }
 
+spec fn are_all_taken(plan: Plan, taken: Set<Text>) -> Bool {
+  every scholar in plan.scholars { taken.has(unicode.name_key(scholar.name)) }
+}
+
 fn add_line(edit plan: Plan, edit taken: Set<Text>, line: Str) {
+  proved require are_all_taken(plan, taken)
   claim only_adds(old plan, plan)
+  claim are_all_taken(plan, taken) and counts_nobody_twice(old plan, plan)
 
   cells = cells_of(line)
   if cells.all(cell => cell.is_empty()) { return }
@@ -110,10 +129,14 @@ fn add_line(edit plan: Plan, edit taken: Set<Text>, line: Str) {
 
 // Each line has a name, a grade and perhaps a school, between tabs or commas.
 pub fn with_list(plan: Plan, text: Str) -> Plan {
-  claim if succeeds { only_adds(plan, result) }
+  claim if succeeds {
+    only_adds(plan, result) and counts_nobody_twice(plan, result)
+  }
 
   var changed = plan, taken = name_keys(plan)
   for index, line in text.lines() {
+    invariant are_all_taken(changed, taken) and counts_nobody_twice(plan, changed)
+
     add_line(edit changed, edit taken, line) catch refusal {
       fail Refusal { reason: "Line {index + 1}: {refusal.reason}" }
     }

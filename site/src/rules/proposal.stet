@@ -3,6 +3,7 @@ import json { Json }
 import unicode
 import ./charges { is_open_to }
 import ./course { Class, Course, SchoolId }
+import ./enrolling { name_keys }
 import ./grades { Grade }
 import ./intake {
   Gap, Margin, Places, carries, cost_through, largest_intake, margins, max_intake,
@@ -134,10 +135,11 @@ pub fn placeholder_names(plan: Plan, count: Size) -> List<Text> {
     every scholar in plan.scholars { unicode.name_key(scholar.name) != unicode.name_key(name) }
   }
 
+  taken = name_keys(plan)
   var names = List<Text>(), number = 1
   while names.size < count {
     name = "New scholar {number}"
-    if not plan.scholars.any(scholar => scholar.name == name) { names.push(name) }
+    if not taken.has(unicode.name_key(name)) { names.push(name) }
     number += 1
   }
 
