@@ -43,7 +43,8 @@ Proved, in intake.stet and proposal.stet:
   unless that's the limit of 500.
 - The "With N new" row is what the fund would have left, and each one's cost covers all her years.
   The sum that one more would lack is the most that she'd lack in any year, and is for the year named.
-- Their course runs through the grade that was chosen, or through Form 6 if they start past that.
+- Their course runs through the first of Std 7, Form 4 and Form 6 that isn't before the chosen grade,
+  or through Form 6 if they start past that.
 - Making the promise adds each new scholar on the whole course that was asked for, with an id of her
   own, and changes nothing else. It's refused exactly when there isn't room, or for more than 500.
 

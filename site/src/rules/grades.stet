@@ -39,3 +39,18 @@ pub fn Grade.is_before(self, other: Grade) -> Bool { Int(self) < Int(other) }
 pub fn Grade.can_follow(self, earlier: Grade) -> Bool {
   Int(earlier) <= Int(self) <= Int(earlier) + 1
 }
+
+// The grade in which a pupil of this one next graduates.
+pub fn Grade.end_of_stage(self) -> Grade {
+  match @stage {
+    :primary => :std7
+    :o_level => :form4
+    :a_level => :form6
+  }
+}
+
+pub fn Grade.is_graduation(self) -> Bool {
+  claim result == (self is :std7 | :form4 | :form6)
+
+  self == @end_of_stage()
+}

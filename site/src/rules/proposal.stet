@@ -24,21 +24,31 @@ pub data Entrants is Json {
 }
 
 // A school that has been removed, or that doesn't teach their first grade, counts as no school.
-// If they start past `last`, that was chosen for other girls, and they're promised the rest of
-// school.
+// An earlier version may have saved any grade as `last`, so it stands for the end of its stage. If
+// they start past that, it was chosen for other girls, and they're promised the rest of school.
 pub fn Entrants.path(self, prices: Prices) -> Path {
   claim result.starts == @starts and result.pauses.is_empty()
-  claim result.course.last().grade == if Int(@first) <= Int(@last) { @last } else { :form6 }
+  spec chosen = if Int(@last) <= Int(Grade.std7) {
+    Grade.std7
+  } else if Int(@last) <= Int(Grade.form4) {
+    Grade.form4
+  } else {
+    Grade.form6
+  }
+
+  claim result.course.last().grade == if Int(@first) <= Int(chosen) { chosen } else { :form6 }
   claim every at, class in result.course.classes {
     Int(class.grade) == Int(@first) + at
       and class.school == if is_open_to(prices, @school, @first) { @school } else { none }
   }
 
-  // Their promise never stops short of the end of school, except where the coordinator said.
-  claim result.course.last().grade == :form6 or result.course.last().grade == @last
+  // Their promise never stops partway through a stage, or sooner than the coordinator said.
+  claim result.course.last().grade is :std7 | :form4 | :form6
+  claim Int(result.course.last().grade) >= Int(@last)
 
   school = prices.school_for(Class { grade: @first, school: @school })?.id
-  last = if @last.is_before(@first) { Grade.form6 } else { @last }
+  end = @last.end_of_stage()
+  last = if end.is_before(@first) { Grade.form6 } else { end }
   Path { course: Course(@first, last, school), starts: @starts }
 }
 

@@ -75,7 +75,7 @@ view EntrantFields() {
         value={@course.last().grade}
         on.change={fund.plan_for(Entrants { ..@entrants, last: value })}
       >
-        for grade in Grade.all if not grade.is_before(@entrants.first) {
+        for grade in Grade.all if grade.is_graduation() and not grade.is_before(@entrants.first) {
           <option value={grade.name}>{grade.label}</option>
         }
       </select>

@@ -3,6 +3,7 @@ import test_tabs { BrowserTab, css, open_tab, wait }
 import ../driving { names, open_with, totals, type_in_cell }
 import ../rules/examples { small_plan }
 import ../rules/plan { Plan }
+import ../rules/sample { sample_plan }
 
 with test_tabs
 
@@ -53,6 +54,20 @@ test "the largest intake follows who they would be" {
   expect tab.value("At") == "" and tab.value("Through") == "form6"
   expect says(tab, "intake")
     == ["0", "new scholars", "Even one would leave the fund TSh 1,000 short in 2029."]
+}
+
+test "an intake runs through Std 7, Form 4 or Form 6, even if another grade is remembered" {
+  tab = open_with(sample_plan(2027))
+  through = css(".fields label:nth-child(3) option")
+  expect tab.texts(through) == ["Form 4", "Form 6"]
+  tab.store(:local, "promise-planner-intake", `{"first":"form1","last":"form3","starts":1}`)
+  tab.reload()
+  expect tab.value("Through") == "form4"
+  expect tab.texts(css(".promise span")) == ["Propose 2, at TSh 6,936,244 each in all"]
+  tab.type("From", "Std 7")
+  expect tab.texts(through) == ["Std 7", "Form 4", "Form 6"] and tab.value("Through") == "form4"
+  tab.type("From", "Form 5")
+  expect tab.texts(through) == ["Form 6"]
 }
 
 test "a proposal shrinks when a promise needs its money" {
