@@ -40,6 +40,9 @@ pub fn Course.first(self) -> Class { @classes[0] }
 
 pub fn Course.last(self) -> Class { @classes[@classes.size - 1] }
 
+// If she doesn't, her support just ends.
+pub fn Course.graduates(self) -> Bool { @last().grade.is_graduation() }
+
 pub fn Course.class_before(self, at: Size) -> Class? {
   if at == 0 { @previous } else { @classes.get(at - 1) }
 }

@@ -94,7 +94,7 @@ fn prices_a_year_on(prices: Prices) -> Prices {
   next
 }
 
-pub fn graduating(plan: Plan) -> List<Scholar> {
+pub fn leaving(plan: Plan) -> List<Scholar> {
   claim result == plan.scholars.filter(scholar => scholar.path.slot_in(1) is :finished)
 
   plan.scholars.filter(scholar => path_a_year_on(scholar.path) is none)

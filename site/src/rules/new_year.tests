@@ -10,7 +10,7 @@ test "scholars move up, and those who have finished leave" {
     scholars: [scholar(1, "Asha", :form5, hill), scholar(2, "Eva", :form6, hill)],
   }
 
-  expect graduating(plan).map(leaver => leaver.name) == ["Eva"]
+  expect leaving(plan).map(leaver => leaver.name) == ["Eva"]
   var asha = scholar(1, "Asha", :form5, hill)
   asha.path.course = asha.path.course.after_first() else panic("she has Form 6 to take")
   expect asha.path.course.classes == [Class { grade: :form6, school: hill }]

@@ -62,7 +62,9 @@ fn refuse(reason: Str) -> never { fail Refusal { reason } }
 
 fn check_enrolled(path: Path, year: Size) {
   if year < path.starts { refuse("She won't have started by then.") }
-  if path.slot_in(year) is :finished { refuse("She will have finished by then.") }
+  if path.slot_in(year) is not :finished { return }
+  if path.course.graduates() { refuse("She will have finished by then.") }
+  refuse("Her support will have ended by then.")
 }
 
 // A class can also be added in the year straight after her last, as when she retakes Form 6.

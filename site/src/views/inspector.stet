@@ -30,12 +30,12 @@ pub view Inspector() {
   </div>
 }
 
-fn describe(cell: Cell) -> Text {
+fn describe(cell: Cell, graduates: Bool) -> Text {
   class = match cell.slot {
     :studying(class) => class
     :paused => return "Out of school, at no cost. Her remaining grades wait for her."
     :waiting => return "She hasn't started yet."
-    :finished => return "She has finished."
+    :finished => return if graduates { "She has finished." } else { "Her support has ended." }
   }
 
   var parts: List<Text> = ["fees {cell.cost.fees.with_commas()}"]
@@ -71,7 +71,9 @@ view AboutYear(row: Row, year: Size) {
 
   <p>
     <strong>"{row.scholar.name} in {fund.plan.this_year + year}"</strong>
-    if row.cells.get(year) is some(cell) { <span class="detail">{describe(cell)}</span> }
+    if row.cells.get(year) is some(cell) {
+      <span class="detail">{describe(cell, row.scholar.path.course.graduates())}</span>
+    }
   </p>
   <div class="actions">
     if @entry is some(made) {
@@ -119,12 +121,13 @@ fn remove(scholar: Scholar) {
 
 view AboutScholar(row: Row) {
   live course = row.scholar.path.course
-  live graduation = fund.plan.this_year + row.scholar.path.length() - 1
+  live last_year = fund.plan.this_year + row.scholar.path.length() - 1
+  live ending = if @course.graduates() { "Finishes" } else { "Her support ends" }
 
   <p>
     <strong>{row.scholar.name}</strong>
     <span class="detail">
-      "Finishes in {@graduation}, with TSh {row.total().with_commas()} still to pay"
+      "{@ending} in {@last_year}, with TSh {row.total().with_commas()} still to pay"
     </span>
   </p>
   <div class="actions">

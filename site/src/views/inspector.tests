@@ -1,6 +1,7 @@
 import test_tabs { css, role }
 import ../driving { cell, choose, costs, grades, open_with, type_in_cell, type_keys }
 import ../rules/examples { small_plan }
+import ../rules/sample { sample_plan }
 
 with test_tabs
 
@@ -45,6 +46,23 @@ test "a promise can end at Form 4" {
   expect tab.texts(css(".detail")) == ["Finishes in 2030, with TSh 6,100 still to pay"]
   choose(tab, "Promised through", "Form 4")
   expect tab.texts(css(".detail")) == ["Finishes in 2028, with TSh 3,040 still to pay"]
+}
+
+test "a promise that ends at Form 3 isn't a graduation, and the page says that her support ends" {
+  tab = open_with(sample_plan(2027))
+  marked = css("[data-line='9'] .ribbon:has([aria-label=graduates]) b")
+  tab.click(cell(9, 1))
+  choose(tab, "Promised through", "Form 4")
+  expect tab.texts(marked) == ["Form 4"] and not tab.is_visible("Support ends")
+  choose(tab, "Promised through", "Form 3")
+  expect grades(tab, 9) == ["Form 1", "Form 2", "Form 3"] and tab.texts(marked) == []
+  expect tab.texts(css(".ribbon:has([aria-label='support ends']) b")) == ["Form 3"]
+  expect tab.is_visible("Support ends")
+  expect tab.texts(css(".detail")) == ["Her support ends in 2029, with TSh 4,869,680 still to pay"]
+  tab.click(cell(9, 7))
+  expect tab.texts(css(".detail")) == ["Her support has ended."]
+  type_in_cell(tab, 9, 7, "pause")
+  expect tab.is_visible("Her support will have ended by then.")
 }
 
 test "typing the grade that she's already promised through keeps her pause and her transfer" {

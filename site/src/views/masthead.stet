@@ -7,7 +7,7 @@ import widgets/dialog
 import widgets/menus
 import ../fund
 import ../rules/documents { spreadsheet }
-import ../rules/new_year { a_year_on, graduating }
+import ../rules/new_year { a_year_on, leaving }
 import ../rules/sample { sample_name }
 import ./replacing { NewPlan, OpenBackup }
 
@@ -72,18 +72,27 @@ fn download(text: Str, extension: Str) {
   Files.download(File([text], "promises-{fund.plan.this_year}.{extension}"))
 }
 
+fn farewell() -> Text {
+  var words = ""
+  for graduates in [true, false] {
+    leavers = leaving(fund.plan).filter(scholar => scholar.path.course.graduates() == graduates)
+    if leavers.is_empty() { continue }
+    names = locale.list(leavers.map(scholar => scholar.name))
+    words += if graduates {
+      " {names} will have finished, and will leave the grid."
+    } else {
+      " Support ends for {names}, who will leave the grid."
+    }
+  }
+
+  words
+}
+
 action move_on() {
   skip if running
 
   year = copy fund.plan.this_year
-  leavers = graduating(fund.plan).map(scholar => scholar.name)
-  farewell = if leavers.is_empty() {
-    ""
-  } else {
-    " {locale.list(leavers)} will have finished, and will leave the grid."
-  }
-
-  detail = "Each row moves on a year, prices rise, and what's left becomes the bank balance, which you can correct under Income.{farewell}"
+  detail = "Each row moves on a year, prices rise, and what's left becomes the bank balance, which you can correct under Income.{farewell()}"
   if not await dialog.confirm("Move on to {year + 1}?", detail: detail, accept: "Move on") {
     return
   }

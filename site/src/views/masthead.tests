@@ -23,6 +23,17 @@ test "moving on a year drops the first column and the graduates" {
   expect totals(tab, "left") == ["1,900", "3,400", "4,840", "4,840"]
 }
 
+test "moving on tells a graduate from a girl whose support ends" {
+  var plan = small_plan()
+  for edit girl in plan.scholars { girl.path.course.end_in(girl.path.course.first().grade) }
+  tab = open_with(plan)
+  pick(tab, "Move on to 2028…")
+  expect tab.has_text(
+    role(:dialog),
+    "Income. Neema will have finished, and will leave the grid. Support ends for Asha, who will leave the grid.",
+  )
+}
+
 // Neema has left, so Zawadi is in the second row and Asha in the third.
 fn sample_moved_on() -> BrowserTab {
   tab = open_with(sample_plan(2027))

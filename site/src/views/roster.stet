@@ -47,7 +47,10 @@ view Legend() {
     }
     <li><i class="exam"></i>"National exam"</li>
     <li><Icon name={icons.repeat_2}/>"Repeated year"</li>
-    <li><Icon name={icons.graduation_cap}/>"Last year"</li>
+    <li><Icon name={icons.graduation_cap}/>"Graduates"</li>
+    if fund.plan.scholars.any(scholar => not scholar.path.course.graduates()) {
+      <li><Icon name={icons.arrow_right_to_line}/>"Support ends"</li>
+    }
     <li>"≈ Estimated until she has a school"</li>
   </ul>
 }

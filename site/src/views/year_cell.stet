@@ -46,8 +46,10 @@ view Studying(row: Row, year: Size, class: Class, cost: Int) {
       if class.grade.exam is some(exam) {
         <i class="exam" role="img" aria-label="{exam.label} exam"></i>
       }
-      if @is_last {
+      if @is_last and @course.graduates() {
         <Icon name={icons.graduation_cap} role="img" aria-label="graduates"/>
+      } else if @is_last {
+        <Icon name={icons.arrow_right_to_line} role="img" aria-label="support ends"/>
       }
     </b>
     <span class="cost">{cost.with_commas()}</span>
