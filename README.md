@@ -36,7 +36,7 @@ rest, and it's only tested that nothing overflows or panics.
 
 ### A proposed intake never leaves an existing promise unfunded
 
-Proved, in intake.stet and proposal.stet:
+Proved, in intake.stet, proposal.stet and estimates.stet:
 
 - With the proposed scholars, the fund ends every year to come with at least its cushion. If it's
   short already, nobody is proposed. One more than the largest intake would leave some year short,
@@ -45,6 +45,9 @@ Proved, in intake.stet and proposal.stet:
   The sum that one more would lack is the most that she'd lack in any year, and is for the year named.
 - Their course runs through the first of Std 7, Form 4 and Form 6 that isn't before the chosen grade,
   or through Form 6 if they start past that.
+- An estimate is found for each stage in which they have no school, and is what those years are
+  charged before rises and exams. A dearer school is named exactly when one teaches that stage, and
+  it's the first of the dearest.
 - Making the promise adds each new scholar on the whole course that was asked for, with an id of her
   own, and changes nothing else. It's refused exactly when there isn't room, or for more than 500.
 

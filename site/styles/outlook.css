@@ -43,3 +43,8 @@ section.short :is(.headline, strong, .reason) { color: var(--red) }
 .intake label { gap: 0.1rem; min-width: 0; font-size: 0.8rem }
 .intake select { min-width: 0; min-height: 0; height: 2.1rem; padding-block: 0; font-size: 0.87rem }
 .promise { display: grid; gap: 0.4rem; margin-top: 0.7rem }
+
+.assumptions { display: grid; gap: 0.15rem; margin-top: 0.5rem; font-size: 0.8rem; line-height: 1.35 }
+.assumptions:empty { display: none }
+.assumptions p { margin: 0 }
+.assumptions .alert { margin-block: 0.1rem; padding: 0.3rem 0.5rem; font-size: inherit }

@@ -16,6 +16,8 @@ pub type Percent = Int where 0 <= it <= max_rise
 // A year's charges at this year's prices. A day school's boarding is 0.
 pub data Rates is Json { fees: Price, boarding: Price }
 
+pub fn Rates.total(self) -> Int { Int(@fees) + @boarding }
+
 pub table Teaches | label: Str        | first: Grade | last: Grade {
   primary         | "Std 1–7"         | :std1        | :std7
   o_level         | "Form 1–4"        | :form1       | :form4

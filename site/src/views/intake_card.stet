@@ -3,6 +3,7 @@ import icons { Icon }
 import widgets/toasts
 import ../cursor
 import ../fund
+import ../rules/estimates { estimates_used }
 import ../rules/grades { Grade }
 import ../rules/intake { Places, max_intake }
 import ../rules/path { Start, latest_start }
@@ -22,6 +23,7 @@ pub view IntakeCard() {
     </p>
     <p class="reason">{explain_limit()}</p>
     <EntrantFields/>
+    <Assumptions/>
     if @largest > 0 { <Promise/> }
   </section>
 }
@@ -96,6 +98,27 @@ view EntrantFields() {
       <small class="across muted">
         "From {class.grade.label} they need another school, so the estimates apply."
       </small>
+    }
+  </div>
+}
+
+// What could make the intake less safe than it looks.
+view Assumptions() {
+  live estimates = estimates_used(fund.plan.prices, fund.newcomer.course)
+
+  <div class="assumptions">
+    for estimate in @estimates key estimate.stage {
+      <p class="estimate">
+        "{estimate.stage.label} estimate: TSh {estimate.price.with_commas()} a year"
+      </p>
+      if estimate.dearer is some(school) {
+        <p class="alert warning">
+          "{school.name} charges TSh {school.rates.total().with_commas()}, which is more."
+        </p>
+      }
+    }
+    if not @estimates.is_empty() {
+      <small class="muted">"Fees plus boarding, at {fund.plan.this_year} prices."</small>
     }
   </div>
 }

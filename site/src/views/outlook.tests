@@ -1,6 +1,6 @@
 import json
 import test_tabs { BrowserTab, css, open_tab, wait }
-import ../driving { names, open_with, totals, type_in_cell }
+import ../driving { fill, names, open_with, totals, type_in_cell }
 import ../rules/examples { small_plan }
 import ../rules/plan { Plan }
 import ../rules/sample { sample_plan }
@@ -68,6 +68,22 @@ test "an intake runs through Std 7, Form 4 or Form 6, even if another grade is r
   expect tab.texts(through) == ["Std 7", "Form 4", "Form 6"] and tab.value("Through") == "form4"
   tab.type("From", "Form 5")
   expect tab.texts(through) == ["Form 6"]
+}
+
+test "the intake card shows its estimates, and warns when a listed school charges more" {
+  tab = open_with(sample_plan(2027))
+  (estimates, warnings) = (css(".intake .estimate"), css(".intake .warning"))
+  expect tab.texts(estimates)
+    == ["Form 1–4 estimate: TSh 1,550,000 a year", "Form 5–6 estimate: TSh 1,850,000 a year"]
+  expect tab.texts(warnings) == []
+  tab.click("Schools & costs")
+  fill(tab, "Fees for Form 1–4", "300,000")
+  fill(tab, "Boarding for Form 1–4", "0")
+  expect says(tab, "intake")[0] == "8"
+  expect tab.texts(estimates)[0] == "Form 1–4 estimate: TSh 300,000 a year"
+  expect tab.texts(warnings) == ["Tumaini Girls charges TSh 1,550,000, which is more."]
+  tab.type("At", "Tumaini Girls")
+  expect tab.texts(estimates) == [] and tab.texts(warnings) == []
 }
 
 test "a proposal shrinks when a promise needs its money" {
