@@ -60,6 +60,9 @@ pub view Income() {
     <header>
       <hgroup>
         <h2>"Pledges"</h2>
+        <p>
+          "A pledge's years are those whose bills it arrives in time to pay, so a December gift belongs under the next year."
+        </p>
         <p>"Switch one off to see how the fund would do without it."</p>
       </hgroup>
       <button on.click={add_pledge()}><Icon name={icons.plus}/>"Add pledge"</button>

@@ -20,6 +20,10 @@ test "the bank balance and the cushion can be typed in short" {
   expect tab.texts(css(".chart .short .when")) == ["2029"]
 }
 
+test "the tab says which years a pledge belongs under" {
+  expect open_income().has_text(css("main"), "a December gift belongs under the next year")
+}
+
 test "an amount that can't be read is turned down" {
   tab = open_income()
   for typed in ["lots", "-5", "", "2000000000000"] {

@@ -118,7 +118,10 @@ view Assumptions() {
       }
     }
     if not @estimates.is_empty() {
-      <small class="muted">"Fees plus boarding, at {fund.plan.this_year} prices."</small>
+      <p class="muted">"Fees plus boarding, at {fund.plan.this_year} prices."</p>
+    }
+    if fund.plan.cushion == 0 {
+      <p class="alert warning">"The cushion is 0, so nothing is kept for repeats."</p>
     }
   </div>
 }

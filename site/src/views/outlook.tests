@@ -86,6 +86,16 @@ test "the intake card shows its estimates, and warns when a listed school charge
   expect tab.texts(estimates) == [] and tab.texts(warnings) == []
 }
 
+test "the intake card warns that nothing is kept for repeats, just while the cushion is 0" {
+  tab = open_with(sample_plan(2027))
+  tab.type("At", "Tumaini Girls")
+  tab.click("Income")
+  fill(tab, "Cushion", "0")
+  expect tab.texts(css(".intake .warning")) == ["The cushion is 0, so nothing is kept for repeats."]
+  fill(tab, "Cushion", "1")
+  expect tab.texts(css(".intake .warning")) == []
+}
+
 test "a proposal shrinks when a promise needs its money" {
   tab = open_with(Plan { ..small_plan(), in_bank: 3000 })
   plan_for_day_girls(tab)
