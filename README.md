@@ -104,13 +104,14 @@ Proved, in new_year.stet, enrolling.stet, schools.stet and reshaping.stet:
 - In the Grade column, the remembered grade repeats that class, and a change to any other forgets it.
 - Adding scholars, by name or from a list, changes no other promise. Each gets an id of her own, and
   a grade a year from now through Form 6. That a list's lines all get there is only tested.
-- No girl who's added or renamed gets another's name, whatever its capitals, and nor does an
-  intake's placeholder. A rename is refused exactly then, so two who share a name in an older plan
-  can still be edited.
+- No girl who's added or renamed gets another's name, whatever its capitals, and no placeholder for
+  an intake has a present scholar's. Keeping her own name is never refused, so two who share one in an
+  older plan can still be edited.
 - Removing a school leaves its classes to be placed, remembered ones too, and changes nothing else.
 - Setting **Promised through** keeps each of her years in school up to that grade.
 
-These say what a change does when it goes through. That good ones aren't refused is only tested.
+These say what a change does when it goes through. Unless they say so, it's only tested that good ones
+aren't refused.
 
 ### Checked as it runs
 
@@ -123,8 +124,9 @@ No proof covers the page: which values it passes to the rules, how many years it
 draws. So figures.tests reads the figures back after each of a run of steps, and compares them with
 a search far past graduation. Also only tested are the limits' own values (500, 20 and 10), reading
 amounts and pasted lists, editing pledges and prices, removing a scholar, Undo, saving, keeping an
-unreadable save, two tabs at once, the chart, the spreadsheet, and that the printout fits and adds up. That the plan outlasts a killed browser was
-tried by hand. No browser but Chromium was tried, and no screen reader.
+unreadable save, two tabs at once, the chart, the spreadsheet, and that the printout fits and adds up.
+That the plan outlasts a killed browser was tried by hand, and so was printing to a PDF. No browser
+but Chromium was tried, and no screen reader.
 
 ## Its rules where the brief is silent
 
@@ -157,7 +159,8 @@ tried by hand. No browser but Chromium was tried, and no screen reader.
   warns that nothing is.
 - Scholars who are added by name are promises already made, so they're never refused for lack of
   money. The page shows the shortfall instead.
-- A row has at most 20 years of school and 10 pauses. An intake starts within three years.
+- A row has at most 20 years of school and 10 pauses. Years that have left the grid don't count, so
+  a full row has room for a repeat only after moving on. An intake starts within three years.
 
 ## Stet's parts
 

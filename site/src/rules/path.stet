@@ -59,6 +59,11 @@ pub fn Path.slot_in(self, year: Size) -> Slot {
 }
 
 pub fn Path.follows_pause(self, year: Size) -> Bool {
+  // The rule for a grade after a pause and its claims both go by this, so it's pinned too.
+  claim result
+    == ((year == @starts and @was_paused)
+      or (year > @starts and @pauses.has(year - 1) and @slot_in(year - 1) is not :finished))
+
   if year == @starts { @was_paused } else { year > 0 and @slot_in(year - 1) is :paused }
 }
 

@@ -109,6 +109,12 @@ pub fn typed_into(scholar: Scholar, prices: Prices, column: Column, typed: Str) 
     result.path.slot_in(path.first_year_in_school()).class()?.grade == read_grade(typed)
   }
 
+  claim if succeeds and column is :grade {
+    is_kept = read_grade(typed) == path.course.first().grade
+      or read_grade(typed) == path.course.previous?.grade
+    result.path.course.previous == if is_kept { path.course.previous } else { none }
+  }
+
   claim if succeeds and column is :school and school_named(prices, typed) returns school {
     is_transferred(path, result.path, prices, path.first_year_in_school(), school)
   }
