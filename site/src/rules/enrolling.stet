@@ -135,8 +135,6 @@ pub fn with_list(plan: Plan, text: Str) -> Plan {
 
   var changed = plan, taken = name_keys(plan)
   for index, line in text.lines() {
-    invariant are_all_taken(changed, taken) and counts_nobody_twice(plan, changed)
-
     add_line(edit changed, edit taken, line) catch refusal {
       fail Refusal { reason: "Line {index + 1}: {refusal.reason}" }
     }

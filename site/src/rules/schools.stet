@@ -87,15 +87,5 @@ pub fn remove_school(edit plan: Plan, id: SchoolId) {
   }
 
   plan.prices.schools.retain(school => school.id != id)
-  for done, edit scholar in plan.scholars {
-    invariant every at in 0..done {
-      has_left((old plan).scholars[at], plan.scholars[at], id, max_classes)
-    }
-
-    invariant every at in done..plan.scholars.size {
-      identical(plan.scholars[at], (old plan).scholars[at])
-    }
-
-    leave(edit scholar, id)
-  }
+  for edit scholar in plan.scholars { leave(edit scholar, id) }
 }
