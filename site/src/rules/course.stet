@@ -127,6 +127,11 @@ pub fn Course.start_in(edit self, grade: Grade) {
   claim if succeeds { @first().grade == grade } else { identical(self, old self) }
   claim if succeeds and not (old @last()).grade.is_before(grade) { @last() == old @last() }
   claim Int(@last().grade) >= Int((old @last()).grade)
+  claim every at, class in old @classes {
+    Int(class.grade) <= Int(grade)
+      or @classes.get(at + @classes.size - (old @classes).size) == class
+  }
+
   claim if succeeds and old @previous is some(previous) and grade.can_follow(previous.grade) {
     @previous == previous
   }
