@@ -16,7 +16,8 @@ It opens on a made-up sample. Try that, and then press **Start your own plan**.
   cell, type `repeat`, `pause` or another school's name, or use the buttons above the grid. `r`, `p`
   or the start of a word in the name is enough. The arrows move, Enter edits, Delete clears, and
   Ctrl+Z undoes.
-- **Income** has the bank balance, a cushion to keep, and pledges, which can be switched off.
+- **Income** has the bank balance, a cushion to keep, and pledges, which can be switched off. Each
+  pledge is **For** the whole fund, or for one scholar, which makes it her sponsor.
 - **Schools & costs** has fees, boarding, exam fees and a yearly rise. `1.2m` and `350k` both work.
 - **Largest safe intake** follows every change. Choose who they would be, and promise them places.
 - **Plan** moves on to the next school year, prints, and saves a spreadsheet or a backup. Save
@@ -25,6 +26,30 @@ It opens on a made-up sample. Try that, and then press **Start your own plan**.
   A printed grid has every scholar, up to Stet's limit of 10,000 rows, whatever is being searched for.
 - **A save that can't be read** is kept, and offered above the grid as a download, exactly as it was,
   until it's discarded. If there's no room to keep it beside a new plan, changes aren't saved.
+
+## Sponsors
+
+- A sponsor gives only in those of its years when she's in school. Its last year may be **Until she
+  finishes**, which follows her row. Switching it off stops its gifts, but what it holds still pays.
+- Her sponsors pay her cost first, in the order in which their pledges were added, each from what it
+  holds plus that year's gift. The fund pays the rest. What isn't spent is held for her later years.
+- **In the bank**, **Pledged** and **Left at year's end** are the fund's own money, and the cushion,
+  tightest year, chart and intake go by that. Her cells and **Total cost** show full costs. While any
+  pledge isn't for the whole fund, the grid, printout and spreadsheet also have **Paid by sponsors**
+  and **Held for named girls**.
+- What a sponsor held as this year began can be typed on Income, and moving on carries it forward.
+- When she leaves the grid, her pledges are marked as ended. They give and pay nothing, keep their
+  money, and never pass to another girl by themselves.
+- A pledge can be changed to another girl or the whole fund, and what it held as the year began goes
+  with it. The whole fund is refused until it has a last year. Deleting it takes that money out of the
+  plan.
+
+Three things must always hold:
+
+- While it's for one girl, money never pays for another, fills the cushion or funds an intake.
+- At each year's end, the opening bank and held money plus gifts so far equal costs so far plus
+  what's left and held, to the shilling.
+- Moving on changes no later year's costs, sponsors' payments, held money or money left.
 
 ## The rules, and what's proved
 
