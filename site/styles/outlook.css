@@ -48,3 +48,14 @@ section.short :is(.headline, strong, .reason) { color: var(--red) }
 .assumptions:empty { display: none }
 .assumptions p { margin: 0 }
 .assumptions .alert { margin-block: 0.1rem; padding: 0.3rem 0.5rem; font-size: inherit }
+
+/* On a short screen the column is drawn tighter, so that the sample's Promise button is in sight. */
+@media screen and (width > 62rem) and (max-height: 52rem) {
+  .outlook section { padding-block: 0.6rem }
+  .headline strong { font-size: 2.1rem }
+  .track { height: 1.2rem }
+  .track i { inset-block: 0.2rem }
+  .fields label.across { display: flex; flex-flow: row; align-items: center; gap: 0.5rem }
+  .fields .across select { flex: 1 }
+  .promise { gap: 0.15rem; margin-top: 0.3rem }
+}

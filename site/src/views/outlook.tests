@@ -181,3 +181,10 @@ test "the page proposes at most 500, and says so" {
   expect says(tab, "intake")
     == ["500+", "new scholars", "That's as many as this page will propose. Check the costs."]
 }
+
+test "at 1280×720 the sample's Promise button is in sight without scrolling" {
+  tab = open_with(sample_plan(2027))
+  tab.resize(1280, 720)
+  button = tab.bounding_box("Promise 2 places")
+  expect button.y + button.height <= 720.0
+}
