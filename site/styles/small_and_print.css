@@ -16,7 +16,8 @@
   .inspector { flex-direction: column; align-items: stretch; justify-content: space-between; min-height: 6.4rem; padding: 0.5rem 0.6rem }
   .inspector .actions { overflow-x: auto }
   .inspector .actions { gap: 0.25rem }
-  .inspector .actions button { padding-inline: 0.45rem; font-size: 0.82rem }
+  .inspector .actions :is(button, label) { font-size: 0.82rem }
+  .inspector .actions > button { padding-inline: 0.35rem }
   .inspector .actions svg { display: none }
 
   .sheet { --name-width: 6.8rem }

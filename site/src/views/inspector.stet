@@ -135,7 +135,7 @@ view AboutScholar(row: Row) {
     <label>
       "Promised through"
       <menus.Select class="small">
-        view label() { {@course.last().grade.label} }
+        view label() { <span>{@course.last().grade.label}</span> }
         for grade in Grade.all if not grade.is_before(@course.first().grade) {
           <menus.Option
             selected={grade == @course.last().grade}

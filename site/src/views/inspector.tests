@@ -86,3 +86,13 @@ test "a cell can be edited without a keyboard's help" {
   tab.click(css("[role=option]", text: "Form 6"))
   expect grades(tab, 1) == ["Form 6"]
 }
+
+// The arrow is drawn in the control's last 22 pixels, and has no box of its own.
+test "on a phone, the grade under Promised through is clear of the arrow" {
+  tab = open_with(sample_plan(2027))
+  tab.resize(360, 740)
+  tab.click(cell(2, 1))
+  control = tab.bounding_box("Promised through")
+  grade = tab.bounding_box(css(".actions label span", text: "Form 6"))
+  expect control.x <= grade.x and grade.x + grade.width <= control.x + control.width - 22.0
+}
