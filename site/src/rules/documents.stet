@@ -12,7 +12,10 @@ fn are_usable(ids: [Int]) -> Bool {
 }
 
 pub fn has_usable_ids(plan: Plan) -> Bool {
-  are_usable(plan.scholars.map(scholar => scholar.id))
+  ids = plan.scholars.map(scholar => scholar.id)
+  present = Set.of(ids)
+  are_usable(ids)
+    and plan.sponsored_ids().all(id => present.has(id))
     and are_usable(plan.pledges.map(pledge => pledge.id))
     and are_usable(plan.prices.schools.map(school => school.id))
 }

@@ -1,4 +1,4 @@
-import ./examples { small_plan }
+import ./examples { imani, sample_with, small_plan, sponsor }
 import ./new_year { a_year_on }
 import ./projection { project }
 import ./sample { sample_plan }
@@ -31,7 +31,14 @@ test "the spreadsheet has each cell and total, and can't run a name as a formula
 test "any plan whose ids are in order reads back" (generated: Plan) {
   var plan = generated
   for at, edit scholar in plan.scholars { scholar.id = at }
-  for at, edit pledge in plan.pledges { pledge.id = at }
+  for at, edit pledge in plan.pledges {
+    pledge.id = at
+    if pledge.purpose is :scholar(id) {
+      girls = plan.scholars.size
+      pledge.purpose = if girls == 0 { :ended("Eva") } else { :scholar(id.floor_mod(girls)) }
+    }
+  }
+
   for at, edit school in plan.prices.schools { school.id = at }
   expect read_plan(json.encode(plan)) == plan
 }
@@ -74,4 +81,23 @@ test "a plan from before last year was remembered opens as it was" {
   plan = read_plan(text) else panic("it's a sound plan")
   expect project(plan, 4).years.map(year => year.cost.total) == [950, 0, 740, 0]
   expect plan.scholars[0].path.course.previous is none and not plan.scholars[0].path.was_paused
+}
+
+test "a file is refused if a sponsor's girl isn't in it, or the whole fund has a sponsor's terms" {
+  plan = sample_with([sponsor("Amani", imani, 2_000_000, held: 5)])
+  text = json.encode(plan)
+  expect read_plan(text) == plan
+  for (sound, broken) in [
+    (`"scholar":11`, `"scholar":12`),
+    (`"held":5`, `"held":-5`),
+    (`"held":0`, `"held":5`),
+    (`"last":2034,`, ""),
+  ] {
+    expect text.contains(sound) and read_plan(text.replace(sound, broken)) is none
+  }
+}
+
+test "a pledge from before there were sponsors is for the whole fund" {
+  text = json.encode(sample_plan(2027)).replace(`,"purpose":"fund","held":0`, "")
+  expect not text.contains("purpose") and read_plan(text) == sample_plan(2027)
 }

@@ -2,8 +2,9 @@
 import ./course { Course }
 import ./grades { Grade }
 import ./path { Path }
-import ./plan { Plan, Pledge, Scholar }
+import ./plan { Amount, CalendarYear, Plan, Pledge, Scholar }
 import ./prices { Prices, Rates, School }
+import ./sample { sample_plan }
 
 pub const hill = 1
 pub const lake = 2
@@ -58,4 +59,35 @@ pub fn small_plan() -> Plan {
     pledges: [Pledge { id: 1, donor: "Rotary", amount: 3000, first: 2027, last: 2030 }],
     prices: small_prices(),
   }
+}
+
+// The ids of some of the sample's scholars.
+pub const neema = 1
+pub const rehema = 2
+pub const asha = 4
+pub const furaha = 5
+pub const naserian = 9
+pub const subira = 10
+pub const imani = 11
+
+// It runs from 2027 until she finishes, unless it says otherwise.
+pub fn sponsor(
+  donor: Str,
+  girl: Int,
+  amount: Amount,
+  first: CalendarYear = 2027,
+  last: CalendarYear? = none,
+  held: Amount = 0,
+) -> Pledge {
+  Pledge { id: 0, donor, amount, first, last, purpose: :scholar(girl), held }
+}
+
+// The 2027 sample. These pledges come after its own four, so the first has id 5.
+pub fn sample_with(added: [Pledge]) -> Plan {
+  var plan = sample_plan(2027)
+  for pledge in added {
+    plan.pledges.push(Pledge { ..pledge, id: plan.pledges.size + 1 })
+  }
+
+  plan
 }

@@ -2,6 +2,7 @@
 import fields
 import json { Json }
 import ./charges { due }
+import ./earmarks { sponsored_in }
 import ./path { Path }
 import ./prices { Prices }
 
@@ -14,21 +15,30 @@ pub type CalendarYear = Int where 2000 <= it <= last_year
 
 pub data Scholar is Json { key id: Int, name: Text, path: Path }
 
-// A donor's gift of `amount` in each year from `first` to `last`. One that isn't counted stays on
-// the list, and adds nothing.
+// Whom a pledge is for. One that has ended keeps her name but not her id, which a later girl may
+// get.
+pub type Purpose = fund | scholar(id: Int) | ended(name: Text)
+
+pub Purpose is Json
+
+// A donor's gift of `amount` in each year from `first` to `last`, or until she finishes if that's
+// none. One that isn't counted stays on the list, and gives nothing. `held` is what a sponsor had
+// as this year began.
 pub data Pledge is Json {
   key id: Int,
   donor: Text,
   amount: Amount,
   first: CalendarYear,
-  last: CalendarYear,
+  last: CalendarYear?,
   is_counted: Bool = true,
-} where first <= last
+  purpose: Purpose = :fund,
+  held: Amount = 0,
+} where first <= (last else first) and (purpose is not :fund or (last is not none and held == 0))
 
 pub Pledge is fields.Fields
 
-// `in_bank` is what the fund had as `this_year` began. `cushion` is the least that it may ever
-// hold.
+// `in_bank` is the fund's own money as `this_year` began. `cushion` is the least that it may ever
+// hold. The pledges are in the order in which they were added.
 pub data Plan is Json {
   name: Text,
   this_year: CalendarYear,
@@ -42,19 +52,30 @@ pub data Plan is Json {
 pub fn Pledge.gives_in(self, year: Int) -> Int {
   claim result >= 0
 
-  if @is_counted and @first <= year <= @last { @amount } else { 0 }
+  if @is_counted and @first <= year <= (@last else year) { @amount } else { 0 }
 }
 
 pub fn Plan.pledged_in(self, year: Size) -> Int {
   claim result == @given_in(year)
 
-  @pledges.sum(pledge => pledge.gives_in(@this_year + year))
+  @pledges.sum(pledge => if pledge.purpose is :fund {
+    pledge.gives_in(@this_year + year)
+  } else {
+    0
+  })
+}
+
+pub fn Plan.sponsored_ids(self) -> List<Int> {
+  @pledges.filter_map(pledge => if pledge.purpose is :scholar(id) { id } else { none })
 }
 
 pub fn Plan.next_scholar_id(self) -> Int {
   claim every scholar in @scholars { scholar.id < result }
+  claim every pledge in @pledges {
+    if pledge.purpose is :scholar(id) { id < result }
+  }
 
-  (@scholars.map(scholar => scholar.id).max() else 0) + 1
+  (max(@scholars.map(scholar => scholar.id).max() else 0, @sponsored_ids().max() else 0)) + 1
 }
 
 // How many years it takes to see every scholar through. This year always counts.
@@ -79,20 +100,30 @@ pub spec fn Plan.spent_in(self, year: Size) -> Int {
 }
 
 // It doesn't call `gives_in`, so that a slip there can't change both sides of a proof.
+pub spec fn Pledge.offered_in(self, year: Int) -> Int {
+  claim result >= 0
+
+  is_outside = year < @first or (@last is some(last) and year > last)
+  if is_outside or not @is_counted { 0 } else { @amount }
+}
+
+// What's given to the whole fund.
 pub spec fn Plan.given_in(self, year: Size) -> Int {
   claim result >= 0
 
-  @pledges.sum(pledge => {
-    is_outside = @this_year + year < pledge.first or @this_year + year > pledge.last
-    if is_outside or not pledge.is_counted { 0 } else { pledge.amount }
+  @pledges.sum(pledge => if pledge.purpose is :fund {
+    pledge.offered_in(@this_year + year)
+  } else {
+    0
   })
 }
 
-// What's left once `years` years are over. Money can be carried forward, but never borrowed from a
-// later pledge.
+// The fund's own money once `years` years are over. It pays whatever the sponsors don't. Money can
+// be carried forward, but never borrowed from a later pledge.
 pub spec fn Plan.left_after(self, years: Size) -> Int {
   if years == 0 { return @in_bank }
-  @left_after(years - 1) + @given_in(years - 1) - @spent_in(years - 1)
+  year = years - 1
+  @left_after(year) + @given_in(year) - (@spent_in(year) - sponsored_in(self, year))
 }
 
 // Once every scholar has finished, the fund can only grow.

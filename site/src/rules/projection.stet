@@ -1,16 +1,20 @@
 // The figures that the page shows: a row for each scholar, and the totals under each year.
+import ./earmarks { held_after, held_by, paid_by, sponsored_in }
 import ./path { Slot }
 import ./plan { Plan, Scholar, cost_of, only_grows }
 import ./prices { Cost, Prices }
+import ./sponsors { Share, share_out }
 
 pub data Cell { slot: Slot, cost: Cost }
 
 pub data Row { scholar: Scholar, cells: List<Cell> }
 
-// `cost` is for all the scholars together, and `left` is what the fund holds at the year's end.
-pub data YearTotals { cost: Cost, pledged: Int, left: Int }
+// `cost` is for all the scholars together, and `sponsored` is the part that their sponsors pay. At
+// the year's end, `left` is the fund's own money, and `held` is the sponsors'.
+pub data YearTotals { cost: Cost, sponsored: Int, pledged: Int, left: Int, held: Int }
 
-pub data Projection { rows: List<Row>, years: List<YearTotals> }
+// `shares` has a list for each year, with a share for each of the plan's pledges.
+pub data Projection { rows: List<Row>, years: List<YearTotals>, shares: List<List<Share>> }
 
 pub fn Row.total(self) -> Int { @cells.sum(cell => cell.cost.total) }
 
@@ -70,9 +74,19 @@ pub fn project(plan: Plan, years: Size) -> Projection {
     totals.cost.total == plan.spent_in(year)
       and totals.pledged == plan.given_in(year)
       and totals.left == plan.left_after(year + 1)
+      and totals.sponsored == sponsored_in(plan, year)
+      and totals.held == held_after(plan, year + 1)
+  }
+
+  claim result.shares.size == years
+  claim every year, shares in result.shares {
+    shares.size == plan.pledges.size and every at, share in shares {
+      share.paid == paid_by(plan, at, year) and share.held == held_by(plan, at, year + 1)
+    }
   }
 
   rows = plan.scholars.map(scholar => project_row(scholar, plan.prices, years))
+  shares = share_out(plan, rows, years)
   var totals = List<YearTotals>(), left: Int = plan.in_bank
   for year in 0..years {
     invariant totals.size == year and left == plan.left_after(year)
@@ -80,11 +94,13 @@ pub fn project(plan: Plan, years: Size) -> Projection {
     prove rows.sum(row => row.cells[year].cost.total) == plan.spent_in(year)
 
     (cost, pledged) = (add_up(rows, year), plan.pledged_in(year))
-    left += pledged - cost.total
-    totals.push(YearTotals { cost, pledged, left })
+    sponsored = shares[year].sum(share => share.paid)
+    held = shares[year].sum(share => share.held)
+    left += pledged - (cost.total - sponsored)
+    totals.push(YearTotals { cost, sponsored, pledged, left, held })
   }
 
-  Projection { rows, years: totals }
+  Projection { rows, years: totals, shares }
 }
 
 // The year that ends with the least money, or the first of them if several tie.

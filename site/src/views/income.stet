@@ -107,11 +107,15 @@ view PledgeField(pledge: Pledge, field: Str) {
     "first" => <YearField
       label="First year from {pledge.donor}"
       year={pledge.first}
-      on.set={change(it => Pledge { ..it, first: value, last: max(it.last, value) })}
+      on.set={change(it => Pledge {
+        ..it,
+        first: value,
+        last: it.last.map(last => max(last, value)),
+      })}
     />
     "last" => <YearField
       label="Last year from {pledge.donor}"
-      year={pledge.last}
+      year={pledge.last else pledge.first}
       on.set={change(it => Pledge { ..it, first: min(it.first, value), last: value })}
     />
     "is_counted" => <input
