@@ -1,12 +1,14 @@
 // Moves the plan on to the next school year, without changing anything that it projects.
 import ./charges { Charges, charges_for, due, price_after }
 import ./course { Class }
+import ./earmarks { gift_from, held_after, held_by, paid_by, slot_for, sponsored_in, unpaid }
 import ./effects { can_repeat, is_repeated }
 import ./path { Path, Slot }
-import ./plan { Balance, CalendarYear, Plan, Scholar, cost_of }
+import ./plan { Amount, Balance, CalendarYear, Plan, Pledge, Purpose, Scholar, cost_of }
 import ./prices { Percent, Price, Prices, Rates }
 import ./projection { project }
 import ./reading { Refusal }
+import ./sponsors { Share, row_for }
 
 part proofs/new_year
 
@@ -100,6 +102,22 @@ pub fn leaving(plan: Plan) -> List<Scholar> {
   plan.scholars.filter(scholar => path_a_year_on(scholar.path) is none)
 }
 
+// Whom a pledge should be for next year. It ends if its girl leaves.
+spec fn purpose_due(plan: Plan, purpose: Purpose) -> Purpose {
+  girl = plan.scholars.first_where(scholar => purpose == :scholar(scholar.id)) else return purpose
+  if girl.path.slot_in(1) is :finished { :ended(girl.name) } else { purpose }
+}
+
+// `share` is the pledge's for this year.
+fn pledge_a_year_on(plan: Plan, pledge: Pledge, share: Share) -> Pledge {
+  var next = Pledge { ..pledge, held: Amount.of(share.held) else too_large() }
+  if row_for(plan, pledge.purpose) is some(at) and plan.scholars[at].path.slot_in(1) is :finished {
+    next.purpose = :ended(plan.scholars[at].name)
+  }
+
+  next
+}
+
 pub fn a_year_on(plan: Plan) -> Plan {
   claim terminates
   claim if succeeds {
@@ -107,7 +125,17 @@ pub fn a_year_on(plan: Plan) -> Plan {
   }
 
   claim if succeeds {
-    result.cushion == plan.cushion and identical(result.pledges, plan.pledges)
+    result.cushion == plan.cushion and result.pledges.size == plan.pledges.size
+  }
+
+  // Each pledge keeps its terms, carries forward what it holds, and ends only if its girl leaves.
+  claim every at, pledge in plan.pledges {
+    if succeeds {
+      moved = result.pledges[at]
+      identical(moved, Pledge { ..pledge, purpose: moved.purpose, held: moved.held })
+        and moved.purpose == purpose_due(plan, pledge.purpose)
+        and moved.held == held_by(plan, at, 1)
+    }
   }
 
   // Only those who have finished leave, and everyone else keeps the rest of her row.
@@ -130,14 +158,33 @@ pub fn a_year_on(plan: Plan) -> Plan {
     }
   }
 
+  // So does each sponsor pay and hold just what it did, and so do they all together.
+  claim every later: Size {
+    if succeeds and later > 0 {
+      sponsored_in(result, later - 1) == sponsored_in(plan, later)
+        and held_after(result, later - 1) == held_after(plan, later)
+        and every at in 0..plan.pledges.size {
+          paid_by(result, at, later - 1) == paid_by(plan, at, later)
+            and held_by(result, at, later - 1) == held_by(plan, at, later)
+        }
+    }
+  }
+
+  ending = project(plan, 1)
+  var pledges = List<Pledge>()
+  for at, pledge in plan.pledges {
+    pledges.push(pledge_a_year_on(plan, pledge, ending.shares[0][at]))
+  }
+
   next = Plan {
     ..copy plan,
     this_year: CalendarYear.of(plan.this_year + 1) else too_large(),
-    in_bank: Balance.of(project(plan, 1).years[0].left) else too_large(),
+    in_bank: Balance.of(ending.years[0].left) else too_large(),
     scholars: plan.scholars.filter_map(scholar => Scholar {
       ..scholar,
       path: try path_a_year_on(scholar.path),
     }),
+    pledges,
     prices: prices_a_year_on(plan.prices),
   }
 

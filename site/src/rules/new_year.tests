@@ -1,6 +1,7 @@
 import ./course { Class, max_classes }
-import ./examples { hill, scholar, small_plan, small_prices }
+import ./examples { hill, imani, sample_with, scholar, small_plan, small_prices, sponsor }
 import ./path { Start }
+import ./plan { max_amount }
 import ./prices { Percent, max_price }
 import ./reshaping { Entry, reshaped }
 
@@ -94,5 +95,10 @@ test "a price that would pass the limit is refused" {
   var plan = small_plan()
   plan.prices.yearly_rise = 1
   plan.prices.exam_fees[0] = max_price
+  expect a_year_on(plan) fails Refusal { .. }
+}
+
+test "held money that would pass the limit is refused" {
+  plan = sample_with([sponsor("Amani", imani, 295_001, held: max_amount)])
   expect a_year_on(plan) fails Refusal { .. }
 }

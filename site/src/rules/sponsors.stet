@@ -26,7 +26,8 @@ pub fn share_out(plan: Plan, rows: [Row], years: Size) -> List<List<Share>> {
   found
 }
 
-fn row_for(plan: Plan, purpose: Purpose) -> Size? {
+// The place in the plan of the girl that a pledge is for.
+pub fn row_for(plan: Plan, purpose: Purpose) -> Size? {
   :scholar(id) = purpose else return none
   plan.scholars.find_where(scholar => scholar.id == id)
 }

@@ -7,6 +7,7 @@ import ../cursor
 import ../fund
 import ../rules/grades { Grade }
 import ../rules/plan { Scholar }
+import ../rules/pledging { remove_scholar }
 import ../rules/projection { Cell, Row }
 import ../rules/reshaping { Entry, entry_in, promised_through }
 import ../rules/typing { suggestions }
@@ -114,7 +115,7 @@ fn promise_through(id: Int, grade: Grade) {
 }
 
 fn remove(scholar: Scholar) {
-  fund.change(it => it.scholars.retain(other => other.id != scholar.id))
+  fund.change(it => remove_scholar(edit it, scholar))
   toasts.show("Removed {scholar.name}. Undo brings her back.")
   Window.focus(cursor.grid_id)
 }
