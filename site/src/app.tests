@@ -1,6 +1,6 @@
 import test_tabs { BrowserTab, css, open_tab, wait }
 import ./driving { cell, costs, grades, names, open_with, totals, type_in_cell }
-import ./rules/examples { hill, scholar, small_plan }
+import ./rules/examples { furaha, hill, imani, sample_with, scholar, small_plan, sponsor }
 import ./rules/grades as levels { Grade }
 import ./rules/plan { Plan, max_amount }
 import ./rules/prices { Rates, max_price, max_rise }
@@ -39,6 +39,16 @@ test "the total opens into fees, boarding and exams" {
   expect totals(tab, "exams") == ["40", "40", "60", "60", "0"]
 }
 
+test "a sponsored girl is marked, and there are two more rows, on paper too" {
+  tab = open_with(sample_with([sponsor("Amani", furaha, 1_600_000)]))
+  tab.set_printing(each(false, true))
+  expect tab.texts(css(".name:has([aria-label=sponsored])")) == ["Furaha Lema"]
+  expect costs(tab, 5) == ["1,550,000", "1,664,000", "1,676,480", "1,799,784"]
+  expect tab.is_visible("Paid by sponsors") and tab.is_visible("Held for named girls")
+  expect totals(tab, "sponsored")[..5] == ["1,550,000", "1,650,000", "1,600,000", "1,600,000", "0"]
+  expect totals(tab, "held")[..2] == ["50,000", "0"]
+}
+
 test "searching and sorting move whole rows, and leave the totals alone" {
   tab = open_with(small_plan())
   tab.click("Grade")
@@ -69,6 +79,18 @@ test "in a fund of 400, every scholar is counted and the cursor stays in view" {
   expect totals(tab, "total")[..2] == ["600,000", "608,000"]
   tab.click(cell(1, 1))
   for key in ["ctrl+end", "pageup", "pageup", "up", "home", "pagedown", "down", "ctrl+home"] {
+    tab.press(key)
+    expect is_in_clear_view(tab)
+  }
+}
+
+test "the sponsors' rows don't cover the cursor" {
+  set_time_limit(120s)
+  tab = open_with(sample_with([sponsor("Amani", imani, 2_000_000)]))
+  tab.resize(1280, 720)
+  if each(false, true) { tab.click("Total cost") }
+  tab.click(cell(1, 1))
+  for key in ["down", "down", "down", "down", "down", "down", "ctrl+end"] {
     tab.press(key)
     expect is_in_clear_view(tab)
   }

@@ -44,6 +44,9 @@ pub live plan = @saved.value
 pub live is_unreadable =
   @saved.is_unreadable or (@saved.found is none and @saved_before.is_unreadable)
 
+pub live has_sponsors = @plan.has_sponsors()
+pub live sponsored_ids = Set.of(@plan.sponsored_ids())
+
 pub live years_promised = @plan.years_promised()
 
 // Who the new scholars would be is only a question that's being asked, so it's no step of Undo.

@@ -1,6 +1,8 @@
 /* The grid of scholars and years. */
 .sheet {
   --name-width: 9.4rem;
+  --parts-height: 0rem;
+  --sponsors-height: 0rem;
   min-height: 0;
   overflow: auto;
   border: 1px solid var(--rule);
@@ -28,10 +30,13 @@
 .sheet thead .tightest { background: var(--gold-tint) }
 
 .sheet .scholar { height: 2.85rem }
-.sheet tbody td { cursor: cell; scroll-margin: 2.5rem 1rem 8rem var(--name-width) }
-.sheet:has(.fees) tbody td { scroll-margin-bottom: 13.5rem }
+.sheet tbody td { cursor: cell; scroll-margin: 2.5rem 1rem calc(8rem + var(--parts-height) + var(--sponsors-height)) var(--name-width) }
+.sheet:has(.fees) { --parts-height: 5.5rem }
+.sheet:has(.held) { --sponsors-height: 4rem }
 .sheet .name { min-width: var(--name-width); font-weight: 600 }
 .sheet .words { display: block; max-width: 10rem; overflow: hidden; text-overflow: ellipsis }
+.sheet .name > svg { position: absolute; top: calc(50% - 0.5rem); right: 0.3rem; width: 1rem; height: 1rem; color: var(--green) }
+.sheet .name:has(> svg) .words { padding-right: 0.9rem }
 .sheet .current > td { background: var(--paper) }
 .sheet tbody .year { padding: 0 }
 
@@ -137,6 +142,9 @@
   background: var(--surface);
   font-size: 0.87rem;
 }
+
+/* There's room for who pays, so that the grid doesn't move as a sponsored girl's year is picked. */
+.inspector.with-payers { min-height: 4.4rem }
 
 .inspector p { flex: 1; min-width: 0; margin: 0; line-height: 1.35; overflow-wrap: anywhere }
 .inspector .detail { display: block; color: var(--muted-foreground); font-size: 0.82rem }

@@ -14,6 +14,7 @@
 
   /* Its height is fixed, so that the grid doesn't move under a finger as the words change. */
   .inspector { flex-direction: column; align-items: stretch; justify-content: space-between; min-height: 6.4rem; padding: 0.5rem 0.6rem }
+  .inspector.with-payers { min-height: 9.4rem }
   .inspector .actions { overflow-x: auto }
   .inspector .actions { gap: 0.25rem }
   .inspector .actions :is(button, label) { font-size: 0.82rem }

@@ -61,8 +61,15 @@ pub fn spreadsheet(plan: Plan, projected: Projection) -> Text {
   out.write_row(totals_line("Boarding", projected.years, year => year.cost.boarding))
   out.write_row(totals_line("Exams", projected.years, year => year.cost.exam))
   out.write_row(totals_line("Total cost", projected.years, year => year.cost.total))
+  if plan.has_sponsors() {
+    out.write_row(totals_line("Paid by sponsors", projected.years, year => year.sponsored))
+  }
+
   out.write_row(totals_line("Pledged", projected.years, year => year.pledged))
   out.write_row(totals_line("Left at year's end", projected.years, year => year.left))
+  if plan.has_sponsors() {
+    out.write_row(totals_line("Held for named girls", projected.years, year => year.held))
+  }
 
   // Excel needs this mark to read the file as UTF-8.
   "\u{feff}{out.take_text()}"

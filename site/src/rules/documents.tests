@@ -1,5 +1,6 @@
 import ./examples { imani, sample_with, small_plan, sponsor }
 import ./new_year { a_year_on }
+import ./plan { Pledge }
 import ./projection { project }
 import ./sample { sample_plan }
 
@@ -25,6 +26,18 @@ test "the spreadsheet has each cell and total, and can't run a name as a formula
     "Total cost,,1840,,3540,",
     "Pledged,,3000,,3000,",
     `"Left at year's end","","460","","-80",""`,
+  ]
+}
+
+test "the spreadsheet has two more rows while any pledge isn't for the whole fund" {
+  var plan = small_plan()
+  plan.pledges.push(Pledge { ..sponsor("Lions", 2, 1000), id: 2 })
+  expect spreadsheet(plan, project(plan, 2)).lines()[6..] == [
+    "Total cost,,1840,,3540,",
+    "Paid by sponsors,,340,,1660,",
+    "Pledged,,3000,,3000,",
+    "Left at year's end,,2500,,3620,",
+    "Held for named girls,,660,,0,",
   ]
 }
 

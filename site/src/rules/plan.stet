@@ -65,6 +65,9 @@ pub fn Plan.pledged_in(self, year: Size) -> Int {
   })
 }
 
+// Those that have ended count too, since they may still hold money.
+pub fn Plan.has_sponsors(self) -> Bool { @pledges.any(pledge => pledge.purpose is not :fund) }
+
 pub fn Plan.sponsored_ids(self) -> List<Int> {
   @pledges.filter_map(pledge => if pledge.purpose is :scholar(id) { id } else { none })
 }

@@ -1,7 +1,7 @@
 // What the sponsors of named girls pay each year, and what they hold at its end.
 import ./earmarks { held_by, paid_by }
 import ./plan { Plan, Purpose }
-import ./projection { Row }
+import ./projection { Projection, Row }
 
 // One pledge's year. Both are 0 if it's for the whole fund.
 pub data Share { paid: Int, held: Int }
@@ -48,4 +48,20 @@ fn shares_in(plan: Plan, rows: [Row], girls: [Size?], held: [Int], year: Size) -
   }
 
   shares
+}
+
+pub data Payment { donor: Text, paid: Int }
+
+// Who pays for one of her years. Her sponsors are in the order in which they pay.
+pub data Payers { sponsors: List<Payment>, fund: Int }
+
+pub fn payers(plan: Plan, projected: Projection, row: Row, year: Size) -> Payers {
+  var sponsors = List<Payment>()
+  for at, pledge in plan.pledges {
+    if pledge.purpose == :scholar(row.scholar.id) {
+      sponsors.push(Payment { donor: pledge.donor, paid: projected.shares[year][at].paid })
+    }
+  }
+
+  Payers { fund: row.cells[year].cost.total - sponsors.sum(payment => payment.paid), sponsors }
 }

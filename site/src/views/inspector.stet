@@ -10,10 +10,15 @@ import ../rules/plan { Scholar }
 import ../rules/pledging { remove_scholar }
 import ../rules/projection { Cell, Row }
 import ../rules/reshaping { Entry, entry_in, promised_through }
+import ../rules/sponsors { payers }
 import ../rules/typing { suggestions }
 
 pub view Inspector() {
-  <div class="inspector" class.refused={cursor.problem is not none}>
+  <div
+    class="inspector"
+    class.with-payers={not fund.sponsored_ids.is_empty()}
+    class.refused={cursor.problem is not none}
+  >
     if cursor.problem is some(problem) {
       <p role="alert"><Icon name={icons.circle_alert}/>{problem}</p>
     } else if cursor.row is some(row) {
@@ -51,6 +56,12 @@ fn describe(cell: Cell, graduates: Bool) -> Text {
   "{class.grade.label}{place}: {parts.join(" + ")}"
 }
 
+fn describe_payers(row: Row, year: Size) -> Text {
+  found = payers(fund.plan, fund.projected, row, year)
+  sponsors = found.sponsors.map(payment => "{payment.donor} pays {payment.paid.with_commas()}")
+  "{sponsors.join(", ")}, and the fund pays {found.fund.with_commas()}"
+}
+
 fn clear_label(entry: Entry) -> Str {
   match entry {
     :pause => "Clear pause"
@@ -74,6 +85,9 @@ view AboutYear(row: Row, year: Size) {
     <strong>"{row.scholar.name} in {fund.plan.this_year + year}"</strong>
     if row.cells.get(year) is some(cell) {
       <span class="detail">{describe(cell, row.scholar.path.course.graduates())}</span>
+      if cell.slot is :studying(_) and fund.sponsored_ids.has(row.scholar.id) {
+        <span class="detail payers">{describe_payers(row, year)}</span>
+      }
     }
   </p>
   <div class="actions">

@@ -1,6 +1,6 @@
 import test_tabs { css, role }
 import ../driving { cell, choose, costs, grades, open_with, type_in_cell, type_keys }
-import ../rules/examples { small_plan }
+import ../rules/examples { furaha, sample_with, small_plan, sponsor }
 import ../rules/sample { sample_plan }
 
 with test_tabs
@@ -12,6 +12,25 @@ test "a year's cost is explained" {
   expect tab.texts(css(".detail")) == ["Form 4 at Hill Girls: fees 1,000 + boarding 500 + CSEE 40"]
   tab.press("down")
   expect tab.texts(css(".detail")) == ["Form 5, estimated: fees 1,200 + boarding 800"]
+}
+
+test "a sponsored year says who pays, and picking it doesn't move the grid" {
+  tab = open_with(sample_with([
+    sponsor("Amani", furaha, 1_000_000, last: 2028),
+    sponsor("Bahati", furaha, 1_000_000),
+  ]))
+  (width, height) = each((1280, 720), (360, 740))
+  tab.resize(width, height)
+  tab.click(cell(4, 4))
+  expect tab.texts(css(".payers")) == []
+  bar = tab.bounding_box(css(".inspector"))
+  tab.press("down")
+  expect tab.texts(css(".payers"))
+    == ["Amani pays 1,000,000, Bahati pays 550,000, and the fund pays 0"]
+  tab.click(cell(5, 7))
+  expect tab.texts(css(".payers"))
+    == ["Amani pays 0, Bahati pays 1,109,520, and the fund pays 690,264"]
+  expect (tab.bounding_box(css(".inspector")).height - bar.height).abs() < 0.5
 }
 
 test "the buttons do what typing does" {

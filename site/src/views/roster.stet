@@ -51,6 +51,7 @@ view Legend() {
     if fund.plan.scholars.any(scholar => not scholar.path.course.graduates()) {
       <li><Icon name={icons.arrow_right_to_line}/>"Support ends"</li>
     }
+    if not fund.sponsored_ids.is_empty() { <li><Icon name={icons.hand_heart}/>"Sponsored"</li> }
     <li>"≈ Estimated until she has a school"</li>
   </ul>
 }

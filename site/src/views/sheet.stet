@@ -1,4 +1,5 @@
 // The grid of scholars and years, and its keys.
+import icons { Icon }
 import extra/data_table
 import extra/data_table/cells
 import extra/data_table/clipboard_text
@@ -112,6 +113,9 @@ view GridCell(row: Row, column: Column, is_current: Bool) {
       <YearCell row={row} year={year}/>
     } else {
       <span class="words">{cell_text(row.scholar, fund.plan.prices, column)}</span>
+    }
+    if column is :name and fund.sponsored_ids.has(row.scholar.id) {
+      <Icon name={icons.hand_heart} role="img" aria-label="sponsored"/>
     }
     if is_current and cursor.draft is some(draft) {
       <CellEditor key={row.scholar.id} scholar={row.scholar} column={column} draft={draft}/>

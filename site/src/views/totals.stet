@@ -28,6 +28,9 @@ pub view Totals() {
       </td>
       for at, year in @years key at { <td class="amount">{year.cost.total.with_commas()}</td> }
     </tr>
+    if fund.has_sponsors {
+      <Line name="sponsored" label="Paid by sponsors" amounts={@years.map(year => year.sponsored)}/>
+    }
     <Line name="pledged" label="Pledged" amounts={@years.map(year => year.pledged)}/>
     <tr class="left">
       <th scope="row">"Left at year's end"</th>
@@ -48,6 +51,9 @@ pub view Totals() {
         label="With {fund.proposal.count} new"
         amounts={fund.proposal.left_with(@years)}
       />
+    }
+    if fund.has_sponsors {
+      <Line name="held" label="Held for named girls" amounts={@years.map(year => year.held)}/>
     }
   </tfoot>
 }
