@@ -48,3 +48,20 @@ pub fn choose(tab: BrowserTab, field: Str, option: Str) {
   tab.click(field)
   tab.click(css("[role=option]", text: option))
 }
+
+// It's called on the Income tab.
+pub fn add_sponsor(
+  tab: BrowserTab,
+  donor: Str,
+  girl: Str,
+  amount: Str,
+  first: Str = "2027",
+  last: Str = "Until she finishes",
+) {
+  tab.click("Add pledge")
+  fill(tab, css("input:focus"), donor)
+  choose(tab, "Whom {donor} is for", girl)
+  fill(tab, "Amount from {donor}", amount)
+  choose(tab, "First year from {donor}", first)
+  choose(tab, "Last year from {donor}", last)
+}

@@ -14,3 +14,12 @@
 .estimates fieldset { display: grid; grid-template-columns: 1fr 1fr; gap: 0.5rem; min-width: 0; margin: 0; padding: 0; border: 0 }
 .estimates legend { display: flex; align-items: center; gap: 0.4rem; margin-bottom: 0.2rem; padding: 0 }
 .estimates label { min-width: 0; font-weight: 400 }
+
+/* The pledges have seven columns to fit beside the outlook. */
+@media (width > 40rem) {
+  .pledges :is(th, td) { padding-inline: 0.2rem }
+  .pledges td :is(input, button) { font-size: 0.9rem }
+}
+
+.pledges td [role="combobox"] { width: 100% }
+.purpose span { overflow: hidden; text-overflow: ellipsis }

@@ -2,20 +2,26 @@
 import icons { Icon }
 import extra/data_table
 import widgets/menus
+import widgets/toasts
 import ../fund
-import ../rules/plan { CalendarYear, Pledge, last_year, max_amount }
+import ../rules/plan { CalendarYear, Pledge, Purpose, last_year, max_amount }
+import ../rules/pledging { as_sponsor, redirect }
 import ../rules/reading { Refusal }
+import ../rules/sponsors { row_for }
 import ../rules/typing { checked_name }
 import ./shillings_field { ShillingsField }
 
 const years_offered = 25
+const whole_fund = "Whole fund"
+const until_she_finishes = "Until she finishes"
 
 const columns: List<data_table.Column> = [
-  data_table.column("donor", "Donor", width: 270),
-  data_table.column("amount", "TSh a year"),
-  data_table.column("first", "First year"),
-  data_table.column("last", "Last year"),
-  data_table.column("is_counted", "Counted"),
+  data_table.column("donor", "Donor", width: 188),
+  data_table.column("purpose", "For", sortable: false, width: 166, searchable: false),
+  data_table.column("amount", "TSh a year", width: 112),
+  data_table.column("first", "First year", width: 84),
+  data_table.column("last", "Last year", width: 160),
+  data_table.column("is_counted", "Counted", width: 84),
   data_table.actions_column("Remove"),
 ]
 
@@ -63,11 +69,13 @@ pub view Income() {
         <p>
           "A pledge's years are those whose bills it arrives in time to pay, so a December gift belongs under the next year."
         </p>
-        <p>"Switch one off to see how the fund would do without it."</p>
+        <p>
+          "Switch one off to see how the fund would do without it. Change whom it's for only with the donor's consent."
+        </p>
       </hgroup>
       <button on.click={add_pledge()}><Icon name={icons.plus}/>"Add pledge"</button>
     </header>
-    <data_table.Table table={@table} label="Pledges" empty="No pledges yet.">
+    <data_table.Table table={@table} class="pledges" label="Pledges" empty="No pledges yet.">
       view cell(pledge, field) { <PledgeField pledge={pledge} field={field}/> }
     </data_table.Table>
   </section>
@@ -80,6 +88,25 @@ fn add_pledge() {
   })
 
   if fund.plan.pledges.last() is some(added) { Window.focus("donor-{added.id}") }
+}
+
+fn remove_pledge(id: Int) {
+  var removed: Pledge? = none
+  fund.change(it => {
+    removed = it.pledges.remove(it.pledges.find_where(pledge => pledge.id == id) else return)
+  })
+
+  if removed is some(pledge) and pledge.purpose is not :fund {
+    toasts.show(
+      "Removed {pledge.donor}. The TSh {pledge.held.with_commas()} that it held has left the plan."
+    )
+  }
+}
+
+fn make_for(id: Int, girl: Int?) {
+  fund.change_or_warn(it => {
+    redirect(edit it, it.pledges.find_where(pledge => pledge.id == id) else return, girl)
+  })
 }
 
 view PledgeField(pledge: Pledge, field: Str) {
@@ -98,6 +125,7 @@ view PledgeField(pledge: Pledge, field: Str) {
       value={pledge.donor}
       on.change={change(it => Pledge { ..it, donor: checked_name(value) })}
     />
+    "purpose" => <PurposeField pledge={pledge}/>
     "amount" => <ShillingsField
       label="Amount from {pledge.donor}"
       amount={pledge.amount}
@@ -115,8 +143,10 @@ view PledgeField(pledge: Pledge, field: Str) {
     />
     "last" => <YearField
       label="Last year from {pledge.donor}"
-      year={pledge.last else pledge.first}
+      year={pledge.last}
+      may_be_open={pledge.purpose is not :fund}
       on.set={change(it => Pledge { ..it, first: min(it.first, value), last: value })}
+      on.leave_open={change(it => Pledge { ..as_sponsor(it), last: none })}
     />
     "is_counted" => <input
       type="checkbox"
@@ -128,21 +158,58 @@ view PledgeField(pledge: Pledge, field: Str) {
     else => <button
       class="ghost icon"
       aria-label="Remove {pledge.donor}"
-      on.click={fund.change(it => it.pledges.retain(other => other.id != pledge.id))}
+      on.click={remove_pledge(pledge.id)}
     >
       <Icon name={icons.trash_2}/>
     </button>
   }
 }
 
+fn describe(purpose: Purpose) -> Text {
+  if purpose is :ended(name) { return "Ended: {name}" }
+  if row_for(fund.plan, purpose) is some(at) { fund.plan.scholars[at].name } else { whole_fund }
+}
+
+// A <select> would put a sponsor's money in the bank as the keys passed the whole fund.
+view PurposeField(pledge: Pledge) {
+  <menus.Select class="purpose" aria-label="Whom {pledge.donor} is for">
+    view label() { <span>{describe(pledge.purpose)}</span> }
+    <menus.Option selected={pledge.purpose is :fund} on.click={make_for(pledge.id, none)}>
+      {whole_fund}
+    </menus.Option>
+    for scholar in fund.plan.scholars {
+      <menus.Option
+        selected={pledge.purpose == :scholar(scholar.id)}
+        on.click={make_for(pledge.id, scholar.id)}
+      >
+        {scholar.name}
+      </menus.Option>
+    }
+  </menus.Select>
+}
+
 // A pledge's first and last years push each other along. A <select> would do that at each year that
 // the keys pass on the way, and leave the pledge longer than it was.
-view YearField(label: Str, year: CalendarYear, on.set: CalendarYear) {
-  live earliest = min(year, fund.plan.this_year)
-  live latest = max(year, min(fund.plan.this_year + years_offered, last_year))
+view YearField(
+  label: Str,
+  year: CalendarYear?,
+  may_be_open: Bool = false,
+  on.set: CalendarYear,
+  on.leave_open,
+) {
+  live shown = year else fund.plan.this_year
+  live earliest = min(@shown, fund.plan.this_year)
+  live latest = max(@shown, min(fund.plan.this_year + years_offered, last_year))
 
   <menus.Select aria-label={label}>
-    view label() { "{year}" }
+    view label() {
+      if year is none { {until_she_finishes} } else { "{@shown}" }
+    }
+    if may_be_open {
+      <menus.Option selected={year is none} on.click={on.leave_open()}>
+        {until_she_finishes}
+      </menus.Option>
+    }
     for choice in @earliest..=@latest {
       <menus.Option selected={choice == year} on.click={on.set(choice)}>"{choice}"</menus.Option>
     }

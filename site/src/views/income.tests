@@ -1,5 +1,5 @@
 import test_tabs { BrowserTab, css }
-import ../driving { choose, fill, open_with, type_keys }
+import ../driving { add_sponsor, choose, fill, open_with, type_keys }
 import ../rules/examples { small_plan }
 
 with test_tabs
@@ -73,4 +73,21 @@ test "an amount that's left half entered is kept when the tab changes" {
   tab.type("In the bank", "2000")
   tab.click("Scholars")
   expect left(tab)[0] == "3,160"
+}
+
+test "a pledge can be for one girl until she finishes, and then can't be for the whole fund" {
+  set_time_limit(120s)
+  tab = open_income()
+  add_sponsor(tab, "Lions", "Neema", "1000", first: "2028")
+  expect left(tab) == ["2,160", "2,620", "3,060", "4,500"]
+  choose(tab, "First year from Lions", "2029")
+  expect tab.texts("Last year from Lions") == ["Until she finishes"]
+  choose(tab, "Whom Lions is for", "Whole fund")
+  expect tab.has_text(css(".toasts"), "Choose a last year first")
+  expect tab.texts("Whom Lions is for") == ["Neema"]
+  choose(tab, "Last year from Lions", "2030")
+  choose(tab, "Whom Lions is for", "Whole fund")
+  expect left(tab) == ["2,160", "1,620", "2,060", "4,500"]
+  tab.click("Last year from Lions")
+  expect tab.texts(css("[role=option]"))[0] == "2027"
 }
