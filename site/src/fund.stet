@@ -8,7 +8,7 @@ import ./rules/documents { has_usable_ids, read_plan }
 import ./rules/enrolling { replace_scholar }
 import ./rules/intake { Places, admit }
 import ./rules/path { max_pauses }
-import ./rules/plan { CalendarYear, Plan, Scholar }
+import ./rules/plan { CalendarYear, Plan, Pledge, Scholar }
 import ./rules/prices { Prices }
 import ./rules/proposal { Entrants, placeholder_names, propose }
 import ./rules/reading { Refusal }
@@ -123,6 +123,14 @@ pub fn change_scholar(
     at = it.scholars.find_where(scholar => scholar.id == id) else return
     scholar = changed(it.scholars[at], it.prices)
     replace_scholar(edit it, at, scholar)
+  })
+}
+
+pub fn change_pledge(id: Int, changed: fn(Pledge) -> Pledge fails Refusal) {
+  change_or_warn(it => {
+    for edit pledge in it.pledges {
+      if pledge.id == id { pledge = changed(pledge) }
+    }
   })
 }
 

@@ -10,6 +10,8 @@
 .pairs { display: grid; grid-template-columns: repeat(auto-fill, minmax(var(--least, 17rem), 1fr)); align-items: start; gap: 0.75rem 1rem; margin-top: 0.6rem }
 .shillings { min-width: 0; text-align: right; font-variant-numeric: tabular-nums }
 
+.in-all { margin: 0.5rem 0 0; font-size: 0.87rem }
+
 .pairs.exams { --least: 8rem }
 .estimates fieldset { display: grid; grid-template-columns: 1fr 1fr; gap: 0.5rem; min-width: 0; margin: 0; padding: 0; border: 0 }
 .estimates legend { display: flex; align-items: center; gap: 0.4rem; margin-bottom: 0.2rem; padding: 0 }

@@ -65,3 +65,9 @@ pub fn payers(plan: Plan, projected: Projection, row: Row, year: Size) -> Payers
 
   Payers { fund: row.cells[year].cost.total - sponsors.sum(payment => payment.paid), sponsors }
 }
+
+// What a pledge pays over all these years, and what it holds after the last.
+pub fn outcome(projected: Projection, at: Size) -> Share {
+  years = projected.shares
+  Share { paid: years.sum(shares => shares[at].paid), held: years[years.size - 1][at].held }
+}

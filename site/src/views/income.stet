@@ -5,11 +5,12 @@ import widgets/menus
 import widgets/toasts
 import ../fund
 import ../rules/plan { CalendarYear, Pledge, Purpose, last_year, max_amount }
-import ../rules/pledging { as_sponsor, redirect }
+import ../rules/pledging { as_sponsor, in_all, redirect }
 import ../rules/reading { Refusal }
 import ../rules/sponsors { row_for }
 import ../rules/typing { checked_name }
 import ./shillings_field { ShillingsField }
+import ./sponsorships { Sponsorships }
 
 const years_offered = 25
 const whole_fund = "Whole fund"
@@ -48,7 +49,7 @@ pub view Income() {
           most={max_amount}
           on.set={fund.change(it => it.in_bank = value)}
         />
-        <small>"Before any of this year's pledges or costs."</small>
+        <small>"The fund's own money, before any of this year's pledges or costs."</small>
       </label>
       <label>
         "Cushion"
@@ -61,6 +62,9 @@ pub view Income() {
         <small>"Kept back for surprises. No intake may touch it."</small>
       </label>
     </div>
+    <p class="in-all">
+      "The bank and what sponsors already held come to " <b>"TSh {in_all(fund.plan).with_commas()}"</b> " in all, to check against your statement."
+    </p>
   </section>
   <section class="panel">
     <header>
@@ -79,6 +83,7 @@ pub view Income() {
       view cell(pledge, field) { <PledgeField pledge={pledge} field={field}/> }
     </data_table.Table>
   </section>
+  if fund.has_sponsors { <Sponsorships/> }
 }
 
 fn add_pledge() {
@@ -110,13 +115,7 @@ fn make_for(id: Int, girl: Int?) {
 }
 
 view PledgeField(pledge: Pledge, field: Str) {
-  fn change(changed: fn(Pledge) -> Pledge fails Refusal) {
-    fund.change_or_warn(it => {
-      for edit other in it.pledges {
-        if other.id == pledge.id { other = changed(other) }
-      }
-    })
-  }
+  fn change(changed: fn(Pledge) -> Pledge fails Refusal) { fund.change_pledge(pledge.id, changed) }
 
   match field {
     "donor" => <input
@@ -165,7 +164,7 @@ view PledgeField(pledge: Pledge, field: Str) {
   }
 }
 
-fn describe(purpose: Purpose) -> Text {
+pub fn describe(purpose: Purpose) -> Text {
   if purpose is :ended(name) { return "Ended: {name}" }
   if row_for(fund.plan, purpose) is some(at) { fund.plan.scholars[at].name } else { whole_fund }
 }
