@@ -43,6 +43,7 @@ test "a sponsored girl is marked, and there are two more rows, on paper too" {
   tab = open_with(sample_with([sponsor("Amani", furaha, 1_600_000)]))
   tab.set_printing(each(false, true))
   expect tab.texts(css(".name:has([aria-label=sponsored])")) == ["Furaha Lema"]
+  expect tab.bounding_box(css("[aria-label=sponsored]")).overlaps(tab.bounding_box(cell(5, 1)))
   expect costs(tab, 5) == ["1,550,000", "1,664,000", "1,676,480", "1,799,784"]
   expect tab.is_visible("Paid by sponsors") and tab.is_visible("Held for named girls")
   expect totals(tab, "sponsored")[..5] == ["1,550,000", "1,650,000", "1,600,000", "1,600,000", "0"]

@@ -39,6 +39,7 @@
   /* Paper can't scroll, so a grid of many years is drawn smaller. */
   .sheet table { zoom: min(1, 11 / var(--years)); font-size: 0.7rem }
   .sheet :is(thead, tfoot), .sheet tr > :first-child { position: static }
+  .sheet tr > .name { position: relative }
   .sheet tfoot { display: table-row-group }
   .sheet tr { break-inside: avoid }
   .sheet thead .year { min-width: 0 }

@@ -70,6 +70,9 @@ pub fn redirect(edit plan: Plan, at: Size, girl: Int?) {
 
 // Only a sponsor may hold money or have no last year, and another tab may just have changed it.
 pub fn as_sponsor(pledge: Pledge) -> Pledge {
-  if pledge.purpose is :fund { fail Refusal { reason: "That pledge is now for the whole fund." } }
+  if pledge.purpose is :fund {
+    fail Refusal { reason: "That pledge is now for the whole fund." }
+  }
+
   pledge
 }

@@ -63,7 +63,9 @@ pub view Income() {
       </label>
     </div>
     <p class="in-all">
-      "The bank and what sponsors already held come to " <b>"TSh {in_all(fund.plan).with_commas()}"</b> " in all, to check against your statement."
+      "The bank and what sponsors already held come to "
+      <b>"TSh {in_all(fund.plan).with_commas()}"</b>
+      " in all, to check against your statement."
     </p>
   </section>
   <section class="panel">
