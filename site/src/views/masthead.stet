@@ -88,11 +88,24 @@ fn farewell() -> Text {
   words
 }
 
+fn unused_money() -> Text {
+  leavers = Map.of(leaving(fund.plan), scholar => (scholar.id, scholar.name))
+  var words = ""
+  for at, pledge in fund.plan.pledges {
+    :scholar(id) = pledge.purpose else continue
+    girl = leavers.get(id) else continue
+    unused = fund.projected.shares[0][at].held
+    words += " The pledge from {pledge.donor} for {girl} ends, with TSh {unused.with_commas()} unused."
+  }
+
+  words
+}
+
 action move_on() {
   skip if running
 
   year = copy fund.plan.this_year
-  detail = "Each row moves on a year, prices rise, and what's left becomes the bank balance, which you can correct under Income.{farewell()}"
+  detail = "Each row moves on a year, prices rise, and what's left becomes the bank balance, which you can correct under Income.{farewell()}{unused_money()}"
   if not await dialog.confirm("Move on to {year + 1}?", detail: detail, accept: "Move on") {
     return
   }

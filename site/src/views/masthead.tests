@@ -1,7 +1,7 @@
 import json
 import test_tabs { BrowserTab, css, open_tab, role }
 import ../driving { cell, costs, fill, grades, names, open_with, totals, type_in_cell }
-import ../rules/examples { small_plan }
+import ../rules/examples { imani, neema, sample_with, small_plan, sponsor }
 import ../rules/plan { Plan }
 import ../rules/sample { sample_plan }
 
@@ -32,6 +32,20 @@ test "moving on tells a graduate from a girl whose support ends" {
     role(:dialog),
     "Income. Neema will have finished, and will leave the grid. Support ends for Asha, who will leave the grid.",
   )
+}
+
+test "moving on names each sponsor of a girl who's leaving, and no other" {
+  tab = open_with(sample_with([
+    sponsor("Amani", neema, 2_500_000),
+    sponsor("Bahati", imani, 2_000_000),
+    sponsor("Chiku", neema, 10, held: 5),
+  ]))
+  pick(tab, "Move on to 2028…")
+  expect tab.has_text(
+    role(:dialog),
+    "grid. The pledge from Amani for Neema Mushi ends, with TSh 600,000 unused. The pledge from Chiku for Neema Mushi ends, with TSh 15 unused.",
+  )
+  expect not tab.has_text(role(:dialog), "Bahati")
 }
 
 // Neema has left, so Zawadi is in the second row and Asha in the third.
