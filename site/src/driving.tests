@@ -1,6 +1,6 @@
 // Helpers for the page's tests.
 import json
-import test_tabs { BrowserTab, css, open_blank_tab }
+import test_tabs { BrowserTab, css, open_blank_tab, role }
 import ./rules/plan { Plan }
 
 pub fn open_with(plan: Plan) -> BrowserTab {
@@ -47,6 +47,12 @@ pub fn fill(tab: BrowserTab, field: Str, text: Str) {
 pub fn choose(tab: BrowserTab, field: Str, option: Str) {
   tab.click(field)
   tab.click(css("[role=option]", text: option))
+}
+
+// Picks from the Plan menu.
+pub fn pick(tab: BrowserTab, item: Str) {
+  tab.click("Plan")
+  tab.click(role(:menuitem, item))
 }
 
 // It's called on the Income tab.

@@ -1,16 +1,11 @@
 import json
 import test_tabs { BrowserTab, css, open_tab, role }
-import ../driving { cell, costs, fill, grades, names, open_with, totals, type_in_cell }
+import ../driving { cell, costs, fill, grades, names, open_with, pick, totals, type_in_cell }
 import ../rules/examples { imani, neema, sample_with, small_plan, sponsor }
 import ../rules/plan { Plan }
 import ../rules/sample { sample_plan }
 
 with test_tabs
-
-fn pick(tab: BrowserTab, item: Str) {
-  tab.click("Plan")
-  tab.click(role(:menuitem, item))
-}
 
 test "moving on a year drops the first column and the graduates" {
   tab = open_with(small_plan())
