@@ -5,7 +5,7 @@ import random
 import test_tabs { BrowserTab, css, role }
 import ./driving { costs, open_with, totals, type_in_cell }
 import ./rules/course { Course }
-import ./rules/examples { hill, lake, small_plan }
+import ./rules/examples { hill, lake, small_plan, sponsor }
 import ./rules/new_year { a_year_on }
 import ./rules/path { Path, Start }
 import ./rules/plan { Plan, Pledge, Scholar, max_amount }
@@ -48,6 +48,9 @@ fn expect_grid(tab: BrowserTab, plan: Plan) {
   expect shown + List.filled(far_ahead - shown.size, 0) == far.years.map(year => year.cost.total)
   expect totals(tab, "left") == written(far.years[..shown.size].map(year => year.left))
   expect totals(tab, "pledged") == written(far.years[..shown.size].map(year => year.pledged))
+  named = far.years[..if plan.has_sponsors() { shown.size } else { 0 }]
+  expect totals(tab, "sponsored") == written(named.map(year => year.sponsored))
+  expect totals(tab, "held") == written(named.map(year => year.held))
 }
 
 fn expect_outlook(tab: BrowserTab, plan: Plan, newcomer: Path) {
@@ -83,10 +86,14 @@ table Word | typed: Str {
 type Step = enter(is_first: Bool, year: Size, word: Word) | start_in(Start) | promise | move_on
 
 // Takes each step on the page and on a plain plan, and compares them after each one.
-fn follow(in_bank: Int, cushion: Int, rise: Percent, steps: [Step]) {
+fn follow(in_bank: Int, cushion: Int, rise: Percent, steps: [Step], sponsors: [Pledge] = []) {
   var plan = Plan { ..small_plan(), in_bank, cushion }
   plan.prices.yearly_rise = rise
   plan.pledges.push(Pledge { id: 2, donor: "Late", amount: 2500, first: 2031, last: 2033 })
+  for pledge in sponsors {
+    plan.pledges.push(Pledge { ..pledge, id: plan.pledges.size + 1 })
+  }
+
   var newcomer = Path { course: Course(:form1, :form6, lake), starts: 1 }
   tab = open_with(plan)
   tab.type("At", "Lake Day")
@@ -146,6 +153,17 @@ test "the figures follow a pause, a promise, a new year and a repeat that the fu
     :enter(false, 3, :repeat),
     :enter(true, 0, :repeat),
   ])
+}
+
+test "the figures follow sponsors through a pause, a promise and the year that one's girl leaves" {
+  set_time_limit(120s)
+  follow(
+    9000,
+    500,
+    7,
+    [:enter(true, 1, :pause), :move_on, :move_on, :move_on, :start_in(0), :promise],
+    sponsors: [sponsor("Amani", 1, 900, held: 700), sponsor("Bahati", 2, 5000)],
+  )
 }
 
 // Each session takes seconds in Chromium, so there are only a few.
