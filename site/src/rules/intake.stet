@@ -1,4 +1,5 @@
 // How many new scholars the fund can see through, on top of the promises that it has made.
+import ./earmarks { have_same_terms, slot_for, sponsors_pay_alike }
 import ./path { Path }
 import ./plan { Plan, Scholar, cost_of }
 import ./prices { Prices }
@@ -58,10 +59,25 @@ proof fn newcomers_add_up(
   require identical(after, Plan { ..before, scholars: after.scholars })
   require identical(after.scholars[..], before.scholars + added)
   require every scholar in added { identical(scholar.path, newcomer) }
+  require every scholar in added {
+    every pledge in before.pledges { pledge.purpose != :scholar(scholar.id) }
+  }
+
   claim after.left_after(years)
     == before.left_after(years) - added.size * cost_through(before.prices, newcomer, years)
 
-  if years > 0 { newcomers_add_up(before, after, added, newcomer, years - 1) }
+  prove every pledge in before.pledges {
+    every year: Size {
+      slot_for(after, pledge.purpose, year) == slot_for(before, pledge.purpose, year)
+    }
+  }
+
+  prove have_same_terms(before, after, 0)
+
+  if years > 0 {
+    sponsors_pay_alike(before, after, 0, years - 1)
+    newcomers_add_up(before, after, added, newcomer, years - 1)
+  }
 }
 
 // A margin for each year until everyone has finished, both old scholars and new.

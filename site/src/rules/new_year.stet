@@ -1,14 +1,17 @@
 // Moves the plan on to the next school year, without changing anything that it projects.
 import ./charges { Charges, charges_for, due, price_after }
 import ./course { Class }
-import ./earmarks { gift_from, held_after, held_by, paid_by, slot_for, sponsored_in, unpaid }
+import ./earmarks {
+  cost_for, have_same_terms, held_after, held_by, paid_by, slot_for, sponsored_in,
+  sponsors_pay_alike,
+}
 import ./effects { can_repeat, is_repeated }
 import ./path { Path, Slot }
 import ./plan { Amount, Balance, CalendarYear, Plan, Pledge, Purpose, Scholar, cost_of }
 import ./prices { Percent, Price, Prices, Rates }
 import ./projection { project }
 import ./reading { Refusal }
-import ./sponsors { Share, row_for }
+import ./sponsors { Share, are_due, row_for }
 
 part proofs/new_year
 
@@ -108,14 +111,35 @@ spec fn purpose_due(plan: Plan, purpose: Purpose) -> Purpose {
   if girl.path.slot_in(1) is :finished { :ended(girl.name) } else { purpose }
 }
 
-// `share` is the pledge's for this year.
-fn pledge_a_year_on(plan: Plan, pledge: Pledge, share: Share) -> Pledge {
-  var next = Pledge { ..pledge, held: Amount.of(share.held) else too_large() }
-  if row_for(plan, pledge.purpose) is some(at) and plan.scholars[at].path.slot_in(1) is :finished {
-    next.purpose = :ended(plan.scholars[at].name)
+// Whether a pledge has kept its terms and carried forward what it holds.
+spec fn is_carried(plan: Plan, at: Size, moved: Pledge) -> Bool {
+  at < plan.pledges.size
+    and identical(moved, Pledge { ..plan.pledges[at], purpose: moved.purpose, held: moved.held })
+    and moved.purpose == purpose_due(plan, plan.pledges[at].purpose)
+    and moved.held == held_by(plan, at, 1)
+}
+
+// `shares` are this year's.
+fn pledges_a_year_on(plan: Plan, shares: [Share]) -> List<Pledge> {
+  proved require are_due(shares, plan, 0)
+  claim if succeeds {
+    result.size == plan.pledges.size and every at, moved in result { is_carried(plan, at, moved) }
   }
 
-  next
+  var pledges = List<Pledge>()
+  for at, pledge in plan.pledges {
+    invariant pledges.size == at and every done, moved in pledges { is_carried(plan, done, moved) }
+
+    var next = Pledge { ..pledge, held: Amount.of(shares[at].held) else too_large() }
+    if row_for(plan, pledge.purpose) is some(row)
+        and plan.scholars[row].path.slot_in(1) is :finished {
+      next.purpose = :ended(plan.scholars[row].name)
+    }
+
+    pledges.push(next)
+  }
+
+  pledges
 }
 
 pub fn a_year_on(plan: Plan) -> Plan {
@@ -128,14 +152,8 @@ pub fn a_year_on(plan: Plan) -> Plan {
     result.cushion == plan.cushion and result.pledges.size == plan.pledges.size
   }
 
-  // Each pledge keeps its terms, carries forward what it holds, and ends only if its girl leaves.
-  claim every at, pledge in plan.pledges {
-    if succeeds {
-      moved = result.pledges[at]
-      identical(moved, Pledge { ..pledge, purpose: moved.purpose, held: moved.held })
-        and moved.purpose == purpose_due(plan, pledge.purpose)
-        and moved.held == held_by(plan, at, 1)
-    }
+  claim if succeeds {
+    every at, moved in result.pledges { is_carried(plan, at, moved) }
   }
 
   // Only those who have finished leave, and everyone else keeps the rest of her row.
@@ -171,11 +189,6 @@ pub fn a_year_on(plan: Plan) -> Plan {
   }
 
   ending = project(plan, 1)
-  var pledges = List<Pledge>()
-  for at, pledge in plan.pledges {
-    pledges.push(pledge_a_year_on(plan, pledge, ending.shares[0][at]))
-  }
-
   next = Plan {
     ..copy plan,
     this_year: CalendarYear.of(plan.this_year + 1) else too_large(),
@@ -184,7 +197,7 @@ pub fn a_year_on(plan: Plan) -> Plan {
       ..scholar,
       path: try path_a_year_on(scholar.path),
     }),
-    pledges,
+    pledges: pledges_a_year_on(plan, ending.shares[0]),
     prices: prices_a_year_on(plan.prices),
   }
 
@@ -194,6 +207,19 @@ pub fn a_year_on(plan: Plan) -> Plan {
     if later > 0 {
       costs_stay(plan.scholars, next.scholars, plan.prices, next.prices, later)
     }
+  }
+
+  proof terms_stay(plan, next)
+  prove every later: Size {
+    later == 0
+      or (sponsored_in(next, later - 1) == sponsored_in(plan, later)
+        and held_after(next, later - 1) == held_after(plan, later)
+        and every at in 0..plan.pledges.size {
+          paid_by(next, at, later - 1) == paid_by(plan, at, later)
+            and held_by(next, at, later - 1) == held_by(plan, at, later)
+        })
+  } by {
+    if later > 0 { sponsors_pay_alike(plan, next, 1, later) }
   }
 
   prove every later: Size {

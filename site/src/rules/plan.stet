@@ -50,7 +50,7 @@ pub data Plan is Json {
 }
 
 pub fn Pledge.gives_in(self, year: Int) -> Int {
-  claim result >= 0
+  claim result >= 0 and result == @offered_in(year)
 
   if @is_counted and @first <= year <= (@last else year) { @amount } else { 0 }
 }

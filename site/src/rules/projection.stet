@@ -1,9 +1,9 @@
 // The figures that the page shows: a row for each scholar, and the totals under each year.
-import ./earmarks { held_after, held_by, paid_by, sponsored_in }
+import ./earmarks { held_after, sponsored_in }
 import ./path { Slot }
 import ./plan { Plan, Scholar, cost_of, only_grows }
 import ./prices { Cost, Prices }
-import ./sponsors { Share, share_out }
+import ./sponsors { Share, are_due, share_out }
 
 pub data Cell { slot: Slot, cost: Cost }
 
@@ -79,11 +79,7 @@ pub fn project(plan: Plan, years: Size) -> Projection {
   }
 
   claim result.shares.size == years
-  claim every year, shares in result.shares {
-    shares.size == plan.pledges.size and every at, share in shares {
-      share.paid == paid_by(plan, at, year) and share.held == held_by(plan, at, year + 1)
-    }
-  }
+  claim every year, shares in result.shares { are_due(shares, plan, year) }
 
   rows = plan.scholars.map(scholar => project_row(scholar, plan.prices, years))
   shares = share_out(plan, rows, years)

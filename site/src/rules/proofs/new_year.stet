@@ -112,10 +112,71 @@ proof fn costs_stay(
   }
 }
 
+// Whether `next` has those who haven't finished, each a year on.
+spec fn have_moved_up(scholars: [Scholar], moved: [Scholar]) -> Bool {
+  staying = scholars.filter(scholar => scholar.path.slot_in(1) is not :finished)
+  moved.size == staying.size and every at, scholar in moved {
+    scholar.id == staying[at].id and is_a_year_on(staying[at].path, scholar.path)
+  }
+}
+
+// A pledge still finds its girl, though those before her may have left.
+proof fn girl_is_found(scholars: [Scholar], moved: [Scholar], purpose: Purpose) {
+  require have_moved_up(scholars, moved)
+  claim match scholars.first_where(scholar => purpose == :scholar(scholar.id)) {
+    some(girl) => girl.path.slot_in(1) is :finished
+      or (moved.first_where(scholar => purpose == :scholar(scholar.id)) is some(found)
+        and is_a_year_on(girl.path, found.path))
+    none => moved.first_where(scholar => purpose == :scholar(scholar.id)) is none
+  }
+}
+
+proof fn slot_stays(plan: Plan, next: Plan, purpose: Purpose, later: Size) {
+  require later > 0 and have_moved_up(plan.scholars, next.scholars)
+  claim slot_for(next, purpose_due(plan, purpose), later - 1) == slot_for(plan, purpose, later)
+
+  girl_is_found(plan.scholars, next.scholars, purpose)
+}
+
+proof fn terms_stay(plan: Plan, next: Plan) {
+  require next.this_year == plan.this_year + 1 and have_moved_up(plan.scholars, next.scholars)
+  require next.prices.yearly_rise == plan.prices.yearly_rise
+  require every class: Class {
+    has_risen(
+      charges_for(plan.prices, class),
+      charges_for(next.prices, class),
+      plan.prices.yearly_rise,
+    )
+  }
+
+  require next.pledges.size == plan.pledges.size
+  require every at, moved in next.pledges { is_carried(plan, at, moved) }
+  claim have_same_terms(plan, next, 1)
+
+  prove every at, pledge in plan.pledges {
+    every later: Size {
+      later == 0
+        or (slot_for(next, next.pledges[at].purpose, later - 1)
+            == slot_for(plan, pledge.purpose, later)
+          and cost_for(next, next.pledges[at].purpose, later - 1)
+            == cost_for(plan, pledge.purpose, later))
+    }
+  } by {
+    if later > 0 {
+      slot_stays(plan, next, pledge.purpose, later)
+      dues_stay(plan.prices, next.prices, slot_for(plan, pledge.purpose, later), later)
+    }
+  }
+}
+
 proof fn balances_stay(plan: Plan, next: Plan, later: Size) {
   require later > 0 and next.in_bank == plan.left_after(1)
   require every year: Size { year == 0 or next.spent_in(year - 1) == plan.spent_in(year) }
   require every year: Size { year == 0 or next.given_in(year - 1) == plan.given_in(year) }
+  require every year: Size {
+    year == 0 or sponsored_in(next, year - 1) == sponsored_in(plan, year)
+  }
+
   claim next.left_after(later - 1) == plan.left_after(later)
 
   if later > 1 { balances_stay(plan, next, later - 1) }
