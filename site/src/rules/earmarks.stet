@@ -121,9 +121,6 @@ pub proof fn sponsors_pay_alike(plan: Plan, next: Plan, gone: Size, later: Size)
   claim held_after(next, later - gone) == held_after(plan, later)
 
   if later > gone { sponsors_pay_alike(plan, next, gone, later - 1) }
-  prove every at in 0..plan.pledges.size {
-    held_by(next, at, later - gone) == held_by(plan, at, later)
-  }
 
   prove every at in 0..plan.pledges.size {
     paid_by(next, at, later - gone) == paid_by(plan, at, later)

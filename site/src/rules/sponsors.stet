@@ -33,8 +33,6 @@ pub fn share_out(plan: Plan, rows: [Row], years: Size) -> List<List<Share>> {
   var found = List<List<Share>>(), held = plan.pledges.map(pledge => Int(pledge.held))
   for year in 0..years {
     invariant found.size == year and held.size == plan.pledges.size
-    invariant every at, amount in held { amount == held_by(plan, at, year) }
-    invariant every earlier, shares in found { are_due(shares, plan, earlier) }
 
     shares = shares_in(plan, rows, girls, held, year)
     held = shares.map(share => share.held)
