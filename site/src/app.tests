@@ -217,3 +217,14 @@ test "random use never breaks the page" {
   set_time_limit(120s)
   open_with(small_plan()).run_random_steps(80)
 }
+
+test "random use never breaks a page with sponsors" {
+  set_time_limit(120s)
+  tab = open_with(sample_with([
+    sponsor("Amani", imani, 2_000_000),
+    sponsor("Bahati", imani, 9, held: 5),
+  ]))
+  tab.click("Income")
+  tab.click(css(".pledges th button", text: "Last year"))
+  tab.run_random_steps(80)
+}

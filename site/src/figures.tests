@@ -5,7 +5,7 @@ import random
 import test_tabs { BrowserTab, css, role }
 import ./driving { costs, open_with, totals, type_in_cell }
 import ./rules/course { Course }
-import ./rules/examples { hill, lake, small_plan, sponsor }
+import ./rules/examples { hill, lake, scholar, small_plan, sponsor }
 import ./rules/new_year { a_year_on }
 import ./rules/path { Path, Start }
 import ./rules/plan { Plan, Pledge, Scholar, max_amount }
@@ -202,4 +202,20 @@ test "the dearest and longest promises still add up to the shilling" {
   expect totals(tab, "total")[32..] == ["189,326,617,310,000", "0"]
   expect totals(tab, "left")[32] == "-906,554,713,985,500"
   expect totals(tab, "left") == written(project(plan, 34).years.map(year => year.left))
+}
+
+test "the largest sponsors' money is still held to the shilling" {
+  set_time_limit(120s)
+  var plan = Plan { ..small_plan(), pledges: [] }
+  plan.scholars = List.filled_by(700, id => scholar(id, "Girl {id}", :std1, none))
+  plan.pledges = List.filled_by(700, id => Pledge {
+    ..sponsor("Donor", id, max_amount, held: max_amount - id % 2),
+    id,
+  })
+
+  plan.pledges[0].held -= 1
+
+  // Each girl costs 8,778 in all.
+  tab = open_with(plan)
+  expect totals(tab, "held")[13] == (700 * (14 * max_amount - 8778) - 351).with_commas()
 }
