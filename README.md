@@ -53,11 +53,11 @@ Three things must always hold:
 
 ## The rules, and what's proved
 
-The rules are in site/src/rules, which has no vars or views. Two files there say a second time what
-should happen, for the claims to hold the code to: charges.stet for prices, and effects.stet for
-entries. Don't merge them with the code. It's proved that nothing hangs in an entry, a change to
-**Promised through**, a proposal, admitting its scholars or moving on a year. That's only tested of the
-rest, and it's only tested that nothing overflows or panics.
+The rules are in site/src/rules, which has no vars or views. Three files there say a second time what
+should happen, for the claims to hold the code to: charges.stet for prices, effects.stet for entries,
+and earmarks.stet for sponsors. Don't merge them with the code. It's proved that nothing hangs in an
+entry, a change to **Promised through**, a proposal, admitting its scholars or moving on a year. That's
+only tested of the rest, and it's only tested that nothing overflows or panics.
 
 ### A proposed intake never leaves an existing promise unfunded
 
@@ -74,7 +74,8 @@ Proved, in intake.stet, proposal.stet and estimates.stet:
   charged before rises and exams. A dearer school is named exactly when one teaches that stage, and
   it's the first of the dearest.
 - Making the promise adds each new scholar on the whole course that was asked for, with an id of her
-  own, and changes nothing else. It's refused exactly when there isn't room, or for more than 500.
+  own, and changes nothing else. The fund pays all their costs. It's refused exactly when there isn't
+  room, or for more than 500.
 
 ### A pause shifts the remaining grades without skipping or repeating any
 
@@ -113,9 +114,31 @@ Proved, in prices.stet, plan.stet and projection.stet:
   grade, and that grade's exam, each with its yearly rises. A year out of school costs nothing.
 - There's a row for each scholar, and each total is the sum of that year's cells. So are its fees,
   its boarding and its exams.
-- A pledge counts from its first year to its last, unless it's switched off. What's left is the bank
-  balance plus the pledges less the costs so far.
+- A pledge for the whole fund counts from its first year to its last, unless it's switched off. What's
+  left is the bank balance plus those pledges, less the costs so far that sponsors don't pay.
 - No year to come ends with less than the tightest one. If no year that's shown is short, none ever is.
+
+### A girl's money pays only for her
+
+Proved, in sponsors.stet, projection.stet, safeguards.stet, pledging.stet and new_year.stet:
+
+- Each year, each sponsor pays and holds what the first two rules under Sponsors say. **Paid by
+  sponsors** and **Held for named girls** are the sums of those.
+- The fund is spared only what each girl's own sponsors pay, which is never more than she costs that
+  year. That relies on no two scholars sharing an id, which is checked as it runs.
+- In a year when she isn't in school, and once it has ended, a sponsor pays nothing and holds what it
+  did.
+- At each year's end, the opening bank and held money plus gifts so far equal costs so far plus
+  what's left and held.
+- Moving on carries forward what each sponsor holds, and ends just the pledges of girls who leave.
+  Every sponsor pays and holds in every later year just what it did.
+- Removing a scholar ends her pledges, and changes no other pledge, no other scholar and no held money.
+- Changing whom a pledge is for changes no other pledge, and keeps the sum of the bank and held money.
+  It's refused exactly when the girl isn't in the grid, or, for the whole fund, when it has no last
+  year or the bank would pass its limit.
+
+Adding those figures up for Income's **Will pay** and **Unused**, picking them out for one cell or for
+the dialog about moving on, and deleting a pledge are only tested.
 
 ### Other changes to the plan
 
@@ -140,16 +163,17 @@ aren't refused.
 
 ### Checked as it runs
 
-A saved plan or a backup is checked against the types' limits, and for ids that clash, as it's read.
-Each change is refused if it would leave ids that couldn't be read back.
+A saved plan or a backup is checked against the types' limits, for ids that clash, and for a sponsor
+whose girl isn't in it, as it's read. Each change is refused if it would leave ids that couldn't be
+read back.
 
 ### Only tested
 
 No proof covers the page: which values it passes to the rules, how many years it shows, or what it
 draws. So figures.tests reads the figures back after each of a run of steps, and compares them with
 a search far past graduation. Also only tested are the limits' own values (500, 20 and 10), reading
-amounts and pasted lists, editing pledges and prices, removing a scholar, Undo, saving, keeping an
-unreadable save, two tabs at once, the chart, the spreadsheet, and that the printout fits and adds up.
+amounts and pasted lists, other edits to pledges and prices, Undo, saving, keeping an unreadable save,
+two tabs at once, the chart, the spreadsheet, and that the printout fits and adds up.
 That the plan outlasts a killed browser was tried by hand, and so was printing to a PDF. No browser
 but Chromium was tried, and no screen reader.
 
@@ -180,6 +204,14 @@ but Chromium was tried, and no screen reader.
 - Repeats and transfers move with their grades. A pause stays in its calendar year.
 - A school has one price for all its grades. If it has day girls and boarders, list it twice.
 - Each price rises yearly on last year's, rounded up to the shilling. Pledges don't rise.
+- A pledge keeps its place in the order of paying when it's changed to another girl, or the table is
+  sorted. Its years stay as they were, so an ended one gives again in any that are left.
+- A girl is marked as sponsored while any pledge is for her, even one that's switched off.
+- Money that has gone into the bank is the fund's. Making that pledge a girl's again doesn't take it
+  back out, but Undo does.
+- The page doesn't ask for a donor's consent, or record it.
+- What a sponsor holds has the bank's limit of 1,000,000,000,000. Moving on, or making a pledge the
+  whole fund's, is refused if it would pass either.
 - The cushion is all that's kept for repeats that nobody has typed. While it's 0, the intake card
   warns that nothing is.
 - Scholars who are added by name are promises already made, so they're never refused for lack of
@@ -192,4 +224,5 @@ but Chromium was tried, and no screen reader.
 The page uses the look, data_table, undo, combobox, dialog, menus, tabs, toasts, tooltips, shortcuts,
 uploads and icons. It leaves out data_table's `grid`, which only edits a record's fixed fields, while
 the years here come and go and need rows of totals. So the scholars' grid has its own markup, over
-data_table's search, sorting, headers, cursor rules and clipboard text.
+data_table's search, sorting, headers, cursor rules and clipboard text. **For** is a menus Select like
+the years beside it, and not a combobox, since typing a name's first letters already finds her there.
