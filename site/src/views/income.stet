@@ -175,6 +175,10 @@ pub fn describe(purpose: Purpose) -> Text {
 view PurposeField(pledge: Pledge) {
   <menus.Select class="purpose" aria-label="Whom {pledge.donor} is for">
     view label() { <span>{describe(pledge.purpose)}</span> }
+    // The list opens on what's chosen, so without this a second Enter would pick the whole fund.
+    if pledge.purpose is :ended(_) {
+      <menus.Option selected={true}>{describe(pledge.purpose)}</menus.Option>
+    }
     <menus.Option selected={pledge.purpose is :fund} on.click={make_for(pledge.id, none)}>
       {whole_fund}
     </menus.Option>

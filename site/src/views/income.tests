@@ -1,6 +1,7 @@
 import test_tabs { BrowserTab, css }
 import ../driving { add_sponsor, choose, fill, open_with, type_keys }
 import ../rules/examples { small_plan }
+import ../rules/plan { Pledge }
 
 with test_tabs
 
@@ -90,4 +91,14 @@ test "a pledge can be for one girl until she finishes, and then can't be for the
   expect left(tab) == ["2,160", "1,620", "2,060", "4,500"]
   tab.click("Last year from Lions")
   expect tab.texts(css("[role=option]"))[0] == "2027"
+}
+
+test "opening an ended pledge's list and pressing Enter doesn't move its money" {
+  var plan = small_plan()
+  plan.pledges[0] = Pledge { ..plan.pledges[0], purpose: :ended("Eva"), held: 500 }
+  tab = open_with(plan)
+  tab.click("Income")
+  tab.focus("Whom Rotary is for")
+  for _ in 0..2 { tab.press("enter") }
+  expect tab.texts("Whom Rotary is for") == ["Ended: Eva"] and tab.is_disabled("Undo")
 }
