@@ -44,6 +44,7 @@ pub fn redirect(edit plan: Plan, at: Size, girl: Int?) {
   }
 
   // Not a shilling is made or lost.
+  claim plan.in_bank == (old plan).in_bank + if succeeds and girl is none { before.held } else { 0 }
   claim in_all(plan) == in_all(old plan)
 
   pledge = copy plan.pledges[at]
