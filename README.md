@@ -19,13 +19,36 @@ It opens on a made-up sample. Try that, and then press **Start your own plan**.
 - **Income** has the bank balance, a cushion to keep, and pledges, which can be switched off. Each
   pledge is **For** the whole fund, or for one scholar, which makes it her sponsor.
 - **Schools & costs** has fees, boarding, exam fees and a yearly rise. `1.2m` and `350k` both work.
-- **Largest safe intake** follows every change. Choose who they would be, and promise them places.
+- **Largest safe intake** follows every change. Choose who they would be, and press **Promise** to
+  name them.
 - **Plan** moves on to the next school year, prints, and saves a spreadsheet or a backup. Save
   backups, since clearing the browser's data erases the plan. Undo keeps 100 steps, and forgets them
   at a reload or when another tab saves. What's being typed is saved at Enter, or on leaving its field.
   A printed grid has every scholar, up to Stet's limit of 10,000 rows, whatever is being searched for.
 - **A save that can't be read** is kept, and offered above the grid as a download, exactly as it was,
   until it's discarded. If there's no room to keep it beside a new plan, changes aren't saved.
+
+## Promising places
+
+- **Promise** opens a list with a line for each place. Each starts with her placeholder name and the
+  card's **At**, and shows what she would cost in all.
+- A line's school can be any that teaches their first grade, or **To be placed**. She stays there for
+  the grades that it teaches, and the estimates apply after that. The starting year, first grade and
+  last grade are the card's as the list opened, and nothing in the list changes the card.
+- Names are trimmed, and a blank one means her placeholder. One that's in the grid or on another line,
+  whatever its capitals, is refused.
+- The card's intake is for the card's school, so dearer schools may not fit. A list that would leave
+  any year below the cushion is refused, and it says by how much and when.
+- If another tab has changed what a line should show, and this one hadn't heard, the promise is refused
+  once, and the list is brought up to date.
+- A refusal keeps the list open as it was typed. **Make the promise** or Enter adds them in the list's
+  order. **Cancel** or Escape closes it, and a click outside doesn't.
+
+Two things must always hold:
+
+- Each girl who's added has the name, school and cost that her line showed, and nobody else's row
+  changes.
+- Nothing in the plan changes until the promise is made, and one Undo takes all of it back.
 
 ## Sponsors
 
