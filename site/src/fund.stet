@@ -6,7 +6,7 @@ import widgets/toasts
 import ./rules/course { TooLong, max_classes }
 import ./rules/documents { has_usable_ids, read_plan }
 import ./rules/enrolling { replace_scholar }
-import ./rules/intake { Places, admit }
+import ./rules/intake { Newcomer, Places, admit }
 import ./rules/path { max_pauses }
 import ./rules/plan { CalendarYear, Plan, Pledge, Scholar }
 import ./rules/prices { Prices }
@@ -81,7 +81,7 @@ pub fn accept_proposal() -> Text? {
   if count == 0 { return none }
   @wanted = 0
   change(it => {
-    admit(edit it, path, placeholder_names(it, count)) catch _ {
+    admit(edit it, placeholder_names(it, count).map(name => Newcomer { name, path })) catch _ {
       fail Refusal { reason: "The plan has changed, and there's no longer room for them." }
     }
   })

@@ -1,9 +1,9 @@
 // How many new scholars the fund can see through, on top of the promises that it has made.
 import ./earmarks { have_same_terms, slot_for, sponsors_pay_alike }
 import ./path { Path }
-import ./plan { Plan, Scholar, cost_of }
+import ./plan { Plan, Scholar, cost_of, only_grows }
 import ./prices { Prices }
-import ./projection { project }
+import ./projection { project, tightest }
 
 // Without a limit, there would be no answer when school costs nothing.
 pub const max_intake = 500
@@ -14,7 +14,10 @@ pub type Places = Size where it <= max_intake
 // `each` is what one new scholar will have cost by then.
 pub data Margin { spare: Int, each: Int } where each >= 0
 
-pub data NoRoom {}
+// A girl who's about to be promised a place.
+pub data Newcomer { name: Text, path: Path }
+
+pub type NoRoom = too_many | short(Gap)
 
 // What one scholar on this path will have cost once `years` years are over.
 pub spec fn cost_through(prices: Prices, path: Path, years: Size) -> Int {
@@ -48,23 +51,21 @@ pub proof fn nothing_is_due_later(plan: Plan, newcomer: Path, end: Size, years: 
   if years > end { nothing_is_due_later(plan, newcomer, end, years - 1) }
 }
 
+// The fund's own money once `years` years are over, if it paid for these girls too.
+pub spec fn left_beside(plan: Plan, newcomers: [Newcomer], years: Size) -> Int {
+  plan.left_after(years) - newcomers.sum(girl => cost_through(plan.prices, girl.path, years))
+}
+
 // Each year's money goes down by just what the added scholars have cost so far.
-proof fn newcomers_add_up(
-  before: Plan,
-  after: Plan,
-  added: [Scholar],
-  newcomer: Path,
-  years: Size,
-) {
+proof fn newcomers_add_up(before: Plan, after: Plan, added: [Scholar], years: Size) {
   require identical(after, Plan { ..before, scholars: after.scholars })
   require identical(after.scholars[..], before.scholars + added)
-  require every scholar in added { identical(scholar.path, newcomer) }
   require every scholar in added {
     every pledge in before.pledges { pledge.purpose != :scholar(scholar.id) }
   }
 
   claim after.left_after(years)
-    == before.left_after(years) - added.size * cost_through(before.prices, newcomer, years)
+    == before.left_after(years) - added.sum(girl => cost_through(before.prices, girl.path, years))
 
   prove every pledge in before.pledges {
     every year: Size {
@@ -76,7 +77,7 @@ proof fn newcomers_add_up(
 
   if years > 0 {
     sponsors_pay_alike(before, after, 0, years - 1)
-    newcomers_add_up(before, after, added, newcomer, years - 1)
+    newcomers_add_up(before, after, added, years - 1)
   }
 }
 
@@ -136,7 +137,7 @@ pub fn largest_intake(plan: Plan, newcomer: Path) -> Places {
   places
 }
 
-// The money that `count` new scholars would lack at the worst year's end, and which year that is.
+// The money that some new scholars would lack at the worst year's end, and which year that is.
 pub data Gap { amount: Int, year: Size }
 
 pub fn widest_gap(years: [Margin], count: Size) -> Gap {
@@ -154,31 +155,47 @@ pub fn widest_gap(years: [Margin], count: Size) -> Gap {
   widest
 }
 
-// Makes the promise to a new scholar for each name.
-pub fn admit(edit plan: Plan, newcomer: Path, names: [Text]) {
-  require not names.is_empty()
+// Makes the promise to each of them. They may go to different schools, so the room for them is
+// worked out afresh.
+pub fn admit(edit plan: Plan, newcomers: [Newcomer]) {
+  require not newcomers.is_empty()
   claim terminates
-  claim fails == (names.size > largest_intake(old plan, newcomer))
   claim succeeds
-    == (names.size <= max_intake
-      and every years: Size { carries(old plan, newcomer, names.size, years) })
+    == (newcomers.size <= max_intake and every years: Size {
+      years == 0 or left_beside(old plan, newcomers, years) >= plan.cushion
+    })
+
+  // Girls who are all alike fit just when the card said that they would.
+  claim if every girl in newcomers { identical(girl.path, newcomers[0].path) } {
+    fails == (newcomers.size > largest_intake(old plan, newcomers[0].path))
+  }
+
+  // They lack just that amount in that year, and no more in any year to come.
+  claim if fails :short(gap) {
+    gap.amount == plan.cushion - left_beside(old plan, newcomers, gap.year + 1)
+      and every years: Size {
+        years == 0 or plan.cushion - left_beside(old plan, newcomers, years) <= gap.amount
+      }
+  }
+
   claim if fails { identical(plan, old plan) }
   claim identical(plan, Plan { ..old plan, scholars: plan.scholars })
-  claim if succeeds { plan.scholars.size == (old plan).scholars.size + names.size }
+  claim if succeeds {
+    plan.scholars.size == (old plan).scholars.size + newcomers.size
+  }
 
-  // Each of them is promised the whole path that was proposed, under an id that nobody else has.
+  // Each of them is promised the whole of her own path, under an id that nobody else has.
   spec first = (old plan).scholars.size
   claim every at in first..plan.scholars.size {
-    plan.scholars[at].name == names[at - first]
-      and identical(plan.scholars[at].path, newcomer)
+    plan.scholars[at].name == newcomers[at - first].name
+      and identical(plan.scholars[at].path, newcomers[at - first].path)
       and every earlier in 0..at { plan.scholars[earlier].id != plan.scholars[at].id }
   }
 
   // They use just the money that was set aside for them.
   claim every years: Size {
     if succeeds {
-      plan.left_after(years)
-        == (old plan).left_after(years) - names.size * cost_through(plan.prices, newcomer, years)
+      plan.left_after(years) == left_beside(old plan, newcomers, years)
     }
   }
 
@@ -188,15 +205,38 @@ pub fn admit(edit plan: Plan, newcomer: Path, names: [Text]) {
     every years: Size { years == 0 or plan.left_after(years) >= plan.cushion }
   }
 
-  if names.size > largest_intake(plan, newcomer) { fail NoRoom {} }
+  if newcomers.size > max_intake { fail NoRoom.too_many }
   first_id = plan.next_scholar_id()
-  added =
-    List.filled_by(names.size, at => Scholar { id: first_id + at, name: names[at], path: newcomer })
-  plan.scholars.extend(added)
+  added = List.filled_by(newcomers.size, at => Scholar {
+    id: first_id + at,
+    name: newcomers[at].name,
+    path: newcomers[at].path,
+  })
+
+  larger = Plan { ..plan, scholars: plan.scholars + added }
   prove every years: Size {
-    plan.left_after(years)
-      == (old plan).left_after(years) - names.size * cost_through(plan.prices, newcomer, years)
+    larger.left_after(years) == left_beside(plan, newcomers, years)
   } by {
-    newcomers_add_up(old plan, plan, added, newcomer, years)
+    newcomers_add_up(plan, larger, larger.scholars[plan.scholars.size..], years)
   }
+
+  gap = worst_gap(larger)
+  if gap.amount > 0 { fail NoRoom.short(gap) }
+  plan = larger
+}
+
+// How far below its cushion the fund is in the worst of all the years to come.
+fn worst_gap(plan: Plan) -> Gap {
+  claim result.amount == plan.cushion - plan.left_after(result.year + 1)
+  claim every years: Size {
+    years == 0 or plan.cushion - plan.left_after(years) <= result.amount
+  }
+
+  totals = project(plan, plan.years_promised()).years
+  year = tightest(totals)
+  prove every years: Size { years == 0 or plan.left_after(years) >= totals[year].left } by {
+    if years > totals.size { only_grows(plan, totals.size, years) }
+  }
+
+  Gap { amount: plan.cushion - totals[year].left, year }
 }

@@ -31,11 +31,35 @@ test "nobody is taken while a promise is short, even if money comes before she s
   expect largest_intake(plan, day_girl(starts: 2)) == max_intake
 }
 
+fn day_girls(names: [Text]) -> List<Newcomer> {
+  names.map(name => Newcomer { name, path: day_girl() })
+}
+
 test "admitting an intake uses up its room" {
   var plan = Plan { ..small_plan(), in_bank: 1780 }
-  expect admit(edit plan, day_girl(), ["A", "B", "C"]) fails NoRoom {}
-  admit(edit plan, day_girl(), ["A", "B"])
+  expect admit(edit plan, day_girls(["A", "B", "C"])) fails NoRoom.short(Gap {
+    amount: 920,
+    year: 2,
+  })
+
+  admit(edit plan, day_girls(["A", "B"]))
   expect plan.scholars.map(scholar => scholar.id) == [1, 2, 3, 4]
   expect project(plan, 4).years.map(year => year.left) == [2340, 1160, 0, 760]
   expect largest_intake(plan, day_girl()) == 0
+}
+
+// Hill Girls costs 1,500, 1,520, 1,500 and 1,540 for the same years.
+test "girls at different schools are admitted only if they fit together, to the shilling" {
+  boarder = Newcomer { name: "B", path: Path { course: Course(:form1, :form4, hill) } }
+  girls = day_girls(["A"]) + [boarder]
+  var plan = Plan { ..small_plan(), in_bank: 5920, cushion: 101 }
+  expect admit(edit plan, girls) fails NoRoom.short(Gap { amount: 1, year: 3 })
+  plan.cushion = 100
+  admit(edit plan, girls)
+  expect project(plan, 4).years.map(year => year.left) == [5280, 2900, 540, 100]
+}
+
+test "no more than 500 are admitted at once" {
+  var plan = Plan { ..small_plan(), in_bank: 900_000_000 }
+  expect admit(edit plan, day_girls(List.filled(501, "A"))) fails NoRoom.too_many
 }

@@ -1,5 +1,5 @@
 import ./examples { lake, scholar, small_plan, small_prices }
-import ./intake { admit }
+import ./intake { Newcomer, admit }
 
 fn day_girls() -> Path {
   Entrants { last: :form4, school: lake, starts: 0 }.path(small_prices())
@@ -30,7 +30,8 @@ test "what a proposal says it will use is what its scholars then cost" (entrants
   newcomer = entrants.path(plan.prices)
   proposal = propose(plan, newcomer, 3)
   before = project(plan, 18).years
-  admit(edit plan, newcomer, placeholder_names(plan, proposal.count))
+  names = placeholder_names(plan, proposal.count)
+  admit(edit plan, names.map(name => Newcomer { name, path: newcomer }))
   expect project(plan, 18).years.map(year => year.left) == proposal.left_with(before)
 }
 
