@@ -38,7 +38,7 @@ spec fn are_namesakes(plan: Plan, one: Int, other: Int) -> Bool {
 }
 
 // Two rows share a name only if they did already, as they may in an older plan.
-spec fn counts_nobody_twice(before: Plan, after: Plan) -> Bool {
+pub spec fn counts_nobody_twice(before: Plan, after: Plan) -> Bool {
   every other in 0..after.scholars.size {
     every one in 0..other {
       not are_namesakes(after, one, other) or are_namesakes(before, one, other)
@@ -46,11 +46,11 @@ spec fn counts_nobody_twice(before: Plan, after: Plan) -> Bool {
   }
 }
 
-fn refuse_twice(name: Str) -> never {
-  fail Refusal {
-    reason: "{name} is already in the grid. If this is another girl, add a middle name.",
-  }
+pub fn already_in_grid(name: Str) -> Text {
+  "{name} is already in the grid. If this is another girl, add a middle name."
 }
+
+fn refuse_twice(name: Str) -> never { fail Refusal { reason: already_in_grid(name) } }
 
 // Puts back a scholar who has been edited, unless she has been renamed to another's name.
 pub fn replace_scholar(edit plan: Plan, at: Size, changed: Scholar) {
