@@ -10,6 +10,7 @@ import ./views/income { Income }
 import ./views/intake_card { IntakeCard }
 import ./views/masthead { Masthead }
 import ./views/outlook { Outlook }
+import ./views/promise_list { PromiseList }
 import ./views/roster { Roster }
 import ./views/unread_saves { UnreadSaves }
 
@@ -23,6 +24,7 @@ const commands: List<shortcuts.Command<Step>> = [
 
 view Page() {
   var listener = shortcuts.Listener()
+  var is_naming = false
 
   <div
     class="app"
@@ -36,7 +38,10 @@ view Page() {
   >
     <Masthead/>
     <Workspace/>
-    <aside class="outlook" aria-label="Outlook"><Outlook/><IntakeCard/></aside>
+    <aside class="outlook" aria-label="Outlook">
+      <Outlook/><IntakeCard on.promise={@is_naming = true}/>
+    </aside>
+    if @is_naming { <PromiseList on.close={@is_naming = false}/> }
     <dialog.ConfirmDialog/>
     <toasts.ToastList/>
     <tooltips.Tooltips/>

@@ -55,6 +55,12 @@ pub fn pick(tab: BrowserTab, item: Str) {
   tab.click(role(:menuitem, item))
 }
 
+// Makes the promise with the list as it opens.
+pub fn promise(tab: BrowserTab, count: Int) {
+  tab.click("Promise {count.with_noun("place", "places")}")
+  tab.click("Make the promise")
+}
+
 // It's called on the Income tab.
 pub fn add_sponsor(
   tab: BrowserTab,

@@ -3,7 +3,7 @@
 import json
 import random
 import test_tabs { BrowserTab, css, role }
-import ./driving { costs, open_with, totals, type_in_cell }
+import ./driving { costs, open_with, promise, totals, type_in_cell }
 import ./rules/course { Course }
 import ./rules/examples { hill, lake, scholar, small_plan, sponsor }
 import ./rules/new_year { a_year_on }
@@ -120,7 +120,7 @@ fn follow(in_bank: Int, cushion: Int, rise: Percent, steps: [Step], sponsors: [P
       :promise => {
         count = most_affordable(plan, newcomer)
         if count == 0 { continue }
-        tab.click("Promise {count.with_noun("place", "places")}")
+        promise(tab, count)
         for name in placeholder_names(plan, count) {
           plan.scholars.push(Scholar { id: plan.next_scholar_id(), name, path: newcomer })
         }

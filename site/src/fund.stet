@@ -6,11 +6,12 @@ import widgets/toasts
 import ./rules/course { TooLong, max_classes }
 import ./rules/documents { has_usable_ids, read_plan }
 import ./rules/enrolling { replace_scholar }
-import ./rules/intake { Newcomer, Places, admit }
+import ./rules/intake { Places }
+import ./rules/naming { Line, Offer, promise }
 import ./rules/path { max_pauses }
 import ./rules/plan { CalendarYear, Plan, Pledge, Scholar }
 import ./rules/prices { Prices }
-import ./rules/proposal { Entrants, placeholder_names, propose }
+import ./rules/proposal { Entrants, propose }
 import ./rules/reading { Refusal }
 import ./rules/projection { first_short, project, tightest }
 import ./rules/sample { sample_plan }
@@ -76,15 +77,10 @@ pub fn unplace_intake() { plan_for(Entrants { ..@entrants, school: none }) }
 pub fn want(count: Places) { @wanted = count }
 
 // Nobody is proposed afterward, so that a second press can't make more promises.
-pub fn accept_proposal() -> Text? {
-  (count, path) = (copy @proposal.count, copy @newcomer)
-  if count == 0 { return none }
-  @wanted = 0
-  change(it => {
-    admit(edit it, placeholder_names(it, count).map(name => Newcomer { name, path })) catch _ {
-      fail Refusal { reason: "The plan has changed, and there's no longer room for them." }
-    }
-  })
+pub fn promise_places(promised: Entrants, lines: [Line], shown: [Offer]) -> Text? {
+  problem = change(it => promise(edit it, promised, lines, shown))
+  if problem is none { @wanted = 0 }
+  problem
 }
 
 // Makes a change as one step of Undo. If it's refused, nothing changes, and this returns why.

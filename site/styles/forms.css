@@ -25,3 +25,10 @@
 
 .pledges td [role="combobox"] { width: 100% }
 .purpose span { overflow: hidden; text-overflow: ellipsis }
+
+/* The list that names an intake. Only its lines scroll, so a refusal and the buttons stay in sight. */
+dialog.naming { width: 43rem }
+.naming form { display: flex; flex-direction: column; width: 100%; max-height: calc(100dvh - 7rem) }
+.naming form > p { margin: 0; overflow-wrap: anywhere }
+.naming #places { min-height: 7rem }
+.naming td :is(input, select) { width: 100%; min-width: 0 }

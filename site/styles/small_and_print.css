@@ -24,6 +24,14 @@
   .sheet { --name-width: 6.8rem }
   .sheet .name .words { max-width: 6rem; white-space: normal; line-height: 1.15 }
   .sheet tfoot th { white-space: normal; line-height: 1.1 }
+
+  /* In the list of places, her name has a line to itself, above her school and cost. */
+  dialog.naming { padding: 1rem }
+  .naming tbody tr:has(input) { display: grid; grid-template-columns: auto minmax(0, 1fr) auto; align-items: center; gap: 0.35rem 0.6rem; padding-block: 0.5rem }
+  .naming tbody tr > * { order: 0; min-width: 0; margin: 0 }
+  .naming tbody tr > :has(input) { grid-column: 2 / -1 }
+  .naming tbody tr > :has(select) { grid-column: 2 }
+  .naming tbody tr::before, .naming tbody tr::after, .naming tbody tr > :has(input, select)::before { display: none }
 }
 
 @page { size: landscape; margin: 12mm }

@@ -1,7 +1,5 @@
-// Says how many new scholars the fund can take, and makes the promise to them.
+// Says how many new scholars the fund can take, and who they would be.
 import icons { Icon }
-import widgets/toasts
-import ../cursor
 import ../fund
 import ../rules/estimates { estimates_used }
 import ../rules/grades { Grade }
@@ -10,7 +8,7 @@ import ../rules/path { Start, latest_start }
 import ../rules/proposal { Entrants }
 import ../rules/reading { no_school }
 
-pub view IntakeCard() {
+pub view IntakeCard(on.promise) {
   live largest = fund.proposal.largest
 
   <section class="intake" aria-labelledby="intake-title">
@@ -24,7 +22,7 @@ pub view IntakeCard() {
     <p class="reason">{explain_limit()}</p>
     <EntrantFields/>
     <Assumptions/>
-    if @largest > 0 { <Promise/> }
+    if @largest > 0 { <Promise on.press={on.promise()}/> }
   </section>
 }
 
@@ -126,19 +124,9 @@ view Assumptions() {
   </div>
 }
 
-view Promise() {
+view Promise(on.press) {
   live count = fund.proposal.count
   live each = fund.proposal.cost_of_each()
-
-  fn accept() {
-    promised = copy @count
-    if fund.accept_proposal() is some(reason) { return toasts.show(reason, kind: :warning) }
-    toasts.show(
-      "Added {promised.with_noun("new scholar", "new scholars")} to the grid.",
-      kind: :success,
-    )
-    cursor.select_newest()
-  }
 
   <div class="promise">
     <label>
@@ -152,7 +140,7 @@ view Promise() {
         on.input={fund.want(value)}
       />
     </label>
-    <button class="primary" disabled={@count == 0} on.click={accept()}>
+    <button class="primary" disabled={@count == 0} on.click={on.press()}>
       <Icon name={icons.heart_handshake}/>
       if @count == 0 { "Make the promise" } else { "Promise {@count.with_noun("place", "places")}" }
     </button>

@@ -1,6 +1,6 @@
 import json
 import test_tabs { BrowserTab, css, open_tab, wait }
-import ../driving { fill, names, open_with, totals, type_in_cell }
+import ../driving { fill, names, open_with, promise, totals, type_in_cell }
 import ../rules/examples { small_plan }
 import ../rules/plan { Plan }
 import ../rules/sample { sample_plan }
@@ -111,6 +111,7 @@ test "a promise adds its scholars once, and can be undone" {
   plan_for_day_girls(tab)
   tab.type("Scholars to propose", "1")
   tab.double_click("Promise 1 place")
+  tab.double_click("Make the promise")
   expect names(tab) == ["Asha", "Neema", "New scholar 1"]
   expect totals(tab, "total") == ["2,140", "3,860", "3,860", "1,900", "0"]
   expect says(tab, "intake")[0] == "2" and tab.texts(css(".current .name")) == ["New scholar 1"]
@@ -157,8 +158,8 @@ test "two tabs can't both promise the same room" {
   second = open_tab("/")
   first.type("Scholars to propose", "2")
   expect second.is_visible("Promise 3 places")
-  first.click("Promise 2 places")
-  second.click("Promise 1 place")
+  promise(first, 2)
+  promise(second, 1)
   for tab in [first, second] {
     expect names(tab) == ["Asha", "Neema", "New scholar 1", "New scholar 2", "New scholar 3"]
     expect totals(tab, "left") == ["3,260", "1,760", "300", "720", "720"]
@@ -171,7 +172,7 @@ test "a promise is refused if a tab that it hasn't heard from has used the money
   plan_for_day_girls(tab)
   poorer = json.encode(Plan { ..small_plan(), in_bank: 2699 })
   tab.store(:unsent, "promise-planner", poorer, is_heard: false)
-  tab.click("Promise 3 places")
+  promise(tab, 3)
   expect tab.is_visible("The plan has changed, and there's no longer room for them.")
   expect names(tab) == ["Asha", "Neema"] and tab.stored(:unsent, "promise-planner") == poorer
 }

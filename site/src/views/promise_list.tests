@@ -1,0 +1,154 @@
+import test_tabs { BrowserTab, css, role }
+import ../driving { costs, names, open_with, totals }
+import ../rules/sample { sample_plan }
+
+with test_tabs
+
+fn open_sample() -> BrowserTab { open_with(sample_plan(2027)) }
+
+// Lines count from 1.
+fn fill_line(tab: BrowserTab, line: Int, name: Str, school: Str) {
+  tab.type("Name on line {line}", name)
+  tab.type("School on line {line}", school)
+}
+
+// Each line's name, school and cost.
+fn lines(tab: BrowserTab) -> List<Text> {
+  (schools, amounts) = (tab.texts(css(".naming option:checked")), tab.texts(css(".in-all-years")))
+  List.filled_by(
+    amounts.size,
+    at => "{tab.value("Name on line {at + 1}")}|{schools[at]}|{amounts[at]}",
+  )
+}
+
+fn is_open(tab: BrowserTab) -> Bool { tab.is_visible("Name the girls") }
+
+fn problems(tab: BrowserTab) -> List<Text> { tab.texts(css(".naming [role=alert]")) }
+
+fn left_in_2031(tab: BrowserTab) -> Text { totals(tab, "left")[4] }
+
+fn intake(tab: BrowserTab) -> Text { tab.texts(css(".intake strong"))[0] }
+
+fn saved(tab: BrowserTab) -> Text? { tab.stored(:unsent, "promise-planner") }
+
+fn name_rose_and_tatu(tab: BrowserTab) {
+  tab.click("Promise 2 places")
+  fill_line(tab, 1, "Rose Mrema", "Tumaini Girls")
+  fill_line(tab, 2, "Tatu Ally", "Upendo Day")
+}
+
+test "case 1: Enter makes the promise as the list opens" {
+  tab = open_sample()
+  tab.click("Promise 2 places")
+  expect lines(tab)
+    == ["New scholar 1|To be placed|11,591,168", "New scholar 2|To be placed|11,591,168"]
+  tab.press("enter")
+  expect not is_open(tab) and names(tab)[11..] == ["New scholar 1", "New scholar 2"]
+  expect left_in_2031(tab) == "3,072,642" and intake(tab) == "0"
+  tab.press("ctrl+z")
+  expect names(tab).size == 11
+}
+
+test "case 2: each girl has her line's name, school and cost, and one Undo takes them back" {
+  tab = open_sample()
+  (before, rows) = (saved(tab), tab.texts(css(".scholar")))
+  name_rose_and_tatu(tab)
+  expect lines(tab) == ["Rose Mrema|Tumaini Girls|10,846,573", "Tatu Ally|Upendo Day|7,042,356"]
+  expect saved(tab) == before
+  tab.click("Make the promise")
+  expect names(tab)[11..] == ["Rose Mrema", "Tatu Ally"]
+    and tab.texts(css(".scholar"))[..11] == rows
+  expect costs(tab, 12)
+    == ["1,612,000", "1,708,928", "1,743,540", "1,871,776", "1,885,814", "2,024,515"]
+  expect costs(tab, 13) == ["540,800", "594,880", "584,930", "666,822", "2,250,811", "2,404,113"]
+  expect tab.texts(css("[data-line='13'] .estimated .cost")) == ["2,250,811", "2,404,113"]
+  expect totals(tab, "total")[1] == "13,956,800" and left_in_2031(tab) == "7,621,454"
+  expect tab.value("At") == ""
+  tab.click("Undo")
+  expect names(tab).size == 11 and left_in_2031(tab) == "16,945,130"
+  expect saved(tab) == before and tab.is_disabled("Undo")
+}
+
+test "case 3: Cancel or Escape changes nothing, and the next list starts afresh" {
+  tab = open_sample()
+  before = saved(tab)
+  name_rose_and_tatu(tab)
+  expect is_open(tab)
+  if each(true, false) { tab.click("Cancel") } else { tab.press("escape") }
+  expect not is_open(tab) and names(tab).size == 11
+  expect saved(tab) == before and tab.is_disabled("Undo")
+  tab.click("Promise 2 places")
+  expect lines(tab)[0] == "New scholar 1|To be placed|11,591,168"
+}
+
+test "case 4: a name that's taken is refused, and the list keeps what was typed" {
+  tab = open_sample()
+  tab.click("Promise 2 places")
+  tab.type("Name on line 1", "grace massawe")
+  tab.click("Make the promise")
+  expect problems(tab)
+    == ["grace massawe is already in the grid. If this is another girl, add a middle name."]
+  tab.type("Name on line 1", "Rose Mrema")
+  expect problems(tab) == []
+  tab.type("Name on line 2", "ROSE MREMA")
+  tab.click("Make the promise")
+  expect problems(tab)
+    == ["ROSE MREMA is on lines 1 and 2. If they're two girls, add a middle name."]
+  expect tab.value("Name on line 1") == "Rose Mrema" and tab.value("Name on line 2") == "ROSE MREMA"
+  expect tab.is_focused("Name on line 2") and names(tab).size == 11
+  tab.type("Name on line 1", " Rose Mrema ")
+  tab.type("Name on line 2", "")
+  expect tab.attribute("Name on line 2", "placeholder") == "New scholar 2"
+  tab.click("Make the promise")
+  expect names(tab)[11..] == ["Rose Mrema", "New scholar 2"]
+}
+
+test "case 5: the lines start at the card's school, and one can be changed" {
+  tab = open_sample()
+  tab.type("At", "Upendo Day")
+  expect intake(tab) == "5"
+  tab.type("Scholars to propose", "3")
+  tab.click("Promise 3 places")
+  expect lines(tab) == List.filled_by(3, at => "New scholar {at + 1}|Upendo Day|7,042,356")
+  tab.type("School on line 2", "Tumaini Girls")
+  tab.click("Make the promise")
+  expect totals(tab, "total")[1] == "14,497,600" and left_in_2031(tab) == "5,234,022"
+  expect tab.texts(css(".across option:checked")) == ["Upendo Day"]
+}
+
+test "case 6: a line offers just the schools that teach their first grade" {
+  tab = open_sample()
+  tab.type("From", "Form 5")
+  expect intake(tab) == "3"
+  tab.type("Scholars to propose", "2")
+  tab.click("Promise 2 places")
+  expect tab.has_text(css(".naming"), "2 places, from Form 5 in 2028 through Form 6.")
+  offered: List<Text> = ["Tumaini Girls", "Nuru High", "To be placed"]
+  expect tab.texts(css(".naming option")) == offered + offered
+  tab.type("School on line 1", "Tumaini Girls")
+  tab.type("School on line 2", "Nuru High")
+  expect lines(tab)
+    == ["New scholar 1|Tumaini Girls|3,342,560", "New scholar 2|Nuru High|3,979,040"]
+  tab.click("Make the promise")
+  expect left_in_2031(tab) == "9,623,530" and intake(tab) == "1"
+}
+
+test "case 7: the list fits a phone" {
+  tab = open_sample()
+  tab.resize(360, 740)
+  tab.type("At", "Upendo Day")
+  tab.click("Promise 5 places")
+  for part in ["html", ".naming", "#places"] { expect not tab.overflows_horizontally(css(part)) }
+
+  parts = tab.bounding_boxes(css(".naming :is(input, select, .in-all-years, footer button)"))
+  expect parts.size == 17
+  for at, part in parts {
+    expect 0.0 <= part.x and part.x + part.width <= 360.0
+    expect not parts[..at].any(other => at < 15 and other.overlaps(part))
+  }
+
+  expect tab.bounding_boxes(css(".naming :is(input, select)")).all(field => field.width >= 150.0)
+  for line in 1..=5 { tab.click("Name on line {line}") }
+  tab.click("Make the promise")
+  expect left_in_2031(tab) == "5,007,970"
+}
