@@ -1,5 +1,7 @@
-import test_tabs { BrowserTab, css, role }
-import ../driving { costs, names, open_with, totals }
+import json
+import test_tabs { BrowserTab, css, open_tab, wait }
+import ../driving { costs, fill, names, open_with, promise, totals, type_keys }
+import ../rules/plan { Plan }
 import ../rules/sample { sample_plan }
 
 with test_tabs
@@ -151,4 +153,119 @@ test "case 7: the list fits a phone" {
   for line in 1..=5 { tab.click("Name on line {line}") }
   tab.click("Make the promise")
   expect left_in_2031(tab) == "5,007,970"
+}
+
+// In 2031 the five at Upendo Day leave 2,007,970 above the cushion. By then a girl at Tumaini Girls
+// has cost 4,548,812 more than one of them.
+test "a dearer school is refused if it would leave a promise unfunded" {
+  tab = open_sample()
+  before = saved(tab)
+  tab.type("At", "Upendo Day")
+  tab.click("Promise 5 places")
+  fill_line(tab, 3, "Rose Mrema", "Tumaini Girls")
+  tab.click("Make the promise")
+  expect problems(tab) == [
+    "These schools would leave the fund TSh 2,540,842 short of its cushion in 2031. Cancel and propose fewer, or change a school.",
+  ]
+  expect saved(tab) == before and lines(tab)[2] == "Rose Mrema|Tumaini Girls|10,846,573"
+  tab.type("School on line 3", "Upendo Day")
+  expect problems(tab) == []
+  tab.click("Make the promise")
+  expect names(tab)[13] == "Rose Mrema" and left_in_2031(tab) == "5,007,970"
+}
+
+test "the list is filled in by keys alone, and Enter on a school makes the promise" {
+  tab = open_sample()
+  tab.press_in("Promise 2 places", "enter")
+  type_keys(tab, "Rose")
+  for key in ["tab", "tab", "T", "a", "t", "u", "tab", "up", "enter"] { tab.press(key) }
+  expect names(tab)[11..] == ["Rose", "Tatu"]
+  expect tab.texts(css(".scholar td:nth-child(3)"))[11..] == ["To be placed", "Tumaini Girls"]
+}
+
+test "holding Enter on Promise only opens the list" {
+  tab = open_sample()
+  tab.focus("Promise 2 places")
+  tab.key_down("enter")
+  tab.key_repeat("enter")
+  tab.key_up("enter")
+  expect is_open(tab) and names(tab).size == 11
+}
+
+test "a click outside keeps the list, and Ctrl+Z in it leaves the plan alone" {
+  tab = open_sample()
+  tab.type("Scholars to propose", "1")
+  promise(tab, 1)
+  tab.type("Scholars to propose", "1")
+  tab.click("Promise 1 place")
+  tab.press_in("School on line 1", "ctrl+z")
+  tab.point_at(css(".naming"), -10.0, -10.0)
+  tab.pointer_down()
+  tab.pointer_up()
+  expect lines(tab) == ["New scholar 2|To be placed|11,591,168"] and names(tab).size == 12
+}
+
+test "two open lists can't both use the same room or name" {
+  first = open_sample()
+  second = open_tab("/")
+  for tab in [first, second] { tab.click("Promise 2 places") }
+  first.click("Make the promise")
+  second.click("Make the promise")
+  expect problems(second)[0].starts_with("New scholar 1 is already in the grid.")
+  for line in 1..=2 { second.type("Name on line {line}", "") }
+  second.click("Make the promise")
+  expect problems(second) == ["The plan has changed, and there's no longer room for them."]
+  expect names(second).size == 13
+}
+
+test "an open list follows another tab's prices, but not its card" {
+  tab = open_sample()
+  name_rose_and_tatu(tab)
+  other = open_tab("/")
+  other.type("From", "Form 5")
+  other.click("Schools & costs")
+  fill(other, "Boarding at Tumaini Girls", "0")
+  expect lines(tab) == ["Rose Mrema|Tumaini Girls|6,707,592", "Tatu Ally|Upendo Day|7,042,356"]
+  tab.click("Make the promise")
+  expect costs(tab, 12)[0] == "988,000"
+}
+
+test "a list that hadn't heard of a school's removal is refused once, and brought up to date" {
+  tab = open_sample()
+  name_rose_and_tatu(tab)
+  var changed = sample_plan(2027)
+  changed.prices.schools.retain(school => school.name != "Tumaini Girls")
+  tab.store(:unsent, "promise-planner", json.encode(changed), is_heard: false)
+  tab.click("Make the promise")
+  expect problems(tab) == ["The plan has changed in another tab. Check the list, and try again."]
+  expect lines(tab)[0] == "Rose Mrema|To be placed|11,591,168"
+  expect saved(tab) == json.encode(changed)
+  tab.click("Make the promise")
+  expect names(tab)[11..] == ["Rose Mrema", "Tatu Ally"]
+}
+
+test "in a list of 500, a refusal goes to the line that it's about" {
+  set_time_limit(120s)
+  tab = open_with(Plan { ..sample_plan(2027), in_bank: 900_000_000_000 })
+  (width, height) = each((1280, 720), (360, 740))
+  tab.resize(width, height)
+  tab.click("Promise 500 places")
+  tab.type("Name on line 1", "new scholar 480")
+  tab.press("enter")
+  wait(1s)
+  expect problems(tab)[0].starts_with("New scholar 480 is on lines 1 and 480.")
+  expect tab.is_focused("Name on line 480")
+  expect tab.bounding_box("Name on line 480").overlaps(tab.bounding_box(css("#places")))
+  type_keys(tab, "Eva")
+  tab.press("enter")
+  added = json.decode<Plan>(saved(tab) else "").scholars[11..].map(scholar => scholar.name)
+  expect added.size == 500 and added[0] == "new scholar 480" and added[479] == "Eva"
+}
+
+test "random use never breaks the list" {
+  set_time_limit(120s)
+  tab = open_sample()
+  tab.type("At", "Upendo Day")
+  tab.click("Promise 5 places")
+  tab.run_random_steps(40)
 }
