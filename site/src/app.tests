@@ -97,6 +97,39 @@ test "the sponsors' rows don't cover the cursor" {
   }
 }
 
+test "at 1280×720 a sponsor leaves the key on one line, and the Promise button in sight" {
+  var plan = sample_with([sponsor("Amani", imani, 2_000_000)])
+  support_ends = each(false, true)
+  if support_ends { plan.scholars[1].path.course.end_in(:form5) }
+  tab = open_with(plan)
+  tab.resize(1280, 720)
+  key = tab.bounding_boxes(css("ul.legend li"))
+  expect key.size == if support_ends { 9 } else { 8 }
+  expect key.all(item => item.y == key[0].y and item.height < 25.0)
+  expect not tab.overflows_horizontally(css("ul.legend"))
+  expect support_ends or not tab.overflows_horizontally(css("ul.legend li:last-child"))
+  button = tab.bounding_box(css(".promise button"))
+  expect button.y + button.height <= 720.0
+}
+
+test "at 1280×720 each heading of the pledges is clear of the next, and the years' are over them" {
+  tab = open_with(sample_with([sponsor("Amani", imani, 2_000_000)]))
+  tab.resize(1280, 720)
+  tab.click("Income")
+  headings = ["Donor", "TSh a year", "First year", "Last year", "Counted"].map(
+    label => tab.bounding_box(css(".pledges th span", text: label))
+  )
+  for at in 1..headings.size {
+    expect headings[at].x - (headings[at - 1].x + headings[at - 1].width) >= 16.0
+  }
+
+  for (at, label) in [(2, "First year"), (3, "Last year")] {
+    expect 8.0 <= headings[at].x - tab.bounding_box("{label} from Amani").x <= 14.0
+  }
+
+  expect not tab.overflows_horizontally(css(".pledges"))
+}
+
 test "every tab fits a phone" {
   tab = open_tab("/")
   tab.resize(360, 740)

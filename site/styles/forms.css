@@ -21,6 +21,12 @@
 @media (width > 40rem) {
   .pledges :is(th, td) { padding-inline: 0.2rem }
   .pledges td :is(input, button) { font-size: 0.9rem }
+
+  /* Each heading sits over its fields' text. The table takes years for amounts, and would align them right. */
+  .pledges th:nth-child(-n + 5) { padding-inline: 0.9rem 0 }
+  .pledges th:nth-child(3) { padding-inline: 0 0.9rem }
+  .pledges th:is(:nth-child(4), :nth-child(5)) { text-align: start }
+  .pledges th:is(:nth-child(4), :nth-child(5)) button { flex-direction: row }
 }
 
 .pledges td [role="combobox"] { width: 100% }

@@ -128,6 +128,14 @@
 .legend { display: flex; flex-wrap: wrap; gap: 0.2rem 1rem; margin: 0; padding: 0; color: var(--muted-foreground); font-size: 0.78rem }
 .legend li { display: flex; align-items: center; gap: 0.35rem; margin: 0 }
 .legend svg { width: 0.95rem; height: 0.95rem }
+
+/* Beside the outlook the key keeps to one line, which leaves the grid its height. */
+@media screen and (min-width: 78rem) {
+  ul.legend { flex-wrap: nowrap; column-gap: 0.65rem; white-space: nowrap }
+  .legend li:not(:last-child) { flex: none }
+  .legend li:last-child { display: block; overflow: hidden; text-overflow: ellipsis }
+}
+
 .swatch { width: 1.1rem; height: 0.75rem; border-radius: 3px }
 
 .inspector {

@@ -18,12 +18,12 @@ const until_she_finishes = "Until she finishes"
 
 const columns: List<data_table.Column> = [
   data_table.column("donor", "Donor", width: 188),
-  data_table.column("purpose", "For", sortable: false, width: 166, searchable: false),
+  data_table.column("purpose", "For", sortable: false, width: 162, searchable: false),
   data_table.column("amount", "TSh a year", width: 112),
-  data_table.column("first", "First year", width: 84),
+  data_table.column("first", "First year", width: 100),
   data_table.column("last", "Last year", width: 160),
   data_table.column("is_counted", "Counted", width: 84),
-  data_table.actions_column("Remove"),
+  data_table.actions_column("Remove", width: 48),
 ]
 
 pub view Income() {
