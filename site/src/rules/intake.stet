@@ -56,6 +56,12 @@ pub spec fn left_beside(plan: Plan, newcomers: [Newcomer], years: Size) -> Int {
   plan.left_after(years) - newcomers.sum(girl => cost_through(plan.prices, girl.path, years))
 }
 
+pub spec fn have_room(plan: Plan, newcomers: [Newcomer]) -> Bool {
+  newcomers.size <= max_intake and every years: Size {
+    years == 0 or left_beside(plan, newcomers, years) >= plan.cushion
+  }
+}
+
 // Each year's money goes down by just what the added scholars have cost so far.
 proof fn newcomers_add_up(before: Plan, after: Plan, added: [Scholar], years: Size) {
   require identical(after, Plan { ..before, scholars: after.scholars })
@@ -160,15 +166,7 @@ pub fn widest_gap(years: [Margin], count: Size) -> Gap {
 pub fn admit(edit plan: Plan, newcomers: [Newcomer]) {
   require not newcomers.is_empty()
   claim terminates
-  claim succeeds
-    == (newcomers.size <= max_intake and every years: Size {
-      years == 0 or left_beside(old plan, newcomers, years) >= plan.cushion
-    })
-
-  // Girls who are all alike fit just when the card said that they would.
-  claim if every girl in newcomers { identical(girl.path, newcomers[0].path) } {
-    fails == (newcomers.size > largest_intake(old plan, newcomers[0].path))
-  }
+  claim succeeds == have_room(old plan, newcomers)
 
   // They lack just that amount in that year, and no more in any year to come.
   claim if fails :short(gap) {
@@ -223,6 +221,16 @@ pub fn admit(edit plan: Plan, newcomers: [Newcomer]) {
   gap = worst_gap(larger)
   if gap.amount > 0 { fail NoRoom.short(gap) }
   plan = larger
+}
+
+// Girls who are all alike have room exactly when the largest intake says so.
+pub proof fn alike_fit_as_proposed(plan: Plan, newcomers: [Newcomer], path: Path) {
+  require not newcomers.is_empty()
+  require every girl in newcomers { identical(girl.path, path) }
+  claim have_room(plan, newcomers) == (newcomers.size <= largest_intake(plan, path))
+  claim have_room(plan, newcomers)
+    == (newcomers.size <= max_intake
+      and every years: Size { carries(plan, path, newcomers.size, years) })
 }
 
 // How far below its cushion the fund is in the worst of all the years to come.

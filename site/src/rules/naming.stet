@@ -2,7 +2,7 @@
 import unicode
 import ./course { SchoolId }
 import ./enrolling { already_in_grid, counts_nobody_twice, name_keys }
-import ./intake { Gap, Newcomer, admit, cost_through, largest_intake, left_beside, max_intake }
+import ./intake { Gap, Newcomer, admit, cost_through, have_room, largest_intake, max_intake }
 import ./path { Path }
 import ./plan { Plan }
 import ./prices { Prices }
@@ -126,11 +126,8 @@ pub fn promise(edit plan: Plan, entrants: Entrants, lines: [Line], shown: [Offer
   require not lines.is_empty()
   claim succeeds
     == (shown == offers(old plan, entrants, lines)
-      and shown.size <= max_intake
-      and (every line in 0..shown.size { not is_taken(old plan, shown, line) })
-      and every years: Size {
-        years == 0 or left_beside(old plan, newcomers(shown), years) >= plan.cushion
-      })
+      and have_room(old plan, newcomers(shown))
+      and every line in 0..shown.size { not is_taken(old plan, shown, line) })
 
   // Each girl has what her line showed, in the list's order.
   spec first = (old plan).scholars.size
