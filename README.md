@@ -38,7 +38,8 @@ It opens on a made-up sample. Try that, and then press **Start your own plan**.
 - Names are trimmed, and a blank one means her placeholder. One that's in the grid or on another line,
   whatever its capitals, is refused.
 - The card's intake is for the card's school, so dearer schools may not fit. A list that would leave
-  any year below the cushion is refused, and it says by how much and when.
+  any year below the cushion is refused, and it says by how much and when. If the plan has changed so
+  that the card's own proposal no longer fits either, it says that instead.
 - If another tab has changed what a line should show, and this one hadn't heard, the promise is refused
   once, and the list is brought up to date.
 - A refusal keeps the list open as it was typed. **Make the promise** or Enter adds them in the list's
@@ -84,7 +85,7 @@ only tested of the rest, and it's only tested that nothing overflows or panics.
 
 ### A proposed intake never leaves an existing promise unfunded
 
-Proved, in intake.stet, proposal.stet and estimates.stet:
+Proved, in intake.stet, proposal.stet, estimates.stet and naming.stet:
 
 - With the proposed scholars, the fund ends every year to come with at least its cushion. If it's
   short already, nobody is proposed. One more than the largest intake would leave some year short,
@@ -96,9 +97,17 @@ Proved, in intake.stet, proposal.stet and estimates.stet:
 - An estimate is found for each stage in which they have no school, and is what those years are
   charged before rises and exams. A dearer school is named exactly when one teaches that stage, and
   it's the first of the dearest.
-- Making the promise adds each new scholar on the whole course that was asked for, with an id of her
-  own, and changes nothing else. The fund pays all their costs. It's refused exactly when there isn't
-  room, or for more than 500.
+- Each line of the list has the trimmed name or her placeholder, the card's year and grades at the
+  line's school, and the cost of all her years there.
+- Making the promise adds each girl in the list's order, with the name, school, course and cost that
+  were worked out for her line and an id of her own, and changes nothing else. The fund pays all their
+  costs, and still ends every year to come with its cushion, whichever schools were picked.
+- It's refused exactly when a name is in the grid or on another line, when a line is out of date, when
+  there isn't room, or for more than 500. Nothing changes then. Girls who are all at the card's school
+  have room exactly when the largest intake says so.
+
+That the list draws those lines, what a refusal says, and that Cancel changes nothing and one Undo
+takes it all back are only tested.
 
 ### A pause shifts the remaining grades without skipping or repeating any
 
@@ -175,7 +184,7 @@ Proved, in new_year.stet, enrolling.stet, schools.stet and reshaping.stet:
 - In the Grade column, the remembered grade repeats that class, and a change to any other forgets it.
 - Adding scholars, by name or from a list, changes no other promise. Each gets an id of her own, and
   a grade a year from now through Form 6. That a list's lines all get there is only tested.
-- No girl who's added or renamed gets another's name, whatever its capitals, and no placeholder for
+- No girl who's added, promised or renamed gets another's name, whatever its capitals, and no placeholder for
   an intake has a present scholar's. Keeping her own name is never refused, so two who share one in an
   older plan can still be edited.
 - Removing a school leaves its classes to be placed, remembered ones too, and changes nothing else.
@@ -249,3 +258,4 @@ uploads and icons. It leaves out data_table's `grid`, which only edits a record'
 the years here come and go and need rows of totals. So the scholars' grid has its own markup, over
 data_table's search, sorting, headers, cursor rules and clipboard text. **For** is a menus Select like
 the years beside it, and not a combobox, since typing a name's first letters already finds her there.
+A line's school in the list of places is the browser's own select, like the card's **At**.

@@ -36,7 +36,8 @@ fn select_text(event: browser.Event?) {
 pub view PromiseList(on.close) {
   // Another tab may change the card while this is open, but these are the girls that were meant.
   var entrants = fund.entrants
-  var lines = first_lines()
+  var as_opened = first_lines()
+  var lines = @as_opened
   var problem: Text? = none
 
   live shown = offers(fund.plan, @entrants, @lines)
@@ -83,7 +84,11 @@ pub view PromiseList(on.close) {
               autocomplete="off"
               placeholder={offer.name}
               value={edit @lines[at].name}
-              on.focus={select_text(browser.event_of(event.handle))}
+              on.focus={
+                if @lines[at].name == @as_opened[at].name {
+                  select_text(browser.event_of(event.handle))
+                }
+              }
             />
             "school" => <select
               aria-label="School on line {at + 1}"

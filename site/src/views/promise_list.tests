@@ -183,6 +183,16 @@ test "the list is filled in by keys alone, and Enter on a school makes the promi
   expect tab.texts(css(".scholar td:nth-child(3)"))[11..] == ["To be placed", "Tumaini Girls"]
 }
 
+test "coming back to a half-typed name doesn't replace it" {
+  tab = open_sample()
+  tab.click("Promise 2 places")
+  type_keys(tab, "Ros")
+  tab.focus("Cancel")
+  tab.focus("Name on line 1")
+  type_keys(tab, "e")
+  expect tab.value("Name on line 1") == "Rose"
+}
+
 test "holding Enter on Promise only opens the list" {
   tab = open_sample()
   tab.focus("Promise 2 places")
