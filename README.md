@@ -79,32 +79,33 @@ Three things must always hold:
 
 The rules are in site/src/rules, which has no vars or views. Three files there say a second time what
 should happen, for the claims to hold the code to: charges.stet for prices, effects.stet for entries,
-and earmarks.stet for sponsors. Don't merge them with the code. It's proved that nothing hangs in an
-entry, a change to **Promised through**, a proposal, admitting its scholars or moving on a year. That's
-only tested of the rest, and it's only tested that nothing overflows or panics.
+and earmarks.stet for sponsors. Don't merge them with the code.
+
+It's proved that the rules never hang on a cell's entry, a change to **Promised through**, working out
+a proposal or moving on a year. For the rest, including **Make the promise**, that's only tested. It's
+also only tested that nothing overflows or panics.
 
 ### A proposed intake never leaves an existing promise unfunded
 
 Proved, in intake.stet, proposal.stet, estimates.stet and naming.stet:
 
-- With the proposed scholars, the fund ends every year to come with at least its cushion. If it's
-  short already, nobody is proposed. One more than the largest intake would leave some year short,
-  unless that's the limit of 500.
+- With the proposed scholars, no year to come is short, which means ending below the cushion. If a
+  year is short already, nobody is proposed.
+- One more than the largest intake would leave some year short, unless the intake is at its limit of
+  500. The amount and year given for that are the worst year's.
 - The "With N new" row is what the fund would have left, and each one's cost covers all her years.
-  The sum that one more would lack is the most that she'd lack in any year, and is for the year named.
-- Their course runs through the first of Std 7, Form 4 and Form 6 that isn't before the chosen grade,
-  or through Form 6 if they start past that.
-- An estimate is found for each stage in which they have no school, and is what those years are
-  charged before rises and exams. A dearer school is named exactly when one teaches that stage, and
-  it's the first of the dearest.
+- They're promised through the end of the chosen grade's stage: Std 7, Form 4 or Form 6. If they start
+  later than that, they're promised through Form 6.
+- Each stage in which they have no school gets an estimate, which is what those years cost before
+  rises and exams. The dearest school that teaches that stage is named exactly when it charges more.
 - Each line of the list has the trimmed name or her placeholder, the card's year and grades at the
   line's school, and the cost of all her years there.
 - Making the promise adds each girl in the list's order, with the name, school, course and cost that
   were worked out for her line and an id of her own, and changes nothing else. The fund pays all their
   costs, and still ends every year to come with its cushion, whichever schools were picked.
-- It's refused exactly when a name is in the grid or on another line, when a line is out of date, when
-  there isn't room, or for more than 500. Nothing changes then. Girls who are all at the card's school
-  have room exactly when the largest intake says so.
+- The promise is refused exactly when a name is in the grid or on another line, a line is out of date,
+  a year would be short, or there are more than 500 lines. Nothing changes then.
+- Girls who are all at the card's school fit exactly when they're no more than the largest intake.
 
 That the list draws those lines, what a refusal says, and that Cancel changes nothing and one Undo
 takes it all back are only tested.
@@ -124,7 +125,7 @@ Proved, in path.stet, course.stet, reshaping.stet and typing.stet, for what's ty
   keeps its grade. Finding a school for a year that has none never takes away one that she has later.
 - **Clearing** a repeat drops that one class. Clearing a transfer moves the classes that it covers
   back to her previous school. Neither changes any other class. It's refused only for a repeat that's
-  her one class left.
+  her one class left. A school typed for the first class in her row can't be cleared, only retyped.
 - A typed **grade** puts her in that grade that year, and keeps all her classes in later grades.
 - In the cell after a pause, a grade is refused unless it's the one that she's due to take, or a
   repeat of her latest. No entry drops a grade that she had to take, except a grade typed in the cell
@@ -134,9 +135,12 @@ Proved, in path.stet, course.stet, reshaping.stet and typing.stet, for what's ty
 - No entry lowers the grade that she's promised through, changes an earlier year in school, or adds
   or drops a pause in another year before she finishes.
 
-It's proved that all or the start of `pause` or `repeat` is read as that word. Which school or grade
-other text names is only tested. So is what any other typed grade does to her repeats of that grade and
-the one before, and when it's refused in a cell that doesn't follow a pause.
+It's proved that all or the start of `pause` or `repeat` is read as that word, even if a school's name
+starts the same way. These are only tested:
+
+- Whether other text means a grade or a school, and which one. A grade is tried first.
+- What a typed grade does to her repeats, unless it's itself a repeat.
+- When a grade is refused, unless it's a repeat or follows a pause.
 
 ### Each year's total equals the scholars' costs to the shilling
 
@@ -179,14 +183,17 @@ Proved, in new_year.stet, enrolling.stet, schools.stet and reshaping.stet:
 - Moving on a year drops only those who have finished, and keeps the rest of everyone else's row.
   Every later year costs, receives and ends with just what it did.
 - Moving on remembers each one's latest grade and school, through pauses, and whether she was paused.
-  A repeat that could be typed just before can be typed just after, and leaves her the same classes
-  to take. That it gives the same row and totals is only tested.
+- For a girl who stays in the grid, a repeat that could be typed for a later year can still be typed
+  after moving on, and leaves her the same classes to take. That it gives the same row and totals is
+  only tested. A girl in her last year leaves the grid, so type her repeat before moving on.
 - In the Grade column, the remembered grade repeats that class, and a change to any other forgets it.
 - Adding scholars, by name or from a list, changes no other promise. Each gets an id of her own, and
-  a grade a year from now through Form 6. That a list's lines all get there is only tested.
-- No girl who's added, promised or renamed gets another's name, whatever its capitals, and no placeholder for
-  an intake has a present scholar's. Keeping her own name is never refused, so two who share one in an
-  older plan can still be edited.
+  one grade each year through Form 6. That every line of a list is added, with the name, grade and
+  school that it gives, is only tested.
+- No girl who's added, promised or renamed gets another's name, whatever its capitals, and no
+  placeholder is a present scholar's name. Any other difference, even an extra space between two words,
+  makes it another name.
+- Keeping her own name is never refused, so two who share one in an older plan can still be edited.
 - Removing a school leaves its classes to be placed, remembered ones too, and changes nothing else.
 - Setting **Promised through** keeps each of her years in school up to that grade.
 
