@@ -71,3 +71,72 @@ Each starts afresh from the 2027 sample.
   free, and 2031 looks 1,668,330 richer.
 - **Should typing replace a new pledge's or school's placeholder,** as it does in the list under
   Promise? Pressing Add school and typing `Mbeya Girls` gives "School 5Mbeya Girls".
+
+## 2027-01-09, a second look, at ab0e59a
+
+I drove the built page in Chromium, where the review above hadn't been: sorted tables, clicking away
+from an unfinished entry, filling in Income by keyboard, pasting onto the grid, short screens and
+emulated touch. Nothing was wrong with double clicks, Ctrl+Z after dialogs, blocked storage, saves and
+backups from two earlier versions, scrolling away from an entry among 211 scholars, or the list after
+150 random choices on the card. I looked at A4 printouts of up to 51 scholars and 14 years, and every
+year fitted. I didn't check the arithmetic again. No other browser was tried, and no real phone.
+
+### Bugs, worst first
+
+Each starts afresh from the 2027 sample, at 1280×720 unless it says otherwise.
+
+1. **Tab drops a typed For or year, and an intake that doesn't fit is called safe.** On Income, press
+   Add pledge, and name it Amani. Type Tab, `Imani`, Tab, `2m`, Tab, Tab, `2033` and Enter.
+   - Right: it's for Imani, who was marked in the list at the Tab. 2031 has 19,627,562 left, and the
+     intake is 2. README.md says that what's being typed is saved on leaving its field, and Tab does
+     take a marked suggestion in the grid.
+   - Seen: For goes back to Whole fund with no warning, and the intake is 3. Promising those leaves the
+     fund's own money 1,181,170 overdrawn in 2031.
+   - Typing `2028` and Tab in the Last year of Friends of the fund is dropped too. The intake stays 2,
+     though the fund would be 1,054,870 overdrawn.
+
+2. **A click that ends an entry is lost if things move, and the next entry renames the wrong girl.**
+   Sort by Scholar. In Asha's name, type `Mariamu Juma`. Without pressing Enter, click Grace's 2028,
+   and type `pause` and Enter.
+   - Right: Asha is Mariamu Juma, and Grace is paused in 2028.
+   - Seen: Grace isn't paused, and Asha is renamed "pause", with no warning. No search is involved,
+     unlike bug 2 above. It also happens unsorted, with `Asha Juma Mwakalinga` and a click near the
+     left of Grace's 2028.
+   - On Income, sort by TSh a year, type `9m` for Friends of the fund, and click Kahawa's Counted
+     switch. It stays on, and the intake is 4. Unsorted, it goes off, and the intake is 0.
+
+3. **Pasting a list of one onto the grid overwrites a girl's name.** Click Imani's name, and paste
+   `Rose Mrema, Form 2, Tumaini Girls`.
+   - Right: Paste a list opens, as it does for the same line with tabs, or for two lines with commas.
+     Adding her gives 12 scholars, and an intake of 0.
+   - Seen: Imani is renamed "Rose Mrema, Form 2, Tumaini Girls", with no warning. There are still 11
+     scholars, nothing is set aside for Rose, and the intake stays 2.
+
+4. **On a short screen, one sponsor hides every scholar.** Add 2,000,000 a year for Imani, from 2027
+   to 2033. Look at Scholars in a window of 1093×513, which is about what a 1366×768 laptop has at 125%.
+   - Right: the scholars' rows can be seen and picked, if only by scrolling.
+   - Seen: the totals cover all the rows and most of the years' headings, however the grid is scrolled.
+     The page itself doesn't scroll. On a phone held sideways, at 740×360, the rows get 4 pixels.
+
+5. **A dash for "no school yet" puts a pasted girl at a real school.** Rename Upendo Day to
+   "Upendo - day". Paste a list with the cells `Rose Mrema`, `Form 1` and `-`.
+   - Right: the line is refused, as it is before the renaming, since a dash isn't the start of a word.
+     To be placed would do too, which costs 1,550,000 in 2027, and leaves an intake of 0.
+   - Seen: she's added at that school, for 520,000, with no warning, and the intake is 1.
+
+6. **Alt with a letter types over a girl's name.** Click Grace's name, press Alt+D, which is the
+   browser's key for its address bar, and click elsewhere. I sent the key to a headless browser.
+   - Right: nothing in the plan changes, as with Ctrl and a letter.
+   - Seen: Grace Massawe is renamed "d".
+
+### For the owner to decide
+
+- **Should a later transfer outlast a slip in an earlier cell?** Halima moves to Tumaini Girls in 2029.
+  Type `Tumaini` in her 2028, and press Delete there. Her 2029 transfer has gone too, and 2031 looks
+  1,921,700 richer. Changing her School to Tumaini and back does the same. The claims allow this.
+- **Should For refuse a name that matches nobody?** Typing Imani's surname, `Shirima`, and Enter gives
+  her sponsor to Subira. `Rose`, who isn't in the grid, gives a pledge to Rehema.
+- **Should Done add a name that's been typed?** In Add scholar, type `Rose Mrema` and press Done. She
+  isn't added, and nothing says so.
+- **Should the printout have whole names?** It prints "Anastazia Emmanuel Mwak…" and "St. Francis
+  Girls' Secondary …", so a school that's listed twice, for day girls and boarders, can read alike.
