@@ -24,6 +24,19 @@ pub fn names(tab: BrowserTab) -> List<Text> { tab.texts(css(".sheet .name")) }
 
 pub fn totals(tab: BrowserTab, line: Str) -> List<Text> { tab.texts(css("tfoot .{line} .amount")) }
 
+// One of the rows under the grid, from this year on.
+pub fn line(tab: BrowserTab, name: Str) -> List<Int> {
+  tab.click("Scholars")
+  totals(tab, name).map(text => text.replace(",", "").to_int() else panic("{text} isn't an amount"))
+}
+
+pub fn left_in(tab: BrowserTab, year: Int) -> Int {
+  left = line(tab, "left")
+  left[tab.texts(css("thead .year")).find("{year}") else panic("{year} isn't shown")]
+}
+
+pub fn intake(tab: BrowserTab) -> Text { tab.texts(css(".intake strong"))[0] }
+
 // Columns count from 1 too, so this year is the fourth.
 pub fn cell(row: Int, column: Int) -> Text { css("[data-line='{row}'] td:nth-child({column})") }
 

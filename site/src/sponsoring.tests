@@ -1,6 +1,8 @@
 // The coordinator's own cases for sponsors, each typed into the 2027 sample.
 import test_tabs { BrowserTab, css, open_tab, role }
-import ./driving { add_sponsor, cell, choose, fill, open_with, pick, totals, type_in_cell }
+import ./driving {
+  add_sponsor, cell, choose, fill, intake, left_in, line, open_with, pick, type_in_cell,
+}
 import ./rules/sample { sample_plan }
 
 with test_tabs
@@ -9,17 +11,6 @@ fn open_income() -> BrowserTab {
   tab = open_with(sample_plan(2027))
   tab.click("Income")
   tab
-}
-
-// One of the rows under the grid, from this year on.
-fn line(tab: BrowserTab, name: Str) -> List<Int> {
-  tab.click("Scholars")
-  totals(tab, name).map(text => text.replace(",", "").to_int() else panic("{text} isn't an amount"))
-}
-
-fn left_in(tab: BrowserTab, year: Int) -> Int {
-  left = line(tab, "left")
-  left[tab.texts(css("thead .year")).find("{year}") else panic("{year} isn't shown")]
 }
 
 // What each sponsor will pay, and then what it will leave unused.
@@ -32,8 +23,6 @@ fn payers(tab: BrowserTab, row: Int, year: Int) -> List<Text> {
   tab.click(cell(row, year - 2027 + 4))
   tab.texts(css(".payers"))
 }
-
-fn intake(tab: BrowserTab) -> Text { tab.texts(css(".intake strong"))[0] }
 
 fn has_no_sponsor_rows(tab: BrowserTab) -> Bool {
   line(tab, "sponsored").is_empty() and line(tab, "held").is_empty()
