@@ -1,7 +1,8 @@
-import test_tabs { css }
-import ../driving { cell, costs, grades, names, open_with, totals }
+import test_tabs { BrowserTab, css }
+import ../driving { cell, costs, fill, grades, intake, left_in, names, open_with, totals }
 import ../rules/examples { scholar, small_plan }
 import ../rules/plan { Plan }
+import ../rules/sample { sample_plan }
 
 with test_tabs
 
@@ -46,6 +47,38 @@ test "a pasted list is added whole or not at all, as one step" {
   expect totals(tab, "total")[0] == "5,460"
   tab.click("Undo")
   expect names(tab) == ["Asha", "Neema"]
+}
+
+fn paste_list(tab: BrowserTab, text: Str) {
+  tab.click("Paste a list")
+  tab.type("One scholar to a line", text)
+}
+
+test "a pasted girl is put at the school whose name has a comma, and not at the cheaper one" {
+  set_time_limit(120s)
+  tab = open_with(sample_plan(2027))
+  tab.resize(1280, 720)
+  paste_list(tab, "Rose Mrema, Form 1, Upendo Day, boarding")
+  expect tab.is_disabled("Add 0 scholars")
+  expect tab.is_visible(
+    "Line 1: There's no school called “Upendo Day, boarding”. Add it under Schools & costs."
+  )
+  tab.click("Cancel")
+  tab.click("Schools & costs")
+  tab.click("Add school")
+  fill(tab, "Name of School 5", "Upendo Day, boarding")
+  tab.type("Grades at Upendo Day, boarding", "Form 1–4")
+  fill(tab, "Fees at Upendo Day, boarding", "520,000")
+  fill(tab, "Boarding at Upendo Day, boarding", "900,000")
+  tab.click("Scholars")
+  paste_list(tab, "Rose Mrema, Form 1, Upendo Day, boarding")
+  tab.click("Add 1 scholar")
+  expect costs(tab, 12)[0] == "1,420,000" and left_in(tab, 2031) == 8_663_466 and intake(tab) == "0"
+  tab.click("Undo")
+  paste_list(tab, "Rose Mrema, Form 1, Upendo Day,,")
+  tab.click("Add 1 scholar")
+  expect tab.texts(cell(12, 3)) == ["Upendo Day"] and costs(tab, 12)[0] == "520,000"
+  expect left_in(tab, 2031) == 12_485_284
 }
 
 test "a cell can be copied and pasted, and pasting several offers to add them" {
