@@ -28,6 +28,20 @@ It opens on a made-up sample. Try that, and then press **Start your own plan**.
 - **A save that can't be read** is kept, and offered above the grid as a download, exactly as it was,
   until it's discarded. If there's no room to keep it beside a new plan, changes aren't saved.
 
+## Pasting a list
+
+- Each line has a name, a grade and perhaps a school, between commas or tabs.
+- In a line with commas, all that follows the grade is the school, apart from empty cells at its end.
+  So `Rose Mrema, Form 1, Upendo Day, boarding` is for "Upendo Day, boarding". A cell in quotation
+  marks is read without them, and may hold commas.
+- In a line with tabs, the third cell is the school, and any later ones are ignored.
+- The school is given by its whole name, or by a part that starts a word in just one school's name. A
+  blank means **To be placed**. Anything else, even a dash, names no school, and the line is refused.
+
+One thing must always hold:
+
+- A pasted girl is at the school that her line names, or the list is refused.
+
 ## Promising places
 
 - **Promise** opens a list with a line for each place. Each starts with her placeholder name and the

@@ -95,12 +95,20 @@ fn add(edit plan: Plan, edit taken: Set<Text>, typed_name: Str, grade: Grade, sc
   plan.scholars.push(Scholar { id, name, path: Path { course: Course(grade, :form6, school) } })
 }
 
+// A school's name may have commas, so all that follows the grade is put together again.
+fn with_whole_school(cells: [Text]) -> List<Text> {
+  last = cells.find_last_where(cell => not unicode.trim(cell).is_empty()) else 0
+  if last <= 2 { cells } else { cells[..2] + [cells[2..=last].join(",")] }
+}
+
 fn cells_of(line: Str) -> List<Text> {
-  rows = csv.rows(line, if line.has('\t') { '\t' } else { ',' }) catch _ {
+  has_tabs = line.has('\t')
+  rows = csv.rows(line, if has_tabs { '\t' } else { ',' }) catch _ {
     fail Refusal { reason: "Its quotation marks don't match." }
   }
 
-  rows.flat_map(row => row.map(cell => Text(unicode.trim(cell))))
+  cells = rows.flat_map(row => if has_tabs { row } else { with_whole_school(row) })
+  cells.map(cell => Text(unicode.trim(cell)))
 }
 
 spec fn are_all_taken(plan: Plan, taken: Set<Text>) -> Bool {

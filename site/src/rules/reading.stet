@@ -58,7 +58,9 @@ pub fn school_named(prices: Prices, typed: Str) -> SchoolId? {
     return school.id
   }
 
-  match prices.schools.filter(school => has_part(unicode.name_key(school.name), key)) {
+  // A dash may stand for "none yet", and isn't a way to name the one school that has a dash.
+  has_word = key.chars.any(char => unicode.is_letter(char) or unicode.is_digit(char))
+  match prices.schools.filter(school => has_word and has_part(unicode.name_key(school.name), key)) {
     [only] => only.id
     [first, second, ..] => fail Refusal {
       reason: "“{typed}” could be {first.name} or {second.name}.",
