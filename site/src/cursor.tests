@@ -178,6 +178,22 @@ test "a plan that already has two of a name opens, and both can be edited" {
   expect names(tab) == ["Rose", "ASHA"]
 }
 
+test "so does a plan with two names that differ only by their spaces" {
+  var plan = small_plan()
+  (plan.scholars[0].name, plan.scholars[1].name) = ("Asha Juma", "Asha  Juma")
+  tab = open_with(plan)
+  type_in_cell(tab, 2, 1, "Asha  Juma")
+  expect tab.count(css(".cell-editor")) == 0 and tab.is_disabled("Undo")
+  for row in [1, 2] {
+    type_in_cell(tab, row, 5, "pause")
+    expect grades(tab, row)[1] == "Pause"
+  }
+
+  type_in_cell(tab, 1, 1, "ASHA JUMA")
+  type_in_cell(tab, 2, 1, "Asha Rose Juma")
+  expect names(tab) == ["ASHA JUMA", "Asha Rose Juma"]
+}
+
 test "an entry that's half typed when another tab removes her goes to nobody else" {
   (first, second) = (open_with(small_plan()), open_tab("/"))
   first.click(cell(1, 5))

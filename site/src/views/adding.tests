@@ -1,5 +1,7 @@
 import test_tabs { BrowserTab, css }
-import ../driving { cell, costs, fill, grades, intake, left_in, names, open_with, totals }
+import ../driving {
+  cell, costs, fill, grades, intake, left_in, names, open_with, totals, type_in_cell,
+}
 import ../rules/examples { scholar, small_plan }
 import ../rules/plan { Plan }
 import ../rules/sample { sample_plan }
@@ -79,6 +81,31 @@ test "a pasted girl is put at the school whose name has a comma, and not at the 
   tab.click("Add 1 scholar")
   expect tab.texts(cell(12, 3)) == ["Upendo Day"] and costs(tab, 12)[0] == "520,000"
   expect left_in(tab, 2031) == 12_485_284
+}
+
+test "an extra space, or another kind, doesn't let a girl in twice by any way" {
+  set_time_limit(120s)
+  space = each("  ", "\u{a0}")
+  (grace, is_in_grid) = ("Grace{space}Massawe", "Massawe is already in the grid.")
+  tab = open_with(sample_plan(2027))
+  paste_list(tab, "{grace}, Form 2, Tumaini")
+  expect tab.has_text(css("dialog"), is_in_grid) and tab.is_disabled("Add 0 scholars")
+  tab.click("Cancel")
+  tab.click("Add scholar")
+  fill(tab, "Name", grace)
+  expect tab.has_text(css("dialog"), is_in_grid)
+  tab.click("Done")
+  tab.click("Promise 2 places")
+  fill(tab, "Name on line 1", grace)
+  expect tab.has_text(css("dialog"), is_in_grid)
+  tab.type("Name on line 1", "Rose Mrema")
+  fill(tab, "Name on line 2", "Rose{space}Mrema")
+  expect tab.has_text(css("dialog"), "Mrema is on lines 1 and 2.")
+  tab.click("Cancel")
+  type_in_cell(tab, 1, 1, grace)
+  expect tab.has_text(css(".inspector"), is_in_grid)
+  tab.press("escape")
+  expect totals(tab, "total")[0] == "11,910,000" and tab.is_disabled("Undo")
 }
 
 test "a cell can be copied and pasted, and pasting several offers to add them" {
