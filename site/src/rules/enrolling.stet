@@ -5,6 +5,7 @@ import csv
 import unicode
 import ./course { Class, Course, SchoolId }
 import ./grades { Grade }
+import ./names { girl_key }
 import ./path { Path }
 import ./plan { Plan, Scholar }
 import ./reading { Refusal, grade_named, school_named }
@@ -34,7 +35,7 @@ spec fn only_adds(before: Plan, after: Plan) -> Bool {
 
 spec fn are_namesakes(plan: Plan, one: Int, other: Int) -> Bool {
   0 <= one < other < plan.scholars.size
-    and unicode.name_key(plan.scholars[one].name) == unicode.name_key(plan.scholars[other].name)
+    and girl_key(plan.scholars[one].name) == girl_key(plan.scholars[other].name)
 }
 
 // Two rows share a name only if they did already, as they may in an older plan.
@@ -58,10 +59,10 @@ pub fn replace_scholar(edit plan: Plan, at: Size, changed: Scholar) {
   claim counts_nobody_twice(old plan, plan)
 
   spec girls = (old plan).scholars
-  spec new_key = unicode.name_key(changed.name)
+  spec new_key = girl_key(changed.name)
   claim fails
-    == (new_key != unicode.name_key(girls[at].name)
-      and any girl in girls { unicode.name_key(girl.name) == new_key })
+    == (new_key != girl_key(girls[at].name)
+      and any girl in girls { girl_key(girl.name) == new_key })
   claim identical(plan, Plan { ..old plan, scholars: plan.scholars })
   claim plan.scholars == if fails { girls[..] } else { girls[..at] + [changed] + girls[at + 1..] }
 
@@ -112,7 +113,7 @@ fn cells_of(line: Str) -> List<Text> {
 }
 
 spec fn are_all_taken(plan: Plan, taken: Set<Text>) -> Bool {
-  every scholar in plan.scholars { taken.has(unicode.name_key(scholar.name)) }
+  every scholar in plan.scholars { taken.has(girl_key(scholar.name)) }
 }
 
 fn add_line(edit plan: Plan, edit taken: Set<Text>, line: Str) {

@@ -3,6 +3,7 @@ import unicode
 import ./course { SchoolId }
 import ./enrolling { already_in_grid, counts_nobody_twice, name_keys }
 import ./intake { Gap, Newcomer, admit, cost_through, have_room, largest_intake, max_intake }
+import ./names { girl_key, single_spaced }
 import ./path { Path }
 import ./plan { Plan }
 import ./prices { Prices }
@@ -60,7 +61,7 @@ fn offer_for(plan: Plan, entrants: Entrants, line: Line, placeholder: Str) -> Of
 pub fn offers(plan: Plan, entrants: Entrants, lines: [Line]) -> List<Offer> {
   claim result.size == lines.size
   claim every at, offer in result {
-    typed = unicode.trim(lines[at].name)
+    typed = single_spaced(lines[at].name)
     offer.name == if typed.is_empty() { placeholder_names(plan, lines.size)[at] } else { typed }
   }
 
@@ -78,13 +79,13 @@ pub fn offers(plan: Plan, entrants: Entrants, lines: [Line]) -> List<Offer> {
 // A line whose name is on an `earlier` one, or else is in the grid.
 pub data Clash { line: Size, earlier: Size? }
 
-// Whether this line's name is in the grid or on an earlier line, whatever its capitals.
+// Whether this line's name is in the grid or on an earlier line, whatever its capitals and spaces.
 spec fn is_taken(plan: Plan, offered: [Offer], line: Int) -> Bool {
   require 0 <= line < offered.size
 
-  key = unicode.name_key(offered[line].name)
-  (any scholar in plan.scholars { unicode.name_key(scholar.name) == key })
-    or any earlier in 0..line { unicode.name_key(offered[earlier].name) == key }
+  key = girl_key(offered[line].name)
+  (any scholar in plan.scholars { girl_key(scholar.name) == key })
+    or any earlier in 0..line { girl_key(offered[earlier].name) == key }
 }
 
 pub fn first_clash(plan: Plan, offered: [Offer]) -> Clash? {

@@ -9,6 +9,7 @@ import ./intake {
   Gap, Margin, Places, carries, cost_through, largest_intake, margins, max_intake,
   nothing_is_due_later, widest_gap,
 }
+import ./names { girl_key }
 import ./path { Path, Start }
 import ./plan { Plan }
 import ./prices { Prices }
@@ -142,7 +143,7 @@ pub proof fn proposed_row_is_true(plan: Plan, newcomer: Path, wanted: Places?, y
 pub fn placeholder_names(plan: Plan, count: Size) -> List<Text> {
   claim result.size == count
   claim every name in result {
-    every scholar in plan.scholars { unicode.name_key(scholar.name) != unicode.name_key(name) }
+    every scholar in plan.scholars { girl_key(scholar.name) != girl_key(name) }
   }
 
   taken = name_keys(plan)
