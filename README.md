@@ -28,6 +28,16 @@ It opens on a made-up sample. Try that, and then press **Start your own plan**.
 - **A save that can't be read** is kept, and offered above the grid as a download, exactly as it was,
   until it's discarded. If there's no room to keep it beside a new plan, changes aren't saved.
 
+## Girls' names
+
+- Wherever a girl is added, promised or renamed, any run of spaces of any kind counts as one space, and
+  her name is saved that way, with none at its ends. No-break and zero-width spaces count too.
+- A saved plan that already has two of a name opens as it is, and both rows can be edited.
+
+One thing must always hold:
+
+- No girl is given a name that differs from another's only by capitals or extra spaces.
+
 ## Pasting a list
 
 - Each line has a name, a grade and perhaps a school, between commas or tabs.
@@ -49,8 +59,7 @@ One thing must always hold:
 - A line's school can be any that teaches their first grade, or **To be placed**. She stays there for
   the grades that it teaches, and the estimates apply after that. The starting year, first grade and
   last grade are the card's as the list opened, and nothing in the list changes the card.
-- Names are trimmed, and a blank one means her placeholder. One that's in the grid or on another line,
-  whatever its capitals, is refused.
+- A blank name means her placeholder. One that's in the grid or on another line is refused.
 - The card's intake is for the card's school, so dearer schools may not fit. A list that would leave
   any year below the cushion is refused, and it says by how much and when. If the plan has changed so
   that the card's own proposal no longer fits either, it says that instead.
@@ -112,7 +121,7 @@ Proved, in intake.stet, proposal.stet, estimates.stet and naming.stet:
   later than that, they're promised through Form 6.
 - Each stage in which they have no school gets an estimate, which is what those years cost before
   rises and exams. The dearest school that teaches that stage is named exactly when it charges more.
-- Each line of the list has the trimmed name or her placeholder, the card's year and grades at the
+- Each line of the list has the typed name, single-spaced, or her placeholder, the card's year and grades at the
   line's school, and the cost of all her years there.
 - Making the promise adds each girl in the list's order, with the name, school, course and cost that
   were worked out for her line and an id of her own, and changes nothing else. The fund pays all their
@@ -204,9 +213,9 @@ Proved, in new_year.stet, enrolling.stet, schools.stet and reshaping.stet:
 - Adding scholars, by name or from a list, changes no other promise. Each gets an id of her own, and
   one grade each year through Form 6. That every line of a list is added, with the name, grade and
   school that it gives, is only tested.
-- No girl who's added, promised or renamed gets another's name, whatever its capitals, and no
-  placeholder is a present scholar's name. Any other difference, even an extra space between two words,
-  makes it another name.
+- No girl who's added, promised or renamed gets another's name, whatever its capitals and spaces, and
+  no placeholder is a present scholar's name. The claims and the code compare names by the same
+  function, in names.stet. That it takes every run of spaces for one space is only tested.
 - Keeping her own name is never refused, so two who share one in an older plan can still be edited.
 - Removing a school leaves its classes to be placed, remembered ones too, and changes nothing else.
 - Setting **Promised through** keeps each of her years in school up to that grade.

@@ -5,14 +5,14 @@ import csv
 import unicode
 import ./course { Class, Course, SchoolId }
 import ./grades { Grade }
-import ./names { girl_key }
+import ./names { girl_key, single_spaced }
 import ./path { Path }
 import ./plan { Plan, Scholar }
 import ./reading { Refusal, grade_named, school_named }
 import ./typing { checked_name }
 
 pub fn name_keys(plan: Plan) -> Set<Text> {
-  Set.of(plan.scholars.map(scholar => unicode.name_key(scholar.name)))
+  Set.of(plan.scholars.map(scholar => girl_key(scholar.name)))
 }
 
 // Whether scholars were only added, each with an id of her own and a promise from this year through
@@ -66,8 +66,8 @@ pub fn replace_scholar(edit plan: Plan, at: Size, changed: Scholar) {
   claim identical(plan, Plan { ..old plan, scholars: plan.scholars })
   claim plan.scholars == if fails { girls[..] } else { girls[..at] + [changed] + girls[at + 1..] }
 
-  key = unicode.name_key(changed.name)
-  is_her_own = key == unicode.name_key(plan.scholars[at].name)
+  key = girl_key(changed.name)
+  is_her_own = key == girl_key(plan.scholars[at].name)
   if not is_her_own and name_keys(plan).has(key) { refuse_twice(changed.name) }
   plan.scholars[at] = changed
 }
@@ -86,8 +86,8 @@ pub fn enroll(edit plan: Plan, name: Str, grade: Grade, school: SchoolId?) {
 
 // A name that's already `taken` is refused, because counting a girl twice is an easy slip.
 fn add(edit plan: Plan, edit taken: Set<Text>, typed_name: Str, grade: Grade, school: SchoolId?) {
-  name = checked_name(typed_name)
-  if not taken.add(unicode.name_key(name)) { refuse_twice(name) }
+  name = checked_name(single_spaced(typed_name))
+  if not taken.add(girl_key(name)) { refuse_twice(name) }
   if plan.prices.school(school) is some(found) and not found.offers(grade) {
     fail Refusal { reason: "{found.name} doesn't teach {grade.label}." }
   }

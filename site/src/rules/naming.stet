@@ -1,5 +1,4 @@
 // The list in which the coordinator names the girls of an intake, and picks each one's school.
-import unicode
 import ./course { SchoolId }
 import ./enrolling { already_in_grid, counts_nobody_twice, name_keys }
 import ./intake { Gap, Newcomer, admit, cost_through, have_room, largest_intake, max_intake }
@@ -47,7 +46,7 @@ fn cost_in_all(prices: Prices, path: Path) -> Int {
 }
 
 fn offer_for(plan: Plan, entrants: Entrants, line: Line, placeholder: Str) -> Offer {
-  name = unicode.trim(line.name)
+  name = single_spaced(line.name)
   path = Entrants { ..entrants, school: line.school }.path(plan.prices)
   Offer {
     name: if name.is_empty() { placeholder } else { name },
@@ -94,7 +93,7 @@ pub fn first_clash(plan: Plan, offered: [Offer]) -> Clash? {
     clash.line < offered.size and is_taken(plan, offered, clash.line)
   }
 
-  (in_grid, keys) = (name_keys(plan), offered.map(offer => unicode.name_key(offer.name)))
+  (in_grid, keys) = (name_keys(plan), offered.map(offer => girl_key(offer.name)))
   for line, key in keys {
     if in_grid.has(key) { return Clash { line, earlier: none } }
     if keys[..line].find(key) is some(earlier) { return Clash { line, earlier } }

@@ -1,6 +1,5 @@
 // The intake that the coordinator is thinking of, and what it would do to the fund.
 import json { Json }
-import unicode
 import ./charges { is_open_to }
 import ./course { Class, Course, SchoolId }
 import ./enrolling { name_keys }
@@ -150,7 +149,7 @@ pub fn placeholder_names(plan: Plan, count: Size) -> List<Text> {
   var names = List<Text>(), number = 1
   while names.size < count {
     name = "New scholar {number}"
-    if not taken.has(unicode.name_key(name)) { names.push(name) }
+    if not taken.has(girl_key(name)) { names.push(name) }
     number += 1
   }
 

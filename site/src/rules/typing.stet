@@ -6,6 +6,7 @@ import ./effects {
   is_transferred, keeps_promise, skips_no_grade,
 }
 import ./grades { Grade }
+import ./names { single_spaced }
 import ./plan { Scholar }
 import ./prices { Prices }
 import ./reading { Refusal, grade_named, no_school, read_grade, school_named }
@@ -121,7 +122,9 @@ pub fn typed_into(scholar: Scholar, prices: Prices, column: Column, typed: Str) 
 
   first_year = scholar.path.first_year_in_school()
   (year, entry) = match column {
-    :name => return Scholar { ..scholar, name: checked_name(typed) }
+    // An older plan may have extra spaces in her name, and opening her cell isn't renaming her.
+    :name if typed == scholar.name => return scholar
+    :name => return Scholar { ..scholar, name: checked_name(single_spaced(typed)) }
     :grade => return Scholar { ..scholar, path: regraded(scholar.path, grade_named(typed)) }
     :school => (first_year, Entry.transfer(school_named(prices, typed)))
     :year(year) => (year, read_word(typed) else Entry.transfer(school_named(prices, typed)))
