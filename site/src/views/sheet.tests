@@ -1,0 +1,62 @@
+// How the grid shares a short window between the scholars and the totals.
+import test_tabs { BoundingBox, BrowserTab, css, wait }
+import ../driving { cell, grades, open_with, type_keys }
+import ../rules/examples { imani, sample_with, sponsor }
+
+with test_tabs
+
+fn open_sponsored(width: Int, height: Int) -> BrowserTab {
+  tab = open_with(sample_with([sponsor("Amani", imani, 2_000_000, last: 2033)]))
+  tab.resize(width, height)
+  tab
+}
+
+fn bottom(box: BoundingBox) -> F64 { box.y + box.height }
+
+fn scroll(tab: BrowserTab, target: Str, pixels: F64) {
+  tab.scroll_by(css(target), 0.0, pixels)
+  wait(300ms)
+}
+
+// Which of these rows are whole, in a window that also shows the years' headings.
+fn in_sight(tab: BrowserTab, rows: Str, window_height: Int) -> List<Int> {
+  heading = tab.bounding_box(css("thead"))
+  var end = min(bottom(tab.bounding_box(css(".sheet"))), F64(window_height))
+  if rows != "tfoot tr" { end = min(end, tab.bounding_box(css("tfoot")).y) }
+  var found = List<Int>()
+  for at, box in tab.bounding_boxes(css(rows)) {
+    if heading.y >= 0.0 and box.y >= bottom(heading) - 1.0 and bottom(box) <= end + 1.0 {
+      found.push(at)
+    }
+  }
+
+  found
+}
+
+fn expect_rows_and_totals(tab: BrowserTab, window_height: Int) {
+  scroll(tab, "ul.legend", 2000.0)
+  scroll(tab, ".sheet", 2000.0)
+  var reached = Set<Int>()
+  for _ in 0..3 {
+    for at in in_sight(tab, "tfoot tr", window_height) { _ = reached.add(at) }
+    scroll(tab, ".sheet", -70.0)
+  }
+
+  expect reached.size == tab.count(css("tfoot tr"))
+  scroll(tab, ".sheet", -2000.0)
+  scroll(tab, "ul.legend", 2000.0)
+  expect in_sight(tab, ".scholar", window_height).size >= 3
+}
+
+test "on a short screen, one sponsor leaves three rows in sight and every total in reach" {
+  set_time_limit(120s)
+  (width, height) = each((1093, 513), (740, 360))
+  tab = open_sponsored(width, height)
+  tab.click("Total cost")
+  expect tab.count(css("tfoot tr")) == 9
+  expect_rows_and_totals(tab, height)
+  tab.click(cell(7, 5))
+  type_keys(tab, "pause")
+  tab.press("enter")
+  expect grades(tab, 7)[1] == "Pause"
+}
