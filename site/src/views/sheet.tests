@@ -2,6 +2,7 @@
 import test_tabs { BoundingBox, BrowserTab, css, wait }
 import ../driving { cell, grades, open_with, type_keys }
 import ../rules/examples { imani, sample_with, sponsor }
+import ../rules/sample { sample_plan }
 
 with test_tabs
 
@@ -59,4 +60,29 @@ test "on a short screen, one sponsor leaves three rows in sight and every total 
   type_keys(tab, "pause")
   tab.press("enter")
   expect grades(tab, 7)[1] == "Pause"
+}
+
+// The widths are those of the page's four layouts.
+test "at any size, three rows and every total can be seen, and the cursor isn't covered" {
+  set_time_limit(180s)
+  (width, has_sponsor) = each((1280, true), (1093, true), (1000, false), (740, true), (568, true))
+  tab = if has_sponsor { open_sponsored(width, 800) } else { open_with(sample_plan(2027)) }
+  if width != 740 { tab.click("Total cost") }
+  for height in [660, 560, 440, 320] {
+    tab.resize(width, height)
+    expect_rows_and_totals(tab, height)
+    tab.click(cell(1, 1))
+    for (key, row) in [("pagedown", 10), ("pageup", 0), ("down", 1), ("down", 2), ("down", 3)] {
+      tab.press(key)
+      expect in_sight(tab, ".scholar", height).has(row)
+    }
+  }
+}
+
+test "where there's room, the totals stay in sight as the rows scroll" {
+  tab = open_sponsored(740, 360)
+  tab.click("Total cost")
+  tab.resize(1280, 720)
+  scroll(tab, ".sheet", -2000.0)
+  expect in_sight(tab, "tfoot tr", 720).size == 9 and in_sight(tab, ".scholar", 720) == [0, 1, 2]
 }
