@@ -16,6 +16,8 @@ It opens on a made-up sample. Try that, and then press **Start your own plan**.
   cell, type `repeat`, `pause` or another school's name, or use the buttons above the grid. `r`, `p`
   or the start of a word in the name is enough. The arrows move, Enter edits, Delete clears, and
   Ctrl+Z undoes.
+- **The totals** stay at the foot of the grid while that leaves room for three scholars. On a shorter
+  screen they follow the last row, and are reached by scrolling.
 - **Income** has the bank balance, a cushion to keep, and pledges, which can be switched off. Each
   pledge is **For** the whole fund, or for one scholar, which makes it her sponsor.
 - **Schools & costs** has fees, boarding, exam fees and a yearly rise. `1.2m` and `350k` both work.

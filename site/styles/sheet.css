@@ -100,6 +100,10 @@
 .sheet tfoot .tightest { background: var(--gold-tint) }
 .sheet tfoot .short { background: var(--red-tint); color: var(--red) }
 
+/* With no room for three scholars above them, the totals scroll with the rows. */
+.sheet.cramped tfoot { position: static; scroll-margin-top: 2.5rem }
+.sheet.cramped tbody td { scroll-margin-bottom: 0 }
+
 /* The cursor takes the place of a focus ring round the whole grid. */
 .sheet table:has(.current):focus-visible { outline: none }
 .sheet table:focus-visible { outline-offset: -2px }

@@ -6,6 +6,12 @@
   .sheet { max-height: calc(100dvh - 9rem) }
 }
 
+/* On a short screen the grid keeps room for its headings and three rows, and the rest scrolls. */
+@media screen and (max-height: 42rem) {
+  .workspace { overflow-y: auto }
+  .sheet { min-height: 12.5rem }
+}
+
 @media screen and (max-width: 40rem) {
   .masthead { flex-wrap: wrap; gap: 0.4rem; padding-inline: 0.75rem }
   .masthead hgroup { flex-basis: calc(100% - 3rem) }

@@ -1,4 +1,5 @@
 // The grid of scholars and years, and its keys.
+import browser
 import icons { Icon }
 import extra/data_table
 import extra/data_table/cells
@@ -9,8 +10,20 @@ import ../listing
 import ../rules/projection { Row }
 import ../rules/typing { Column, cell_text }
 import ./cell_editor { CellEditor }
-import ./totals { Totals }
+import ./totals { Totals, totals_id }
 import ./year_cell { YearCell }
+
+const least_rows = 3
+
+fn height_of(sheet: HTMLElement, part: Str) -> F64 {
+  sheet.query_selector(part)?.get_bounding_client_rect().height else 0.0
+}
+
+// Whether the headings and the totals, if both stayed in sight, would leave too few rows.
+fn lacks_room(sheet: HTMLElement) -> Bool {
+  room = F64(sheet.client_height) - height_of(sheet, "thead") - height_of(sheet, "tfoot")
+  room < F64(least_rows) * height_of(sheet, ".scholar")
+}
 
 fn press(event: KeyEvent) {
   has_modifier = event.ctrl or event.meta
@@ -35,6 +48,22 @@ fn press(event: KeyEvent) {
 }
 
 pub view Sheet(on.paste_list: Text) {
+  var is_cramped = false
+
+  fn watch_room(sheet: HTMLElement) {
+    observer = ResizeObserver(_ => {
+      @is_cramped = lacks_room(sheet)
+
+      // Opening Total cost can be what sends the totals to the end, and they're wanted just then.
+      if @is_cramped and sheet.query_selector("tfoot :focus") is not none {
+        Window.scroll_into_view(totals_id)
+      }
+    })
+
+    observer.observe(sheet)
+    if sheet.query_selector("table") is some(grid) { observer.observe(grid) }
+  }
+
   fn paste(event: TextEvent) {
     if event.in_text_field or event.text.is_blank() { return }
     event.prevent_default()
@@ -45,7 +74,13 @@ pub view Sheet(on.paste_list: Text) {
     }
   }
 
-  <div class="sheet" id={cursor.scroller_id} style.--years={fund.projected.years.size}>
+  <div
+    class="sheet"
+    class.cramped={@is_cramped}
+    id={cursor.scroller_id}
+    style.--years={fund.projected.years.size}
+    on.mount={watch_room(element)}
+  >
     <table
       id={cursor.grid_id}
       role="grid"

@@ -86,3 +86,11 @@ test "where there's room, the totals stay in sight as the rows scroll" {
   scroll(tab, ".sheet", -2000.0)
   expect in_sight(tab, "tfoot tr", 720).size == 9 and in_sight(tab, ".scholar", 720) == [0, 1, 2]
 }
+
+test "opening Total cost shows them all, even if that leaves no room to keep the totals in sight" {
+  tab = open_sponsored(1280, 660)
+  expect in_sight(tab, "tfoot tr", 660).size == 6
+  tab.click("Total cost")
+  wait(300ms)
+  expect in_sight(tab, "tfoot tr", 660).size == 9
+}

@@ -2,11 +2,13 @@
 import icons { Icon }
 import ../fund
 
+pub const totals_id = "totals"
+
 pub view Totals() {
   var shows_parts = false
   live years = fund.projected.years
 
-  <tfoot>
+  <tfoot id={totals_id}>
     if @shows_parts {
       <Line name="fees" label="Fees" amounts={@years.map(year => year.cost.fees)}/>
       <Line name="boarding" label="Boarding" amounts={@years.map(year => year.cost.boarding)}/>
