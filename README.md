@@ -30,6 +30,16 @@ It opens on a made-up sample. Try that, and then press **Start your own plan**.
 - **A save that can't be read** is kept, and offered above the grid as a download, exactly as it was,
   until it's discarded. If there's no room to keep it beside a new plan, changes aren't saved.
 
+## Entries and clicks
+
+- A girl whose row is being changed stays in sight, even if she no longer fits the search, until the
+  cursor leaves her row or the search changes. If an entry moves her in a sorted grid, it follows her.
+
+One thing must always hold:
+
+- In the grid and the pledges, an entry or a click reaches the girl or pledge that was chosen, and no
+  other.
+
 ## Girls' names
 
 - Wherever a girl is added, promised or renamed, any run of spaces of any kind counts as one space, and

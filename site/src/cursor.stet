@@ -27,7 +27,12 @@ pub live column = Column.at(min(@chosen?.column.position() else 0, @last_column)
 
 pub fn select(place: Place) {
   (@chosen, @draft, @problem) = (place, none, none)
-  Window.reveal_row(scroller_id, "{place.scholar}")
+  listing.keep_in_sight(place.scholar)
+  reveal_cell()
+}
+
+pub fn reveal_cell() {
+  Window.reveal_row(scroller_id, "{@chosen?.scholar else return}")
   Window.scroll_into_view(cell_id)
 }
 
@@ -80,18 +85,26 @@ pub fn cancel() {
 }
 
 // Makes an entry in the current cell. If it's refused, this returns false and `problem` says why.
-pub fn enter(typed: Str) -> ignorable Bool {
+fn save(typed: Str) -> Bool {
   (id, in_column) = (@row?.scholar.id else return false, copy @column)
+  listing.keep_in_sight(id)
   @problem =
     fund.change_scholar(id, (scholar, prices) => typed_into(scholar, prices, in_column, typed))
   if @problem is none { @draft = none }
   @problem is none
 }
 
-// Enters the draft. A blank one changes nothing, since it's Delete that clears a cell.
+// The same, and it follows her row to wherever the sorting then puts it.
+pub fn enter(typed: Str) -> ignorable Bool {
+  is_saved = save(typed)
+  reveal_cell()
+  is_saved
+}
+
+// Saves the draft. A blank one changes nothing, since it's Delete that clears a cell.
 pub fn keep() -> ignorable Bool {
   typed = copy (@draft else return true)
-  if not typed.is_blank() { return enter(typed) }
+  if not typed.is_blank() { return save(typed) }
   (@draft, @problem) = (none, none)
   true
 }

@@ -33,8 +33,12 @@ pub view CellEditor(scholar: Scholar, column: Column, draft: Str) {
     if @list.press(event) or event.key is not ("Enter" | "Tab") { return }
     event.prevent_default()
     if not cursor.keep() { return }
-    if event.key == "Tab" {
+
+    // Another tab may have removed her, and Tab mustn't then go to some other girl's name.
+    if event.key == "Tab" and cursor.row is not none {
       cursor.move(if event.shift { :back } else { :forward })
+    } else {
+      cursor.reveal_cell()
     }
 
     Window.focus(cursor.grid_id)
