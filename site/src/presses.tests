@@ -1,5 +1,5 @@
 import test_tabs { BrowserTab, css, wait }
-import ./driving { cell, grades, intake, left_in, names, open_with, type_keys }
+import ./driving { cell, grades, intake, left_in, names, open_with, type_in_cell, type_keys }
 import ./rules/sample { sample_plan }
 
 with test_tabs
@@ -46,4 +46,124 @@ test "a click that ends an amount switches off the pledge that was pressed, thou
   expect tab.value("Amount from Friends of the fund") == "9,000,000"
   expect not tab.is_checked("Count Kahawa Growers' Co-op")
   expect left_in(tab, 2031) == 7_945_130 and intake(tab) == "0"
+}
+
+type Hand = mouse | finger
+
+fn act(tab: BrowserTab, hand: Hand, target: Str) {
+  match hand {
+    :mouse => press_on(tab, target)
+    :finger => tab.tap(target)
+  }
+
+  wait(600ms)
+}
+
+// Begins an entry, and has the same target pressed with and without Enter first. What's saved and
+// shown has to be the same, and so does what the keys then do.
+fn expect_as_after_enter(
+  hand: Hand,
+  keys: Str,
+  begin: fn(BrowserTab),
+  target: fn(BrowserTab) -> Text,
+) {
+  var outcomes = List<(Text?, Text)>()
+  for presses_enter in [true, false] {
+    tab = open_sample()
+    begin(tab)
+    if presses_enter { tab.press("enter") }
+    act(tab, hand, target(tab))
+    if not keys.is_empty() {
+      type_keys(tab, keys)
+      tab.press("enter")
+    }
+
+    outcomes.push((tab.stored(:unsent, "promise-planner"), tab.screen()))
+    tab.close()
+  }
+
+  expect outcomes[1] == outcomes[0]
+}
+
+test "each of a pledge's controls takes a click that ends an entry, as it would after Enter" {
+  set_time_limit(180s)
+  (hand, control, keys) = each(
+    (Hand.mouse, "Name of Kahawa Growers' Co-op", "x"),
+    (Hand.mouse, "Whom Kahawa Growers' Co-op is for", "Imani"),
+    (Hand.finger, "Last year from Kahawa Growers' Co-op", "2031"),
+    (Hand.finger, "Count Kahawa Growers' Co-op", ""),
+    (Hand.mouse, "Remove Kahawa Growers' Co-op", ""),
+    (Hand.mouse, "Count Friends of the fund", ""),
+    (Hand.finger, "Remove Friends of the fund", ""),
+  )
+
+  expect_as_after_enter(
+    hand,
+    keys,
+    tab => {
+      tab.click("Income")
+      tab.click(css(".pledges th button", text: "TSh a year"))
+      tab.type("Amount from Friends of the fund", "9m")
+    },
+    _ => control,
+  )
+}
+
+// The long name moves the rows and the columns, and Std 7 takes away the "With 2 new" row. A pause
+// redraws the cells after it.
+test "so does each part of the grid" {
+  set_time_limit(180s)
+  (hand, column, typed, target, keys) = each(
+    (Hand.finger, 1, "Mariamu Juma Mwakalinga", "Grace Massawe", "pause"),
+    (Hand.mouse, 1, "Mariamu Juma Mwakalinga", "Grade", ""),
+    (Hand.mouse, 2, "Std 7", "Total cost", ""),
+    (Hand.mouse, 4, "pause", "Asha Juma", "repeat"),
+  )
+
+  expect_as_after_enter(
+    hand,
+    keys,
+    tab => {
+      tab.click("Scholar")
+      tab.click(cell(1, column))
+      type_keys(tab, typed)
+    },
+    tab => if names(tab).has(target) { cell(line_of(tab, target), 6) } else { target },
+  )
+}
+
+test "a click reaches her even if the entry that it ends takes away that year's column" {
+  tab = open_sample()
+  tab.resize(1920, 1080)
+  type_in_cell(tab, 11, 5, "pause")
+  tab.click(cell(11, 2))
+  type_keys(tab, "Form 1")
+  press_on(tab, cell(7, 12))
+  expect tab.texts(css(".inspector strong")) == ["Grace Massawe in 2034"]
+}
+
+test "a double click's keys go to the girl that it began on, though its first half moves the rows" {
+  tab = open_sample()
+  if each(true, false) {
+    tab.click("Scholar")
+  } else {
+    tab.type("Find a scholar or school", "a Ju")
+  }
+
+  tab.click(cell(1, 1))
+  type_keys(tab, "Mariamu")
+  other = names(tab)[1]
+  tab.double_click(cell(2, 5))
+  type_keys(tab, "Form 9")
+  expect tab.value("{other} in 2028") == "Form 9"
+}
+
+test "sliding off a control before letting go still takes the press back" {
+  tab = open_sample()
+  tab.click("Income")
+  tab.hover("Remove Friends of the fund")
+  tab.pointer_down()
+  tab.point_at("Remove Kahawa Growers' Co-op", 6.0, 6.0)
+  tab.pointer_up()
+  expect tab.is_disabled("Undo")
 }
