@@ -32,6 +32,7 @@ It opens on a made-up sample. Try that, and then press **Start your own plan**.
 
 ## Entries and clicks
 
+- A click that ends an entry saves it, and then acts on what was pressed, even if that has moved.
 - A girl whose row is being changed stays in sight, even if she no longer fits the search, until the
   cursor leaves her row or the search changes. If an entry moves her in a sorted grid, it follows her.
 

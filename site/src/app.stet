@@ -5,6 +5,7 @@ import widgets/tabs
 import widgets/toasts
 import widgets/tooltips
 import ./fund
+import ./presses
 import ./views/costs { Costs }
 import ./views/income { Income }
 import ./views/intake_card { IntakeCard }
@@ -28,6 +29,7 @@ view Page() {
 
   <div
     class="app"
+    on.mount={presses.hold_still()}
     on.keydown={
       step = @listener.press(event, commands) else return
       match step {
@@ -39,7 +41,9 @@ view Page() {
     <Masthead/>
     <Workspace/>
     <aside class="outlook" aria-label="Outlook">
-      <Outlook/><IntakeCard on.promise={@is_naming = true}/>
+      <Outlook/>
+      // The click may have ended an entry that leaves no places.
+      <IntakeCard on.promise={@is_naming = fund.proposal.count > 0}/>
     </aside>
     if @is_naming { <PromiseList on.close={@is_naming = false}/> }
     <dialog.ConfirmDialog/>

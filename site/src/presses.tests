@@ -118,6 +118,7 @@ test "so does each part of the grid" {
     (Hand.mouse, 1, "Mariamu Juma Mwakalinga", "Grade", ""),
     (Hand.mouse, 2, "Std 7", "Total cost", ""),
     (Hand.mouse, 4, "pause", "Asha Juma", "repeat"),
+    (Hand.mouse, 1, "Mariamu", css(".inspector .ghost"), ""),
   )
 
   expect_as_after_enter(
@@ -156,6 +157,34 @@ test "a double click's keys go to the girl that it began on, though its first ha
   tab.double_click(cell(2, 5))
   type_keys(tab, "Form 9")
   expect tab.value("{other} in 2028") == "Form 9"
+}
+
+test "so do those of a double click on a pledge's field" {
+  tab = open_sample()
+  tab.click("Income")
+  tab.click(css(".pledges th button", text: "TSh a year"))
+  tab.type("Amount from Friends of the fund", "9m")
+  tab.double_click("Name of Kahawa Growers' Co-op")
+  expect tab.is_focused("Name of Kahawa Growers' Co-op")
+}
+
+test "Promise goes by the entry that its click ends" {
+  (amount, lines) = each(("9m", 4), ("1m", 0))
+  tab = open_sample()
+  tab.click("Income")
+  tab.type("Amount from Friends of the fund", amount)
+  press_on(tab, "Promise 2 places")
+  expect intake(tab) == "{lines}" and tab.count(css("dialog input")) == lines
+  expect tab.is_visible("Name the girls") == (lines > 0)
+}
+
+test "a button that says what's being typed doesn't do it twice" {
+  (typed, button, expected) = each(("r", "Repeat", "Form 2"), ("p", "Pause", "Pause"))
+  tab = open_sample()
+  tab.click(cell(7, 5))
+  type_keys(tab, typed)
+  press_on(tab, css(".inspector button", text: button))
+  expect grades(tab, 7)[..3] == ["Form 2", expected, "Form 3"]
 }
 
 test "sliding off a control before letting go still takes the press back" {
