@@ -1,7 +1,8 @@
 import test_tabs { BrowserTab, css }
-import ../driving { add_sponsor, choose, fill, open_with, type_keys }
+import ../driving { add_sponsor, choose, fill, intake, left_in, open_with, type_keys }
 import ../rules/examples { small_plan }
 import ../rules/plan { Pledge }
+import ../rules/sample { sample_plan }
 
 with test_tabs
 
@@ -101,4 +102,46 @@ test "opening an ended pledge's list and pressing Enter doesn't move its money" 
   tab.focus("Whom Rotary is for")
   for _ in 0..2 { tab.press("enter") }
   expect tab.texts("Whom Rotary is for") == ["Ended: Eva"] and tab.is_disabled("Undo")
+}
+
+fn open_sample() -> BrowserTab {
+  tab = open_with(sample_plan(2027))
+  tab.resize(1280, 720)
+  tab.click("Income")
+  tab
+}
+
+test "a sponsor can be typed in from end to end with Tab" {
+  tab = open_sample()
+  tab.click("Add pledge")
+  tab.type("Name of Donor 5", "Amani")
+  for typed in ["Imani", "2m", "", "2033"] {
+    tab.press("tab")
+    type_keys(tab, typed)
+  }
+
+  tab.press("enter")
+  expect tab.texts("Whom Amani is for") == ["Imani Shirima"]
+  expect tab.texts("First year from Amani") + tab.texts("Last year from Amani") == ["2027", "2033"]
+  expect left_in(tab, 2031) == 19_627_562 and intake(tab) == "2"
+}
+
+test "passing through changes nothing, nor does a name that begins no choice, but a year does" {
+  tab = open_sample()
+  tab.focus("Name of Friends of the fund")
+  for _ in 0..7 { tab.press("tab") }
+  expect tab.is_focused("Name of Kahawa Growers' Co-op") and tab.is_disabled("Undo")
+  for (typed, key) in [("Shirima", "tab"), ("Rose", "enter")] {
+    tab.focus("Whom Friends of the fund is for")
+    type_keys(tab, typed)
+    tab.press(key)
+    expect tab.texts("Whom Friends of the fund is for") == ["Whole fund"]
+      and tab.is_disabled("Undo")
+    expect tab.has_text(css(".toasts"), "Nothing matched “{typed}”")
+  }
+
+  tab.focus("Last year from Friends of the fund")
+  type_keys(tab, "2028")
+  tab.press("tab")
+  expect left_in(tab, 2031) == -1_054_870 and intake(tab) == "0"
 }
