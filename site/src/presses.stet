@@ -4,7 +4,7 @@
 // columns, and the button then comes up over something else. So the focus waits for the click.
 import browser
 
-const entries = "input:focus"
+const entries = "input:focus, .typing :focus"
 
 // A field or a <select> isn't one of these, since it has answered by the time that anything moves.
 const controls = "button, [type=checkbox], [role=gridcell]"

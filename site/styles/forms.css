@@ -30,7 +30,10 @@
 }
 
 .pledges td [role="combobox"] { width: 100% }
-.purpose span { overflow: hidden; text-overflow: ellipsis }
+.choice [role="combobox"] span { overflow: hidden; text-overflow: ellipsis }
+
+/* A click outside an open list only closes it, unless the click ends an entry. */
+.choice.typing .floating-backdrop { pointer-events: none !important }
 
 /* The list that names an intake. Only its lines scroll, so a refusal and the buttons stay in sight. */
 dialog.naming { width: 43rem }

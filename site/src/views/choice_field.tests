@@ -1,5 +1,5 @@
 // Typing into a pledge's For, First year and Last year.
-import test_tabs { BrowserTab, css, wait }
+import test_tabs { BrowserTab, css, role, wait }
 import ../driving { choose, open_with, type_keys }
 import ../rules/examples { hill, scholar, small_plan, sponsor }
 import ../rules/plan { Pledge }
@@ -54,11 +54,11 @@ test "however an entry ends, it does what a click on its choice does, or says th
     expect tab.is_visible(css(".toast", showing: "Nothing matched “{typed}”")) == (choice is none)
     if choice is some(meant) {
       by_keys = saved(tab)
-      tab.click("Undo")
+      tab.click(role(:button, "Undo"))
       expect saved(tab) == before
       choose(tab, field, meant)
       expect saved(tab) == by_keys
-      tab.click("Undo")
+      tab.click(role(:button, "Undo"))
     }
 
     expect saved(tab) == before
@@ -112,8 +112,8 @@ test "after typing, the arrows or a click can pick another, and only that one is
   }
 
   expect tab.texts(whom) == ["Asha"] and tab.value("Already held from Lions") == "70"
-  tab.click("Undo")
-  expect tab.is_disabled("Undo")
+  tab.click(role(:button, "Undo"))
+  expect tab.is_disabled(role(:button, "Undo"))
 }
 
 test "Escape drops what was typed, and the arrows alone save nothing at Tab" {
@@ -121,5 +121,7 @@ test "Escape drops what was typed, and the arrows alone save nothing at Tab" {
   tab.focus(whom)
   type_keys(tab, "Asha")
   for key in ["escape", "tab", "tab", "enter", "down", "tab"] { tab.press(key) }
-  expect tab.is_focused(last) and tab.texts(whom) == ["Neema"] and tab.is_disabled("Undo")
+  expect tab.is_focused(last)
+    and tab.texts(whom) == ["Neema"]
+    and tab.is_disabled(role(:button, "Undo"))
 }

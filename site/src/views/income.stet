@@ -1,7 +1,6 @@
 // The Income tab: what the fund has, and what it has been pledged.
 import icons { Icon }
 import extra/data_table
-import widgets/menus
 import widgets/toasts
 import ../fund
 import ../rules/plan { CalendarYear, Pledge, Purpose, last_year, max_amount }
@@ -9,6 +8,7 @@ import ../rules/pledging { as_sponsor, in_all, redirect }
 import ../rules/reading { Refusal }
 import ../rules/sponsors { row_for }
 import ../rules/typing { checked_name }
+import ./choice_field { Choice, ChoiceField }
 import ./shillings_field { ShillingsField }
 import ./sponsorships { Sponsorships }
 
@@ -171,30 +171,32 @@ pub fn describe(purpose: Purpose) -> Text {
   if row_for(fund.plan, purpose) is some(at) { fund.plan.scholars[at].name } else { whole_fund }
 }
 
-// A <select> would put a sponsor's money in the bank as the keys passed the whole fund.
+live purposes = [Choice { value: Purpose.fund, label: whole_fund }]
+  + fund.plan.scholars.map(scholar => Choice {
+    value: Purpose.scholar(scholar.id),
+    label: scholar.name,
+  })
+
 view PurposeField(pledge: Pledge) {
-  <menus.Select class="purpose" aria-label="Whom {pledge.donor} is for">
-    view label() { <span>{describe(pledge.purpose)}</span> }
-    // The list opens on what's chosen, so without this a second Enter would pick the whole fund.
-    if pledge.purpose is :ended(_) {
-      <menus.Option selected={true}>{describe(pledge.purpose)}</menus.Option>
-    }
-    <menus.Option selected={pledge.purpose is :fund} on.click={make_for(pledge.id, none)}>
-      {whole_fund}
-    </menus.Option>
-    for scholar in fund.plan.scholars {
-      <menus.Option
-        selected={pledge.purpose == :scholar(scholar.id)}
-        on.click={make_for(pledge.id, scholar.id)}
-      >
-        {scholar.name}
-      </menus.Option>
-    }
-  </menus.Select>
+  // The list opens on what's chosen, so without this a second Enter would pick the whole fund.
+  live ended: List<Choice<Purpose>> = if pledge.purpose is :ended(_) {
+    [Choice { value: pledge.purpose, label: describe(pledge.purpose) }]
+  } else {
+    []
+  }
+
+  <ChoiceField
+    name="Whom {pledge.donor} is for"
+    choices={@ended + @purposes}
+    chosen={pledge.purpose}
+    on.pick={match value {
+      :fund => make_for(pledge.id, none)
+      :scholar(id) => make_for(pledge.id, id)
+      :ended(_) => {}
+    }}
+  />
 }
 
-// A pledge's first and last years push each other along. A <select> would do that at each year that
-// the keys pass on the way, and leave the pledge longer than it was.
 view YearField(
   label: Str,
   year: CalendarYear?,
@@ -206,17 +208,20 @@ view YearField(
   live earliest = min(@shown, fund.plan.this_year)
   live latest = max(@shown, min(fund.plan.this_year + years_offered, last_year))
 
-  <menus.Select aria-label={label}>
-    view label() {
-      if year is none { {until_she_finishes} } else { "{@shown}" }
-    }
+  fn choices() -> List<Choice<CalendarYear?>> {
+    var found = List<Choice<CalendarYear?>>()
     if may_be_open {
-      <menus.Option selected={year is none} on.click={on.leave_open()}>
-        {until_she_finishes}
-      </menus.Option>
+      found.push(Choice { value: none, label: until_she_finishes })
     }
-    for choice in @earliest..=@latest {
-      <menus.Option selected={choice == year} on.click={on.set(choice)}>"{choice}"</menus.Option>
-    }
-  </menus.Select>
+
+    for choice in @earliest..=@latest { found.push(Choice { value: choice, label: "{choice}" }) }
+    found
+  }
+
+  <ChoiceField
+    name={label}
+    choices={choices()}
+    chosen={year}
+    on.pick={if value is some(picked) { on.set(picked) } else { on.leave_open() }}
+  />
 }
