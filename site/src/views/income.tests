@@ -1,5 +1,6 @@
 import test_tabs { BrowserTab, css }
 import ../driving { add_sponsor, choose, fill, intake, left_in, open_with, type_keys }
+import ../rules/documents { read_plan }
 import ../rules/examples { small_plan }
 import ../rules/plan { Pledge }
 import ../rules/sample { sample_plan }
@@ -144,4 +145,23 @@ test "passing through changes nothing, nor does a name that begins no choice, bu
   type_keys(tab, "2028")
   tab.press("tab")
   expect left_in(tab, 2031) == -1_054_870 and intake(tab) == "0"
+}
+
+test "in a long sorted table, the keys stay with a pledge that its entry moves far down" {
+  set_time_limit(180s)
+  var plan = small_plan()
+  plan.pledges = List.filled_by(120, id => Pledge { ..plan.pledges[0], id, donor: "Donor {id}" })
+  tab = open_with(plan)
+  tab.click("Income")
+  tab.click(css(".pledges th button", text: "TSh a year"))
+
+  // A real browser draws between one field's blur and the next one's focus, and this tab doesn't.
+  // So this also checks that no row depends on having the focus to be drawn.
+  expect tab.count(css(".pledges [role=switch]")) == 120
+  tab.type("Amount from Donor 0", "9m")
+  for _ in 0..2 { tab.press("tab") }
+  type_keys(tab, "2035")
+  tab.press("enter")
+  after = read_plan(tab.stored(:unsent, "promise-planner") else "") else panic("it was saved")
+  expect after.pledges[0].last == 2035 and after.pledges[1..] == plan.pledges[1..]
 }
