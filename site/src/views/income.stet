@@ -82,7 +82,21 @@ pub view Income() {
       <button on.click={add_pledge()}><Icon name={icons.plus}/>"Add pledge"</button>
     </header>
     <data_table.Table table={@table} class="pledges" label="Pledges" empty="No pledges yet.">
-      view cell(pledge, field) { <PledgeField pledge={pledge} field={field}/> }
+      // An entry can move a sorted row far away. If only those in view were drawn, it would go just
+      // as the focus passed to its next field.
+      view body() {
+        if @table.sort is none {
+          <data_table.Rows table={@table}>
+            view row(index, row) {
+              <data_table.TableRow table={@table} index={index} row={row} cell={PledgeField}/>
+            }
+          </data_table.Rows>
+        } else {
+          for index, row in @table.page key row.id {
+            <data_table.TableRow table={@table} index={index} row={row} cell={PledgeField}/>
+          }
+        }
+      }
     </data_table.Table>
   </section>
   if fund.has_sponsors { <Sponsorships/> }
