@@ -115,3 +115,14 @@ test "on a phone, the grade under Promised through is clear of the arrow" {
   grade = tab.bounding_box(css(".actions label span", text: "Form 6"))
   expect control.x <= grade.x and grade.x + grade.width <= control.x + control.width - 22.0
 }
+
+test "a grade that's typed in Promised through is saved at Tab, and a near miss changes nothing" {
+  (typed, key, last) = each(("Form 4", "tab", "Form 4"), ("Form 9", "enter", "Form 6"))
+  tab = open_with(small_plan())
+  tab.click(cell(1, 1))
+  tab.focus("Promised through")
+  type_keys(tab, typed)
+  tab.press(key)
+  expect grades(tab, 1).last() == last
+  expect tab.is_visible(css(".toast", showing: "Nothing matched")) == (typed != last)
+}
