@@ -34,7 +34,7 @@ It opens on a made-up sample. Try that, and then press **Start your own plan**.
 
 - What's typed in a pledge's **For**, **First year** or **Last year** is saved at Enter, Tab, Shift+Tab
   or a click elsewhere. It shows in the field until then, Backspace corrects it, and Escape drops it.
-  Passing through without typing changes nothing.
+  Passing through without typing changes nothing. **Promised through** works the same way.
 - That text means the choice that it begins, whatever its capitals and accents, and the list marks it.
   Among several, a whole name comes first, then the present choice, then the first listed. The arrows
   can go on from there. Text that begins none changes nothing, and the page says so.
@@ -305,7 +305,8 @@ but Chromium was tried, and no screen reader.
 The page uses the look, data_table, undo, combobox, dialog, menus, tabs, toasts, tooltips, shortcuts,
 uploads and icons. It leaves out data_table's `grid`, which only edits a record's fixed fields, while
 the years here come and go and need rows of totals. So the scholars' grid has its own markup, over
-data_table's search, sorting, headers, cursor rules and clipboard text. A pledge's **For** and years are
-menus Selects, and not comboboxes, so that a tap on a phone opens the list and no keyboard. The page
-reads what's typed into them itself, since a Select's own search settles for a near miss.
+data_table's search, sorting, headers, cursor rules and clipboard text. A pledge's **For** and years, and
+**Promised through**, are menus Selects and not comboboxes, so that a tap on a phone opens the list and
+no keyboard. The page reads what's typed into them itself, since a Select's own search settles for a
+near miss.
 A line's school in the list of places is the browser's own select, like the card's **At**.

@@ -17,10 +17,10 @@ fn is_character(event: KeyboardEvent) -> Bool {
 }
 
 pub view ChoiceField<T: Copy + Key + Owned>(
-  name: Str,
   choices: [Choice<T>],
   chosen: T,
   on.pick: T,
+  ...menus.Select,
 ) {
   var id: HtmlName = "choice-{page.uuid()}"
   var typed = ""
@@ -85,7 +85,7 @@ pub view ChoiceField<T: Copy + Key + Owned>(
   }
 
   <div class="choice" class.typing={not @typed.is_empty()} on.mount={listen(element)}>
-    <menus.Select id={@id} aria-label={name}>
+    <menus.Select id={@id} ...>
       view label() {
         <span>
           if not @typed.is_empty() { {@typed} } else if @present is some(at) { {choices[at].label} }

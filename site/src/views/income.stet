@@ -200,7 +200,7 @@ view PurposeField(pledge: Pledge) {
   }
 
   <ChoiceField
-    name="Whom {pledge.donor} is for"
+    aria-label="Whom {pledge.donor} is for"
     choices={@ended + @purposes}
     chosen={pledge.purpose}
     on.pick={match value {
@@ -233,7 +233,7 @@ view YearField(
   }
 
   <ChoiceField
-    name={label}
+    aria-label={label}
     choices={choices()}
     chosen={year}
     on.pick={if value is some(picked) { on.set(picked) } else { on.leave_open() }}

@@ -12,6 +12,7 @@ import ../rules/projection { Cell, Row }
 import ../rules/reshaping { Entry, entry_in, promised_through }
 import ../rules/sponsors { payers }
 import ../rules/typing { suggestions }
+import ./choice_field { Choice, ChoiceField }
 
 pub view Inspector() {
   <div
@@ -138,6 +139,7 @@ view AboutScholar(row: Row) {
   live course = row.scholar.path.course
   live last_year = fund.plan.this_year + row.scholar.path.length() - 1
   live ending = if @course.graduates() { "Finishes" } else { "Her support ends" }
+  live last_grades = Grade.all.filter(grade => not grade.is_before(@course.first().grade))
 
   <p>
     <strong>{row.scholar.name}</strong>
@@ -146,20 +148,14 @@ view AboutScholar(row: Row) {
     </span>
   </p>
   <div class="actions">
-    // A <select> would cut her row short at each grade that the keys pass on the way.
     <label>
       "Promised through"
-      <menus.Select class="small">
-        view label() { <span>{@course.last().grade.label}</span> }
-        for grade in Grade.all if not grade.is_before(@course.first().grade) {
-          <menus.Option
-            selected={grade == @course.last().grade}
-            on.click={promise_through(row.scholar.id, grade)}
-          >
-            {grade.label}
-          </menus.Option>
-        }
-      </menus.Select>
+      <ChoiceField
+        class="small"
+        choices={@last_grades.map(grade => Choice { value: grade, label: grade.label })}
+        chosen={@course.last().grade}
+        on.pick={promise_through(row.scholar.id, value)}
+      />
     </label>
     <button class="small" on.click={cursor.open()}><Icon name={icons.pencil}/>"Edit cell"</button>
     <button
