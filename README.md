@@ -16,6 +16,8 @@ It opens on a made-up sample. Try that, and then press **Start your own plan**.
   cell, type `repeat`, `pause` or another school's name, or use the buttons above the grid. `r`, `p`
   or the start of a word in the name is enough. The arrows move, Enter edits, Delete clears, and
   Ctrl+Z undoes.
+- **Take care with two transfers.** Giving a girl a later transfer's school in an earlier year merges
+  the two into one, so clearing it clears both. To take back a slip like that, use Undo.
 - **The totals** stay at the foot of the grid while that leaves room for three scholars. On a shorter
   screen they follow the last row, and are reached by scrolling.
 - **Income** has the bank balance, a cushion to keep, and pledges, which can be switched off. Each
@@ -242,6 +244,16 @@ Proved, in new_year.stet, enrolling.stet, schools.stet and reshaping.stet:
 These say what a change does when it goes through. Unless they say so, it's only tested that good ones
 aren't refused.
 
+### What's typed into a list of choices
+
+Proved, in choosing.stet:
+
+- The text means a choice that it begins, and means none exactly when it begins none.
+- Among the choices that it begins, one that it names in full is never passed over for a longer one.
+
+What counts as beginning a choice, which of several comes first otherwise, and that the keys and clicks
+save that choice are only tested.
+
 ### Checked as it runs
 
 A saved plan or a backup is checked against the types' limits, for ids that clash, and for a sponsor
@@ -254,7 +266,9 @@ No proof covers the page: which values it passes to the rules, how many years it
 draws. So figures.tests reads the figures back after each of a run of steps, and compares them with
 a search far past graduation. Also only tested are the limits' own values (500, 20 and 10), reading
 amounts and pasted lists, other edits to pledges and prices, Undo, saving, keeping an unreadable save,
-two tabs at once, the chart, the spreadsheet, and that the printout fits and adds up.
+two tabs at once, the chart, the spreadsheet, and that the printout fits and adds up. So are that a
+pasted girl is at her line's school, that entries and clicks reach the girl or pledge that was chosen,
+and that a short screen shows three rows and every total.
 That the plan outlasts a killed browser was tried by hand, and so was printing to a PDF. No browser
 but Chromium was tried, and no screen reader.
 
@@ -309,4 +323,5 @@ data_table's search, sorting, headers, cursor rules and clipboard text. A pledge
 **Promised through**, are menus Selects and not comboboxes, so that a tap on a phone opens the list and
 no keyboard. The page reads what's typed into them itself, since a Select's own search settles for a
 near miss.
-A line's school in the list of places is the browser's own select, like the card's **At**.
+A sorted table of pledges draws all its rows, and not only those in view, so that a row keeps the focus
+when an entry moves it. A line's school in the list of places is the browser's own select, like the card's **At**.

@@ -1,5 +1,9 @@
 # Reviews
 
+Since these were written, bugs 1, 2 and 4 of the first review and 1, 2, 4 and 5 of the second have been
+fixed. The others are open. The owner has answered the questions: For refuses a name that matches
+nobody, and the other seven stay as they are.
+
 ## 2027-01-09, at c358d8c
 
 I drove the built page in Chromium. Six plans with sponsors each got 50 random entries, promises,

@@ -39,6 +39,14 @@ test "a repeated exam year pays for the exam again" {
   expect tab.texts(css(".ribbon.repeat .cost")) == ["340"]
 }
 
+test "a later transfer's school in an earlier year merges the two, and clearing it clears both" {
+  tab = open_with(sample_plan(2027))
+  type_in_cell(tab, 8, 5, "Tumaini")
+  expect tab.texts(css("[data-line='8'] .ribbon small")) == ["Tumaini Girls"]
+  tab.press("delete")
+  expect costs(tab, 8)[..3] == ["520,000", "572,000", "562,432"]
+}
+
 test "a transfer can be picked from the suggestions" {
   tab = open_with(small_plan())
   tab.double_click(cell(2, 5))
