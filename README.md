@@ -42,7 +42,7 @@ It opens on a made-up sample. Try that, and then press **Start your own plan**.
   can go on from there. Text that begins none changes nothing, and the page says so.
 - A click that ends an entry saves it, and then acts on what was pressed, even if that has moved.
 - A girl whose row is being changed stays in sight, even if she no longer fits the search, until the
-  cursor leaves her row or the search changes. If an entry moves her in a sorted grid, it follows her.
+  cursor leaves her row or the search changes. A sorted grid scrolls to where an entry puts her.
 
 One thing must always hold:
 
@@ -142,8 +142,8 @@ Proved, in intake.stet, proposal.stet, estimates.stet and naming.stet:
   later than that, they're promised through Form 6.
 - Each stage in which they have no school gets an estimate, which is what those years cost before
   rises and exams. The dearest school that teaches that stage is named exactly when it charges more.
-- Each line of the list has the typed name, single-spaced, or her placeholder, the card's year and grades at the
-  line's school, and the cost of all her years there.
+- Each line of the list has the typed name, single-spaced, or her placeholder, the card's year and
+  grades at the line's school, and the cost of all her years there.
 - Making the promise adds each girl in the list's order, with the name, school, course and cost that
   were worked out for her line and an id of her own, and changes nothing else. The fund pays all their
   costs, and still ends every year to come with its cushion, whichever schools were picked.
@@ -319,9 +319,10 @@ but Chromium was tried, and no screen reader.
 The page uses the look, data_table, undo, combobox, dialog, menus, tabs, toasts, tooltips, shortcuts,
 uploads and icons. It leaves out data_table's `grid`, which only edits a record's fixed fields, while
 the years here come and go and need rows of totals. So the scholars' grid has its own markup, over
-data_table's search, sorting, headers, cursor rules and clipboard text. A pledge's **For** and years, and
-**Promised through**, are menus Selects and not comboboxes, so that a tap on a phone opens the list and
-no keyboard. The page reads what's typed into them itself, since a Select's own search settles for a
-near miss.
-A sorted table of pledges draws all its rows, and not only those in view, so that a row keeps the focus
-when an entry moves it. A line's school in the list of places is the browser's own select, like the card's **At**.
+data_table's search, sorting, headers, cursor rules and clipboard text. A sorted table of pledges draws
+all its rows, and not only those in view, so that a row keeps the focus when an entry moves it.
+
+A pledge's **For** and years, and **Promised through**, are menus Selects and not comboboxes, so that a
+tap on a phone opens the list and no keyboard. The page reads what's typed into them itself, since a
+Select's own search settles for a near miss. A line's school in the list of places is the browser's own
+select, like the card's **At**.

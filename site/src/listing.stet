@@ -20,6 +20,8 @@ var query = data_table.Query {}
 
 // The scholar whom the present search goes on showing, however her row changes.
 var kept: Int? = none
+
+// It's apart from `listings`, so that they aren't made anew at each key of a search.
 live kept_by = if @kept is none { "" } else { @query.search }
 
 live listings = fund.plan.scholars.map(scholar => Listing {
