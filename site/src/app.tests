@@ -1,5 +1,8 @@
 import test_tabs { BrowserTab, css, open_tab, wait }
-import ./driving { cell, costs, grades, names, open_with, totals, type_in_cell }
+import ./driving {
+  cell, costs, grades, names, open_on_laptop, open_sample, open_with, saved_text, search_box,
+  shillings, totals, type_in_cell,
+}
 import ./rules/examples { furaha, hill, imani, sample_with, scholar, small_plan, sponsor }
 import ./rules/grades as levels { Grade }
 import ./rules/plan { Plan, max_amount }
@@ -55,7 +58,7 @@ test "searching and sorting move whole rows, and leave the totals alone" {
   tab.click("Grade")
   tab.click("Grade")
   expect names(tab) == ["Neema", "Asha"] and costs(tab, 1) == ["340", "2,000", "2,060"]
-  tab.type("Find a scholar or school", "hill")
+  tab.type(search_box, "hill")
   expect names(tab) == ["Asha"] and totals(tab, "total")[0] == "1,840"
 }
 
@@ -75,8 +78,7 @@ fn is_in_clear_view(tab: BrowserTab) -> Bool {
 test "in a fund of 400, every scholar is counted and the cursor stays in view" {
   set_time_limit(120s)
   girls = List.filled_by(400, at => scholar(at, "Girl {at}", :form1, hill))
-  tab = open_with(Plan { ..small_plan(), scholars: girls })
-  tab.resize(1280, 720)
+  tab = open_on_laptop(Plan { ..small_plan(), scholars: girls })
   expect totals(tab, "total")[..2] == ["600,000", "608,000"]
   tab.click(cell(1, 1))
   for key in ["ctrl+end", "pageup", "pageup", "up", "home", "pagedown", "down", "ctrl+home"] {
@@ -87,8 +89,7 @@ test "in a fund of 400, every scholar is counted and the cursor stays in view" {
 
 test "the sponsors' rows don't cover the cursor" {
   set_time_limit(120s)
-  tab = open_with(sample_with([sponsor("Amani", imani, 2_000_000)]))
-  tab.resize(1280, 720)
+  tab = open_on_laptop(sample_with([sponsor("Amani", imani, 2_000_000)]))
   if each(false, true) { tab.click("Total cost") }
   tab.click(cell(1, 1))
   for key in ["down", "down", "down", "down", "down", "down", "ctrl+end"] {
@@ -101,8 +102,7 @@ test "at 1280×720 a sponsor leaves the key on one line, and the Promise button 
   var plan = sample_with([sponsor("Amani", imani, 2_000_000)])
   support_ends = each(false, true)
   if support_ends { plan.scholars[1].path.course.end_in(:form5) }
-  tab = open_with(plan)
-  tab.resize(1280, 720)
+  tab = open_on_laptop(plan)
   key = tab.bounding_boxes(css("ul.legend li"))
   expect key.size == if support_ends { 9 } else { 8 }
   expect key.all(item => item.y == key[0].y and item.height < 25.0)
@@ -113,8 +113,7 @@ test "at 1280×720 a sponsor leaves the key on one line, and the Promise button 
 }
 
 test "at 1280×720 each heading of the pledges is clear of the next, and the years' are over them" {
-  tab = open_with(sample_with([sponsor("Amani", imani, 2_000_000)]))
-  tab.resize(1280, 720)
+  tab = open_on_laptop(sample_with([sponsor("Amani", imani, 2_000_000)]))
   tab.click("Income")
   headings = ["Donor", "TSh a year", "First year", "Last year", "Counted"].map(
     label => tab.bounding_box(css(".pledges th span", text: label))
@@ -174,22 +173,19 @@ test "the printout fits however many years there are, at the largest prices" {
   expect fits_on_paper(plan)
 }
 
-const search = "Find a scholar or school"
-
 // What the grid's scholars cost in one of its years, which count from 0.
 fn column_total(tab: BrowserTab, year: Int) -> Int {
-  tab.texts(css(".scholar td:nth-child({year + 4}) .cost"))
-    .sum(text => text.replace(",", "").to_int() else panic("{text} isn't an amount"))
+  shillings(tab.texts(css(".scholar td:nth-child({year + 4}) .cost"))).sum()
 }
 
 test "a printout has every scholar during a search, which is still there afterward" {
-  tab = open_with(sample_plan(2027))
-  tab.type(search, "Nuru")
+  tab = open_sample()
+  tab.type(search_box, "Nuru")
   tab.set_printing(true)
   expect names(tab).size == 11 and column_total(tab, 0) == 11_910_000
   expect totals(tab, "total")[0] == "11,910,000"
   tab.set_printing(false)
-  expect names(tab) == ["Neema Mushi"] and tab.value(search) == "Nuru"
+  expect names(tab) == ["Neema Mushi"] and tab.value(search_box) == "Nuru"
 }
 
 // With 80 scholars, the screen draws only those that are in view.
@@ -198,11 +194,11 @@ test "on paper each year's total is the printed scholars' costs, whatever the sc
   girls = List.filled_by(each(3, 80), at => scholar(at, "Girl {at}", Grade.all[at % 4 + 9], hill))
   tab = open_with(Plan { ..small_plan(), scholars: girls })
   for heading in ["Scholar", "Grade"] {
-    tab.type(search, "")
+    tab.type(search_box, "")
     tab.click(heading)
     top = names(tab)[..3]
     for sought in ["", "Girl 2", "hill", "nobody"] {
-      tab.type(search, sought)
+      tab.type(search_box, sought)
       shown = names(tab)
       tab.set_printing(true)
       expect names(tab).size == girls.size and names(tab)[..3] == top
@@ -211,7 +207,7 @@ test "on paper each year's total is the printed scholars' costs, whatever the sc
       }
 
       tab.set_printing(false)
-      expect names(tab).first() == shown.first() and tab.value(search) == sought
+      expect names(tab).first() == shown.first() and tab.value(search_box) == sought
     }
   }
 }
@@ -230,7 +226,7 @@ test "running through a select's options by keyboard, and back, leaves the plan 
   tab = open_with(small_plan())
   type_in_cell(tab, 2, 6, "pause")
   tab.click(cell(2, 1))
-  before = tab.stored(:unsent, "promise-planner")
+  before = saved_text(tab)
   tab.click(each("Scholars", "Income", "Schools & costs"))
   focused = css("select:focus")
   for _ in 0..tab.count(css("select")) {
@@ -242,7 +238,7 @@ test "running through a select's options by keyboard, and back, leaves the plan 
     tab.press("end")
     expect tab.value(focused) != first
     while tab.value(focused) != chosen { tab.press("up") }
-    expect tab.stored(:unsent, "promise-planner") == before
+    expect saved_text(tab) == before
   }
 }
 

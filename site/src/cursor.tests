@@ -1,7 +1,8 @@
 import test_tabs { css, open_tab }
-import ./driving { cell, costs, grades, names, open_with, totals, type_in_cell, type_keys }
+import ./driving {
+  cell, costs, grades, names, open_sample, open_with, totals, type_in_cell, type_keys,
+}
 import ./rules/examples { small_plan }
-import ./rules/sample { sample_plan }
 
 with test_tabs
 
@@ -18,7 +19,7 @@ test "typing a pause moves the rest of her row, and the totals follow" {
 }
 
 test "a grade can't be skipped after a pause, but the Grade column still corrects it" {
-  tab = open_with(sample_plan(2027))
+  tab = open_sample()
   type_in_cell(tab, 5, 4, "pause")
   type_in_cell(tab, 5, 5, "Form 4")
   expect grades(tab, 5) == ["Pause", "Form 3", "Form 4", "Form 5", "Form 6"]
@@ -40,7 +41,7 @@ test "a repeated exam year pays for the exam again" {
 }
 
 test "a later transfer's school in an earlier year merges the two, and clearing it clears both" {
-  tab = open_with(sample_plan(2027))
+  tab = open_sample()
   type_in_cell(tab, 8, 5, "Tumaini")
   expect tab.texts(css("[data-line='8'] .ribbon small")) == ["Tumaini Girls"]
   tab.press("delete")
@@ -164,7 +165,7 @@ test "a name can't be deleted, and Escape or a click puts the complaint away" {
 }
 
 test "a girl can't be renamed to another's name, but her own capitals can change" {
-  tab = open_with(sample_plan(2027))
+  tab = open_sample()
   type_in_cell(tab, 5, 1, "neema mushi")
   expect names(tab)[4] == "Furaha Lema"
   expect tab.is_visible(

@@ -1,14 +1,39 @@
-// Helpers for the page's tests.
+// What the page's tests share: ways to open it, to read it and to work it.
 import json
 import test_tabs { BrowserTab, css, open_blank_tab, role }
 import ./rules/plan { Plan }
+import ./rules/sample { sample_plan }
+
+pub const search_box = "Find a scholar or school"
 
 pub fn open_with(plan: Plan) -> BrowserTab {
   tab = open_blank_tab()
   tab.visit("/")
-  tab.store(:unsent, "promise-planner", json.encode(plan))
+  save_elsewhere(tab, plan)
   tab.reload()
   tab
+}
+
+pub fn open_sample() -> BrowserTab { open_with(sample_plan(2027)) }
+
+// Giving the window a size moves a test to Chromium, which lays the page out but is slower.
+pub fn open_on_laptop(plan: Plan = sample_plan(2027)) -> BrowserTab {
+  tab = open_with(plan)
+  tab.resize(1280, 720)
+  tab
+}
+
+pub fn open_income(plan: Plan) -> BrowserTab {
+  tab = open_with(plan)
+  tab.click("Income")
+  tab
+}
+
+pub fn saved_text(tab: BrowserTab) -> Text? { tab.stored(:unsent, "promise-planner") }
+
+// Saves a plan as another tab would. This one may not have heard of that by its next step.
+pub fn save_elsewhere(tab: BrowserTab, plan: Plan, is_heard: Bool = true) {
+  tab.store(:unsent, "promise-planner", json.encode(plan), is_heard: is_heard)
 }
 
 // Rows count from 1.
@@ -22,20 +47,30 @@ pub fn costs(tab: BrowserTab, row: Int) -> List<Text> {
 
 pub fn names(tab: BrowserTab) -> List<Text> { tab.texts(css(".sheet .name")) }
 
-pub fn totals(tab: BrowserTab, line: Str) -> List<Text> { tab.texts(css("tfoot .{line} .amount")) }
-
 // One of the rows under the grid, from this year on.
-pub fn line(tab: BrowserTab, name: Str) -> List<Int> {
-  tab.click("Scholars")
-  totals(tab, name).map(text => text.replace(",", "").to_int() else panic("{text} isn't an amount"))
+pub fn totals(tab: BrowserTab, row: Str) -> List<Text> { tab.texts(css("tfoot .{row} .amount")) }
+
+pub fn shillings(texts: [Text]) -> List<Int> {
+  texts.map(text => text.replace(",", "").to_int() else panic("{text} isn't an amount"))
+}
+
+// A row of totals as numbers. The grid has to be showing, so an empty answer means no such row.
+pub fn amounts(tab: BrowserTab, row: Str) -> List<Int> {
+  expect tab.is_visible(css("#grid"))
+  shillings(totals(tab, row))
 }
 
 pub fn left_in(tab: BrowserTab, year: Int) -> Int {
-  left = line(tab, "left")
+  left = amounts(tab, "left")
   left[tab.texts(css("thead .year")).find("{year}") else panic("{year} isn't shown")]
 }
 
 pub fn intake(tab: BrowserTab) -> Text { tab.texts(css(".intake strong"))[0] }
+
+// The headline and the reason of the card "tightest-year" or "intake".
+pub fn says(tab: BrowserTab, card: Str) -> List<Text> {
+  tab.texts(css(".{card} :is(.headline > *, .reason)"))
+}
 
 // Columns count from 1 too, so this year is the fourth.
 pub fn cell(row: Int, column: Int) -> Text { css("[data-line='{row}'] td:nth-child({column})") }

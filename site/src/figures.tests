@@ -2,8 +2,10 @@
 // read the figures back, and compare them with a look far past everyone's graduation.
 import json
 import random
-import test_tabs { BrowserTab, css, role }
-import ./driving { costs, open_with, promise, totals, type_in_cell }
+import test_tabs { BrowserTab, css }
+import ./driving {
+  amounts, costs, intake, open_with, pick, promise, saved_text, totals, type_in_cell,
+}
 import ./rules/course { Course }
 import ./rules/examples { hill, lake, scholar, small_plan, sponsor }
 import ./rules/new_year { a_year_on }
@@ -32,10 +34,6 @@ fn most_affordable(plan: Plan, newcomer: Path) -> Int {
 
 fn written(amounts: [Int]) -> List<Text> { amounts.map(amount => amount.with_commas()) }
 
-fn shillings(texts: [Text]) -> List<Int> {
-  texts.map(text => text.replace(",", "").to_int() else panic("{text} isn't an amount"))
-}
-
 fn expect_grid(tab: BrowserTab, plan: Plan) {
   far = project(plan, far_ahead)
   for at, row in far.rows {
@@ -44,7 +42,7 @@ fn expect_grid(tab: BrowserTab, plan: Plan) {
   }
 
   // Nothing is due in a year that the grid leaves out.
-  shown = shillings(totals(tab, "total"))
+  shown = amounts(tab, "total")
   expect shown + List.filled(far_ahead - shown.size, 0) == far.years.map(year => year.cost.total)
   expect totals(tab, "left") == written(far.years[..shown.size].map(year => year.left))
   expect totals(tab, "pledged") == written(far.years[..shown.size].map(year => year.pledged))
@@ -63,7 +61,7 @@ fn expect_outlook(tab: BrowserTab, plan: Plan, newcomer: Path) {
   expect tab.count(css(".tightest-year.short")) == if least < plan.cushion { 1 } else { 0 }
 
   count = most_affordable(plan, newcomer)
-  expect tab.texts(css(".intake strong")) == ["{count}"]
+  expect intake(tab) == "{count}"
   expect totals(tab, "proposed") == written(
     left_with(plan, newcomer, count)[..if count == 0 { 0 } else { totals(tab, "left").size }]
   )
@@ -129,14 +127,13 @@ fn follow(in_bank: Int, cushion: Int, rise: Percent, steps: [Step], sponsors: [P
         tab.reload()
       }
       :move_on => {
-        tab.click("Plan")
-        tab.click(role(:menuitem, "Move on to {plan.this_year + 1}…"))
+        pick(tab, "Move on to {plan.this_year + 1}…")
         tab.click("Move on")
         plan = a_year_on(plan)
       }
     }
 
-    expect tab.stored(:unsent, "promise-planner") == json.encode(plan)
+    expect saved_text(tab) == json.encode(plan)
     expect_grid(tab, plan)
     expect_outlook(tab, plan, newcomer)
   }

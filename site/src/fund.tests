@@ -1,6 +1,6 @@
 import json
 import test_tabs { BrowserTab, TabStorageArea, css, open_tab }
-import ./driving { names, open_with, type_in_cell }
+import ./driving { names, open_with, save_elsewhere, saved_text, type_in_cell }
 import ./rules/examples { small_plan }
 import ./rules/plan { Plan, Pledge }
 import ./rules/schools { new_school }
@@ -10,10 +10,10 @@ with test_tabs
 test "Undo doesn't erase the work of a tab that it hasn't heard from" {
   tab = open_with(small_plan())
   type_in_cell(tab, 1, 5, "pause")
-  theirs = json.encode(Plan { ..small_plan(), in_bank: 2699 })
-  tab.store(:unsent, "promise-planner", theirs, is_heard: false)
+  theirs = Plan { ..small_plan(), in_bank: 2699 }
+  save_elsewhere(tab, theirs, is_heard: false)
   tab.click("Undo")
-  expect tab.stored(:unsent, "promise-planner") == theirs
+  expect saved_text(tab) == json.encode(theirs)
 }
 
 test "a button does the same whether or not another tab's save has been heard" {
@@ -33,14 +33,14 @@ test "a button does the same whether or not another tab's save has been heard" {
   var outcomes = List<Text?>()
   tab = open_with(small_plan())
   for is_heard in [true, false] {
-    tab.store(:unsent, "promise-planner", json.encode(small_plan()))
+    save_elsewhere(tab, small_plan())
     tab.click("Scholars")
     for column in [5, 6] { type_in_cell(tab, 1, column, "repeat") }
     tab.click("Undo")
     tab.click(part)
-    tab.store(:unsent, "promise-planner", json.encode(theirs), is_heard: is_heard)
+    save_elsewhere(tab, theirs, is_heard: is_heard)
     if tab.is_enabled(button) { tab.click(button) }
-    outcomes.push(tab.stored(:unsent, "promise-planner"))
+    outcomes.push(saved_text(tab))
   }
 
   expect outcomes[0] == outcomes[1]
@@ -52,7 +52,7 @@ test "a change is saved where it outlasts a crash" {
   type_in_cell(tab, 1, 1, "Rose")
   var changed = small_plan()
   changed.scholars[0].name = "Rose"
-  expect tab.stored(:unsent, "promise-planner") == json.encode(changed)
+  expect saved_text(tab) == json.encode(changed)
 }
 
 test "a plan that an earlier version saved is opened, and isn't written over" {
@@ -137,9 +137,9 @@ test "discarding a damaged save leaves a plan that an unheard tab has saved in i
   tab = open_tab("/")
   tab.store(:unsent, "promise-planner", "damaged")
   tab.click("Discard it…")
-  tab.store(:unsent, "promise-planner", json.encode(small_plan()), is_heard: false)
+  save_elsewhere(tab, small_plan(), is_heard: false)
   tab.click("Discard")
-  expect tab.stored(:unsent, "promise-planner") == json.encode(small_plan()) and offered(tab) == []
+  expect saved_text(tab) == json.encode(small_plan()) and offered(tab) == []
 }
 
 test "a damaged save stays while there's no room to set it aside" {
@@ -148,7 +148,7 @@ test "a damaged save stays while there's no room to set it aside" {
   tab.set_storage_full(true)
   type_in_cell(tab, 1, 1, "Rose")
   expect offered(tab) == ["damaged".bytes]
-  expect tab.stored(:unsent, "promise-planner") == "damaged"
+  expect saved_text(tab) == "damaged"
   tab.click("Discard it…")
   tab.click("Discard")
   expect names(tab)[0] == "Rose" and offered(tab) == []

@@ -1,18 +1,17 @@
-import json
 import test_tabs { BrowserTab, css, wait }
-import ./driving { cell, costs, grades, intake, left_in, names, open_with, type_keys }
+import ./driving {
+  cell, costs, grades, intake, left_in, names, open_on_laptop, open_with, save_elsewhere,
+  search_box, type_keys,
+}
 import ./rules/examples { hill, scholar, small_plan }
 import ./rules/plan { Plan }
 import ./rules/sample { sample_plan }
 
 with test_tabs
 
-const search = "Find a scholar or school"
-
 fn open_searching(sought: Str) -> BrowserTab {
-  tab = open_with(sample_plan(2027))
-  tab.resize(1280, 720)
-  tab.type(search, sought)
+  tab = open_on_laptop()
+  tab.type(search_box, sought)
   tab
 }
 
@@ -27,7 +26,7 @@ test "a girl who's moved out of the search gets the next entry, and nobody is re
   expect grades(tab, 3)[..2] == ["Pause", "Form 1"] and costs(tab, 3)[0] == "1,612,000"
   expect tab.texts(cell(3, 3)) == ["Tumaini Girls"]
   expect left_in(tab, 2031) == 16_390_432 and intake(tab) == "1"
-  tab.type(search, "")
+  tab.type(search_box, "")
   expect names(tab) == sample_plan(2027).scholars.map(scholar => scholar.name)
 }
 
@@ -70,7 +69,7 @@ test "however her row is changed, she stays until the cursor leaves it or the se
   tab.click("Scholar")
   match leaving {
     "click" => tab.click(cell(1, 5))
-    "search" => tab.type(search, "ma Upend")
+    "search" => tab.type(search_box, "ma Upend")
     else => tab.press_in(css("#grid"), leaving)
   }
 
@@ -82,7 +81,7 @@ test "she stays through an Undo too" {
   tab.click(cell(7, 1))
   type_keys(tab, "Rose")
   tab.press("enter")
-  tab.type(search, "Rose")
+  tab.type(search_box, "Rose")
   tab.click(cell(1, 1))
   tab.press("ctrl+z")
   expect current(tab) == ["Grace Massawe"]
@@ -107,7 +106,7 @@ test "if another tab has removed her unheard, Tab doesn't hand the next entry to
   tab.click(cell(2, 3))
   type_keys(tab, "Hill")
   plan.scholars.truncate(1)
-  tab.store(:unsent, "promise-planner", json.encode(plan), is_heard: false)
+  save_elsewhere(tab, plan, is_heard: false)
   tab.press("tab")
   type_keys(tab, "pause")
   tab.press("enter")

@@ -1,14 +1,10 @@
 import test_tabs { BrowserTab, css, wait }
-import ./driving { cell, grades, intake, left_in, names, open_with, type_in_cell, type_keys }
-import ./rules/sample { sample_plan }
+import ./driving {
+  cell, grades, intake, left_in, names, open_on_laptop, saved_text, search_box, type_in_cell,
+  type_keys,
+}
 
 with test_tabs
-
-fn open_sample() -> BrowserTab {
-  tab = open_with(sample_plan(2027))
-  tab.resize(1280, 720)
-  tab
-}
 
 // A click as a hand makes it, with time for the page to be drawn while the button is down.
 fn press_on(tab: BrowserTab, target: Str) {
@@ -26,7 +22,7 @@ fn line_of(tab: BrowserTab, name: Str) -> Int {
 test "a click that ends a new name picks the cell that was pressed, though rows or columns move" {
   set_time_limit(120s)
   (is_sorted, name) = each((true, "Mariamu Juma"), (false, "Asha Juma Mwakalinga"))
-  tab = open_sample()
+  tab = open_on_laptop()
   if is_sorted { tab.click("Scholar") }
   tab.click(cell(line_of(tab, "Asha Juma"), 1))
   type_keys(tab, name)
@@ -38,13 +34,14 @@ test "a click that ends a new name picks the cell that was pressed, though rows 
 }
 
 test "a click that ends an amount switches off the pledge that was pressed, though it moves" {
-  tab = open_sample()
+  tab = open_on_laptop()
   tab.click("Income")
   tab.click(css(".pledges th button", text: "TSh a year"))
   tab.type("Amount from Friends of the fund", "9m")
   press_on(tab, "Count Kahawa Growers' Co-op")
   expect tab.value("Amount from Friends of the fund") == "9,000,000"
   expect not tab.is_checked("Count Kahawa Growers' Co-op")
+  tab.click("Scholars")
   expect left_in(tab, 2031) == 7_945_130 and intake(tab) == "0"
 }
 
@@ -69,7 +66,7 @@ fn expect_as_after_enter(
 ) {
   var outcomes = List<(Text?, Text)>()
   for presses_enter in [true, false] {
-    tab = open_sample()
+    tab = open_on_laptop()
     begin(tab)
     if presses_enter { tab.press("enter") }
     act(tab, hand, target(tab))
@@ -78,7 +75,7 @@ fn expect_as_after_enter(
       tab.press("enter")
     }
 
-    outcomes.push((tab.stored(:unsent, "promise-planner"), tab.screen()))
+    outcomes.push((saved_text(tab), tab.screen()))
     tab.close()
   }
 
@@ -134,7 +131,7 @@ test "so does each part of the grid" {
 }
 
 test "a click reaches her even if the entry that it ends takes away that year's column" {
-  tab = open_sample()
+  tab = open_on_laptop()
   tab.resize(1920, 1080)
   type_in_cell(tab, 11, 5, "pause")
   tab.click(cell(11, 2))
@@ -144,12 +141,8 @@ test "a click reaches her even if the entry that it ends takes away that year's 
 }
 
 test "a double click's keys go to the girl that it began on, though its first half moves the rows" {
-  tab = open_sample()
-  if each(true, false) {
-    tab.click("Scholar")
-  } else {
-    tab.type("Find a scholar or school", "a Ju")
-  }
+  tab = open_on_laptop()
+  if each(true, false) { tab.click("Scholar") } else { tab.type(search_box, "a Ju") }
 
   tab.click(cell(1, 1))
   type_keys(tab, "Mariamu")
@@ -160,7 +153,7 @@ test "a double click's keys go to the girl that it began on, though its first ha
 }
 
 test "so do those of a double click on a pledge's field" {
-  tab = open_sample()
+  tab = open_on_laptop()
   tab.click("Income")
   tab.click(css(".pledges th button", text: "TSh a year"))
   tab.type("Amount from Friends of the fund", "9m")
@@ -170,7 +163,7 @@ test "so do those of a double click on a pledge's field" {
 
 test "Promise goes by the entry that its click ends" {
   (amount, lines) = each(("9m", 4), ("1m", 0))
-  tab = open_sample()
+  tab = open_on_laptop()
   tab.click("Income")
   tab.type("Amount from Friends of the fund", amount)
   press_on(tab, "Promise 2 places")
@@ -180,7 +173,7 @@ test "Promise goes by the entry that its click ends" {
 
 test "a button that says what's being typed doesn't do it twice" {
   (typed, button, expected) = each(("r", "Repeat", "Form 2"), ("p", "Pause", "Pause"))
-  tab = open_sample()
+  tab = open_on_laptop()
   tab.click(cell(7, 5))
   type_keys(tab, typed)
   press_on(tab, css(".inspector button", text: button))
@@ -188,7 +181,7 @@ test "a button that says what's being typed doesn't do it twice" {
 }
 
 test "sliding off a control before letting go still takes the press back" {
-  tab = open_sample()
+  tab = open_on_laptop()
   tab.click("Income")
   tab.hover("Remove Friends of the fund")
   tab.pointer_down()

@@ -1,10 +1,10 @@
 import test_tabs { BrowserTab, css }
 import ../driving {
-  cell, costs, fill, grades, intake, left_in, names, open_with, totals, type_in_cell,
+  cell, costs, fill, grades, intake, left_in, names, open_on_laptop, open_sample, open_with,
+  search_box, totals, type_in_cell,
 }
 import ../rules/examples { scholar, small_plan }
 import ../rules/plan { Plan }
-import ../rules/sample { sample_plan }
 
 with test_tabs
 
@@ -29,7 +29,7 @@ test "scholars are added one after another" {
 
 test "a new scholar isn't hidden by a search" {
   tab = open_with(small_plan())
-  tab.type("Find a scholar or school", "zzz")
+  tab.type(search_box, "zzz")
   expect tab.is_visible("No scholar matches that search.")
   tab.click("Add scholar")
   tab.type("Name", "Rose")
@@ -58,8 +58,7 @@ fn paste_list(tab: BrowserTab, text: Str) {
 
 test "a pasted girl is put at the school whose name has a comma, and not at the cheaper one" {
   set_time_limit(120s)
-  tab = open_with(sample_plan(2027))
-  tab.resize(1280, 720)
+  tab = open_on_laptop()
   paste_list(tab, "Rose Mrema, Form 1, Upendo Day, boarding")
   expect tab.is_disabled("Add 0 scholars")
   expect tab.is_visible(
@@ -87,7 +86,7 @@ test "an extra space, or another kind, doesn't let a girl in twice by any way" {
   set_time_limit(120s)
   space = each("  ", "\u{a0}")
   (grace, is_in_grid) = ("Grace{space}Massawe", "Massawe is already in the grid.")
-  tab = open_with(sample_plan(2027))
+  tab = open_sample()
   paste_list(tab, "{grace}, Form 2, Tumaini")
   expect tab.has_text(css("dialog"), is_in_grid) and tab.is_disabled("Add 0 scholars")
   tab.click("Cancel")

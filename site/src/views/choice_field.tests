@@ -1,6 +1,6 @@
 // Typing into a pledge's For, First year and Last year.
 import test_tabs { BrowserTab, css, role, wait }
-import ../driving { choose, open_with, type_keys }
+import ../driving { choose, open_income, saved_text, type_keys }
 import ../rules/examples { hill, scholar, small_plan, sponsor }
 import ../rules/plan { Pledge }
 
@@ -18,13 +18,10 @@ fn open_pledges() -> BrowserTab {
   }
 
   plan.pledges.push(Pledge { ..sponsor("Lions", 2, 500, last: 2028, held: 70), id: 2 })
-  tab = open_with(plan)
-  tab.click("Income")
+  tab = open_income(plan)
   tab.click(css(".pledges th button", text: "Last year"))
   tab
 }
-
-fn saved(tab: BrowserTab) -> Text? { tab.stored(:unsent, "promise-planner") }
 
 // What's typed in a field, and the choice that it means, if any.
 const entries: List<(Text, Text, Text?)> = [
@@ -45,7 +42,7 @@ test "however an entry ends, it does what a click on its choice does, or says th
   set_time_limit(240s)
   ending = each("enter", "tab", "shift+tab", "click")
   tab = open_pledges()
-  before = saved(tab)
+  before = saved_text(tab)
   for (field, typed, choice) in entries {
     tab.focus(field)
     type_keys(tab, typed)
@@ -53,15 +50,15 @@ test "however an entry ends, it does what a click on its choice does, or says th
     expect tab.count(css("[role=option]")) == 0
     expect tab.is_visible(css(".toast", showing: "Nothing matched “{typed}”")) == (choice is none)
     if choice is some(meant) {
-      by_keys = saved(tab)
+      by_keys = saved_text(tab)
       tab.click(role(:button, "Undo"))
-      expect saved(tab) == before
+      expect saved_text(tab) == before
       choose(tab, field, meant)
-      expect saved(tab) == by_keys
+      expect saved_text(tab) == by_keys
       tab.click(role(:button, "Undo"))
     }
 
-    expect saved(tab) == before
+    expect saved_text(tab) == before
   }
 }
 

@@ -1,22 +1,17 @@
 import test_tabs { BrowserTab, css }
-import ../driving { add_sponsor, choose, fill, intake, left_in, open_with, type_keys }
+import ../driving {
+  add_sponsor, choose, fill, intake, left_in, open_income, open_on_laptop, saved_text, type_keys,
+}
 import ../rules/documents { read_plan }
 import ../rules/examples { small_plan }
 import ../rules/plan { Pledge }
-import ../rules/sample { sample_plan }
 
 with test_tabs
-
-fn open_income() -> BrowserTab {
-  tab = open_with(small_plan())
-  tab.click("Income")
-  tab
-}
 
 fn left(tab: BrowserTab) -> List<Text> { tab.texts(css(".chart .brief")) }
 
 test "the bank balance and the cushion can be typed in short" {
-  tab = open_income()
+  tab = open_income(small_plan())
   fill(tab, "In the bank", "1.5k")
   expect tab.value("In the bank") == "1,500" and left(tab) == ["2,660", "2,120", "1,560", "3,000"]
   fill(tab, "Cushion", "2k")
@@ -24,11 +19,12 @@ test "the bank balance and the cushion can be typed in short" {
 }
 
 test "the tab says which years a pledge belongs under" {
-  expect open_income().has_text(css("main"), "a December gift belongs under the next year")
+  expect open_income(small_plan())
+    .has_text(css("main"), "a December gift belongs under the next year")
 }
 
 test "an amount that can't be read is turned down" {
-  tab = open_income()
+  tab = open_income(small_plan())
   for typed in ["lots", "-5", "", "2000000000000"] {
     fill(tab, "Amount from Rotary", typed)
     expect tab.value("Amount from Rotary") == "3,000"
@@ -38,7 +34,7 @@ test "an amount that can't be read is turned down" {
 }
 
 test "a new pledge pays in its own years" {
-  tab = open_income()
+  tab = open_income(small_plan())
   tab.click("Add pledge")
   expect tab.is_focused("Name of Donor 2")
   fill(tab, "Name of Donor 2", "Lions")
@@ -54,8 +50,7 @@ test "a new pledge pays in its own years" {
 test "typing a pledge's last year doesn't make it start sooner" {
   var plan = small_plan()
   plan.pledges[0].first = 2029
-  tab = open_with(plan)
-  tab.click("Income")
+  tab = open_income(plan)
   tab.focus("Last year from Rotary")
   tab.press("enter")
   type_keys(tab, "2029")
@@ -64,7 +59,7 @@ test "typing a pledge's last year doesn't make it start sooner" {
 }
 
 test "a pledge can be switched off and on" {
-  tab = open_income()
+  tab = open_income(small_plan())
   tab.click("Count Rotary")
   expect left(tab) == ["-840", "-4,380", "-7,940", "-9,500"]
   tab.click("Count Rotary")
@@ -72,7 +67,7 @@ test "a pledge can be switched off and on" {
 }
 
 test "an amount that's left half entered is kept when the tab changes" {
-  tab = open_income()
+  tab = open_income(small_plan())
   tab.type("In the bank", "2000")
   tab.click("Scholars")
   expect left(tab)[0] == "3,160"
@@ -80,7 +75,7 @@ test "an amount that's left half entered is kept when the tab changes" {
 
 test "a pledge can be for one girl until she finishes, and then can't be for the whole fund" {
   set_time_limit(120s)
-  tab = open_income()
+  tab = open_income(small_plan())
   add_sponsor(tab, "Lions", "Neema", "1000", first: "2028")
   expect left(tab) == ["2,160", "2,620", "3,060", "4,500"]
   choose(tab, "First year from Lions", "2029")
@@ -98,22 +93,15 @@ test "a pledge can be for one girl until she finishes, and then can't be for the
 test "opening an ended pledge's list and pressing Enter doesn't move its money" {
   var plan = small_plan()
   plan.pledges[0] = Pledge { ..plan.pledges[0], purpose: :ended("Eva"), held: 500 }
-  tab = open_with(plan)
-  tab.click("Income")
+  tab = open_income(plan)
   tab.focus("Whom Rotary is for")
   for _ in 0..2 { tab.press("enter") }
   expect tab.texts("Whom Rotary is for") == ["Ended: Eva"] and tab.is_disabled("Undo")
 }
 
-fn open_sample() -> BrowserTab {
-  tab = open_with(sample_plan(2027))
-  tab.resize(1280, 720)
-  tab.click("Income")
-  tab
-}
-
 test "a sponsor can be typed in from end to end with Tab" {
-  tab = open_sample()
+  tab = open_on_laptop()
+  tab.click("Income")
   tab.click("Add pledge")
   tab.type("Name of Donor 5", "Amani")
   for typed in ["Imani", "2m", "", "2033"] {
@@ -124,11 +112,13 @@ test "a sponsor can be typed in from end to end with Tab" {
   tab.press("enter")
   expect tab.texts("Whom Amani is for") == ["Imani Shirima"]
   expect tab.texts("First year from Amani") + tab.texts("Last year from Amani") == ["2027", "2033"]
+  tab.click("Scholars")
   expect left_in(tab, 2031) == 19_627_562 and intake(tab) == "2"
 }
 
 test "passing through changes nothing, nor does a name that begins no choice, but a year does" {
-  tab = open_sample()
+  tab = open_on_laptop()
+  tab.click("Income")
   tab.focus("Name of Friends of the fund")
   for _ in 0..7 { tab.press("tab") }
   expect tab.is_focused("Name of Kahawa Growers' Co-op") and tab.is_disabled("Undo")
@@ -144,6 +134,7 @@ test "passing through changes nothing, nor does a name that begins no choice, bu
   tab.focus("Last year from Friends of the fund")
   type_keys(tab, "2028")
   tab.press("tab")
+  tab.click("Scholars")
   expect left_in(tab, 2031) == -1_054_870 and intake(tab) == "0"
 }
 
@@ -151,8 +142,7 @@ test "in a long sorted table, the keys stay with a pledge that its entry moves f
   set_time_limit(180s)
   var plan = small_plan()
   plan.pledges = List.filled_by(120, id => Pledge { ..plan.pledges[0], id, donor: "Donor {id}" })
-  tab = open_with(plan)
-  tab.click("Income")
+  tab = open_income(plan)
   tab.click(css(".pledges th button", text: "TSh a year"))
 
   // A real browser draws between one field's blur and the next one's focus, and this tab doesn't.
@@ -162,6 +152,6 @@ test "in a long sorted table, the keys stay with a pledge that its entry moves f
   for _ in 0..2 { tab.press("tab") }
   type_keys(tab, "2035")
   tab.press("enter")
-  after = read_plan(tab.stored(:unsent, "promise-planner") else "") else panic("it was saved")
+  after = read_plan(saved_text(tab) else "") else panic("it was saved")
   expect after.pledges[0].last == 2035 and after.pledges[1..] == plan.pledges[1..]
 }

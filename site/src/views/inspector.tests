@@ -1,7 +1,6 @@
 import test_tabs { css, role }
-import ../driving { cell, choose, costs, grades, open_with, type_in_cell, type_keys }
+import ../driving { cell, choose, costs, grades, open_sample, open_with, type_in_cell, type_keys }
 import ../rules/examples { furaha, sample_with, small_plan, sponsor }
-import ../rules/sample { sample_plan }
 
 with test_tabs
 
@@ -68,7 +67,7 @@ test "a promise can end at Form 4" {
 }
 
 test "a promise that ends at Form 3 isn't a graduation, and the page says that her support ends" {
-  tab = open_with(sample_plan(2027))
+  tab = open_sample()
   marked = css("[data-line='9'] .ribbon:has([aria-label=graduates]) b")
   tab.click(cell(9, 1))
   choose(tab, "Promised through", "Form 4")
@@ -108,7 +107,7 @@ test "a cell can be edited without a keyboard's help" {
 
 // The arrow is drawn in the control's last 22 pixels, and has no box of its own.
 test "on a phone, the grade under Promised through is clear of the arrow" {
-  tab = open_with(sample_plan(2027))
+  tab = open_sample()
   tab.resize(360, 740)
   tab.click(cell(2, 1))
   control = tab.bounding_box("Promised through")

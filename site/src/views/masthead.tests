@@ -1,9 +1,10 @@
 import json
 import test_tabs { BrowserTab, css, open_tab, role }
-import ../driving { cell, costs, fill, grades, names, open_with, pick, totals, type_in_cell }
+import ../driving {
+  cell, costs, fill, grades, intake, names, open_sample, open_with, pick, totals, type_in_cell,
+}
 import ../rules/examples { imani, neema, sample_with, small_plan, sponsor }
 import ../rules/plan { Plan }
-import ../rules/sample { sample_plan }
 
 with test_tabs
 
@@ -45,7 +46,7 @@ test "moving on names each sponsor of a girl who's leaving, and no other" {
 
 // Neema has left, so Zawadi is in the second row and Asha in the third.
 fn sample_moved_on() -> BrowserTab {
-  tab = open_with(sample_plan(2027))
+  tab = open_sample()
   pick(tab, "Move on to 2028…")
   tab.click("Move on")
   tab.reload()
@@ -80,7 +81,7 @@ test "a girl who's paused after moving on can repeat her latest class, and can't
 }
 
 test "a repeat is refused where no class is on record" {
-  tab = open_with(sample_plan(2027))
+  tab = open_sample()
   type_in_cell(tab, 4, 4, "repeat")
   expect tab.is_visible(
     "No earlier class of hers is on record. Type her grade and then her school, beside her name."
@@ -109,7 +110,7 @@ test "the sample makes way for a plan of one's own" {
   expect tab.is_visible("Type a name.")
   fill(tab, "Your fund's name", "Elimu")
   expect tab.is_visible("No scholars yet") and not tab.is_visible("Start your own plan")
-  expect tab.texts(css(".intake strong")) == ["0"]
+  expect intake(tab) == "0"
   tab.click("Undo")
   expect names(tab).size == 11
 }

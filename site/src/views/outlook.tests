@@ -1,15 +1,13 @@
 import json
 import test_tabs { BrowserTab, css, open_tab, wait }
-import ../driving { fill, names, open_with, promise, totals, type_in_cell }
+import ../driving {
+  fill, names, open_on_laptop, open_sample, open_with, promise, save_elsewhere, saved_text, says,
+  totals, type_in_cell,
+}
 import ../rules/examples { small_plan }
 import ../rules/plan { Plan }
-import ../rules/sample { sample_plan }
 
 with test_tabs
-
-fn says(tab: BrowserTab, card: Str) -> List<Text> {
-  tab.texts(css(".{card} :is(.headline > *, .reason)"))
-}
 
 // Each of them costs 300, 320, 300 and 340.
 fn plan_for_day_girls(tab: BrowserTab) {
@@ -57,7 +55,7 @@ test "the largest intake follows who they would be" {
 }
 
 test "an intake runs through Std 7, Form 4 or Form 6, even if another grade is remembered" {
-  tab = open_with(sample_plan(2027))
+  tab = open_sample()
   through = css(".fields label:nth-child(3) option")
   expect tab.texts(through) == ["Form 4", "Form 6"]
   tab.store(:local, "promise-planner-intake", `{"first":"form1","last":"form3","starts":1}`)
@@ -71,7 +69,7 @@ test "an intake runs through Std 7, Form 4 or Form 6, even if another grade is r
 }
 
 test "the intake card shows its estimates, and warns when a listed school charges more" {
-  tab = open_with(sample_plan(2027))
+  tab = open_sample()
   (estimates, warnings) = (css(".intake .estimate"), css(".intake .warning"))
   expect tab.texts(estimates)
     == ["Form 1–4 estimate: TSh 1,550,000 a year", "Form 5–6 estimate: TSh 1,850,000 a year"]
@@ -87,7 +85,7 @@ test "the intake card shows its estimates, and warns when a listed school charge
 }
 
 test "the intake card warns that nothing is kept for repeats, just while the cushion is 0" {
-  tab = open_with(sample_plan(2027))
+  tab = open_sample()
   tab.type("At", "Tumaini Girls")
   tab.click("Income")
   fill(tab, "Cushion", "0")
@@ -170,11 +168,11 @@ test "two tabs can't both promise the same room" {
 test "a promise is refused if a tab that it hasn't heard from has used the money" {
   tab = open_with(Plan { ..small_plan(), in_bank: 3000 })
   plan_for_day_girls(tab)
-  poorer = json.encode(Plan { ..small_plan(), in_bank: 2699 })
-  tab.store(:unsent, "promise-planner", poorer, is_heard: false)
+  poorer = Plan { ..small_plan(), in_bank: 2699 }
+  save_elsewhere(tab, poorer, is_heard: false)
   promise(tab, 3)
   expect tab.is_visible("The plan has changed, and there's no longer room for them.")
-  expect names(tab) == ["Asha", "Neema"] and tab.stored(:unsent, "promise-planner") == poorer
+  expect names(tab) == ["Asha", "Neema"] and saved_text(tab) == json.encode(poorer)
 }
 
 test "the page proposes at most 500, and says so" {
@@ -184,8 +182,7 @@ test "the page proposes at most 500, and says so" {
 }
 
 test "at 1280×720 the sample's Promise button is in sight without scrolling" {
-  tab = open_with(sample_plan(2027))
-  tab.resize(1280, 720)
+  tab = open_on_laptop()
   button = tab.bounding_box("Promise 2 places")
   expect button.y + button.height <= 720.0
 }

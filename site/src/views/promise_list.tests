@@ -1,12 +1,13 @@
 import json
 import test_tabs { BrowserTab, css, open_tab, wait }
-import ../driving { costs, fill, names, open_with, promise, totals, type_keys }
+import ../driving {
+  costs, fill, intake, left_in, names, open_sample, open_with, promise, save_elsewhere, saved_text,
+  totals, type_keys,
+}
 import ../rules/plan { Plan }
 import ../rules/sample { sample_plan }
 
 with test_tabs
-
-fn open_sample() -> BrowserTab { open_with(sample_plan(2027)) }
 
 // Lines count from 1.
 fn fill_line(tab: BrowserTab, line: Int, name: Str, school: Str) {
@@ -16,10 +17,10 @@ fn fill_line(tab: BrowserTab, line: Int, name: Str, school: Str) {
 
 // Each line's name, school and cost.
 fn lines(tab: BrowserTab) -> List<Text> {
-  (schools, amounts) = (tab.texts(css(".naming option:checked")), tab.texts(css(".in-all-years")))
+  (schools, in_all) = (tab.texts(css(".naming option:checked")), tab.texts(css(".in-all-years")))
   List.filled_by(
-    amounts.size,
-    at => "{tab.value("Name on line {at + 1}")}|{schools[at]}|{amounts[at]}",
+    in_all.size,
+    at => "{tab.value("Name on line {at + 1}")}|{schools[at]}|{in_all[at]}",
   )
 }
 
@@ -27,36 +28,30 @@ fn is_open(tab: BrowserTab) -> Bool { tab.is_visible("Name the girls") }
 
 fn problems(tab: BrowserTab) -> List<Text> { tab.texts(css(".naming [role=alert]")) }
 
-fn left_in_2031(tab: BrowserTab) -> Text { totals(tab, "left")[4] }
-
-fn intake(tab: BrowserTab) -> Text { tab.texts(css(".intake strong"))[0] }
-
-fn saved(tab: BrowserTab) -> Text? { tab.stored(:unsent, "promise-planner") }
-
 fn name_rose_and_tatu(tab: BrowserTab) {
   tab.click("Promise 2 places")
   fill_line(tab, 1, "Rose Mrema", "Tumaini Girls")
   fill_line(tab, 2, "Tatu Ally", "Upendo Day")
 }
 
-test "case 1: Enter makes the promise as the list opens" {
+test "Enter makes the promise as the list opens" {
   tab = open_sample()
   tab.click("Promise 2 places")
   expect lines(tab)
     == ["New scholar 1|To be placed|11,591,168", "New scholar 2|To be placed|11,591,168"]
   tab.press("enter")
   expect not is_open(tab) and names(tab)[11..] == ["New scholar 1", "New scholar 2"]
-  expect left_in_2031(tab) == "3,072,642" and intake(tab) == "0"
+  expect left_in(tab, 2031) == 3_072_642 and intake(tab) == "0"
   tab.press("ctrl+z")
   expect names(tab).size == 11
 }
 
-test "case 2: each girl has her line's name, school and cost, and one Undo takes them back" {
+test "each girl has her line's name, school and cost, and one Undo takes them back" {
   tab = open_sample()
-  (before, rows) = (saved(tab), tab.texts(css(".scholar")))
+  (before, rows) = (saved_text(tab), tab.texts(css(".scholar")))
   name_rose_and_tatu(tab)
   expect lines(tab) == ["Rose Mrema|Tumaini Girls|10,846,573", "Tatu Ally|Upendo Day|7,042,356"]
-  expect saved(tab) == before
+  expect saved_text(tab) == before
   tab.click("Make the promise")
   expect names(tab)[11..] == ["Rose Mrema", "Tatu Ally"]
     and tab.texts(css(".scholar"))[..11] == rows
@@ -64,26 +59,26 @@ test "case 2: each girl has her line's name, school and cost, and one Undo takes
     == ["1,612,000", "1,708,928", "1,743,540", "1,871,776", "1,885,814", "2,024,515"]
   expect costs(tab, 13) == ["540,800", "594,880", "584,930", "666,822", "2,250,811", "2,404,113"]
   expect tab.texts(css("[data-line='13'] .estimated .cost")) == ["2,250,811", "2,404,113"]
-  expect totals(tab, "total")[1] == "13,956,800" and left_in_2031(tab) == "7,621,454"
+  expect totals(tab, "total")[1] == "13,956,800" and left_in(tab, 2031) == 7_621_454
   expect tab.value("At") == ""
   tab.click("Undo")
-  expect names(tab).size == 11 and left_in_2031(tab) == "16,945,130"
-  expect saved(tab) == before and tab.is_disabled("Undo")
+  expect names(tab).size == 11 and left_in(tab, 2031) == 16_945_130
+  expect saved_text(tab) == before and tab.is_disabled("Undo")
 }
 
-test "case 3: Cancel or Escape changes nothing, and the next list starts afresh" {
+test "Cancel or Escape changes nothing, and the next list starts afresh" {
   tab = open_sample()
-  before = saved(tab)
+  before = saved_text(tab)
   name_rose_and_tatu(tab)
   expect is_open(tab)
   if each(true, false) { tab.click("Cancel") } else { tab.press("escape") }
   expect not is_open(tab) and names(tab).size == 11
-  expect saved(tab) == before and tab.is_disabled("Undo")
+  expect saved_text(tab) == before and tab.is_disabled("Undo")
   tab.click("Promise 2 places")
   expect lines(tab)[0] == "New scholar 1|To be placed|11,591,168"
 }
 
-test "case 4: a name that's taken is refused, and the list keeps what was typed" {
+test "a name that's taken is refused, and the list keeps what was typed" {
   tab = open_sample()
   tab.click("Promise 2 places")
   tab.type("Name on line 1", "grace massawe")
@@ -105,7 +100,7 @@ test "case 4: a name that's taken is refused, and the list keeps what was typed"
   expect names(tab)[11..] == ["Rose Mrema", "New scholar 2"]
 }
 
-test "case 5: the lines start at the card's school, and one can be changed" {
+test "the lines start at the card's school, and one can be changed" {
   tab = open_sample()
   tab.type("At", "Upendo Day")
   expect intake(tab) == "5"
@@ -114,11 +109,11 @@ test "case 5: the lines start at the card's school, and one can be changed" {
   expect lines(tab) == List.filled_by(3, at => "New scholar {at + 1}|Upendo Day|7,042,356")
   tab.type("School on line 2", "Tumaini Girls")
   tab.click("Make the promise")
-  expect totals(tab, "total")[1] == "14,497,600" and left_in_2031(tab) == "5,234,022"
+  expect totals(tab, "total")[1] == "14,497,600" and left_in(tab, 2031) == 5_234_022
   expect tab.texts(css(".across option:checked")) == ["Upendo Day"]
 }
 
-test "case 6: a line offers just the schools that teach their first grade" {
+test "a line offers just the schools that teach their first grade" {
   tab = open_sample()
   tab.type("From", "Form 5")
   expect intake(tab) == "3"
@@ -132,10 +127,10 @@ test "case 6: a line offers just the schools that teach their first grade" {
   expect lines(tab)
     == ["New scholar 1|Tumaini Girls|3,342,560", "New scholar 2|Nuru High|3,979,040"]
   tab.click("Make the promise")
-  expect left_in_2031(tab) == "9,623,530" and intake(tab) == "1"
+  expect left_in(tab, 2031) == 9_623_530 and intake(tab) == "1"
 }
 
-test "case 7: the list fits a phone" {
+test "the list fits a phone" {
   tab = open_sample()
   tab.resize(360, 740)
   tab.type("At", "Upendo Day")
@@ -152,14 +147,14 @@ test "case 7: the list fits a phone" {
   expect tab.bounding_boxes(css(".naming :is(input, select)")).all(field => field.width >= 150.0)
   for line in 1..=5 { tab.click("Name on line {line}") }
   tab.click("Make the promise")
-  expect left_in_2031(tab) == "5,007,970"
+  expect left_in(tab, 2031) == 5_007_970
 }
 
 // In 2031 the five at Upendo Day leave 2,007,970 above the cushion. By then a girl at Tumaini Girls
 // has cost 4,548,812 more than one of them.
 test "a dearer school is refused if it would leave a promise unfunded" {
   tab = open_sample()
-  before = saved(tab)
+  before = saved_text(tab)
   tab.type("At", "Upendo Day")
   tab.click("Promise 5 places")
   fill_line(tab, 3, "Rose Mrema", "Tumaini Girls")
@@ -167,11 +162,11 @@ test "a dearer school is refused if it would leave a promise unfunded" {
   expect problems(tab) == [
     "These schools would leave the fund TSh 2,540,842 short of its cushion in 2031. Cancel and propose fewer, or change a school.",
   ]
-  expect saved(tab) == before and lines(tab)[2] == "Rose Mrema|Tumaini Girls|10,846,573"
+  expect saved_text(tab) == before and lines(tab)[2] == "Rose Mrema|Tumaini Girls|10,846,573"
   tab.type("School on line 3", "Upendo Day")
   expect problems(tab) == []
   tab.click("Make the promise")
-  expect names(tab)[13] == "Rose Mrema" and left_in_2031(tab) == "5,007,970"
+  expect names(tab)[13] == "Rose Mrema" and left_in(tab, 2031) == 5_007_970
 }
 
 test "the list is filled in by keys alone, and Enter on a school makes the promise" {
@@ -245,11 +240,11 @@ test "a list that hadn't heard of a school's removal is refused once, and brough
   name_rose_and_tatu(tab)
   var changed = sample_plan(2027)
   changed.prices.schools.retain(school => school.name != "Tumaini Girls")
-  tab.store(:unsent, "promise-planner", json.encode(changed), is_heard: false)
+  save_elsewhere(tab, changed, is_heard: false)
   tab.click("Make the promise")
   expect problems(tab) == ["The plan has changed in another tab. Check the list, and try again."]
   expect lines(tab)[0] == "Rose Mrema|To be placed|11,591,168"
-  expect saved(tab) == json.encode(changed)
+  expect saved_text(tab) == json.encode(changed)
   tab.click("Make the promise")
   expect names(tab)[11..] == ["Rose Mrema", "Tatu Ally"]
 }
@@ -268,7 +263,7 @@ test "in a list of 500, a refusal goes to the line that it's about" {
   expect tab.bounding_box("Name on line 480").overlaps(tab.bounding_box(css("#places")))
   type_keys(tab, "Eva")
   tab.press("enter")
-  added = json.decode<Plan>(saved(tab) else "").scholars[11..].map(scholar => scholar.name)
+  added = json.decode<Plan>(saved_text(tab) else "").scholars[11..].map(scholar => scholar.name)
   expect added.size == 500 and added[0] == "new scholar 480" and added[479] == "Eva"
 }
 

@@ -1,8 +1,7 @@
 // How the grid shares a short window between the scholars and the totals.
 import test_tabs { BoundingBox, BrowserTab, css, wait }
-import ../driving { cell, grades, open_with, type_keys }
+import ../driving { cell, grades, open_sample, open_with, type_keys }
 import ../rules/examples { imani, sample_with, sponsor }
-import ../rules/sample { sample_plan }
 
 with test_tabs
 
@@ -66,7 +65,7 @@ test "on a short screen, one sponsor leaves three rows in sight and every total 
 test "at any size, three rows and every total can be seen, and the cursor isn't covered" {
   set_time_limit(180s)
   (width, has_sponsor) = each((1280, true), (1093, true), (1000, false), (740, true), (568, true))
-  tab = if has_sponsor { open_sponsored(width, 800) } else { open_with(sample_plan(2027)) }
+  tab = if has_sponsor { open_sponsored(width, 800) } else { open_sample() }
   if width != 740 { tab.click("Total cost") }
   for height in [660, 560, 440, 320] {
     tab.resize(width, height)
