@@ -1,7 +1,7 @@
 import test_tabs { BrowserTab, css, wait }
 import ./driving {
   cell, costs, grades, intake, left_in, names, open_on_laptop, open_with, save_elsewhere,
-  search_box, type_keys,
+  search_box, totals, type_keys,
 }
 import ./rules/examples { hill, scholar, small_plan }
 import ./rules/plan { Plan }
@@ -13,6 +13,15 @@ fn open_searching(sought: Str) -> BrowserTab {
   tab = open_on_laptop()
   tab.type(search_box, sought)
   tab
+}
+
+test "searching and sorting move whole rows, and leave the totals alone" {
+  tab = open_with(small_plan())
+  tab.click("Grade")
+  tab.click("Grade")
+  expect names(tab) == ["Neema", "Asha"] and costs(tab, 1) == ["340", "2,000", "2,060"]
+  tab.type(search_box, "hill")
+  expect names(tab) == ["Asha"] and totals(tab, "total")[0] == "1,840"
 }
 
 test "a girl who's moved out of the search gets the next entry, and nobody is renamed" {

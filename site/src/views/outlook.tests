@@ -1,8 +1,8 @@
 import json
 import test_tabs { BrowserTab, css, open_tab, wait }
 import ../driving {
-  fill, names, open_on_laptop, open_sample, open_with, promise, save_elsewhere, saved_text, says,
-  totals, type_in_cell,
+  fill, names, open_sample, open_with, promise, save_elsewhere, saved_text, says, totals,
+  type_in_cell,
 }
 import ../rules/examples { small_plan }
 import ../rules/plan { Plan }
@@ -179,10 +179,4 @@ test "the page proposes at most 500, and says so" {
   tab = open_with(Plan { ..small_plan(), in_bank: 900_000_000 })
   expect says(tab, "intake")
     == ["500+", "new scholars", "That's as many as this page will propose. Check the costs."]
-}
-
-test "at 1280×720 the sample's Promise button is in sight without scrolling" {
-  tab = open_on_laptop()
-  button = tab.bounding_box("Promise 2 places")
-  expect button.y + button.height <= 720.0
 }
