@@ -103,6 +103,13 @@ pub fn pick(tab: BrowserTab, item: Str) {
   tab.click(role(:menuitem, item))
 }
 
+// Sets the small plan's intake card to girls who each cost 300, 320, 300 and 340.
+pub fn plan_for_day_girls(tab: BrowserTab) {
+  tab.type("Starting in", "2027")
+  tab.type("Through", "Form 4")
+  tab.type("At", "Lake Day")
+}
+
 // Makes the promise with the list as it opens.
 pub fn promise(tab: BrowserTab, count: Int) {
   tab.click("Promise {count.with_noun("place", "places")}")
