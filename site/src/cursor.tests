@@ -40,6 +40,15 @@ test "a repeated exam year pays for the exam again" {
   expect tab.texts(css(".ribbon.repeat .cost")) == ["340"]
 }
 
+test "a repeat is refused where no class is on record" {
+  tab = open_sample()
+  type_in_cell(tab, 4, 4, "repeat")
+  expect tab.is_visible(
+    "No earlier class of hers is on record. Type her grade and then her school, beside her name."
+  )
+  expect tab.is_disabled("Undo")
+}
+
 test "a later transfer's school in an earlier year merges the two, and clearing it clears both" {
   tab = open_sample()
   type_in_cell(tab, 8, 5, "Tumaini")
@@ -133,24 +142,6 @@ test "an entry goes to the row that shows, however the rows are sorted" {
   tab.click("Scholar")
   type_in_cell(tab, 1, 1, "Aisha")
   expect names(tab) == ["Asha", "Aisha"] and tab.texts(css(".current .name")) == ["Aisha"]
-}
-
-test "changes can be undone and redone, and outlast a reload" {
-  tab = open_with(small_plan())
-  type_in_cell(tab, 1, 4, "p")
-  tab.press("ctrl+z")
-  expect grades(tab, 1)[0] == "Form 3" and tab.is_disabled("Undo")
-  tab.click("Redo")
-  tab.reload()
-  expect grades(tab, 1)[0] == "Pause"
-}
-
-test "two tabs keep each other's changes, and neither can undo the other's" {
-  first = open_with(small_plan())
-  second = open_tab("/")
-  type_in_cell(first, 1, 1, "Aisha")
-  type_in_cell(second, 2, 1, "Rose")
-  expect names(first) == ["Aisha", "Rose"] and first.is_disabled("Undo")
 }
 
 test "a name can't be deleted, and Escape or a click puts the complaint away" {

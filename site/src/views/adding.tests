@@ -120,15 +120,6 @@ test "a cell can be copied and pasted, and pasting several offers to add them" {
   expect grades(tab, 3) == ["Form 6"]
 }
 
-test "removing a scholar can be undone" {
-  tab = open_with(small_plan())
-  tab.click(cell(1, 1))
-  tab.click("Remove Asha")
-  expect names(tab) == ["Neema"] and totals(tab, "total")[0] == "340"
-  tab.click("Undo")
-  expect names(tab) == ["Asha", "Neema"]
-}
-
 test "a change is refused if the saved plan couldn't be read afterward" {
   tab = open_with(Plan { ..small_plan(), scholars: [scholar(1_000_000_000, "Asha", :form6, none)] })
   tab.click("Add scholar")

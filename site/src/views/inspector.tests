@@ -1,5 +1,7 @@
 import test_tabs { css, role }
-import ../driving { cell, choose, costs, grades, open_sample, open_with, type_in_cell, type_keys }
+import ../driving {
+  cell, choose, costs, grades, names, open_sample, open_with, totals, type_in_cell, type_keys,
+}
 import ../rules/examples { furaha, sample_with, small_plan, sponsor }
 
 with test_tabs
@@ -95,6 +97,15 @@ test "typing the grade that she's already promised through keeps her pause and h
   expect tab.count(css("[role=option]")) == 0
   expect grades(tab, 2) == ["Form 4", "Form 5", "Pause", "Form 6"]
   expect costs(tab, 2) == ["340", "1,500", "1,560"]
+}
+
+test "removing a scholar can be undone" {
+  tab = open_with(small_plan())
+  tab.click(cell(1, 1))
+  tab.click("Remove Asha")
+  expect names(tab) == ["Neema"] and totals(tab, "total")[0] == "340"
+  tab.click("Undo")
+  expect names(tab) == ["Asha", "Neema"]
 }
 
 test "a cell can be edited without a keyboard's help" {

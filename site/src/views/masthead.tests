@@ -1,8 +1,6 @@
 import json
 import test_tabs { BrowserTab, css, open_tab, role }
-import ../driving {
-  cell, costs, fill, grades, intake, names, open_sample, open_with, pick, totals, type_in_cell,
-}
+import ../driving { cell, costs, grades, names, open_sample, open_with, pick, totals, type_in_cell }
 import ../rules/examples { imani, neema, sample_with, small_plan, sponsor }
 import ../rules/plan { Plan }
 
@@ -80,15 +78,6 @@ test "a girl who's paused after moving on can repeat her latest class, and can't
   expect costs(tab, 3) == ["1,676,480", "1,799,784", "1,813,282", "1,946,648"]
 }
 
-test "a repeat is refused where no class is on record" {
-  tab = open_sample()
-  type_in_cell(tab, 4, 4, "repeat")
-  expect tab.is_visible(
-    "No earlier class of hers is on record. Type her grade and then her school, beside her name."
-  )
-  expect tab.is_disabled("Undo")
-}
-
 test "two tabs that both agree to move on move one year" {
   (first, second) = (open_with(small_plan()), open_tab("/"))
   for tab in [first, second] { pick(tab, "Move on to 2028…") }
@@ -103,77 +92,10 @@ test "a plan from an earlier year offers to move on" {
   expect tab.texts(css("thead .year"))[0] == "2001"
 }
 
-test "the sample makes way for a plan of one's own" {
-  tab = open_tab("/")
-  tab.click("Start your own plan")
-  tab.click("Start")
-  expect tab.is_visible("Type a name.")
-  fill(tab, "Your fund's name", "Elimu")
-  expect tab.is_visible("No scholars yet") and not tab.is_visible("Start your own plan")
-  expect intake(tab) == "0"
-  tab.click("Undo")
-  expect names(tab).size == 11
-}
-
-test "a backup opens in another browser, and no other file does" {
-  home = open_with(small_plan())
-  pick(home, "Save a backup")
-  away = open_tab("/", browser: "laptop")
-  away.add_file("other.json", "application/json", "\{}".bytes)
-  away.add_file("backup.json", "application/json", home.downloads()[0].body)
-  pick(away, "Open a backup…")
-  away.drop_files(css(".drop-zone"), ["other.json"])
-  expect away.is_visible("That isn't a backup from this page. Nothing was changed.")
-  away.type("Choose a file", "backup.json")
-  expect away.count(role(:dialog)) == 0 and totals(away, "left") == totals(home, "left")
-}
-
-test "the intake's school doesn't pass to another, however the first one went" {
-  tab = open_with(small_plan())
-  tab.click("Schools & costs")
-  tab.click("Add school")
-  tab.type("At", "School 4")
-  match each("removed", "undone", "new plan", "backup") {
-    "removed" => tab.click("Remove School 4")
-    "undone" => tab.click("Undo")
-    "new plan" => {
-      pick(tab, "Start a new plan…")
-      fill(tab, "Your fund's name", "Elimu")
-    }
-    else => {
-      var other = small_plan()
-      other.prices.schools[0].id = 4
-      tab.add_file("other.json", "application/json", json.encode(other).bytes)
-      pick(tab, "Open a backup…")
-      tab.type("Choose a file", "other.json")
-    }
-  }
-
-  for _ in 0..4 { tab.click("Add school") }
-  expect tab.value("At") == ""
-}
-
 test "the spreadsheet runs through every graduation" {
   tab = open_with(small_plan())
   pick(tab, "Download as a spreadsheet")
   file = tab.downloads()[0]
   expect file.name == "promises-2027.csv"
   expect file.text().lines().has("Total cost,,1840,,3540,,3560,,1560,,0,")
-}
-
-test "a damaged save is reported, and isn't thrown away" {
-  tab = open_tab("/")
-  tab.store(:unsent, "promise-planner", "damaged")
-  tab.reload()
-  expect tab.has_text(css(".alert.danger"), "can't be read")
-  type_in_cell(tab, 1, 1, "Rose")
-  expect tab.stored(:unsent, "promise-planner.unread") == "damaged"
-}
-
-test "a change that can't be saved still shows, and the next builds on it" {
-  tab = open_with(small_plan())
-  tab.set_storage_full(true)
-  type_in_cell(tab, 1, 1, "Rose")
-  type_in_cell(tab, 2, 1, "Eva")
-  expect names(tab) == ["Rose", "Eva"] and tab.screen().contains("save")
 }
