@@ -1,11 +1,33 @@
 // What holds for the page as a whole.
 import test_tabs { css, open_tab }
-import ./driving { cell, names, open_with, saved_text, type_in_cell }
+import ./driving {
+  cell, intake, left_in, names, open_on_laptop, open_with, saved_text, says, type_in_cell,
+  type_keys,
+}
 import ./rules/examples { imani, sample_with, small_plan, sponsor }
 
 with test_tabs
 
 test "a first visit shows the sample" { expect names(open_tab("/")).size == 11 }
+
+test "a repeat changes the outlook, and the keys undo, redo and clear it" {
+  tab = open_on_laptop()
+  expect says(tab, "tightest-year")[..2] == ["2031", "TSh 16,945,130 left"] and intake(tab) == "2"
+  tab.click(cell(5, 5))
+  type_keys(tab, "repeat")
+  for (key, is_repeated) in [
+    ("enter", true),
+    ("ctrl+z", false),
+    ("ctrl+y", true),
+    ("ctrl+z", false),
+    ("ctrl+shift+z", true),
+    ("backspace", false),
+  ] {
+    tab.press(key)
+    expect (left_in(tab, 2031), intake(tab))
+      == if is_repeated { (15_127_518, "1") } else { (16_945_130, "2") }
+  }
+}
 
 // A closed <select> makes a change at each key, so it's only fit for a change that the next undoes.
 test "running through a select's options by keyboard, and back, leaves the plan as it was" {

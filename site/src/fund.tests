@@ -1,7 +1,9 @@
 // Undo, saving, and two tabs at once.
 import json
-import test_tabs { open_tab }
-import ./driving { grades, names, open_with, save_elsewhere, saved_text, type_in_cell }
+import test_tabs { open_tab, role }
+import ./driving {
+  fill, grades, names, open_income, open_with, save_elsewhere, saved_text, type_in_cell,
+}
 import ./rules/examples { small_plan }
 import ./rules/plan { Plan, Pledge }
 import ./rules/schools { new_school }
@@ -16,6 +18,14 @@ test "changes can be undone and redone, and outlast a reload" {
   tab.click("Redo")
   tab.reload()
   expect grades(tab, 1)[0] == "Pause"
+}
+
+test "Undo keeps just the last 100 steps" {
+  set_time_limit(120s)
+  tab = open_income(sample_plan(2027))
+  for cushion in 1..=101 { fill(tab, "Cushion", "{cushion}") }
+  for _ in 0..100 { tab.click(role(:button, "Undo")) }
+  expect tab.is_disabled(role(:button, "Undo")) and tab.value("Cushion") == "1"
 }
 
 test "two tabs keep each other's changes, and neither can undo the other's" {

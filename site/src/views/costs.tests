@@ -1,5 +1,7 @@
 import test_tabs { BrowserTab, css }
-import ../driving { costs, fill, open_with, type_in_cell }
+import ../driving {
+  costs, fill, intake, left_in, open_on_laptop, open_with, totals, type_in_cell, type_keys,
+}
 import ../rules/examples { small_plan }
 
 with test_tabs
@@ -20,6 +22,23 @@ test "each price reaches the years that it's for" {
   tab.click("Scholars")
   expect costs(tab, 1) == ["2,500", "2,540", "2,500", "2,501"]
   expect costs(tab, 2) == ["345", "3,100", "3,101"]
+}
+
+test "the keys stay with a school that its new fees move down a sorted table" {
+  tab = open_on_laptop()
+  tab.click("Schools & costs")
+  tab.click(css("th button", text: "Fees"))
+  tab.type("Fees at Upendo Day", "1.2m")
+  tab.press("tab")
+  type_keys(tab, "100k")
+  tab.press("enter")
+  last_name = css("tbody tr:nth-last-child(1 of :has(input)) input:not(.shillings)")
+  expect tab.value(last_name) == "Upendo Day"
+  expect tab.value("Fees at Upendo Day") == "1,200,000"
+  expect tab.value("Boarding at Upendo Day") == "100,000"
+  tab.click("Scholars")
+  expect totals(tab, "total")[0] == "14,250,000"
+  expect left_in(tab, 2031) == 7_816_956 and intake(tab) == "0"
 }
 
 test "prices can rise each year" {

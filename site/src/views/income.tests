@@ -1,6 +1,7 @@
 import test_tabs { BrowserTab, css }
 import ../driving {
-  add_sponsor, choose, fill, intake, left_in, open_income, open_on_laptop, saved_text, type_keys,
+  add_sponsor, choose, fill, intake, left_in, open_income, open_on_laptop, saved_text, says,
+  type_keys,
 }
 import ../rules/documents { read_plan }
 import ../rules/examples { small_plan }
@@ -16,6 +17,25 @@ test "the bank balance and the cushion can be typed in short" {
   expect tab.value("In the bank") == "1,500" and left(tab) == ["2,660", "2,120", "1,560", "3,000"]
   fill(tab, "Cushion", "2k")
   expect tab.texts(css(".chart .short .when")) == ["2029"]
+}
+
+test "neither the fund nor a donor can have a blank name" {
+  (field, name) =
+    each(("Fund's name", "Sample fund"), ("Name of Friends of the fund", "Friends of the fund"))
+
+  tab = open_on_laptop()
+  tab.click("Income")
+  fill(tab, field, "")
+  expect tab.is_visible("Type a name.") and tab.value(field) == name and tab.is_disabled("Undo")
+}
+
+test "naming the fund makes the sample one's own" {
+  tab = open_on_laptop()
+  tab.click("Income")
+  expect tab.is_visible("Start your own plan")
+  fill(tab, "Fund's name", "Elimu Fund")
+  expect tab.is_visible("Elimu Fund · school year 2027")
+  expect not tab.is_visible("Start your own plan")
 }
 
 test "the tab says which years a pledge belongs under" {
@@ -45,6 +65,29 @@ test "a new pledge pays in its own years" {
   expect left(tab) == ["2,160", "1,720", "1,260", "2,700"]
   tab.click("Remove Lions")
   expect left(tab) == ["2,160", "1,620", "1,060", "2,500"]
+}
+
+test "a last year that's before a pledge's first brings the first back with it" {
+  tab = open_on_laptop()
+  tab.click("Income")
+  expect tab.texts("First year from Baraka Family Trust") == ["2032"]
+  choose(tab, "Last year from Baraka Family Trust", "2030")
+  expect tab.texts("First year from Baraka Family Trust") == ["2030"]
+  tab.click("Scholars")
+  expect left_in(tab, 2031) == 36_945_130 and intake(tab) == "2"
+  expect says(tab, "tightest-year")[..2] == ["2027", "TSh 26,090,000 left"]
+}
+
+test "a pledge for the whole fund is removed without a message, and the shortfall shows" {
+  tab = open_on_laptop()
+  tab.click("Income")
+  tab.click("Remove Kahawa Growers' Co-op")
+  expect tab.count(css(".toast")) == 0 and intake(tab) == "0"
+  expect says(tab, "tightest-year") == [
+    "2031",
+    "TSh 7,054,870 short",
+    "The fund falls below its cushion in 2030. It needs TSh 10,054,870 more.",
+  ]
 }
 
 test "typing a pledge's last year doesn't make it start sooner" {

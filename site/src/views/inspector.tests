@@ -1,6 +1,7 @@
 import test_tabs { css, role }
 import ../driving {
-  cell, choose, costs, grades, names, open_sample, open_with, totals, type_in_cell, type_keys,
+  cell, choose, costs, grades, names, open_on_laptop, open_sample, open_with, totals, type_in_cell,
+  type_keys,
 }
 import ../rules/examples { furaha, sample_with, small_plan, sponsor }
 
@@ -83,6 +84,24 @@ test "a promise that ends at Form 3 isn't a graduation, and the page says that h
   expect tab.texts(css(".detail")) == ["Her support has ended."]
   type_in_cell(tab, 9, 7, "pause")
   expect tab.is_visible("Her support will have ended by then.")
+}
+
+test "a promise isn't lengthened past a row's 20 years, and the page says why" {
+  set_time_limit(120s)
+  tab = open_on_laptop()
+  tab.click(cell(10, 1))
+  choose(tab, "Promised through", "Form 4")
+  tab.click(cell(10, 5))
+  for _ in 2028..=2041 {
+    type_keys(tab, "repeat")
+    tab.press("tab")
+  }
+
+  expect grades(tab, 10).size == 19
+  tab.press("home")
+  choose(tab, "Promised through", "Form 6")
+  expect tab.is_visible("A row can have at most 20 years of school and 10 pauses.")
+  expect tab.texts("Promised through") == ["Form 4"] and grades(tab, 10).size == 19
 }
 
 test "typing the grade that she's already promised through keeps her pause and her transfer" {

@@ -1,4 +1,3 @@
-import json
 import test_tabs { BrowserTab, css, open_tab, role }
 import ../driving { cell, costs, grades, names, open_sample, open_with, pick, totals, type_in_cell }
 import ../rules/examples { imani, neema, sample_with, small_plan, sponsor }

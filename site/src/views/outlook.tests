@@ -1,4 +1,3 @@
-import json
 import test_tabs { css, wait }
 import ../driving { open_with, plan_for_day_girls, says, type_in_cell }
 import ../rules/examples { small_plan }
