@@ -1,9 +1,65 @@
-// The changes that end a pledge, or move what it holds.
-import ./plan { Balance, Plan, Pledge, Scholar, max_amount }
+// The changes that add, end or remove a pledge, set its years, or move what it holds.
+import ./plan { Amount, Balance, CalendarYear, Plan, Pledge, Scholar, max_amount }
 import ./reading { Refusal }
 
 // What should be on the bank's statement as this year began.
 pub fn in_all(plan: Plan) -> Int { plan.in_bank + plan.pledges.sum(pledge => Int(pledge.held)) }
+
+// It goes last in the order of paying, and gives nothing until it has an amount.
+pub fn add_pledge(edit plan: Plan) {
+  claim identical(plan, Plan { ..old plan, pledges: plan.pledges })
+  claim plan.pledges.size == (old plan).pledges.size + 1
+  claim (old plan).pledges.is_prefix_of(plan.pledges)
+  claim if plan.pledges.last() is some(added) {
+    added.amount == 0
+      and added.held == 0
+      and every other in (old plan).pledges { other.id != added.id }
+  }
+
+  (id, year) = ((plan.pledges.map(pledge => pledge.id).max() else 0) + 1, plan.this_year)
+  plan.pledges.push(Pledge { id, donor: "Donor {id}", amount: 0, first: year, last: year })
+}
+
+// What it held leaves the plan with it. This returns none if another tab has removed it already.
+pub fn remove_pledge(edit plan: Plan, id: Int) -> Pledge? {
+  spec before = (old plan).pledges
+  claim identical(plan, Plan { ..old plan, pledges: plan.pledges })
+  claim match before.find_where(pledge => pledge.id == id) {
+    some(at) => result == before[at] and plan.pledges == before.without(at)
+    none => result is none and plan.pledges == before
+  }
+
+  plan.pledges.remove(try plan.pledges.find_where(pledge => pledge.id == id))
+}
+
+// A pledge's years stay in order, so setting one past the other takes that along.
+pub fn with_first_year(pledge: Pledge, year: CalendarYear) -> Pledge {
+  claim result == Pledge { ..pledge, first: year, last: result.last }
+  claim result.last
+    == if pledge.last is some(last) and last < year { some(year) } else { pledge.last }
+
+  Pledge { ..pledge, first: year, last: pledge.last.map(last => max(last, year)) }
+}
+
+pub fn with_last_year(pledge: Pledge, year: CalendarYear) -> Pledge {
+  claim result == Pledge { ..pledge, first: result.first, last: year }
+  claim result.first == if year < pledge.first { year } else { pledge.first }
+
+  Pledge { ..pledge, first: min(pledge.first, year), last: year }
+}
+
+// Only a sponsor may hold money or have no last year, and another tab may just have changed it.
+fn as_sponsor(pledge: Pledge) -> Pledge {
+  if pledge.purpose is :fund {
+    fail Refusal { reason: "That pledge is now for the whole fund." }
+  }
+
+  pledge
+}
+
+pub fn without_last_year(pledge: Pledge) -> Pledge { Pledge { ..as_sponsor(pledge), last: none } }
+
+pub fn with_held(pledge: Pledge, held: Amount) -> Pledge { Pledge { ..as_sponsor(pledge), held } }
 
 // Her pledges end, and keep what they held as the year began.
 pub fn remove_scholar(edit plan: Plan, girl: Scholar) {
@@ -69,11 +125,7 @@ pub fn redirect(edit plan: Plan, at: Size, girl: Int?) {
   plan.pledges[at] = Pledge { ..pledge, purpose: :fund, held: 0 }
 }
 
-// Only a sponsor may hold money or have no last year, and another tab may just have changed it.
-pub fn as_sponsor(pledge: Pledge) -> Pledge {
-  if pledge.purpose is :fund {
-    fail Refusal { reason: "That pledge is now for the whole fund." }
-  }
-
-  pledge
+// The same, for the pledge with this id, unless another tab has removed it.
+pub fn make_for(edit plan: Plan, id: Int, girl: Int?) {
+  redirect(edit plan, plan.pledges.find_where(pledge => pledge.id == id) else return, girl)
 }

@@ -9,6 +9,22 @@ fn after_neema() -> Plan {
   a_year_on(sample_with([sponsor("Amani", neema, 2_500_000, last: 2029)]))
 }
 
+test "a new pledge takes the next id after the highest, and is for this year" {
+  var plan = sample_with([])
+  expect remove_pledge(edit plan, 2)?.donor == "Kahawa Growers' Co-op"
+  expect remove_pledge(edit plan, 2) is none
+  add_pledge(edit plan)
+  expect plan.pledges.map(pledge => pledge.id) == [1, 3, 4, 5]
+  expect plan.pledges[3] == Pledge { id: 5, donor: "Donor 5", amount: 0, first: 2027, last: 2027 }
+}
+
+test "only a sponsor may have no last year, or hold money" {
+  pledges = sample_with([sponsor("Amani", imani, 100, last: 2030)]).pledges
+  expect without_last_year(pledges[4]).last is none and with_held(pledges[4], 7).held == 7
+  expect without_last_year(pledges[0]) fails Refusal { .. }
+  expect with_held(pledges[0], 7) fails Refusal { .. }
+}
+
 test "a pledge ends when its girl finishes, and its money stays held" {
   plan = after_neema()
   years = project(plan, 7).years

@@ -4,7 +4,9 @@ import extra/data_table
 import widgets/toasts
 import ../fund
 import ../rules/plan { CalendarYear, Pledge, Purpose, last_year, max_amount }
-import ../rules/pledging { as_sponsor, in_all, redirect }
+import ../rules/pledging {
+  add_pledge, in_all, make_for, remove_pledge, with_first_year, with_last_year, without_last_year,
+}
 import ../rules/reading { Refusal }
 import ../rules/sponsors { row_for }
 import ../rules/typing { checked_name }
@@ -79,7 +81,7 @@ pub view Income() {
           "Switch one off to see how the fund would do without it. Change whom it's for only with the donor's consent."
         </p>
       </hgroup>
-      <button on.click={add_pledge()}><Icon name={icons.plus}/>"Add pledge"</button>
+      <button on.click={add()}><Icon name={icons.plus}/>"Add pledge"</button>
     </header>
     <data_table.Table table={@table} class="pledges" label="Pledges" empty="No pledges yet.">
       // An entry can move a sorted row far away. If only those in view were drawn, it would go just
@@ -102,32 +104,19 @@ pub view Income() {
   if fund.has_sponsors { <Sponsorships/> }
 }
 
-fn add_pledge() {
-  fund.change_or_warn(it => {
-    (id, year) = ((it.pledges.map(pledge => pledge.id).max() else 0) + 1, it.this_year)
-    it.pledges.push(Pledge { id, donor: "Donor {id}", amount: 0, first: year, last: year })
-  })
-
+fn add() {
+  fund.change_or_warn(it => add_pledge(edit it))
   if fund.plan.pledges.last() is some(added) { Window.focus("donor-{added.id}") }
 }
 
-fn remove_pledge(id: Int) {
+fn remove(id: Int) {
   var removed: Pledge? = none
-  fund.change(it => {
-    removed = it.pledges.remove(it.pledges.find_where(pledge => pledge.id == id) else return)
-  })
-
+  fund.change(it => removed = remove_pledge(edit it, id))
   if removed is some(pledge) and pledge.purpose is not :fund {
     toasts.show(
       "Removed {pledge.donor}. The TSh {pledge.held.with_commas()} that it held has left the plan."
     )
   }
-}
-
-fn make_for(id: Int, girl: Int?) {
-  fund.change_or_warn(it => {
-    redirect(edit it, it.pledges.find_where(pledge => pledge.id == id) else return, girl)
-  })
 }
 
 view PledgeField(pledge: Pledge, field: Str) {
@@ -150,18 +139,14 @@ view PledgeField(pledge: Pledge, field: Str) {
     "first" => <YearField
       label="First year from {pledge.donor}"
       year={pledge.first}
-      on.set={change(it => Pledge {
-        ..it,
-        first: value,
-        last: it.last.map(last => max(last, value)),
-      })}
+      on.set={change(it => with_first_year(it, value))}
     />
     "last" => <YearField
       label="Last year from {pledge.donor}"
       year={pledge.last}
       may_be_open={pledge.purpose is not :fund}
-      on.set={change(it => Pledge { ..it, first: min(it.first, value), last: value })}
-      on.leave_open={change(it => Pledge { ..as_sponsor(it), last: none })}
+      on.set={change(it => with_last_year(it, value))}
+      on.leave_open={change(it => without_last_year(it))}
     />
     "is_counted" => <input
       type="checkbox"
@@ -173,7 +158,7 @@ view PledgeField(pledge: Pledge, field: Str) {
     else => <button
       class="ghost icon"
       aria-label="Remove {pledge.donor}"
-      on.click={remove_pledge(pledge.id)}
+      on.click={remove(pledge.id)}
     >
       <Icon name={icons.trash_2}/>
     </button>
@@ -204,8 +189,8 @@ view PurposeField(pledge: Pledge) {
     choices={@ended + @purposes}
     chosen={pledge.purpose}
     on.pick={match value {
-      :fund => make_for(pledge.id, none)
-      :scholar(id) => make_for(pledge.id, id)
+      :fund => fund.change_or_warn(it => make_for(edit it, pledge.id, none))
+      :scholar(id) => fund.change_or_warn(it => make_for(edit it, pledge.id, id))
       :ended(_) => {}
     }}
   />

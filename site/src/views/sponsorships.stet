@@ -2,8 +2,8 @@
 import fields
 import extra/data_table
 import ../fund
-import ../rules/plan { Pledge, max_amount }
-import ../rules/pledging { as_sponsor }
+import ../rules/plan { max_amount }
+import ../rules/pledging { with_held }
 import ../rules/sponsors { outcome }
 import ./income { describe }
 import ./shillings_field { ShillingsField }
@@ -59,7 +59,7 @@ pub view Sponsorships() {
             label="Already held from {sponsor.donor}"
             amount={sponsor.held}
             most={max_amount}
-            on.set={fund.change_pledge(sponsor.id, it => Pledge { ..as_sponsor(it), held: value })}
+            on.set={fund.change_pledge(sponsor.id, it => with_held(it, value))}
           />
           "to_pay" => <span class="to-pay">{sponsor.to_pay.with_commas()}</span>
           else => <span class="unused">{sponsor.unused.with_commas()}</span>
