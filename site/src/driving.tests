@@ -67,6 +67,9 @@ pub fn left_in(tab: BrowserTab, year: Int) -> Int {
 
 pub fn intake(tab: BrowserTab) -> Text { tab.texts(css(".intake strong"))[0] }
 
+// What the chart says is left at each year's end. Unlike the grid, it shows on every tab.
+pub fn charted(tab: BrowserTab) -> List<Text> { tab.texts(css(".chart .brief")) }
+
 // The headline and the reason of the card "tightest-year" or "intake".
 pub fn says(tab: BrowserTab, card: Str) -> List<Text> {
   tab.texts(css(".{card} :is(.headline > *, .reason)"))

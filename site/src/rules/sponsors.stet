@@ -1,5 +1,5 @@
 // What the sponsors of named girls pay each year, and what they hold at its end.
-import ./earmarks { cost_for, held_by, paid_by, slot_for, unpaid }
+import ./earmarks { held_by, paid_by, unpaid }
 import ./plan { Plan, Purpose, cost_of }
 import ./projection { Projection, Row }
 
@@ -108,4 +108,12 @@ pub fn payers(plan: Plan, projected: Projection, row: Row, year: Size) -> Payers
 pub fn outcome(projected: Projection, at: Size) -> Share {
   years = projected.shares
   Share { paid: years.sum(shares => shares[at].paid), held: years[years.size - 1][at].held }
+}
+
+pub const whole_fund = "Whole fund"
+
+// Whom a pledge is for, in the page's words.
+pub fn purpose_label(plan: Plan, purpose: Purpose) -> Text {
+  if purpose is :ended(name) { return "Ended: {name}" }
+  if row_for(plan, purpose) is some(at) { plan.scholars[at].name } else { whole_fund }
 }

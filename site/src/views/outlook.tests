@@ -1,5 +1,5 @@
 import test_tabs { css, wait }
-import ../driving { open_with, plan_for_day_girls, says, type_in_cell }
+import ../driving { charted, open_with, plan_for_day_girls, says, type_in_cell }
 import ../rules/examples { small_plan }
 import ../rules/plan { Plan }
 
@@ -32,7 +32,7 @@ test "the cushion isn't spent" {
 test "the chart's bars are to scale" {
   tab = open_with(Plan { ..small_plan(), in_bank: 3500, cushion: 500 })
   plan_for_day_girls(tab)
-  expect tab.texts(css(".chart .brief")) == ["4,660", "4,120", "3,560", "5,000"]
+  expect charted(tab) == ["4,660", "4,120", "3,560", "5,000"]
   wait(1s)
   track = tab.bounding_box(css(".chart .tightest .track"))
   for (part, from, width) in [("kept", 0.0, 800.0), ("used", 800.0, 2760.0)] {
@@ -44,7 +44,7 @@ test "the chart's bars are to scale" {
 
 test "a debt is drawn to the left of zero, and the cushion to its right" {
   tab = open_with(Plan { ..small_plan(), in_bank: -700, cushion: 160 })
-  expect tab.texts(css(".chart .brief")) == ["460", "-80", "-640", "800"]
+  expect charted(tab) == ["460", "-80", "-640", "800"]
   track = tab.bounding_box(css(".chart .tightest .track"))
   debt = tab.bounding_box(css(".chart .tightest .kept"))
   cushion = tab.bounding_box(css(".chart .tightest .cushion"))

@@ -4,8 +4,7 @@ import extra/data_table
 import ../fund
 import ../rules/plan { max_amount }
 import ../rules/pledging { with_held }
-import ../rules/sponsors { outcome }
-import ./income { describe }
+import ../rules/sponsors { outcome, purpose_label }
 import ./shillings_field { ShillingsField }
 
 data Sponsorship { id: Int, donor: Text, girl: Text, held: Int, to_pay: Int, unused: Int }
@@ -27,7 +26,7 @@ fn sponsorships() -> List<Sponsorship> {
     found.push(Sponsorship {
       id: pledge.id,
       donor: pledge.donor,
-      girl: describe(pledge.purpose),
+      girl: purpose_label(fund.plan, pledge.purpose),
       held: pledge.held,
       to_pay: ending.paid,
       unused: ending.held,
