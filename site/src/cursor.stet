@@ -3,6 +3,7 @@ import extra/data_table/cells
 import widgets/toasts
 import ./fund
 import ./listing
+import ./rules/editing { change_scholar }
 import ./rules/typing { Column, cell_text, typed_into }
 
 pub const grid_id = "grid"
@@ -88,8 +89,10 @@ pub fn cancel() {
 fn save(typed: Str) -> Bool {
   (id, in_column) = (@row?.scholar.id else return false, copy @column)
   listing.keep_in_sight(id)
-  @problem =
-    fund.change_scholar(id, (scholar, prices) => typed_into(scholar, prices, in_column, typed))
+  @problem = fund.change(it => {
+    change_scholar(edit it, id, (scholar, prices) => typed_into(scholar, prices, in_column, typed))
+  })
+
   if @problem is none { @draft = none }
   @problem is none
 }

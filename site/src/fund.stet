@@ -5,12 +5,10 @@ import extra/undo
 import widgets/toasts
 import ./rules/course { TooLong, max_classes }
 import ./rules/documents { has_usable_ids, read_plan }
-import ./rules/enrolling { replace_scholar }
 import ./rules/intake { Places }
 import ./rules/naming { Line, Offer, promise }
 import ./rules/path { max_pauses }
-import ./rules/plan { CalendarYear, Plan, Pledge, Scholar }
-import ./rules/prices { Prices }
+import ./rules/plan { CalendarYear, Plan }
 import ./rules/proposal { Entrants, propose }
 import ./rules/reading { Refusal }
 import ./rules/projection { first_short, project, tightest }
@@ -107,27 +105,11 @@ pub fn change(make_change: fn(edit Plan) fails Refusal | TooLong) -> ignorable T
   none
 }
 
-pub fn change_or_warn(make_change: fn(edit Plan) fails Refusal | TooLong) {
-  if change(make_change) is some(reason) { toasts.show(reason, kind: :warning) }
-}
-
-pub fn change_scholar(
-  id: Int,
-  changed: fn(Scholar, Prices) -> Scholar fails Refusal | TooLong,
-) -> Text? {
-  change(it => {
-    at = it.scholars.find_where(scholar => scholar.id == id) else return
-    scholar = changed(it.scholars[at], it.prices)
-    replace_scholar(edit it, at, scholar)
-  })
-}
-
-pub fn change_pledge(id: Int, changed: fn(Pledge) -> Pledge fails Refusal) {
-  change_or_warn(it => {
-    for edit pledge in it.pledges {
-      if pledge.id == id { pledge = changed(pledge) }
-    }
-  })
+// The same, where there's no form to show a refusal in. It returns whether the change went through.
+pub fn change_or_warn(make_change: fn(edit Plan) fails Refusal | TooLong) -> ignorable Bool {
+  reason = change(make_change) else return true
+  toasts.show(reason, kind: :warning)
+  false
 }
 
 pub fn step_back() {

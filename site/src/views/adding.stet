@@ -74,10 +74,7 @@ pub view PasteList(pasted: Str, on.close) {
 
   fn add() {
     added = @count.with_noun("scholar", "scholars")
-    if fund.change(it => it = with_list(it, @text)) is some(reason) {
-      return toasts.show(reason, kind: :warning)
-    }
-
+    if not fund.change_or_warn(it => it = with_list(it, @text)) { return }
     toasts.show("Added {added}.", kind: :success)
     cursor.select_newest()
     on.close()

@@ -3,8 +3,9 @@ import icons { Icon }
 import extra/data_table
 import widgets/toasts
 import ../fund
+import ../rules/editing { change_school }
 import ../rules/grades { Grade, Stage }
-import ../rules/prices { Percent, Rates, School, Teaches, max_price, max_rise }
+import ../rules/prices { Rates, School, Teaches, max_price, max_rise }
 import ../rules/reading { Refusal }
 import ../rules/schools { new_school, remove_school, renamed, scholars_at }
 import ./shillings_field { ShillingsField }
@@ -45,10 +46,7 @@ view Schools() {
 }
 
 fn add_school() {
-  if fund.change(it => it.prices.schools.push(new_school(it.prices))) is some(reason) {
-    return toasts.show(reason, kind: :warning)
-  }
-
+  if not fund.change_or_warn(it => it.prices.schools.push(new_school(it.prices))) { return }
   id = fund.plan.prices.schools.last()?.id else panic("a school was just added")
   if fund.entrants.school == id { fund.unplace_intake() }
   Window.focus("school-{id}")
@@ -67,11 +65,7 @@ fn remove(school: School) {
 
 view SchoolField(school: School, field: Str) {
   fn change(changed: fn(School) -> School fails Refusal) {
-    fund.change_or_warn(it => {
-      for edit other in it.prices.schools {
-        if other.id == school.id { other = changed(other) }
-      }
-    })
+    fund.change_or_warn(it => change_school(edit it, school.id, changed))
   }
 
   match field {

@@ -5,6 +5,7 @@ import widgets/menus
 import widgets/toasts
 import ../cursor
 import ../fund
+import ../rules/editing { change_scholar }
 import ../rules/grades { Grade }
 import ../rules/plan { Scholar }
 import ../rules/pledging { remove_scholar }
@@ -121,12 +122,12 @@ view AboutYear(row: Row, year: Size) {
 }
 
 fn promise_through(id: Int, grade: Grade) {
-  problem = fund.change_scholar(id, (scholar, _) => Scholar {
-    ..scholar,
-    path: promised_through(scholar.path, grade),
+  fund.change_or_warn(it => {
+    change_scholar(edit it, id, (girl, _) => Scholar {
+      ..girl,
+      path: promised_through(girl.path, grade),
+    })
   })
-
-  if problem is some(reason) { toasts.show(reason, kind: :warning) }
 }
 
 fn remove(scholar: Scholar) {

@@ -3,6 +3,7 @@ import icons { Icon }
 import extra/data_table
 import widgets/toasts
 import ../fund
+import ../rules/editing { change_pledge }
 import ../rules/plan { CalendarYear, Pledge, Purpose, last_year, max_amount }
 import ../rules/pledging {
   add_pledge, make_for, remove_pledge, with_first_year, with_last_year, without_last_year,
@@ -79,7 +80,9 @@ fn remove(id: Int) {
 }
 
 view PledgeField(pledge: Pledge, field: Str) {
-  fn change(changed: fn(Pledge) -> Pledge fails Refusal) { fund.change_pledge(pledge.id, changed) }
+  fn change(changed: fn(Pledge) -> Pledge fails Refusal) {
+    fund.change_or_warn(it => change_pledge(edit it, pledge.id, changed))
+  }
 
   match field {
     "donor" => <input

@@ -2,7 +2,8 @@
 import fields
 import extra/data_table
 import ../fund
-import ../rules/plan { max_amount }
+import ../rules/editing { change_pledge }
+import ../rules/plan { Amount, max_amount }
 import ../rules/pledging { with_held }
 import ../rules/sponsors { outcome, purpose_label }
 import ./shillings_field { ShillingsField }
@@ -36,6 +37,10 @@ fn sponsorships() -> List<Sponsorship> {
   found
 }
 
+fn set_held(id: Int, held: Amount) {
+  fund.change_or_warn(it => change_pledge(edit it, id, pledge => with_held(pledge, held)))
+}
+
 pub view Sponsorships() {
   live listed = sponsorships()
   live table = data_table.table(@listed, sponsor => "{sponsor.id}", columns, is_paged: false)
@@ -58,7 +63,7 @@ pub view Sponsorships() {
             label="Already held from {sponsor.donor}"
             amount={sponsor.held}
             most={max_amount}
-            on.set={fund.change_pledge(sponsor.id, it => with_held(it, value))}
+            on.set={set_held(sponsor.id, value)}
           />
           "to_pay" => <span class="to-pay">{sponsor.to_pay.with_commas()}</span>
           else => <span class="unused">{sponsor.unused.with_commas()}</span>
