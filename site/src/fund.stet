@@ -10,8 +10,8 @@ import ./rules/naming { Line, Offer, promise }
 import ./rules/path { max_pauses }
 import ./rules/plan { CalendarYear, Plan }
 import ./rules/proposal { Entrants, propose }
-import ./rules/reading { Refusal }
 import ./rules/projection { first_short, project, tightest }
+import ./rules/refusals { Refusal }
 import ./rules/sample { sample_plan }
 
 pub const plan_key = "promise-planner"

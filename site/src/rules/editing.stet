@@ -4,7 +4,7 @@ import ./course { SchoolId, TooLong }
 import ./enrolling { replace_scholar }
 import ./plan { Plan, Pledge, Scholar }
 import ./prices { Prices, School }
-import ./reading { Refusal }
+import ./refusals { Refusal }
 
 pub fn change_scholar(
   edit plan: Plan,

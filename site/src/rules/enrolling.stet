@@ -8,7 +8,8 @@ import ./grades { Grade }
 import ./names { girl_key, single_spaced }
 import ./path { Path }
 import ./plan { Plan, Scholar }
-import ./reading { Refusal, grade_named, school_named }
+import ./reading { grade_named, school_named }
+import ./refusals { Refusal }
 import ./typing { checked_name }
 
 pub fn name_keys(plan: Plan) -> Set<Text> {

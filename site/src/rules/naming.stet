@@ -7,7 +7,8 @@ import ./path { Path }
 import ./plan { Plan }
 import ./prices { Prices }
 import ./proposal { Entrants, placeholder_names }
-import ./reading { Refusal, no_school }
+import ./reading { no_school }
+import ./refusals { Refusal }
 
 // One place, as it was typed.
 pub data Line { name: Text, school: SchoolId? }

@@ -10,7 +10,7 @@ import ./path { Path, Slot }
 import ./plan { Amount, Balance, CalendarYear, Plan, Pledge, Purpose, Scholar, cost_of }
 import ./prices { Percent, Price, Prices, Rates }
 import ./projection { project }
-import ./reading { Refusal }
+import ./refusals { Refusal }
 import ./sponsors { Share, are_due, row_for }
 
 part proofs/new_year

@@ -1,6 +1,6 @@
 // The changes that add, end or remove a pledge, set its years, or move what it holds.
 import ./plan { Amount, Balance, CalendarYear, Plan, Pledge, Scholar, max_amount }
-import ./reading { Refusal }
+import ./refusals { Refusal }
 
 // What should be on the bank's statement as this year began.
 pub fn in_all(plan: Plan) -> Int { plan.in_bank + plan.pledges.sum(pledge => Int(pledge.held)) }

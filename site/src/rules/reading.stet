@@ -3,9 +3,7 @@ import unicode
 import ./course { SchoolId }
 import ./grades { Grade }
 import ./prices { Prices }
-
-// Why something that was typed can't be done, as a sentence for the person who typed it.
-pub data Refusal { reason: Text }
+import ./refusals { Refusal }
 
 pub const no_school = "To be placed"
 

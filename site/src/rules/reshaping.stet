@@ -8,7 +8,7 @@ import ./effects {
 import ./grades { Grade }
 import ./path { Path }
 import ./prices { Prices }
-import ./reading { Refusal }
+import ./refusals { Refusal }
 
 pub type Entry = pause | repeat | transfer(SchoolId?) | grade(Grade) | clear
 

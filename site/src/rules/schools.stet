@@ -5,7 +5,7 @@ import ./grades { Stage }
 import ./path { Path }
 import ./plan { Plan, Scholar }
 import ./prices { Prices, School }
-import ./reading { Refusal }
+import ./refusals { Refusal }
 import ./typing { checked_name, is_reserved }
 
 fn is_taken(prices: Prices, name: Str) -> Bool {

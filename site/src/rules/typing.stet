@@ -9,7 +9,8 @@ import ./grades { Grade }
 import ./names { single_spaced }
 import ./plan { Scholar }
 import ./prices { Prices }
-import ./reading { Refusal, grade_named, no_school, read_grade, school_named }
+import ./reading { grade_named, no_school, read_grade, school_named }
+import ./refusals { Refusal }
 import ./reshaping { Entry, regraded, reshaped }
 
 pub type Column = name | grade | school | year(Size)

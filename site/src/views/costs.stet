@@ -6,7 +6,7 @@ import ../fund
 import ../rules/editing { change_school }
 import ../rules/grades { Grade, Stage }
 import ../rules/prices { Rates, School, Teaches, max_price, max_rise }
-import ../rules/reading { Refusal }
+import ../rules/refusals { Refusal }
 import ../rules/schools { new_school, remove_school, renamed, scholars_at }
 import ./shillings_field { ShillingsField }
 

@@ -8,7 +8,7 @@ import ../rules/plan { CalendarYear, Pledge, Purpose, last_year, max_amount }
 import ../rules/pledging {
   add_pledge, make_for, remove_pledge, with_first_year, with_last_year, without_last_year,
 }
-import ../rules/reading { Refusal }
+import ../rules/refusals { Refusal }
 import ../rules/sponsors { purpose_label, whole_fund }
 import ../rules/typing { checked_name }
 import ./choice_field { Choice, ChoiceField }
