@@ -1,6 +1,6 @@
 // Which of a list's choices some typed text means.
 import text_search
-import ./names { girl_key, single_spaced }
+import ./names { single_spaced, words_key }
 
 // Capitals, accents and extra spaces don't count, but a space at the end finishes a word.
 fn begins(label: Str, typed: Str) -> Bool {
@@ -15,16 +15,16 @@ pub fn choice_for(typed: Str, labels: [Text], present: Size?) -> Size? {
   claim (result is none) == every label in labels { not begins(label, typed) }
   claim if result is some(at) { at < labels.size and begins(labels[at], typed) }
 
-  // She's never passed over for a girl whose name only starts like hers.
-  claim if result is some(at) and girl_key(labels[at]) != girl_key(typed) {
+  // A choice that's typed in full is never passed over for one that only starts like it.
+  claim if result is some(at) and words_key(labels[at]) != words_key(typed) {
     every label in labels {
-      not begins(label, typed) or girl_key(label) != girl_key(typed)
+      not begins(label, typed) or words_key(label) != words_key(typed)
     }
   }
 
-  is_whole = labels.any(label => begins(label, typed) and girl_key(label) == girl_key(typed))
+  is_whole = labels.any(label => begins(label, typed) and words_key(label) == words_key(typed))
   fits = labels.map(
-    label => begins(label, typed) and (not is_whole or girl_key(label) == girl_key(typed))
+    label => begins(label, typed) and (not is_whole or words_key(label) == words_key(typed))
   )
 
   if present is some(at) and fits.get(at) == true { at } else { fits.find(true) }

@@ -1,20 +1,14 @@
 // Adds the scholars who have already been promised, one at a time or from a pasted list. Unlike an
-// intake, they're never refused for lack of money, since the grid has to tell the truth. No girl
-// may be given another's name, whether she's added or renamed.
+// intake, they're never refused for lack of money, since the grid has to tell the truth.
 import csv
 import unicode
 import ./course { Class, Course, SchoolId }
 import ./grades { Grade }
-import ./names { girl_key, single_spaced }
+import ./names { checked_girl_name, counts_nobody_twice, girl_key, girl_keys, refuse_twice }
 import ./path { Path }
 import ./plan { Plan, Scholar }
 import ./reading { grade_named, school_named }
 import ./refusals { Refusal }
-import ./typing { checked_name }
-
-pub fn name_keys(plan: Plan) -> Set<Text> {
-  Set.of(plan.scholars.map(scholar => girl_key(scholar.name)))
-}
 
 // Whether scholars were only added, each with an id of her own and a promise from this year through
 // Form 6, a grade a year, at one school.
@@ -34,45 +28,6 @@ spec fn only_adds(before: Plan, after: Plan) -> Bool {
     }
 }
 
-spec fn are_namesakes(plan: Plan, one: Int, other: Int) -> Bool {
-  0 <= one < other < plan.scholars.size
-    and girl_key(plan.scholars[one].name) == girl_key(plan.scholars[other].name)
-}
-
-// Two rows share a name only if they did already, as they may in an older plan.
-pub spec fn counts_nobody_twice(before: Plan, after: Plan) -> Bool {
-  every other in 0..after.scholars.size {
-    every one in 0..other {
-      not are_namesakes(after, one, other) or are_namesakes(before, one, other)
-    }
-  }
-}
-
-pub fn already_in_grid(name: Str) -> Text {
-  "{name} is already in the grid. If this is another girl, add a middle name."
-}
-
-fn refuse_twice(name: Str) -> never { fail Refusal { reason: already_in_grid(name) } }
-
-// Puts back a scholar who has been edited, unless she has been renamed to another's name.
-pub fn replace_scholar(edit plan: Plan, at: Size, changed: Scholar) {
-  require at < plan.scholars.size
-  claim counts_nobody_twice(old plan, plan)
-
-  spec girls = (old plan).scholars
-  spec new_key = girl_key(changed.name)
-  claim fails
-    == (new_key != girl_key(girls[at].name)
-      and any girl in girls { girl_key(girl.name) == new_key })
-  claim identical(plan, Plan { ..old plan, scholars: plan.scholars })
-  claim plan.scholars == if fails { girls[..] } else { girls[..at] + [changed] + girls[at + 1..] }
-
-  key = girl_key(changed.name)
-  is_her_own = key == girl_key(plan.scholars[at].name)
-  if not is_her_own and name_keys(plan).has(key) { refuse_twice(changed.name) }
-  plan.scholars[at] = changed
-}
-
 pub fn enroll(edit plan: Plan, name: Str, grade: Grade, school: SchoolId?) {
   claim only_adds(old plan, plan)
   claim counts_nobody_twice(old plan, plan)
@@ -81,13 +36,13 @@ pub fn enroll(edit plan: Plan, name: Str, grade: Grade, school: SchoolId?) {
     added.path.slot_in(0) == :studying(Class { grade, school })
   }
 
-  var taken = name_keys(plan)
+  var taken = girl_keys(plan)
   add(edit plan, edit taken, name, grade, school)
 }
 
 // A name that's already `taken` is refused, because counting a girl twice is an easy slip.
 fn add(edit plan: Plan, edit taken: Set<Text>, typed_name: Str, grade: Grade, school: SchoolId?) {
-  name = checked_name(single_spaced(typed_name))
+  name = checked_girl_name(typed_name)
   if not taken.add(girl_key(name)) { refuse_twice(name) }
   if plan.prices.school(school) is some(found) and not found.offers(grade) {
     fail Refusal { reason: "{found.name} doesn't teach {grade.label}." }
@@ -143,7 +98,7 @@ pub fn with_list(plan: Plan, text: Str) -> Plan {
     only_adds(plan, result) and counts_nobody_twice(plan, result)
   }
 
-  var changed = plan, taken = name_keys(plan)
+  var changed = plan, taken = girl_keys(plan)
   for index, line in text.lines() {
     add_line(edit changed, edit taken, line) catch refusal {
       fail Refusal { reason: "Line {index + 1}: {refusal.reason}" }

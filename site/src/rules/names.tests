@@ -1,7 +1,7 @@
-import ./enrolling { enroll, replace_scholar, with_list }
+import ./editing { change_scholar }
+import ./enrolling { enroll, with_list }
 import ./examples { small_plan }
 import ./naming { Line, offers, promise }
-import ./plan { Plan }
 import ./proposal { Entrants }
 import ./typing { typed_into }
 
@@ -27,7 +27,7 @@ fn given(typed: Str, way: Way) -> Text? {
       :added => enroll(edit plan, typed, :form1, none)
       :promised => promise(edit plan, Entrants {}, lines, offers(plan, Entrants {}, lines))
       :renamed =>
-        replace_scholar(edit plan, 1, typed_into(plan.scholars[1], plan.prices, :name, typed))
+        change_scholar(edit plan, 2, (girl, prices) => typed_into(girl, prices, :name, typed))
     }
   } catch _ {
     return none

@@ -1,8 +1,9 @@
 // The list in which the coordinator names the girls of an intake, and picks each one's school.
 import ./course { SchoolId }
-import ./enrolling { already_in_grid, counts_nobody_twice, name_keys }
 import ./intake { Gap, Newcomer, admit, cost_through, have_room, largest_intake, max_intake }
-import ./names { girl_key, single_spaced }
+import ./names {
+  already_in_grid, counts_nobody_twice, girl_key, girl_keys, girl_name, single_spaced,
+}
 import ./path { Path }
 import ./plan { Plan }
 import ./prices { Prices }
@@ -47,10 +48,9 @@ fn cost_in_all(prices: Prices, path: Path) -> Int {
 }
 
 fn offer_for(plan: Plan, entrants: Entrants, line: Line, placeholder: Str) -> Offer {
-  name = single_spaced(line.name)
   path = Entrants { ..entrants, school: line.school }.path(plan.prices)
   Offer {
-    name: if name.is_empty() { placeholder } else { name },
+    name: girl_name(line.name) else placeholder,
     school: plan.prices.school_for(path.course.first())?.name else no_school,
     first_year: plan.this_year + path.starts,
     cost: cost_in_all(plan.prices, path),
@@ -94,7 +94,7 @@ pub fn first_clash(plan: Plan, offered: [Offer]) -> Clash? {
     clash.line < offered.size and is_taken(plan, offered, clash.line)
   }
 
-  (in_grid, keys) = (name_keys(plan), offered.map(offer => girl_key(offer.name)))
+  (in_grid, keys) = (girl_keys(plan), offered.map(offer => girl_key(offer.name)))
   for line, key in keys {
     if in_grid.has(key) { return Clash { line, earlier: none } }
     if keys[..line].find(key) is some(earlier) { return Clash { line, earlier } }

@@ -2,13 +2,12 @@
 import json { Json }
 import ./charges { is_open_to }
 import ./course { Class, Course, SchoolId }
-import ./enrolling { name_keys }
 import ./grades { Grade }
 import ./intake {
   Gap, Margin, Places, carries, cost_through, largest_intake, margins, max_intake,
   nothing_is_due_later, widest_gap,
 }
-import ./names { girl_key }
+import ./names { girl_key, girl_keys }
 import ./path { Path, Start }
 import ./plan { Plan }
 import ./prices { Prices }
@@ -145,7 +144,7 @@ pub fn placeholder_names(plan: Plan, count: Size) -> List<Text> {
     every scholar in plan.scholars { girl_key(scholar.name) != girl_key(name) }
   }
 
-  taken = name_keys(plan)
+  taken = girl_keys(plan)
   var names = List<Text>(), number = 1
   while names.size < count {
     name = "New scholar {number}"

@@ -2,6 +2,7 @@
 import unicode
 import ./course { SchoolId }
 import ./grades { Grade }
+import ./names { school_key }
 import ./prices { Prices }
 import ./refusals { Refusal }
 
@@ -50,15 +51,15 @@ pub fn school_named(prices: Prices, typed: Str) -> SchoolId? {
     any school in prices.schools { school.id == id }
   }
 
-  key = unicode.name_key(typed)
-  if key.is_empty() or key == unicode.name_key(no_school) { return none }
-  if prices.schools.first_where(school => unicode.name_key(school.name) == key) is some(school) {
+  key = school_key(typed)
+  if key.is_empty() or key == school_key(no_school) { return none }
+  if prices.schools.first_where(school => school_key(school.name) == key) is some(school) {
     return school.id
   }
 
   // A dash may stand for "none yet", and isn't a way to name the one school that has a dash.
   has_word = key.chars.any(char => unicode.is_letter(char) or unicode.is_digit(char))
-  match prices.schools.filter(school => has_word and has_part(unicode.name_key(school.name), key)) {
+  match prices.schools.filter(school => has_word and has_part(school_key(school.name), key)) {
     [only] => only.id
     [first, second, ..] => fail Refusal {
       reason: "“{typed}” could be {first.name} or {second.name}.",

@@ -1,15 +1,15 @@
 // Changes to the list of schools.
-import unicode
 import ./course { SchoolId, max_classes }
 import ./grades { Stage }
+import ./names { checked_name, school_key }
 import ./path { Path }
 import ./plan { Plan, Scholar }
 import ./prices { Prices, School }
 import ./refusals { Refusal }
-import ./typing { checked_name, is_reserved }
+import ./typing { is_reserved }
 
 fn is_taken(prices: Prices, name: Str) -> Bool {
-  prices.schools.any(school => unicode.name_key(school.name) == unicode.name_key(name))
+  prices.schools.any(school => school_key(school.name) == school_key(name))
 }
 
 // It starts at the estimates, so that a school whose prices are forgotten isn't taken to be free.
@@ -27,7 +27,7 @@ pub fn new_school(prices: Prices) -> School {
 // A school is chosen by typing its name in a cell, so no name may mean anything else there.
 pub fn renamed(school: School, prices: Prices, typed: Str) -> School {
   name = checked_name(typed)
-  is_its_own = unicode.name_key(name) == unicode.name_key(school.name)
+  is_its_own = school_key(name) == school_key(school.name)
   if not is_its_own and is_taken(prices, name) {
     fail Refusal { reason: "There's already a school called {name}." }
   }

@@ -1,6 +1,7 @@
 import ./examples { hill, lake, small_plan, small_prices, town }
 import ./course { Class }
 import ./new_year { a_year_on }
+import ./reading { school_named }
 import ./reshaping { reshaped }
 
 test "a school's name has to be its own" {
@@ -28,4 +29,11 @@ test "last year's class is repeated at no school, if its own was removed" {
   plan.prices.schools.push(new_school(plan.prices))
   again = plan.scholars.map(girl => reshaped(girl.path, plan.prices, 0, :repeat).course.first())
   expect again == [Class { grade: :form3, school: hill }, Class { grade: :form4, school: none }]
+}
+
+test "a school keeps the spaces inside its name, and they tell it from another" {
+  var prices = small_prices()
+  prices.schools[0] = renamed(prices.schools[0], prices, " Lake  Day ")
+  expect prices.schools[0].name == "Lake  Day"
+  expect school_named(prices, "lake  day") == hill and school_named(prices, "lake day") == lake
 }

@@ -6,11 +6,10 @@ import ./effects {
   is_transferred, keeps_promise, skips_no_grade,
 }
 import ./grades { Grade }
-import ./names { single_spaced }
+import ./names { checked_girl_name, school_key }
 import ./plan { Scholar }
 import ./prices { Prices }
 import ./reading { grade_named, no_school, read_grade, school_named }
-import ./refusals { Refusal }
 import ./reshaping { Entry, regraded, reshaped }
 
 pub type Column = name | grade | school | year(Size)
@@ -31,12 +30,6 @@ pub fn Column.position(self) -> Size {
   }
 }
 
-pub fn checked_name(typed: Str) -> Text {
-  name = unicode.trim(typed)
-  if name.is_empty() { fail Refusal { reason: "Type a name." } }
-  name
-}
-
 fn begins(word: Str, typed: Str) -> Bool { word.starts_with(typed.lower_ascii()) }
 
 // Whether what's typed is all or the start of `word`, in either case.
@@ -55,7 +48,7 @@ fn read_word(typed: Str) -> Entry? {
   if text.is_empty() { return :clear }
   if begins("repeat", text) { return :repeat }
   if begins("paused", text) { return :pause }
-  if unicode.name_key(text) == unicode.name_key(no_school) { return Entry.transfer(none) }
+  if school_key(text) == school_key(no_school) { return Entry.transfer(none) }
   Entry.grade(try read_grade(text))
 }
 
@@ -125,7 +118,7 @@ pub fn typed_into(scholar: Scholar, prices: Prices, column: Column, typed: Str) 
   (year, entry) = match column {
     // An older plan may have extra spaces in her name, and opening her cell isn't renaming her.
     :name if typed == scholar.name => return scholar
-    :name => return Scholar { ..scholar, name: checked_name(single_spaced(typed)) }
+    :name => return Scholar { ..scholar, name: checked_girl_name(typed) }
     :grade => return Scholar { ..scholar, path: regraded(scholar.path, grade_named(typed)) }
     :school => (first_year, Entry.transfer(school_named(prices, typed)))
     :year(year) => (year, read_word(typed) else Entry.transfer(school_named(prices, typed)))

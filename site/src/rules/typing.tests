@@ -3,6 +3,7 @@ import ./examples { hill, lake, scholar, small_plan, small_prices, town }
 import ./new_year { a_year_on }
 import ./plan { Plan }
 import ./reshaping { promised_through }
+import ./refusals { Refusal }
 
 fn asha() -> Scholar { scholar(1, "Asha", :form3, hill) }
 

@@ -1,8 +1,8 @@
 // The Income tab: what the fund has, and what it has been pledged.
 import ../fund
+import ../rules/names { checked_name }
 import ../rules/plan { max_amount }
 import ../rules/pledging { in_all }
-import ../rules/typing { checked_name }
 import ./pledges { Pledges }
 import ./shillings_field { ShillingsField }
 import ./sponsorships { Sponsorships }

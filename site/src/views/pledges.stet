@@ -4,13 +4,13 @@ import extra/data_table
 import widgets/toasts
 import ../fund
 import ../rules/editing { change_pledge }
+import ../rules/names { checked_name }
 import ../rules/plan { CalendarYear, Pledge, Purpose, last_year, max_amount }
 import ../rules/pledging {
   add_pledge, make_for, remove_pledge, with_first_year, with_last_year, without_last_year,
 }
 import ../rules/refusals { Refusal }
 import ../rules/sponsors { purpose_label, whole_fund }
-import ../rules/typing { checked_name }
 import ./choice_field { Choice, ChoiceField }
 import ./shillings_field { ShillingsField }
 

@@ -4,9 +4,9 @@ import widgets/dialog
 import widgets/toasts
 import ../fund
 import ../rules/documents { read_plan }
+import ../rules/names { checked_name }
 import ../rules/plan { CalendarYear }
 import ../rules/sample { blank_plan }
-import ../rules/typing { checked_name }
 
 view Warning() {
   <p class="muted">
