@@ -3,7 +3,7 @@ import ./earmarks { have_same_terms, slot_for, sponsors_pay_alike }
 import ./path { Path }
 import ./plan { Plan, Scholar, cost_of, only_grows }
 import ./prices { Prices }
-import ./projection { project, tightest }
+import ./projection { project }
 
 // Without a limit, there would be no answer when school costs nothing.
 pub const max_intake = 500
@@ -37,18 +37,13 @@ pub spec fn carries(plan: Plan, newcomer: Path, count: Int, years: Size) -> Bool
     or plan.left_after(years) - count * cost_through(plan.prices, newcomer, years) >= plan.cushion
 }
 
-// Once everyone has finished, the fund can only grow.
-pub proof fn nothing_is_due_later(plan: Plan, newcomer: Path, end: Size, years: Size) {
+// Once she has finished, she costs no more.
+pub proof fn cost_stops(prices: Prices, path: Path, end: Size, years: Size) {
   require end <= years
-  require every year: Size { year < end or newcomer.slot_in(year) is :finished }
-  require every scholar in plan.scholars {
-    every year: Size { year < end or scholar.path.slot_in(year) is :finished }
-  }
+  require every year: Size { year < end or path.slot_in(year) is :finished }
+  claim cost_through(prices, path, years) == cost_through(prices, path, end)
 
-  claim plan.left_after(years) >= plan.left_after(end)
-  claim cost_through(plan.prices, newcomer, years) == cost_through(plan.prices, newcomer, end)
-
-  if years > end { nothing_is_due_later(plan, newcomer, end, years - 1) }
+  if years > end { cost_stops(prices, path, end, years - 1) }
 }
 
 // The fund's own money once `years` years are over, if it paid for these girls too.
@@ -137,7 +132,10 @@ pub fn largest_intake(plan: Plan, newcomer: Path) -> Places {
   found = margins(plan, newcomer)
   places = most_that_fit(found)
   prove every years: Size { places == 0 or carries(plan, newcomer, places, years) } by {
-    if years > found.size { nothing_is_due_later(plan, newcomer, found.size, years) }
+    if years > found.size {
+      only_grows(plan, found.size, years)
+      cost_stops(plan.prices, newcomer, found.size, years)
+    }
   }
 
   places
@@ -146,19 +144,50 @@ pub fn largest_intake(plan: Plan, newcomer: Path) -> Places {
 // The money that some new scholars would lack at the worst year's end, and which year that is.
 pub data Gap { amount: Int, year: Size }
 
-pub fn widest_gap(years: [Margin], count: Size) -> Gap {
-  require not years.is_empty()
-  claim result.year < years.size
-  claim result.amount == count * years[result.year].each - years[result.year].spare
-  claim every year in years { count * year.each - year.spare <= result.amount }
+// `shortfalls` has how far below its cushion each year ends. The first year wins a tie.
+pub fn worst_gap(shortfalls: [Int]) -> Gap {
+  require not shortfalls.is_empty()
+  claim result.year < shortfalls.size and result.amount == shortfalls[result.year]
+  claim every amount in shortfalls { amount <= result.amount }
 
-  var widest = Gap { amount: count * years[0].each - years[0].spare, year: 0 }
-  for year, margin in years {
-    amount = count * margin.each - margin.spare
-    if amount > widest.amount { widest = Gap { amount, year } }
+  var worst = Gap { amount: shortfalls[0], year: 0 }
+  for year, amount in shortfalls {
+    if amount > worst.amount { worst = Gap { amount, year } }
   }
 
-  widest
+  worst
+}
+
+// The end of a sentence about who would cause it.
+pub fn Gap.describe(self, plan: Plan) -> Text {
+  of_what = if plan.cushion > 0 { " of its cushion" } else { "" }
+  "would leave the fund TSh {@amount.with_commas()} short{of_what} in {plan.this_year + @year}"
+}
+
+// The shortfall in each of these years, if `count` new scholars were added.
+pub fn shortfalls_with(years: [Margin], count: Size) -> List<Int> {
+  claim result.size == years.size
+  claim every at, year in years { result[at] == count * year.each - year.spare }
+
+  years.map(year => count * year.each - year.spare)
+}
+
+// A plan's shortfall in each year up to its last graduation. No later year's is more than the last.
+fn shortfalls_of(plan: Plan) -> List<Int> {
+  claim result.size >= 1
+  claim every year, amount in result { amount == plan.cushion - plan.left_after(year + 1) }
+  claim every years: Size {
+    years <= result.size or plan.left_after(years) >= plan.left_after(result.size)
+  }
+
+  totals = project(plan, plan.years_promised()).years
+  prove every years: Size {
+    years <= totals.size or plan.left_after(years) >= plan.left_after(totals.size)
+  } by {
+    if years > totals.size { only_grows(plan, totals.size, years) }
+  }
+
+  totals.map(year => plan.cushion - year.left)
 }
 
 // Makes the promise to each of them. They may go to different schools, so the room for them is
@@ -218,7 +247,7 @@ pub fn admit(edit plan: Plan, newcomers: [Newcomer]) {
     newcomers_add_up(plan, larger, larger.scholars[plan.scholars.size..], years)
   }
 
-  gap = worst_gap(larger)
+  gap = worst_gap(shortfalls_of(larger))
   if gap.amount > 0 { fail NoRoom.short(gap) }
   plan = larger
 }
@@ -231,20 +260,4 @@ pub proof fn alike_fit_as_proposed(plan: Plan, newcomers: [Newcomer], path: Path
   claim have_room(plan, newcomers)
     == (newcomers.size <= max_intake
       and every years: Size { carries(plan, path, newcomers.size, years) })
-}
-
-// How far below its cushion the fund is in the worst of all the years to come.
-fn worst_gap(plan: Plan) -> Gap {
-  claim result.amount == plan.cushion - plan.left_after(result.year + 1)
-  claim every years: Size {
-    years == 0 or plan.cushion - plan.left_after(years) <= result.amount
-  }
-
-  totals = project(plan, plan.years_promised()).years
-  year = tightest(totals)
-  prove every years: Size { years == 0 or plan.left_after(years) >= totals[year].left } by {
-    if years > totals.size { only_grows(plan, totals.size, years) }
-  }
-
-  Gap { amount: plan.cushion - totals[year].left, year }
 }

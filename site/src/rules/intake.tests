@@ -8,7 +8,12 @@ fn day_girl(starts: Size = 0) -> Path { Path { course: Course(:form1, :form4, la
 test "the year that limits an intake needn't be its last" {
   expect margins(small_plan(), day_girl()).map(year => year.each) == [300, 620, 920, 1260]
   expect largest_intake(small_plan(), day_girl()) == 1
-  expect widest_gap(margins(small_plan(), day_girl()), 2) == Gap { amount: 780, year: 2 }
+  expect worst_gap(shortfalls_with(margins(small_plan(), day_girl()), 2))
+    == Gap { amount: 780, year: 2 }
+}
+
+test "of two years that are as short as each other, the first is named" {
+  expect worst_gap([-5, 9, 3, 9]) == Gap { amount: 9, year: 1 }
 }
 
 test "the last shilling counts" {

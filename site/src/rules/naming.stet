@@ -113,8 +113,7 @@ fn explain_gap(plan: Plan, entrants: Entrants, count: Size, gap: Gap) -> Text {
     return "The plan has changed, and there's no longer room for them."
   }
 
-  of_what = if plan.cushion > 0 { " of its cushion" } else { "" }
-  "These schools would leave the fund TSh {gap.amount.with_commas()} short{of_what} in {plan.this_year + gap.year}. Cancel and propose fewer, or change a school."
+  "These schools {gap.describe(plan)}. Cancel and propose fewer, or change a school."
 }
 
 fn newcomers(offered: [Offer]) -> List<Newcomer> {

@@ -4,12 +4,12 @@ import ./charges { is_open_to }
 import ./course { Class, Course, SchoolId }
 import ./grades { Grade }
 import ./intake {
-  Gap, Margin, Places, carries, cost_through, largest_intake, margins, max_intake,
-  nothing_is_due_later, widest_gap,
+  Gap, Margin, Places, carries, cost_stops, cost_through, largest_intake, margins, max_intake,
+  shortfalls_with, worst_gap,
 }
 import ./names { girl_key, girl_keys }
 import ./path { Path, Start }
-import ./plan { Plan }
+import ./plan { Plan, only_grows }
 import ./prices { Prices }
 import ./projection { YearTotals, project }
 
@@ -100,14 +100,17 @@ pub fn propose(plan: Plan, newcomer: Path, wanted: Places?) -> Proposal {
         and cost_through(plan.prices, newcomer, later)
           == cost_through(plan.prices, newcomer, years.size))
   } by {
-    if later >= years.size { nothing_is_due_later(plan, newcomer, years.size, later) }
+    if later >= years.size {
+      only_grows(plan, years.size, later)
+      cost_stops(plan.prices, newcomer, years.size, later)
+    }
   }
 
   Proposal {
     count: min(wanted else largest, largest),
     largest,
     years,
-    one_more: widest_gap(years, largest + 1),
+    one_more: worst_gap(shortfalls_with(years, largest + 1)),
   }
 }
 

@@ -2,8 +2,8 @@ import ./course { Class }
 import ./examples { hill, lake, scholar, small_plan, small_prices, town }
 import ./new_year { a_year_on }
 import ./plan { Plan }
-import ./reshaping { promised_through }
 import ./refusals { Refusal }
+import ./reshaping { promised_through }
 
 fn asha() -> Scholar { scholar(1, "Asha", :form3, hill) }
 

@@ -3,8 +3,8 @@ import icons { Icon }
 import ../fund
 import ../rules/estimates { estimates_used }
 import ../rules/grades { Grade }
-import ../rules/intake { Places, max_intake }
-import ../rules/path { Start, latest_start }
+import ../rules/intake { max_intake }
+import ../rules/path { latest_start }
 import ../rules/proposal { Entrants }
 import ../rules/reading { no_school }
 
@@ -37,8 +37,7 @@ fn explain_limit() -> Text {
   }
 
   who = if largest == 0 { "Even one" } else { "One more" }
-  of_what = if fund.plan.cushion > 0 { " of its cushion" } else { "" }
-  "{who} would leave the fund TSh {gap.amount.with_commas()} short{of_what} in {fund.plan.this_year + gap.year}."
+  "{who} {gap.describe(fund.plan)}."
 }
 
 view EntrantFields() {
