@@ -13,9 +13,9 @@ pub const cell_id = "current-cell"
 const lines_in_a_page = 10
 
 // It holds a scholar's id, so that the cursor stays with her when the rows are sorted.
-pub data Place { scholar: Int, column: Column }
+pub data CellAddress { scholar: Int, column: Column }
 
-var chosen: Place? = none
+var chosen: CellAddress? = none
 pub var draft: Text? = none
 pub var problem: Text? = none
 
@@ -26,9 +26,9 @@ live line = listing.rows.find_where(row => row.scholar.id == @chosen?.scholar)
 pub live row = if @line is some(at) { listing.rows.get(at) } else { none }
 pub live column = Column.at(min(@chosen?.column.position() else 0, @last_column))
 
-pub fn select(place: Place) {
-  (@chosen, @draft, @problem) = (place, none, none)
-  listing.keep_in_sight(place.scholar)
+pub fn select(address: CellAddress) {
+  (@chosen, @draft, @problem) = (address, none, none)
+  listing.keep_in_sight(address.scholar)
   reveal_cell()
 }
 
@@ -39,14 +39,14 @@ pub fn reveal_cell() {
 
 fn select_first_if_none() {
   if @row is none and listing.rows.first() is some(first) {
-    select(Place { scholar: first.scholar.id, column: :name })
+    select(CellAddress { scholar: first.scholar.id, column: :name })
   }
 }
 
 pub fn select_newest() {
   listing.table.show(listing.table.shown_query.unfiltered())
   if fund.plan.scholars.last() is some(newest) {
-    select(Place { scholar: newest.id, column: :name })
+    select(CellAddress { scholar: newest.id, column: :name })
   }
 }
 
@@ -54,7 +54,7 @@ pub fn move(to: cells.Move) {
   from = cells.Cell { line: @line else return select_first_if_none(), column: @column.position() }
   last = cells.Cell { line: listing.rows.size - 1, column: @last_column }
   reached = from.after(to, last, lines_in_a_page)
-  select(Place {
+  select(CellAddress {
     scholar: listing.rows[reached.line].scholar.id,
     column: Column.at(reached.column),
   })

@@ -20,15 +20,15 @@ with test_tabs
 
 const far_ahead = 25
 
-fn left_with(plan: Plan, newcomer: Path, count: Int) -> List<Int> {
-  added = List.filled_by(count, at => Scholar { id: 1000 + at, name: "", path: newcomer })
+fn left_with(plan: Plan, intake_path: Path, count: Int) -> List<Int> {
+  added = List.filled_by(count, at => Scholar { id: 1000 + at, name: "", path: intake_path })
   project(Plan { ..plan, scholars: plan.scholars + added }, far_ahead).years.map(year => year.left)
 }
 
 // It adds one scholar after another, until some year would be short.
-fn most_affordable(plan: Plan, newcomer: Path) -> Int {
+fn most_affordable(plan: Plan, intake_path: Path) -> Int {
   var count = 0
-  while left_with(plan, newcomer, count + 1).all(left => left >= plan.cushion) { count += 1 }
+  while left_with(plan, intake_path, count + 1).all(left => left >= plan.cushion) { count += 1 }
   count
 }
 
@@ -51,8 +51,8 @@ fn expect_grid(tab: BrowserTab, plan: Plan) {
   expect totals(tab, "held") == written(named.map(year => year.held))
 }
 
-fn expect_outlook(tab: BrowserTab, plan: Plan, newcomer: Path) {
-  left = left_with(plan, newcomer, 0)
+fn expect_outlook(tab: BrowserTab, plan: Plan, intake_path: Path) {
+  left = left_with(plan, intake_path, 0)
   least = left.min() else 0
   expect tab.texts(css(".tightest-year .headline > *")) == [
     "{plan.this_year + (left.find(least) else 0)}",
@@ -60,13 +60,13 @@ fn expect_outlook(tab: BrowserTab, plan: Plan, newcomer: Path) {
   ]
   expect tab.count(css(".tightest-year.short")) == if least < plan.cushion { 1 } else { 0 }
 
-  count = most_affordable(plan, newcomer)
+  count = most_affordable(plan, intake_path)
   expect intake(tab) == "{count}"
   expect totals(tab, "proposed") == written(
-    left_with(plan, newcomer, count)[..if count == 0 { 0 } else { totals(tab, "left").size }]
+    left_with(plan, intake_path, count)[..if count == 0 { 0 } else { totals(tab, "left").size }]
   )
   if least >= plan.cushion {
-    over = left_with(plan, newcomer, count + 1)
+    over = left_with(plan, intake_path, count + 1)
     worst = over.min() else 0
     reason = tab.texts(css(".intake .reason"))[0]
     expect reason.contains(" TSh {(plan.cushion - worst).with_commas()} short")
@@ -92,7 +92,7 @@ fn follow(in_bank: Int, cushion: Int, rise: Percent, steps: [Step], sponsors: [P
     plan.pledges.push(Pledge { ..pledge, id: plan.pledges.size + 1 })
   }
 
-  var newcomer = Path { course: Course(:form1, :form6, lake), starts: 1 }
+  var intake_path = Path { course: Course(:form1, :form6, lake), starts: 1 }
   tab = open_with(plan)
   tab.type("At", "Lake Day")
   for step in steps {
@@ -113,14 +113,14 @@ fn follow(in_bank: Int, cushion: Int, rise: Percent, steps: [Step], sponsors: [P
       }
       :start_in(starts) => {
         tab.type("Starting in", "{plan.this_year + starts}")
-        newcomer.starts = starts
+        intake_path.starts = starts
       }
       :promise => {
-        count = most_affordable(plan, newcomer)
+        count = most_affordable(plan, intake_path)
         if count == 0 { continue }
         promise(tab, count)
         for name in placeholder_names(plan, count) {
-          plan.scholars.push(Scholar { id: plan.next_scholar_id(), name, path: newcomer })
+          plan.scholars.push(Scholar { id: plan.next_scholar_id(), name, path: intake_path })
         }
 
         // Nobody is proposed after a promise, until the question is asked again.
@@ -135,7 +135,7 @@ fn follow(in_bank: Int, cushion: Int, rise: Percent, steps: [Step], sponsors: [P
 
     expect saved_text(tab) == json.encode(plan)
     expect_grid(tab, plan)
-    expect_outlook(tab, plan, newcomer)
+    expect_outlook(tab, plan, intake_path)
   }
 }
 

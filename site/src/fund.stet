@@ -5,7 +5,7 @@ import extra/undo
 import widgets/toasts
 import ./rules/course { TooLong, max_classes }
 import ./rules/documents { has_usable_ids, read_plan }
-import ./rules/intake { Places }
+import ./rules/intake { PlaceCount }
 import ./rules/naming { Line, Offer, promise }
 import ./rules/path { max_pauses }
 import ./rules/plan { CalendarYear, Plan }
@@ -50,11 +50,11 @@ pub live years_promised = @plan.years_promised()
 
 // Who the new scholars would be is only a question that's being asked, so it's no step of Undo.
 live asked = storage.slot("promise-planner-intake", Entrants {})
-var wanted: Places? = none
+var wanted: PlaceCount? = none
 
 pub live entrants = @asked.value
-pub live newcomer = @entrants.path(@plan.prices)
-pub live proposal = propose(@plan, @newcomer, @wanted)
+pub live intake_path = @entrants.path(@plan.prices)
+pub live proposal = propose(@plan, @intake_path, @wanted)
 
 pub live years_ahead = if @proposal.count > 0 { @proposal.years.size } else { @years_promised }
 
@@ -72,7 +72,7 @@ pub fn plan_for(others: Entrants) {
 // The intake's school is kept by its id, so this is called when that id may mean another school.
 pub fn unplace_intake() { plan_for(Entrants { ..@entrants, school: none }) }
 
-pub fn want(count: Places) { @wanted = count }
+pub fn want(count: PlaceCount) { @wanted = count }
 
 // Nobody is proposed afterward, so that a second press can't make more promises.
 pub fn promise_places(promised: Entrants, lines: [Line], shown: [Offer]) -> Text? {

@@ -8,7 +8,7 @@ import ./projection { project }
 // Without a limit, there would be no answer when school costs nothing.
 pub const max_intake = 500
 
-pub type Places = Size where it <= max_intake
+pub type PlaceCount = Size where it <= max_intake
 
 // One year's end. `spare` is what's left above the cushion, which is negative if the fund is short.
 // `each` is what one new scholar will have cost by then.
@@ -32,9 +32,9 @@ pub spec fn cost_through(prices: Prices, path: Path, years: Size) -> Int {
 
 // Whether the fund has its cushion when `years` years are over, if `count` new scholars take this
 // path.
-pub spec fn carries(plan: Plan, newcomer: Path, count: Int, years: Size) -> Bool {
+pub spec fn carries(plan: Plan, path: Path, count: Int, years: Size) -> Bool {
   years == 0
-    or plan.left_after(years) - count * cost_through(plan.prices, newcomer, years) >= plan.cushion
+    or plan.left_after(years) - count * cost_through(plan.prices, path, years) >= plan.cushion
 }
 
 // Once she has finished, she costs no more.
@@ -83,9 +83,9 @@ proof fn newcomers_add_up(before: Plan, after: Plan, added: [Scholar], years: Si
 }
 
 // A margin for each year until everyone has finished, both old scholars and new.
-pub fn margins(plan: Plan, newcomer: Path) -> List<Margin> {
+pub fn margins(plan: Plan, path: Path) -> List<Margin> {
   claim result.size >= 1
-  claim every year: Size { year < result.size or newcomer.slot_in(year) is :finished }
+  claim every year: Size { year < result.size or path.slot_in(year) is :finished }
   claim every scholar in plan.scholars {
     every year: Size {
       year < result.size or scholar.path.slot_in(year) is :finished
@@ -94,26 +94,26 @@ pub fn margins(plan: Plan, newcomer: Path) -> List<Margin> {
 
   claim every year, margin in result {
     margin.spare == plan.left_after(year + 1) - plan.cushion
-      and margin.each == cost_through(plan.prices, newcomer, year + 1)
+      and margin.each == cost_through(plan.prices, path, year + 1)
   }
 
-  years = project(plan, max(plan.years_promised(), newcomer.length())).years
+  years = project(plan, max(plan.years_promised(), path.length())).years
   var found = List<Margin>(), each = 0
   for year, totals in years {
-    invariant found.size == year and each == cost_through(plan.prices, newcomer, year)
+    invariant found.size == year and each == cost_through(plan.prices, path, year)
 
-    each += plan.prices.cost(newcomer.slot_in(year), year).total
+    each += plan.prices.cost(path.slot_in(year), year).total
     found.push(Margin { spare: totals.left - plan.cushion, each })
   }
 
   found
 }
 
-fn most_that_fit(years: [Margin]) -> Places {
+fn most_that_fit(years: [Margin]) -> PlaceCount {
   claim result == 0 or every year in years { result * year.each <= year.spare }
   claim result == max_intake or any year in years { (result + 1) * year.each > year.spare }
 
-  var places: Places = max_intake
+  var places: PlaceCount = max_intake
   for year in years {
     if year.spare < 0 { return 0 }
     if year.each > 0 { places = min(places, year.spare / year.each) }
@@ -122,19 +122,19 @@ fn most_that_fit(years: [Margin]) -> Places {
   places
 }
 
-pub fn largest_intake(plan: Plan, newcomer: Path) -> Places {
+pub fn largest_intake(plan: Plan, path: Path) -> PlaceCount {
   // It's safe in every year to come, and not just in those that the page shows.
-  claim result == 0 or every years: Size { carries(plan, newcomer, result, years) }
+  claim result == 0 or every years: Size { carries(plan, path, result, years) }
 
   // One more would leave some year short.
-  claim result == max_intake or any years: Size { not carries(plan, newcomer, result + 1, years) }
+  claim result == max_intake or any years: Size { not carries(plan, path, result + 1, years) }
 
-  found = margins(plan, newcomer)
+  found = margins(plan, path)
   places = most_that_fit(found)
-  prove every years: Size { places == 0 or carries(plan, newcomer, places, years) } by {
+  prove every years: Size { places == 0 or carries(plan, path, places, years) } by {
     if years > found.size {
       only_grows(plan, found.size, years)
-      cost_stops(plan.prices, newcomer, found.size, years)
+      cost_stops(plan.prices, path, found.size, years)
     }
   }
 

@@ -4,7 +4,7 @@ import ./charges { is_open_to }
 import ./course { Class, Course, SchoolId }
 import ./grades { Grade }
 import ./intake {
-  Gap, Margin, Places, carries, cost_stops, cost_through, largest_intake, margins, max_intake,
+  Gap, Margin, PlaceCount, carries, cost_stops, cost_through, largest_intake, margins, max_intake,
   shortfalls_with, worst_gap,
 }
 import ./names { girl_key, girl_keys }
@@ -52,57 +52,55 @@ pub fn Entrants.path(self, prices: Prices) -> Path {
 }
 
 // `one_more` is what the fund lacks for one scholar beyond `largest`.
-pub data Proposal { count: Places, largest: Places, years: List<Margin>, one_more: Gap }
+pub data Proposal { count: PlaceCount, largest: PlaceCount, years: List<Margin>, one_more: Gap }
   where not years.is_empty()
 
 // How far below its cushion the fund would be once `years` years are over, with `count` more
 // scholars.
-spec fn lacking(plan: Plan, newcomer: Path, count: Int, years: Size) -> Int {
-  plan.cushion + count * cost_through(plan.prices, newcomer, years) - plan.left_after(years)
+spec fn lacking(plan: Plan, path: Path, count: Int, years: Size) -> Int {
+  plan.cushion + count * cost_through(plan.prices, path, years) - plan.left_after(years)
 }
 
 // Proposes as many as are wanted, or all that fit, whichever is fewer.
-pub fn propose(plan: Plan, newcomer: Path, wanted: Places?) -> Proposal {
+pub fn propose(plan: Plan, path: Path, wanted: PlaceCount?) -> Proposal {
   claim terminates
-  claim result.largest == largest_intake(plan, newcomer)
+  claim result.largest == largest_intake(plan, path)
   claim result.count == min(wanted else result.largest, result.largest)
-  claim result.count == 0 or every years: Size { carries(plan, newcomer, result.count, years) }
+  claim result.count == 0 or every years: Size { carries(plan, path, result.count, years) }
 
   // Its years run until everyone has finished, both old scholars and new.
-  claim result.years == margins(plan, newcomer)
+  claim result.years == margins(plan, path)
 
   // What it says they'll use is what `admit` then takes from each year.
   claim every years: Size {
-    years == 0
-      or result.used_by(years - 1) == result.count * cost_through(plan.prices, newcomer, years)
+    years == 0 or result.used_by(years - 1) == result.count * cost_through(plan.prices, path, years)
   }
 
   // Each one's cost in all leaves out none of her years.
   claim every years: Size {
-    if newcomer.slot_in(years) is :finished {
-      result.cost_of_each() == cost_through(plan.prices, newcomer, years)
+    if path.slot_in(years) is :finished {
+      result.cost_of_each() == cost_through(plan.prices, path, years)
     }
   }
 
   // One more scholar would lack just that amount in that year, and no more in any year to come.
   spec gap = result.one_more
-  claim gap.amount == lacking(plan, newcomer, result.largest + 1, gap.year + 1)
+  claim gap.amount == lacking(plan, path, result.largest + 1, gap.year + 1)
   claim every years: Size {
-    years == 0 or lacking(plan, newcomer, result.largest + 1, years) <= gap.amount
+    years == 0 or lacking(plan, path, result.largest + 1, years) <= gap.amount
   }
 
   claim result.largest == max_intake or gap.amount > 0
 
-  (largest, years) = (largest_intake(plan, newcomer), margins(plan, newcomer))
+  (largest, years) = (largest_intake(plan, path), margins(plan, path))
   prove every later: Size {
     later < years.size
       or (plan.left_after(later) >= plan.left_after(years.size)
-        and cost_through(plan.prices, newcomer, later)
-          == cost_through(plan.prices, newcomer, years.size))
+        and cost_through(plan.prices, path, later) == cost_through(plan.prices, path, years.size))
   } by {
     if later >= years.size {
       only_grows(plan, years.size, later)
-      cost_stops(plan.prices, newcomer, years.size, later)
+      cost_stops(plan.prices, path, years.size, later)
     }
   }
 
@@ -130,12 +128,10 @@ pub fn Proposal.left_with(self, years: [YearTotals]) -> List<Int> {
 }
 
 // The "With N new" row is what the fund would have left, and is never below the cushion.
-pub proof fn proposed_row_is_true(plan: Plan, newcomer: Path, wanted: Places?, years: Size) {
-  spec proposal = propose(plan, newcomer, wanted)
+pub proof fn proposed_row_is_true(plan: Plan, path: Path, wanted: PlaceCount?, years: Size) {
+  spec proposal = propose(plan, path, wanted)
   claim every year, left in proposal.left_with(project(plan, years).years) {
-    left
-        == plan.left_after(year + 1)
-          - proposal.count * cost_through(plan.prices, newcomer, year + 1)
+    left == plan.left_after(year + 1) - proposal.count * cost_through(plan.prices, path, year + 1)
       and (proposal.count == 0 or left >= plan.cushion)
   }
 }

@@ -15,23 +15,23 @@ test "a proposal is cut down to what fits" {
 }
 
 test "the gift that's asked for one more scholar is just enough" (in_bank: u16, starts: Start) {
-  newcomer = Entrants { school: lake, starts }.path(small_prices())
+  path = Entrants { school: lake, starts }.path(small_prices())
   var plan = Plan { ..small_plan(), in_bank: Int(in_bank) - 2000 }
-  proposal = propose(plan, newcomer, none)
+  proposal = propose(plan, path, none)
   plan.in_bank += proposal.one_more.amount - 1
-  expect largest_intake(plan, newcomer) == proposal.largest
+  expect largest_intake(plan, path) == proposal.largest
   plan.in_bank += 1
-  expect largest_intake(plan, newcomer) == proposal.largest + 1
+  expect largest_intake(plan, path) == proposal.largest + 1
 }
 
 test "what a proposal says it will use is what its scholars then cost" (entrants: Entrants) {
   var plan = Plan { ..small_plan(), in_bank: 900_000 }
   plan.prices.yearly_rise = 7
-  newcomer = entrants.path(plan.prices)
-  proposal = propose(plan, newcomer, 3)
+  path = entrants.path(plan.prices)
+  proposal = propose(plan, path, 3)
   before = project(plan, 18).years
   names = placeholder_names(plan, proposal.count)
-  admit(edit plan, names.map(name => Newcomer { name, path: newcomer }))
+  admit(edit plan, names.map(name => Newcomer { name, path }))
   expect project(plan, 18).years.map(year => year.left) == proposal.left_with(before)
 }
 

@@ -42,7 +42,7 @@ fn explain_limit() -> Text {
 
 view EntrantFields() {
   live entrants = fund.entrants
-  live course = fund.newcomer.course
+  live course = fund.intake_path.course
   live first_outgrown = @course.classes.first_where(
     class => class.school is not none and fund.plan.prices.school_for(class) is none
   )
@@ -101,7 +101,7 @@ view EntrantFields() {
 
 // What could make the intake less safe than it looks.
 view Assumptions() {
-  live estimates = estimates_used(fund.plan.prices, fund.newcomer.course)
+  live estimates = estimates_used(fund.plan.prices, fund.intake_path.course)
 
   <div class="assumptions">
     for estimate in @estimates key estimate.stage {

@@ -12,9 +12,9 @@ import ../rules/reading { no_school }
 
 const scroller_id = "places"
 
-// A row of the table, which only stands for a place in the list.
-data Place { at: Size }
-Place is fields.Fields
+// A row of the table, which only stands for one of the lines.
+data LineRow { at: Size }
+LineRow is fields.Fields
 
 const columns: List<data_table.Column> = [
   data_table.column("line", "Line", width: 48, has_data: false),
@@ -24,7 +24,7 @@ const columns: List<data_table.Column> = [
 ]
 
 fn first_lines() -> List<Line> {
-  school = fund.newcomer.course.first().school
+  school = fund.intake_path.course.first().school
   placeholder_names(fund.plan, fund.proposal.count).map(name => Line { name, school })
 }
 
@@ -41,8 +41,8 @@ pub view PromiseList(on.close) {
   var problem: Text? = none
 
   live shown = offers(fund.plan, @entrants, @lines)
-  live places = List.filled_by(@lines.size, at => Place { at })
-  live table = data_table.table(@places, place => "{place.at}", columns, is_paged: false)
+  live rows = List.filled_by(@lines.size, at => LineRow { at })
+  live table = data_table.table(@rows, row => "{row.at}", columns, is_paged: false)
 
   fn go_to(at: Size) {
     Window.reveal_row(scroller_id, "{at}")
@@ -73,8 +73,8 @@ pub view PromiseList(on.close) {
         </p>
       }
       <data_table.Table table={@table} id={scroller_id} label="Places">
-        view cell(place, field) {
-          at = place.at
+        view cell(row, field) {
+          at = row.at
           offer = @shown[at]
           match field {
             "line" => "{at + 1}"

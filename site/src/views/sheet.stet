@@ -4,7 +4,7 @@ import icons { Icon }
 import extra/data_table
 import extra/data_table/cells
 import extra/data_table/clipboard_text
-import ../cursor { Place }
+import ../cursor { CellAddress }
 import ../fund
 import ../listing
 import ../rules/projection { Row }
@@ -139,7 +139,7 @@ view GridCell(row: Row, column: Column, is_current: Bool) {
     aria-selected={is_current}
     on.click={
       if not is_current or cursor.draft is none {
-        cursor.select(Place { scholar: row.scholar.id, column })
+        cursor.select(CellAddress { scholar: row.scholar.id, column })
       }
     }
     on.dblclick={if cursor.draft is none { cursor.open() }}
