@@ -44,7 +44,7 @@ fn select_first_if_none() {
 }
 
 pub fn select_newest() {
-  listing.table.show(listing.table.shown_query.unfiltered())
+  listing.search_for("")
   if fund.plan.scholars.last() is some(newest) {
     select(CellAddress { scholar: newest.id, column: :name })
   }

@@ -6,50 +6,61 @@ import ./paper
 import ./rules/grades { Grade }
 import ./rules/typing { cell_text }
 
-// What the grid can be searched and sorted by. `found_by` is a search that finds her in any case.
-pub data Listing { id: Int, name: Text, grade: Grade, school: Text, found_by: Text }
+// What the grid can be searched and sorted by.
+pub data Listing { id: Int, name: Text, grade: Grade, school: Text }
 pub Listing is fields.Fields
 
 pub const columns: List<data_table.Column> = [
-  data_table.column("name", "Scholar", also_shows: ["found_by"]),
+  data_table.column("name", "Scholar"),
   data_table.column("grade", "Grade", searchable: false),
   data_table.column("school", "School"),
 ]
 
-var query = data_table.Query {}
+var search = ""
 
-// The scholar whom the present search goes on showing, however her row changes.
-var kept: Int? = none
-
-// It's apart from `listings`, so that they aren't made anew at each key of a search.
-live kept_by = if @kept is none { "" } else { @query.search }
+// The girl at the cursor. She shows even once a change to her row has taken her out of the search,
+// or the next entry would go to somebody else.
+var kept_in_sight: Int? = none
 
 live listings = fund.plan.scholars.map(scholar => Listing {
   id: scholar.id,
   name: scholar.name,
   grade: scholar.path.course.first().grade,
   school: cell_text(scholar, fund.plan.prices, :school),
-  found_by: if scholar.id == @kept { @kept_by } else { "" },
 })
 
-// The totals are everyone's, so paper gets every row, whatever is being searched for.
-pub live table = data_table.table(
+// One table sorts the rows and another searches them, so that a row which shows without being found
+// still has its place in the order.
+pub live sorted = data_table.table(@listings, listing => "{listing.id}", columns, is_paged: false)
+
+pub live searched = data_table.table(
   @listings,
   listing => "{listing.id}",
   columns,
-  query: if paper.is_printing { @query.unfiltered() } else { @query },
+  query: data_table.Query { search: @search },
   is_paged: false,
-  on.query: ask(value),
+  on.query: search_for(value.search),
 )
 
-pub live rows = @table.positions.filter_map(position => fund.projected.rows.get(position))
-
-fn ask(query: data_table.Query) {
-  if query.search != @query.search { @kept = none }
-  @query = query
+fn found_or_kept() -> List<Size> {
+  var shows = @listings.map(listing => listing.id == @kept_in_sight)
+  for at in @searched.positions { shows[at] = true }
+  @sorted.positions.filter(at => shows[at])
 }
 
-// She takes the place of whoever was kept before. With no search there's no need to list them anew.
-pub fn keep_in_sight(id: Int) {
-  @kept = if @query.search.is_blank() { none } else { id }
+// The totals are everyone's, so paper gets every row, whatever is being searched for.
+live positions = if paper.is_printing or @search.is_empty() {
+  @sorted.positions
+} else {
+  found_or_kept()
 }
+
+pub live rows = @positions.filter_map(at => fund.projected.rows.get(at))
+
+// Another search shows only what it finds.
+pub fn search_for(sought: Str) {
+  if sought != @search { (@search, @kept_in_sight) = (sought, none) }
+}
+
+// She takes the place of whoever was kept before.
+pub fn keep_in_sight(id: Int) { @kept_in_sight = id }

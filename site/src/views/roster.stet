@@ -14,7 +14,7 @@ pub view Roster() {
   var adding: Adding? = none
 
   <div class="toolbar">
-    <data_table.Search table={listing.table} label="Find a scholar or school"/>
+    <data_table.Search table={listing.searched} label="Find a scholar or school"/>
     <button class="ghost end" on.click={@adding = :list("")}>
       <Icon name={icons.clipboard_list}/>"Paste a list"
     </button>

@@ -93,7 +93,7 @@ pub view Sheet(on.paste_list: Text) {
       <thead>
         <tr>
           for index, column in listing.columns key index {
-            <data_table.Header table={listing.table} index={index} column={column}/>
+            <data_table.Header table={listing.sorted} index={index} column={column}/>
           }
           for year in 0..fund.projected.years.size {
             <th scope="col" class="year" class.tightest={year == fund.tightest_year}>
