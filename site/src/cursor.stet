@@ -80,12 +80,15 @@ pub fn begin(typed: Str) {
   if @row is not none { (@draft, @problem) = (typed, none) }
 }
 
+fn drop_draft() { (@draft, @problem) = (none, none) }
+
 pub fn cancel() {
-  (@draft, @problem) = (none, none)
+  drop_draft()
   Window.focus(grid_id)
 }
 
-// Makes an entry in the current cell. If it's refused, this returns false and `problem` says why.
+// Every entry in the current cell is saved here. If it's refused, this returns false and `problem`
+// says why.
 fn save(typed: Str) -> Bool {
   (id, in_column) = (@row?.scholar.id else return false, copy @column)
   listing.keep_in_sight(id)
@@ -97,24 +100,25 @@ fn save(typed: Str) -> Bool {
   @problem is none
 }
 
-// The same, and it follows her row to wherever the sorting then puts it.
-pub fn enter(typed: Str) -> ignorable Bool {
+// For an entry that comes whole, from a button, a suggestion, a paste or Delete. The grid scrolls
+// to wherever the sorting then puts her row.
+pub fn save_and_reveal(typed: Str) -> ignorable Bool {
   is_saved = save(typed)
   reveal_cell()
   is_saved
 }
 
-// Saves the draft. A blank one changes nothing, since it's Delete that clears a cell.
-pub fn keep() -> ignorable Bool {
+// For Enter and Tab. A blank draft changes nothing, since it's Delete that clears a cell.
+pub fn save_draft() -> Bool {
   typed = copy (@draft else return true)
   if not typed.is_blank() { return save(typed) }
-  (@draft, @problem) = (none, none)
+  drop_draft()
   true
 }
 
-// The focus has gone elsewhere, so a draft that's refused can't wait to be corrected.
-pub fn leave() {
-  if keep() { return }
+// For when the focus has gone elsewhere, so a draft that's refused can't wait to be corrected.
+pub fn save_or_drop_draft() {
+  if save_draft() { return }
   toasts.show("{@problem else ""} Nothing was changed.", kind: :warning)
-  (@draft, @problem) = (none, none)
+  drop_draft()
 }

@@ -4,7 +4,11 @@
 // columns, and the button then comes up over something else. So the focus waits for the click.
 import browser
 
-const entries = "input:focus, .typing :focus"
+// An entry that isn't in an <input> is only known by this class, which ChoiceField has while it's
+// being typed into.
+pub const typing_class: Literal = "typing"
+
+const entries = "input:focus, .{typing_class} :focus"
 
 // A field or a <select> isn't one of these, since it has answered by the time that anything moves.
 const controls = "button, [type=checkbox], [role=gridcell]"

@@ -32,7 +32,7 @@
 .pledges td [role="combobox"] { width: 100% }
 .choice [role="combobox"] span { overflow: hidden; text-overflow: ellipsis }
 
-/* A click outside an open list only closes it, unless the click ends an entry. */
+/* A click outside an open list only closes it, unless it ends an entry. The class is presses.stet's. */
 .choice.typing .floating-backdrop { pointer-events: none !important }
 
 /* The list that names an intake. Only its lines scroll, so a refusal and the buttons stay in sight. */

@@ -18,8 +18,10 @@ fn label_for(scholar: Scholar, column: Column) -> Text {
 
 pub view CellEditor(scholar: Scholar, column: Column, draft: Str) {
   live offered = suggestions(scholar, fund.plan.prices, column, draft)
-  live list =
-    combobox.choices(@offered, on.pick: if cursor.enter(value) { Window.focus(cursor.grid_id) })
+  live list = combobox.choices(
+    @offered,
+    on.pick: if cursor.save_and_reveal(value) { Window.focus(cursor.grid_id) },
+  )
 
   task start {
     @list.open()
@@ -32,7 +34,7 @@ pub view CellEditor(scholar: Scholar, column: Column, draft: Str) {
     if event.key == "Tab" and @list.active is some(at) { cursor.begin(@offered[at]) }
     if @list.press(event) or event.key is not ("Enter" | "Tab") { return }
     event.prevent_default()
-    if not cursor.keep() { return }
+    if not cursor.save_draft() { return }
 
     // Another tab may have removed her, and Tab mustn't then go to some other girl's name.
     if event.key == "Tab" and cursor.row is not none {
@@ -62,7 +64,7 @@ pub view CellEditor(scholar: Scholar, column: Column, draft: Str) {
       @list.start_over()
     }
     on.keydown={press(event)}
-    on.blur={cursor.leave()}
+    on.blur={cursor.save_or_drop_draft()}
   />
   <combobox.Listbox list={@list}>
     view row(choice) { {choice} }

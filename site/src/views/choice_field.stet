@@ -7,6 +7,7 @@ import page
 import widgets/list_keys
 import widgets/menus
 import widgets/toasts
+import ../presses { typing_class }
 import ../rules/choosing { choice_for }
 
 pub data Choice<T> { value: T, label: Text }
@@ -84,7 +85,11 @@ pub view ChoiceField<T: Copy + Key + Owned>(
     field.on_focusout(event => if not field.contains(event.related_target?.as<Node>()) { finish() })
   }
 
-  <div class="choice" class.typing={not @typed.is_empty()} on.mount={listen(element)}>
+  // The class tells presses.stet that an entry is open, so that a click elsewhere isn't lost.
+  <div
+    class="choice {if @typed.is_empty() { "" } else { typing_class }}"
+    on.mount={listen(element)}
+  >
     <menus.Select id={@id} ...>
       view label() {
         <span>

@@ -74,7 +74,7 @@ fn clear_label(entry: Entry) -> Str {
 
 // The focus goes back to the grid, since the button that was pressed may be about to go.
 fn enter(typed: Str) {
-  cursor.enter(typed)
+  cursor.save_and_reveal(typed)
   Window.focus(cursor.grid_id)
 }
 

@@ -34,7 +34,7 @@ fn press(event: KeyEvent) {
   } else if event.key == "Escape" {
     cursor.cancel()
   } else if event.key is "Delete" | "Backspace" {
-    cursor.enter("")
+    cursor.save_and_reveal("")
   } else if event.key == "c" and has_modifier {
     cursor.copy_cell()
   } else if event.key.char_count() == 1 and not has_modifier {
@@ -68,7 +68,7 @@ pub view Sheet(on.paste_list: Text) {
     if event.in_text_field or event.text.is_blank() { return }
     event.prevent_default()
     if clipboard_text.read(event.text) is [[only]] {
-      cursor.enter(only)
+      cursor.save_and_reveal(only)
     } else {
       on.paste_list(event.text)
     }
