@@ -4,7 +4,6 @@ import storage
 import extra/undo
 import widgets/toasts
 import ./rules/course { TooLong, max_classes }
-import ./rules/documents { has_usable_ids, read_plan }
 import ./rules/intake { PlaceCount }
 import ./rules/naming { Line, Offer, promise }
 import ./rules/path { max_pauses }
@@ -13,6 +12,7 @@ import ./rules/proposal { Entrants, propose }
 import ./rules/projection { first_short, project, tightest }
 import ./rules/refusals { Refusal }
 import ./rules/sample { sample_plan }
+import ./rules/saved_plans { has_usable_ids, read_plan }
 
 pub const plan_key = "promise-planner"
 

@@ -3,7 +3,7 @@ import json
 import page { StorageArea }
 import storage
 import ./fund { plan_key }
-import ./rules/documents { read_plan }
+import ./rules/saved_plans { read_plan }
 
 data Kept { area: StorageArea, name: Text, text: Text }
 

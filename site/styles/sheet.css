@@ -1,8 +1,6 @@
 /* The grid of scholars and years. */
 .sheet {
   --name-width: 9.4rem;
-  --parts-height: 0rem;
-  --sponsors-height: 0rem;
   min-height: 0;
   overflow: auto;
   border: 1px solid var(--rule);
@@ -30,9 +28,7 @@
 .sheet thead .tightest { background: var(--gold-tint) }
 
 .sheet .scholar { height: 2.85rem }
-.sheet tbody td { cursor: cell; scroll-margin: 2.5rem 1rem calc(8rem + var(--parts-height) + var(--sponsors-height)) var(--name-width) }
-.sheet:has(.fees) { --parts-height: 5.5rem }
-.sheet:has(.held) { --sponsors-height: 4rem }
+.sheet tbody td { cursor: cell; scroll-margin: 2.5rem 1rem var(--totals-height) var(--name-width) }
 .sheet .name { min-width: var(--name-width); font-weight: 600 }
 .sheet .words { display: block; max-width: 10rem; overflow: hidden; text-overflow: ellipsis }
 .sheet .name > svg { position: absolute; top: calc(50% - 0.5rem); right: 0.3rem; width: 1rem; height: 1rem; color: var(--green) }
@@ -90,11 +86,25 @@
 .waiting { border-top: 2px dotted var(--rule) }
 .exam { display: inline-block; width: 0.42rem; height: 0.42rem; rotate: 45deg; background: #c2571a }
 
+/* The cursor is scrolled clear of the totals. Each group of them in total_rows.stet takes the height
+   of its rows, which sheet.stet counts, and a little to spare. The usual ones leave room for one
+   more, which is "With N new". */
+.sheet {
+  --total-row-height: 1.8rem;
+  --usual-height: calc((var(--usual-totals) + 1) * var(--total-row-height) + 0.8rem);
+  --parts-height: 0rem;
+  --sponsors-height: 0rem;
+  --totals-height: calc(var(--usual-height) + var(--parts-height) + var(--sponsors-height));
+}
+
+.sheet:has([data-group="part"]) { --parts-height: calc(var(--part-totals) * var(--total-row-height) + 0.1rem) }
+.sheet:has([data-group="sponsors"]) { --sponsors-height: calc(var(--sponsors-totals) * var(--total-row-height) + 0.4rem) }
+
 .sheet tfoot { position: sticky; bottom: 0; z-index: 2 }
-.sheet tfoot :is(th, td) { height: 1.8rem; background: var(--paper); color: var(--foreground); font-size: 0.82rem; font-weight: 400 }
+.sheet tfoot :is(th, td) { height: var(--total-row-height); background: var(--paper); color: var(--foreground); font-size: 0.82rem; font-weight: 400 }
 .sheet tfoot tr:first-child > * { border-top: 1px solid var(--rule) }
 .sheet tfoot :is(.total, .left) > :not(.note) { font-weight: 700 }
-.sheet tfoot :is(.fees, .boarding, .exams) > *, .sheet tfoot .note { color: var(--muted-foreground) }
+.sheet tfoot [data-group="part"] > *, .sheet tfoot .note { color: var(--muted-foreground) }
 .sheet tfoot button { display: flex; align-items: center; gap: 0.2rem; font: inherit }
 .sheet tfoot .amount { text-align: right }
 .sheet tfoot .tightest { background: var(--gold-tint) }

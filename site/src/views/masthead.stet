@@ -6,7 +6,7 @@ import locale
 import widgets/dialog
 import widgets/menus
 import ../fund
-import ../rules/documents { spreadsheet }
+import ../rules/exporting { spreadsheet }
 import ../rules/new_year { a_year_on, leaving }
 import ../rules/sample { sample_name }
 import ./replacing { NewPlan, OpenBackup }

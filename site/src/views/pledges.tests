@@ -3,9 +3,9 @@ import ../driving {
   add_sponsor, charted, choose, fill, intake, left_in, open_income, open_on_laptop, saved_text,
   says, type_keys,
 }
-import ../rules/documents { read_plan }
 import ../rules/examples { small_plan }
 import ../rules/plan { Pledge }
+import ../rules/saved_plans { read_plan }
 
 with test_tabs
 

@@ -3,10 +3,10 @@ import uploads
 import widgets/dialog
 import widgets/toasts
 import ../fund
-import ../rules/documents { read_plan }
 import ../rules/names { checked_name }
 import ../rules/plan { CalendarYear }
 import ../rules/sample { blank_plan }
+import ../rules/saved_plans { read_plan }
 
 view Warning() {
   <p class="muted">

@@ -8,6 +8,7 @@ import ../cursor { CellAddress }
 import ../fund
 import ../listing
 import ../rules/projection { Row }
+import ../rules/total_rows { Group }
 import ../rules/typing { Column, cell_text }
 import ./cell_editor { CellEditor }
 import ./totals { Totals, totals_id }
@@ -79,6 +80,9 @@ pub view Sheet(on.paste_list: Text) {
     class.cramped={@is_cramped}
     id={cursor.scroller_id}
     style.--years={fund.projected.years.size}
+    style.--usual-totals={Group.usual.row_count()}
+    style.--part-totals={Group.part.row_count()}
+    style.--sponsors-totals={Group.sponsors.row_count()}
     on.mount={watch_room(element)}
   >
     <table
